@@ -1,0 +1,51 @@
+// One team's four places, what each counts for, and whether they make a legal lineup.
+import ./house_rules { absentee_penalty, fewest_players, fewest_regulars }
+import ./league { Average, Bowler, Substitute, Team, team_size }
+
+// A place always holds exactly one of these. Until its bowler is here, that's an absentee score.
+pub type Holder = bowler | substitute(Substitute) | absentee
+
+pub data Place { regular: Bowler, holder: Holder }
+
+pub fn absentee_score(bowler: Bowler) -> Average { max(bowler.average - absentee_penalty, 0) }
+
+// What the place adds to its team's total, from which the handicap is worked out.
+pub fn Place.pins(self) -> Average {
+  claim if @holder is :bowler { result == @regular.average }
+  claim if @holder is :substitute(substitute) { result == substitute.average }
+  claim if @holder is :absentee { result == max(@regular.average - 10, 0) }
+
+  match @holder {
+    :bowler => @regular.average
+    :substitute(substitute) => substitute.average
+    :absentee => absentee_score(@regular)
+  }
+}
+
+pub data Lineup { team: Text, places: [Place; team_size] }
+
+pub fn Lineup.new(team: Team, missing: [Text]) -> Lineup {
+  var places = [Place { regular: team.bowlers[0], holder: :absentee }; team_size]
+  for position, regular in team.bowlers {
+    places[position] = Place {
+      regular,
+      holder: if missing.has(regular.name) { :absentee } else { :bowler },
+    }
+  }
+
+  Lineup { team: team.name, places }
+}
+
+pub fn Lineup.total(self) -> Int { @places.sum(place => Int(place.pins())) }
+
+pub fn Lineup.regulars(self) -> Int { @places.count(place => place.holder is :bowler) }
+
+pub fn Lineup.players(self) -> Int { @places.count(place => place.holder is not :absentee) }
+
+pub fn Lineup.is_legal(self) -> Bool {
+  spec absentees = @places.count(place => place.holder is :absentee)
+  spec substitutes = @places.count(place => place.holder is :substitute(_))
+  claim result == (absentees <= 1 and absentees + substitutes <= 2)
+
+  @players() >= fewest_players and @regulars() >= fewest_regulars
+}
