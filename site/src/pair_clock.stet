@@ -1,0 +1,38 @@
+// A pair's own clock, which follows the house clock except while its lanes are broken down. Both
+// count the seconds since the secretary began.
+
+pub type PairClock = running(behind: Int) | held(reading: Int)
+
+pub fn PairClock.read(self, now: Int) -> Int {
+  match self {
+    :running(behind) => now - behind
+    :held(reading) => reading
+  }
+}
+
+pub fn PairClock.is_held(self) -> Bool { self is :held(_) }
+
+// How long the pair has lost to breakdowns so far.
+pub fn PairClock.time_lost(self, now: Int) -> Int { now - @read(now) }
+
+pub fn PairClock.held_at(self, now: Int) -> PairClock { :held(@read(now)) }
+
+pub fn PairClock.resumed_at(self, now: Int) -> PairClock { :running(@time_lost(now)) }
+
+// However long a breakdown lasts, the clock stands still, and then goes on from where it stopped.
+pub proof fn a_breakdown_costs_no_time(
+  clock: PairClock,
+  broken_at: Int,
+  mended_at: Int,
+  later: Int,
+) {
+  claim clock.held_at(broken_at).read(later) == clock.read(broken_at)
+  claim clock.held_at(broken_at).resumed_at(mended_at).read(later)
+    == clock.read(broken_at) + (later - mended_at)
+}
+
+test "two breakdowns add up" {
+  clock = PairClock.running(0).held_at(100).resumed_at(130).held_at(200).resumed_at(245)
+  expect clock.read(300) == 225
+  expect clock.time_lost(300) == 75
+}
