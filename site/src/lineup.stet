@@ -22,7 +22,7 @@ pub fn Place.pins(self) -> Average {
   }
 }
 
-pub data Lineup { team: Text, places: [Place; team_size] }
+pub data Lineup { team: Text, places: [Place; team_size], has_forfeited: Bool = false }
 
 pub fn Lineup.new(team: Team, missing: [Text]) -> Lineup {
   var places = [Place { regular: team.bowlers[0], holder: :absentee }; team_size]
@@ -48,4 +48,8 @@ pub fn Lineup.is_legal(self) -> Bool {
   claim result == (absentees <= 1 and absentees + substitutes <= 2)
 
   @players() >= fewest_players and @regulars() >= fewest_regulars
+}
+
+pub fn Lineup.uses(self, substitute: Substitute) -> Int {
+  @places.count(place => place.holder == :substitute(substitute))
 }

@@ -1,0 +1,137 @@
+// One pair of lanes, and the steps that take it from roll call to the first ball.
+import ./handicap { Handicap, Side }
+import ./league { PairNumber, Position, Substitute, teams }
+import ./lineup { Holder, Lineup, Place }
+import ./pair_clock { PairClock }
+
+// One of a pair's eight places.
+pub data Spot { side: Side, position: Position }
+
+// While a pair is warming up, its clock takes it through practice and the grace period.
+pub type Stage = roll_call | lineup_check | warming_up | started(at: Int)
+
+pub type Step =
+  | fill(spot: Spot, holder: Holder)
+  | finish_roll_call
+  | begin_practice
+  | forfeit(side: Side)
+  | hold
+  | resume
+  | start
+
+pub type Refusal =
+  | out_of_turn
+  | lineups_closed
+  | lineup_is_legal
+  | not_ready
+  | substitute_is_busy(Substitute)
+
+pub type Pair {
+  pub readonly number: PairNumber,
+  pub readonly left: Lineup,
+  pub readonly right: Lineup,
+  pub readonly stage: Stage = :roll_call,
+  pub readonly clock: PairClock = :running(0),
+}
+  // No game is ever under way without two legal lineups or a forfeit.
+  claim if @stage is :started(_) { may_bowl(@left, @right) }
+  // A team with a legal lineup never has a forfeit against it.
+  claim not (@left.has_forfeited and @left.is_legal())
+  claim not (@right.has_forfeited and @right.is_legal())
+  // No substitute holds two places.
+  claim every substitute: Substitute { @left.uses(substitute) + @right.uses(substitute) <= 1 }
+
+spec fn may_bowl(left: Lineup, right: Lineup) -> Bool {
+  (left.is_legal() and right.is_legal()) or left.has_forfeited or right.has_forfeited
+}
+
+pub fn Pair.new(number: PairNumber, missing: [Text]) -> Pair {
+  Pair {
+    number,
+    left: Lineup(teams[2 * number], missing),
+    right: Lineup(teams[2 * number + 1], missing),
+  }
+}
+
+pub fn Pair.lineup(self, side: Side) -> read Lineup {
+  if side == :left { @left } else { @right }
+}
+
+pub fn Pair.place(self, spot: Spot) -> read Place { @lineup(spot.side).places[spot.position] }
+
+pub fn Pair.handicap(self) -> Handicap { handicap.between(@left, @right) }
+
+pub fn Pair.has_started(self) -> Bool { @stage is :started(_) }
+
+pub fn Pair.has_forfeit(self) -> Bool { @left.has_forfeited or @right.has_forfeited }
+
+pub fn Pair.has_substitute(self, substitute: Substitute) -> Bool {
+  @left.uses(substitute) + @right.uses(substitute) > 0
+}
+
+pub fn Pair.can_start(self) -> Bool {
+  claim result == (@stage is not :started(_) and may_bowl(@left, @right))
+
+  if @has_started() { return false }
+  @has_forfeit() or (@left.is_legal() and @right.is_legal())
+}
+
+// `now` is the time on the house clock.
+pub fn Pair.apply(edit self, step: Step, now: Int) {
+  claim if fails { identical(self, old self) }
+  claim @number == old @number
+
+  // A pair can start exactly when both teams have a legal lineup or a forfeit is recorded.
+  claim if step is :start and old @stage is not :started(_) {
+    succeeds == may_bowl(old @left, old @right) and succeeds == (@stage == :started(now))
+  }
+
+  match step {
+    :fill(spot, holder) => @fill(spot, holder)
+    :finish_roll_call => @advance(:roll_call, :lineup_check)
+    :begin_practice => @advance(:lineup_check, :warming_up)
+    :forfeit(side) => @forfeit(side)
+    :hold if not @clock.is_held() and not @has_started() => @clock = @clock.held_at(now)
+    :resume if @clock.is_held() => @clock = @clock.resumed_at(now)
+    :hold | :resume => fail Refusal.out_of_turn
+    :start => @start(now)
+  }
+}
+
+fn Pair.advance(edit self, from: Stage, to: Stage) {
+  proved require to is not :started(_)
+
+  if @stage != from { fail Refusal.out_of_turn }
+  @stage = to
+}
+
+fn Pair.fill(edit self, spot: Spot, holder: Holder) {
+  claim if succeeds { @place(spot).holder == holder }
+  claim every other: Spot { other == spot or @place(other) == (old self).place(other) }
+
+  if @has_started() { fail Refusal.lineups_closed }
+  if @place(spot).holder == holder { fail Refusal.out_of_turn }
+  if holder is :substitute(substitute) and @has_substitute(substitute) {
+    fail Refusal.substitute_is_busy(substitute)
+  }
+
+  edit lineup = if spot.side == :left { @left } else { @right }
+  lineup.places[spot.position].holder = holder
+  if lineup.is_legal() { lineup.has_forfeited = false }
+}
+
+fn Pair.forfeit(edit self, side: Side) {
+  edit lineup = if side == :left { @left } else { @right }
+  if lineup.is_legal() { fail Refusal.lineup_is_legal }
+  if lineup.has_forfeited { fail Refusal.out_of_turn }
+  lineup.has_forfeited = true
+}
+
+// Neither a check that was skipped nor a breakdown stands in the way. If a ball has been thrown,
+// the lanes must be working again.
+fn Pair.start(edit self, now: Int) {
+  if @has_started() { fail Refusal.out_of_turn }
+  if not @can_start() { fail Refusal.not_ready }
+  @stage = :started(now)
+  @clock = @clock.resumed_at(now)
+}

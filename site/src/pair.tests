@@ -1,0 +1,52 @@
+import ./league { not_signed_in }
+
+const ray = Spot { side: :right, position: 1 }
+const lena = Spot { side: :right, position: 2 }
+
+// On lanes 7 and 8, the Night Owls total 630. The Turkey Hunters total 658 without Ray and Lena.
+fn after(steps: [Step]) -> Pair {
+  var pair = Pair(3, not_signed_in)
+  for step in steps { pair.apply(step, 60) }
+  pair
+}
+
+test "a pair can't start while a team has only two bowlers" {
+  expect not after([]).can_start()
+  expect after([:finish_roll_call, :begin_practice, :start]) fails Refusal.not_ready
+}
+
+test "a bowler, a substitute or a forfeit lets it start" {
+  remedy: Step = each(:fill(ray, :bowler), :fill(lena, :substitute(:gus)), :forfeit(:right))
+  expect after([remedy, :start]).stage == :started(60)
+}
+
+test "the handicap follows whoever holds a place" {
+  expect after([]).handicap() == :given(:left, 22)
+  expect after([:fill(ray, :bowler)]).handicap() == :given(:left, 30)
+  expect after([:fill(ray, :substitute(:june))]).handicap() == :given(:right, 23)
+}
+
+test "a legal team can't forfeit, and a forfeit is lifted if the team becomes legal in time" {
+  expect after([:forfeit(:left)]) fails Refusal.lineup_is_legal
+  expect after([:forfeit(:right)]).has_forfeit()
+  expect not after([:forfeit(:right), :fill(ray, :bowler)]).has_forfeit()
+}
+
+test "a substitute can't fill two places" {
+  twice: List<Step> = [:fill(ray, :substitute(:gus)), :fill(lena, :substitute(:gus))]
+  expect after(twice) fails Refusal.substitute_is_busy(:gus)
+}
+
+test "lineups close at the first ball" {
+  expect after([:fill(ray, :bowler), :start, :fill(ray, :absentee)]) fails Refusal.lineups_closed
+}
+
+test "no step can be taken twice running" {
+  step: Step = each(:fill(lena, :bowler), :finish_roll_call, :hold, :start)
+  expect after([:fill(ray, :bowler), step, step]) fails Refusal.out_of_turn
+}
+
+test "the first ball ends a breakdown" {
+  expect after([:fill(ray, :bowler), :hold]).clock.is_held()
+  expect not after([:fill(ray, :bowler), :hold, :start]).clock.is_held()
+}
