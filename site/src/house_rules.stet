@@ -10,3 +10,6 @@ pub const absentee_penalty = 10
 
 // The team with the lower total gets this much of the difference.
 pub const handicap_percent = 80
+
+// A late bowler may catch up if the pair hasn't got beyond this frame.
+pub const last_catch_up_frame = 3

@@ -1,11 +1,14 @@
 // One team's four places, what each counts for, and whether they make a legal lineup.
-import ./house_rules { absentee_penalty, fewest_players, fewest_regulars }
+import ./house_rules { absentee_penalty, fewest_players, fewest_regulars, last_catch_up_frame }
 import ./league { Average, Bowler, Substitute, Team, team_size }
 
 // A place always holds exactly one of these. Until its bowler is here, that's an absentee score.
 pub type Holder = bowler | substitute(Substitute) | absentee
 
-pub data Place { regular: Bowler, holder: Holder }
+// A bowler who is sitting out has arrived, but too late for the first game.
+pub data Place { regular: Bowler, holder: Holder, is_sitting_out: Bool = false }
+
+pub type Frame = Int where 1 <= it <= 10
 
 pub fn absentee_score(bowler: Bowler) -> Average { max(bowler.average - absentee_penalty, 0) }
 
@@ -19,6 +22,16 @@ pub fn Place.pins(self) -> Average {
     :bowler => @regular.average
     :substitute(substitute) => substitute.average
     :absentee => absentee_score(@regular)
+  }
+}
+
+pub fn Place.is_missing(self) -> Bool { @holder != :bowler and not @is_sitting_out }
+
+pub fn Place.after_late_arrival(self, frame: Frame) -> Place {
+  if @holder == :absentee and frame <= last_catch_up_frame {
+    Place { ..self, holder: :bowler }
+  } else {
+    Place { ..self, is_sitting_out: true }
   }
 }
 
@@ -52,4 +65,14 @@ pub fn Lineup.is_legal(self) -> Bool {
 
 pub fn Lineup.uses(self, substitute: Substitute) -> Int {
   @places.count(place => place.holder == :substitute(substitute))
+}
+
+// The lineup for game two, when those who sat out have taken their places.
+pub fn Lineup.for_next_game(self) -> Lineup {
+  var places = @places
+  for edit place in places {
+    if place.is_sitting_out { place = Place { regular: place.regular, holder: :bowler } }
+  }
+
+  Lineup { team: @team, places }
 }

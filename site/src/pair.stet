@@ -1,7 +1,7 @@
 // One pair of lanes, and the steps that take it from roll call to the first ball.
 import ./handicap { Handicap, Side }
 import ./league { PairNumber, Position, Substitute, teams }
-import ./lineup { Holder, Lineup, Place }
+import ./lineup { Frame, Holder, Lineup, Place }
 import ./pair_clock { PairClock }
 
 // One of a pair's eight places.
@@ -18,6 +18,7 @@ pub type Step =
   | hold
   | resume
   | start
+  | arrive_late(spot: Spot, frame: Frame)
 
 pub type Refusal =
   | out_of_turn
@@ -61,6 +62,10 @@ pub fn Pair.place(self, spot: Spot) -> read Place { @lineup(spot.side).places[sp
 
 pub fn Pair.handicap(self) -> Handicap { handicap.between(@left, @right) }
 
+pub fn Pair.next_game_handicap(self) -> Handicap {
+  handicap.between(@left.for_next_game(), @right.for_next_game())
+}
+
 pub fn Pair.has_started(self) -> Bool { @stage is :started(_) }
 
 pub fn Pair.has_forfeit(self) -> Bool { @left.has_forfeited or @right.has_forfeited }
@@ -95,6 +100,7 @@ pub fn Pair.apply(edit self, step: Step, now: Int) {
     :resume if @clock.is_held() => @clock = @clock.resumed_at(now)
     :hold | :resume => fail Refusal.out_of_turn
     :start => @start(now)
+    :arrive_late(spot, frame) => @arrive_late(spot, frame)
   }
 }
 
@@ -134,4 +140,24 @@ fn Pair.start(edit self, now: Int) {
   if not @can_start() { fail Refusal.not_ready }
   @stage = :started(now)
   @clock = @clock.resumed_at(now)
+}
+
+fn Pair.arrive_late(edit self, spot: Spot, frame: Frame) {
+  spec was = (old self).place(spot).holder
+  spec is_in_time =
+    frame <= 3 and was == :absentee and not (old self).lineup(spot.side).has_forfeited
+  claim succeeds == (old @has_started() and (old self).place(spot).is_missing())
+  claim if succeeds {
+    @place(spot).holder == if is_in_time { :bowler } else { was }
+  }
+
+  claim every other: Spot { other == spot or @place(other) == (old self).place(other) }
+
+  if not @has_started() or not @place(spot).is_missing() { fail Refusal.out_of_turn }
+  edit lineup = if spot.side == :left { @left } else { @right }
+  if lineup.has_forfeited {
+    lineup.places[spot.position].is_sitting_out = true
+  } else {
+    lineup.places[spot.position] = lineup.places[spot.position].after_late_arrival(frame)
+  }
 }

@@ -50,3 +50,28 @@ test "the first ball ends a breakdown" {
   expect after([:fill(ray, :bowler), :hold]).clock.is_held()
   expect not after([:fill(ray, :bowler), :hold, :start]).clock.is_held()
 }
+
+test "a late bowler catches up in the third frame, and the handicap changes at once" {
+  pair = after([:fill(ray, :bowler), :start, :arrive_late(lena, 3)])
+  expect pair.place(lena).holder == :bowler
+  expect pair.handicap() == :given(:left, 38)
+}
+
+test "in the fourth frame the absentee score stands, and the handicap changes for game two" {
+  pair = after([:fill(ray, :bowler), :start, :arrive_late(lena, 4)])
+  expect pair.place(lena).holder == :absentee
+  expect pair.handicap() == :given(:left, 30)
+  expect pair.next_game_handicap() == :given(:left, 38)
+}
+
+test "a substitute finishes the game, and a forfeit stands" {
+  covered = after([:fill(ray, :substitute(:gus)), :start, :arrive_late(ray, 1)])
+  expect covered.place(ray).holder == :substitute(:gus)
+  expect after([:forfeit(:right), :start, :arrive_late(ray, 1)]).has_forfeit()
+}
+
+test "nobody is late before the first ball, and nobody arrives twice" {
+  expect after([:arrive_late(ray, 1)]) fails Refusal.out_of_turn
+  twice: List<Step> = [:fill(ray, :bowler), :start, :arrive_late(lena, 7), :arrive_late(lena, 1)]
+  expect after(twice) fails Refusal.out_of_turn
+}
