@@ -63,6 +63,8 @@ pub fn Lineup.is_legal(self) -> Bool {
   @players() >= fewest_players and @regulars() >= fewest_regulars
 }
 
+pub fn Lineup.is_short(self) -> Bool { @players() < team_size or not @is_legal() }
+
 pub fn Lineup.uses(self, substitute: Substitute) -> Int {
   @places.count(place => place.holder == :substitute(substitute))
 }

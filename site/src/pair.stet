@@ -33,6 +33,9 @@ pub type Pair {
   pub readonly right: Lineup,
   pub readonly stage: Stage = :roll_call,
   pub readonly clock: PairClock = :running(0),
+  // What the pair's clock read at the latest step that found it short. Once the pair is complete,
+  // that's when its wait ended.
+  pub readonly short_until: Int = 0,
 }
   // No game is ever under way without two legal lineups or a forfeit.
   claim if @stage is :started(_) { may_bowl(@left, @right) }
@@ -70,6 +73,11 @@ pub fn Pair.has_started(self) -> Bool { @stage is :started(_) }
 
 pub fn Pair.has_forfeit(self) -> Bool { @left.has_forfeited or @right.has_forfeited }
 
+// Whether there's anyone worth waiting for. After a forfeit, there isn't.
+pub fn Pair.is_short(self) -> Bool {
+  not @has_forfeit() and (@left.is_short() or @right.is_short())
+}
+
 pub fn Pair.has_substitute(self, substitute: Substitute) -> Bool {
   @left.uses(substitute) + @right.uses(substitute) > 0
 }
@@ -91,6 +99,7 @@ pub fn Pair.apply(edit self, step: Step, now: Int) {
     succeeds == may_bowl(old @left, old @right) and succeeds == (@stage == :started(now))
   }
 
+  was_short = @is_short()
   match step {
     :fill(spot, holder) => @fill(spot, holder)
     :finish_roll_call => @advance(:roll_call, :lineup_check)
@@ -102,6 +111,8 @@ pub fn Pair.apply(edit self, step: Step, now: Int) {
     :start => @start(now)
     :arrive_late(spot, frame) => @arrive_late(spot, frame)
   }
+
+  if was_short { @short_until = @clock.read(now) }
 }
 
 fn Pair.advance(edit self, from: Stage, to: Stage) {

@@ -1,0 +1,69 @@
+// Which check each pair faces next, how long it has for that, and which pair is the most urgent.
+import ./house_rules {
+  first_ball_seconds, grace_end, league_time, lineup_check_seconds, roll_call_seconds,
+}
+import ./pair { Pair }
+
+pub table Check | title: Str {
+  roll_call     | "Roll call"
+  legal_lineup  | "Legal lineup"
+  practice      | "Practice"
+  grace         | "Grace period"
+  forfeit       | "Sub or forfeit"
+  first_ball    | "First ball"
+}
+
+// `remaining` is in seconds, and is negative once the check is overdue.
+pub data Due { check: Check, remaining: Int }
+
+pub fn next_check(pair: Pair, now: Int) -> Due? {
+  claim (result is none) == pair.has_started()
+  claim if result?.check == :first_ball { pair.can_start() }
+
+  // No team is pressed to forfeit until it has had fifteen minutes of working lanes.
+  claim if result?.check == :forfeit { pair.clock.read(now) >= 15 * 60 and not pair.can_start() }
+
+  reading = pair.clock.read(now)
+  (check, deadline) = match pair.stage {
+    :roll_call => (Check.roll_call, roll_call_deadline(pair))
+    :lineup_check => (Check.legal_lineup, roll_call_deadline(pair) + lineup_check_seconds)
+    :warming_up => warm_up_check(pair, reading)
+    :started(_) => return none
+  }
+
+  Due { check, remaining: deadline - reading }
+}
+
+// The secretary walks down the house, so each pair's turn comes after its neighbor's.
+fn roll_call_deadline(pair: Pair) -> Int { (pair.number + 1) * roll_call_seconds }
+
+fn warm_up_check(pair: Pair, reading: Int) -> (Check, Int) {
+  if reading < league_time { return (:practice, league_time) }
+  if reading < grace_end and pair.is_short() { return (:grace, grace_end) }
+  wait_ended = pair.short_until.clamp(league_time, grace_end)
+  ready_at = if pair.is_short() { grace_end } else { wait_ended }
+  (if pair.can_start() { :first_ball } else { :forfeit }, ready_at + first_ball_seconds)
+}
+
+// A pair that's held or has started isn't counting down, so it can't be urgent.
+pub fn countdown(pair: Pair, now: Int) -> Int? {
+  claim (result is none) == (pair.has_started() or pair.clock.is_held())
+
+  if pair.clock.is_held() { none } else { next_check(pair, now)?.remaining }
+}
+
+// Returns the position of the pair with the least time left. A tie goes to the lower lanes.
+pub fn most_urgent(pairs: [Pair], now: Int) -> Int? {
+  claim (result is none) == every pair in pairs { countdown(pair, now) is none }
+  claim if result is some(found) {
+    countdown(pairs[found], now) is some(least)
+      and every pair in pairs { least <= (countdown(pair, now) else least) }
+  }
+
+  least = try pairs.filter_map(pair => countdown(pair, now)).min()
+  pairs.find_where(pair => countdown(pair, now) == least)
+}
+
+pub proof fn a_held_pair_waits(pair: Pair, now: Int, later: Int) {
+  claim if pair.clock.is_held() { next_check(pair, now) == next_check(pair, later) }
+}
