@@ -50,6 +50,8 @@ spec fn may_bowl(left: Lineup, right: Lineup) -> Bool {
 }
 
 pub fn Pair.new(number: PairNumber, missing: [Text]) -> Pair {
+  claim every substitute: Substitute { not result.has_substitute(substitute) }
+
   Pair {
     number,
     left: Lineup(teams[2 * number], missing),
@@ -93,6 +95,11 @@ pub fn Pair.can_start(self) -> Bool {
 pub fn Pair.apply(edit self, step: Step, now: Int) {
   claim if fails { identical(self, old self) }
   claim @number == old @number
+  claim every substitute: Substitute {
+    if @has_substitute(substitute) and not (old self).has_substitute(substitute) {
+      step is :fill(_, holder) and holder == :substitute(substitute)
+    }
+  }
 
   // A pair can start exactly when both teams have a legal lineup or a forfeit is recorded.
   claim if step is :start and old @stage is not :started(_) {

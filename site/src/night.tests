@@ -1,0 +1,44 @@
+import ./league { not_signed_in }
+import ./pair { Spot }
+
+const dot = Spot { side: :left, position: 1 }
+const ray = Spot { side: :right, position: 1 }
+
+test "undo takes back one pair's step, and keeps what other pairs did after it" {
+  var night = Night(not_signed_in)
+  night.apply(1, :fill(dot, :bowler), 10)
+  night.apply(3, :hold, 20)
+  night.undo(1)
+  expect night.pairs[1] == Pair(1, not_signed_in)
+  expect night.pairs[3].clock == :held(20)
+  expect night.undo(1) fails Refusal.out_of_turn
+}
+
+test "a substitute can bowl on only one pair" {
+  var night = Night(not_signed_in)
+  night.apply(1, :fill(dot, :substitute(:marv)), 10)
+  expect night.apply(3, :fill(ray, :substitute(:marv)), 20) fails Refusal.substitute_is_busy(:marv)
+}
+
+test "undo won't take back a substitute who has moved on, until that pair lets go" {
+  var night = Night(not_signed_in)
+  night.apply(1, :fill(dot, :substitute(:marv)), 10)
+  night.apply(1, :fill(dot, :bowler), 20)
+  night.apply(3, :fill(ray, :substitute(:marv)), 30)
+  expect night.undo(1) fails Refusal.substitute_is_busy(:marv)
+  night.undo(3)
+  night.undo(1)
+  expect night.find(:marv) == 1
+}
+
+test "any step can be undone at once, which restores the whole night" (steps: List<(Bool, Step)>) {
+  var night = Night(not_signed_in)
+  for now, (is_first, step) in steps {
+    number = if is_first { 1 } else { 3 }
+    before = copy night
+    night.apply(number, step, now) catch _ { continue }
+    var undone = copy night
+    undone.undo(number)
+    expect undone == before
+  }
+}
