@@ -65,6 +65,22 @@ pub fn Pair.lineup(self, side: Side) -> read Lineup {
 
 pub fn Pair.place(self, spot: Spot) -> read Place { @lineup(spot.side).places[spot.position] }
 
+// The places whose own bowlers haven't come yet.
+pub fn Pair.missing(self) -> List<Spot> {
+  var spots = List<Spot>()
+  for side in Side.all {
+    for position, place in @lineup(side).places {
+      if place.is_missing() { spots.push(Spot { side, position }) }
+    }
+  }
+
+  spots
+}
+
+pub fn Pair.teams_where(self, is_wanted: fn(Lineup) -> Bool) -> List<Text> {
+  [@left, @right].filter(is_wanted).map(lineup => lineup.team)
+}
+
 pub fn Pair.handicap(self) -> Handicap { handicap.between(@left, @right) }
 
 pub fn Pair.next_game_handicap(self) -> Handicap {

@@ -1,0 +1,110 @@
+// What the secretary reads aloud. Each sentence is made by comparing a pair before and after a
+// step, so it reports what the rules did and never decides anything itself.
+import ./handicap { Handicap, Side }
+import ./league { lanes }
+import ./lineup { Frame, Place }
+import ./night { Change }
+import ./pair { Pair, Spot }
+
+const ordinals: List<Text> = [
+  "first", "second", "third", "fourth", "fifth", "sixth", "seventh", "eighth", "ninth", "tenth",
+]
+
+pub fn ordinal(frame: Frame) -> Text { ordinals[frame - 1] }
+
+pub fn sentence(change: Change) -> Text {
+  pair = change.after
+  here = "lanes {lanes(pair.number)}"
+  match change.step {
+    :fill(spot, _) =>
+      "{filling(change, spot)}, so {handicap_news(change)}.{legality_news(change, spot.side)}"
+    :arrive_late(spot, frame) =>
+      "{late_ruling(pair, spot, frame)}, so {handicap_news(change)}{next_game_news(pair)}."
+    :finish_roll_call => "Roll call is done on {here}, and {roll_call_news(pair)}."
+    :begin_practice =>
+      "Lineups are checked on {here}, where the handicap is {describe(pair.handicap(), pair)}."
+    :forfeit(side) => "The {pair.lineup(side).team} have no legal lineup, and forfeit game one."
+    :hold => "There’s a breakdown on {here}, so their clock is held until it’s fixed."
+    :resume => "The breakdown on {here} is fixed, and their clock goes on from where it stopped."
+    :start => "First ball on {here}, where {opening_news(pair)}."
+  }
+}
+
+pub fn describe(handicap: Handicap, pair: Pair) -> Text {
+  match handicap {
+    :scratch => "zero"
+    :given(side, pins) => "{pins.with_noun("pin", "pins")} for the {pair.lineup(side).team}"
+  }
+}
+
+// Joins names as in "Ann, Bo and Cy".
+pub fn listed(names: [Text]) -> Text {
+  if names.size < 2 { return names.join("") }
+  last = names.size - 1
+  "{names[..last].join(", ")} and {names[last]}"
+}
+
+fn handicap_news(change: Change) -> Text {
+  pair = change.after
+  (was, now) = (change.before.handicap(), pair.handicap())
+  if was == now { return "the handicap stays at {describe(now, pair)}" }
+  if was is :given(old_side, old_pins) and now is :given(side, pins) and side == old_side {
+    verb = if pins > old_pins { "rises" } else { "drops" }
+    return "the handicap {verb} from {old_pins} to {describe(now, pair)}"
+  }
+
+  "the handicap changes from {describe(was, pair)} to {describe(now, pair)}"
+}
+
+fn next_game_news(pair: Pair) -> Text {
+  next = pair.next_game_handicap()
+  if next == pair.handicap() { "" } else { ", and in game two becomes {describe(next, pair)}" }
+}
+
+fn filling(change: Change, spot: Spot) -> Text {
+  place = change.after.place(spot)
+  name = place.regular.name
+  match (change.before.place(spot).holder, place.holder) {
+    (:substitute(substitute), :bowler) =>
+      "{name} is here before the first ball and takes over from {substitute.full_name}"
+    (_, :bowler) => "{name} is here before the first ball and bowls the whole game"
+    (_, :substitute(substitute)) =>
+      "{substitute.full_name} bowls for {name} on an average of {place.pins()}"
+    (_, :absentee) => "{name} isn’t here and takes an absentee score of {place.pins()}"
+  }
+}
+
+fn late_ruling(pair: Pair, spot: Spot, frame: Frame) -> Text {
+  place = pair.place(spot)
+  arrival = "{place.regular.name} arrived in the {ordinal(frame)} frame"
+  if pair.lineup(spot.side).has_forfeited {
+    return "{arrival} of a forfeited game and can’t catch up"
+  }
+
+  match place.holder {
+    :bowler => "{arrival} and catches up"
+    :substitute(substitute) =>
+      "{arrival} and sits out while {substitute.full_name} finishes the game"
+    :absentee => "{arrival}, too late to catch up, and takes an absentee score of {place.pins()}"
+  }
+}
+
+fn legality_news(change: Change, side: Side) -> Text {
+  was = change.before.lineup(side)
+  now = change.after.lineup(side)
+  if was.is_legal() == now.is_legal() { return "" }
+  if was.is_legal() { return " The {now.team} no longer have a legal lineup." }
+  lifted = if was.has_forfeited { ", and their forfeit is lifted" } else { "" }
+  " The {now.team} now have a legal lineup{lifted}."
+}
+
+fn roll_call_news(pair: Pair) -> Text {
+  names = pair.missing().map(spot => pair.place(spot).regular.name)
+  if names.is_empty() { "everyone is here" } else { "we’re missing {listed(names)}" }
+}
+
+fn opening_news(pair: Pair) -> Text {
+  forfeiters = pair.teams_where(lineup => lineup.has_forfeited)
+  if forfeiters.is_empty() { return "the handicap is {describe(pair.handicap(), pair)}" }
+  "the {forfeiters.join(" and the ")} have forfeited game one"
+}

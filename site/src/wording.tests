@@ -1,0 +1,59 @@
+import ./league { PairNumber, not_signed_in }
+import ./night { Night }
+import ./pair { Step }
+
+const dot = Spot { side: :left, position: 1 }
+const ray = Spot { side: :right, position: 1 }
+const walt = Spot { side: :right, position: 3 }
+
+fn last_sentence(number: PairNumber, steps: [Step]) -> Text {
+  var night = Night(not_signed_in)
+  for step in steps { night.apply(number, step, 0) }
+  sentence(night.histories[number][steps.size - 1])
+}
+
+test "a bowler who catches up hears how the handicap changes" {
+  expect last_sentence(1, [:start, :arrive_late(dot, 2)])
+    == "Dot Kowalski arrived in the second frame and catches up, so the handicap changes "
+      + "from 3 pins for the Gutter Queens to 4 pins for the Pin Pushers."
+  expect last_sentence(5, [:start, :arrive_late(walt, 3)])
+    == "Walt Nakamura arrived in the third frame and catches up, so the handicap drops "
+      + "from 93 to 85 pins for the Slow Hooks."
+}
+
+test "a bowler who is too late hears the absentee score, and both games' handicaps" {
+  expect last_sentence(5, [:start, :arrive_late(walt, 10)])
+    == "Walt Nakamura arrived in the tenth frame, too late to catch up, and takes an absentee "
+      + "score of 172, so the handicap stays at 93 pins for the Slow Hooks, and in game two "
+      + "becomes 85 pins for the Slow Hooks."
+}
+
+test "a bowler who is early enough, but can't bowl, hears why" {
+  expect last_sentence(1, [:fill(dot, :substitute(:marv)), :start, :arrive_late(dot, 1)])
+    == "Dot Kowalski arrived in the first frame and sits out while Marv Delaney finishes the "
+      + "game, so the handicap stays at 21 pins for the Pin Pushers, and in game two becomes "
+      + "4 pins for the Pin Pushers."
+  expect last_sentence(3, [:forfeit(:right), :start, :arrive_late(ray, 1)])
+    == "Ray Ortiz arrived in the first frame of a forfeited game and can’t catch up, so the "
+      + "handicap stays at 22 pins for the Night Owls, and in game two becomes 30 pins for the "
+      + "Night Owls."
+}
+
+test "a change that makes a lineup legal, or spoils it, says so" {
+  expect last_sentence(3, [:forfeit(:right), :fill(ray, :bowler)])
+    == "Ray Ortiz is here before the first ball and bowls the whole game, so the handicap rises "
+      + "from 22 to 30 pins for the Night Owls. The Turkey Hunters now have a legal lineup, and "
+      + "their forfeit is lifted."
+  expect last_sentence(3, [:fill(ray, :substitute(:gus)), :fill(ray, :absentee)])
+    == "Ray Ortiz isn’t here and takes an absentee score of 176, so the handicap changes from "
+      + "5 pins for the Turkey Hunters to 22 pins for the Night Owls. The Turkey Hunters no "
+      + "longer have a legal lineup."
+}
+
+test "the first ball is announced with its handicap or its forfeit" {
+  expect last_sentence(4, [:start]) == "First ball on lanes 9–10, where the handicap is zero."
+  expect last_sentence(3, [:forfeit(:right), :start])
+    == "First ball on lanes 7–8, where the Turkey Hunters have forfeited game one."
+}
+
+expect listed(["Ann"]) == "Ann" and listed(["Ann", "Bo", "Cy"]) == "Ann, Bo and Cy"
