@@ -1,0 +1,67 @@
+// The clock on the wall, which can be paused, or run fast for a rehearsal. It keeps when it was
+// last set and doesn't count ticks, so it stays right while the screen is asleep or the page is
+// closed.
+import json { Json }
+
+const begins_at = (18 * 60 + 20) * 60
+
+// The clock stops at ten o'clock.
+pub const closing_time = 22 * 60 * 60 - begins_at
+
+// A time on the house clock, in seconds since 6:20 pm.
+pub type Seconds = Int where 0 <= it <= closing_time
+
+type Milliseconds = Int where 0 <= it <= closing_time * 1000
+
+pub table Speed | rate: u8 | label: Str {
+  paused        | 0        | "Pause"
+  real          | 1        | "Real time"
+  fast          | 10       | "10×"
+  fastest       | 60       | "60×"
+}
+
+pub Speed is Json
+
+pub type HouseClock {
+  pub readonly speed: Speed = :paused,
+  set_at: Moment = Moment.epoch(),
+  set_to: Milliseconds = 0,
+}
+
+pub HouseClock is Json
+
+pub fn HouseClock.new() -> HouseClock { HouseClock {} }
+
+pub fn HouseClock.read(self, now: Moment) -> Seconds { @milliseconds(now) / 1000 }
+
+pub fn HouseClock.has_begun(self) -> Bool { @speed != :paused or @set_to > 0 }
+
+pub fn HouseClock.set_speed(edit self, speed: Speed, now: Moment) {
+  // A change of speed never makes the clock jump.
+  claim @read(now) == (old self).read(now) and @speed == speed
+
+  self = HouseClock { speed, set_at: now, set_to: @milliseconds(now) }
+}
+
+fn HouseClock.milliseconds(self, now: Moment) -> Milliseconds {
+  // The device's own clock may have been put back.
+  passed = max(now.ms() - @set_at.ms(), 0)
+  min(@set_to + passed * Int(@speed.rate), closing_time * 1000)
+}
+
+// Returns the hour and minute, as in "6:30".
+pub fn time_of_day(seconds: Int) -> Text {
+  minutes = (begins_at + seconds) / 60
+  "{minutes / 60 - 12}:{(minutes % 60).zero_pad(2)}"
+}
+
+// Returns a length of time, as in "4:05" or "1:04:05".
+pub fn stopwatch(seconds: Int) -> Text {
+  minutes = seconds / 60
+  rest = (seconds % 60).zero_pad(2)
+  if minutes < 60 {
+    "{minutes}:{rest}"
+  } else {
+    "{minutes / 60}:{(minutes % 60).zero_pad(2)}:{rest}"
+  }
+}
