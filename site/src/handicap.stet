@@ -1,9 +1,11 @@
 // The handicap between two teams. It's never stored, so it can't fall behind their lineups.
+import json { Json }
 import ./house_rules { handicap_percent }
 import ./lineup { Lineup }
 
 // The odd-numbered lane of a pair is on the left.
 pub type Side = left | right
+pub Side is Json
 
 pub type Handicap = scratch | given(to: Side, pins: Int)
 

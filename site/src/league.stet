@@ -1,4 +1,5 @@
 // The people of the league. All of them are invented.
+import json { Json }
 
 pub const league_name = "Friday Mixed Fours"
 pub const house_name = "Starlite Lanes"
@@ -23,6 +24,8 @@ pub table Substitute | full_name: Str  | average: Average {
   gus                | "Gus Lindqvist" | 141
   june               | "June Abara"    | 119
 }
+
+pub Substitute is Json
 
 // The teams are in lane order, so each two of them share a pair.
 pub const teams: List<Team> = [

@@ -1,9 +1,11 @@
 // One team's four places, what each counts for, and whether they make a legal lineup.
+import json { Json }
 import ./house_rules { absentee_penalty, fewest_players, fewest_regulars, last_catch_up_frame }
 import ./league { Average, Bowler, Substitute, Team, team_size }
 
 // A place always holds exactly one of these. Until its bowler is here, that's an absentee score.
 pub type Holder = bowler | substitute(Substitute) | absentee
+pub Holder is Json
 
 // A bowler who is sitting out has arrived, but too late for the first game.
 pub data Place { regular: Bowler, holder: Holder, is_sitting_out: Bool = false }

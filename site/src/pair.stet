@@ -1,4 +1,5 @@
 // One pair of lanes, and the steps that take it from roll call to the first ball.
+import json { Json }
 import ./handicap { Handicap, Side }
 import ./league { PairNumber, Position, Substitute, teams }
 import ./lineup { Frame, Holder, Lineup, Place }
@@ -6,6 +7,7 @@ import ./pair_clock { PairClock }
 
 // One of a pair's eight places.
 pub data Spot { side: Side, position: Position }
+pub Spot is Json
 
 // While a pair is warming up, its clock takes it through practice and the grace period.
 pub type Stage = roll_call | lineup_check | warming_up | started(at: Int)
@@ -19,6 +21,8 @@ pub type Step =
   | resume
   | start
   | arrive_late(spot: Spot, frame: Frame)
+
+pub Step is Json
 
 pub type Refusal =
   | out_of_turn
