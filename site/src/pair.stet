@@ -69,6 +69,8 @@ pub fn Pair.lineup(self, side: Side) -> read Lineup {
 
 pub fn Pair.place(self, spot: Spot) -> read Place { @lineup(spot.side).places[spot.position] }
 
+pub fn Pair.places(self) -> List<Place> { @left.places[..] + @right.places[..] }
+
 // The places whose own bowlers haven't come yet.
 pub fn Pair.missing(self) -> List<Spot> {
   var spots = List<Spot>()

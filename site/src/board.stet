@@ -1,0 +1,63 @@
+// One line for each pair. They stay in lane order, so that none moves as it's about to be tapped.
+import ./desk
+import ./guidance
+import ./house_clock { time_of_day }
+import ./house_rules { grace_end }
+import ./league { lanes }
+import ./pair { Pair }
+import ./pin { Pin }
+import ./schedule
+
+pub view Board() {
+  <ol class="board" aria-label="Pairs of lanes">
+    for pair in desk.night.pairs key pair.number {
+      <li><Line pair={pair}/></li>
+    }
+  </ol>
+}
+
+view Line(pair: Pair) {
+  live due = schedule.next_check(pair, desk.now)
+  live is_urgent = desk.most_urgent == pair.number
+
+  <button
+    id="line-{pair.number}"
+    class="plain line"
+    class.urgent={@is_urgent}
+    class.held={pair.clock.is_held()}
+    class.started={pair.has_started()}
+  >
+    <span class="sr-only">
+      if @is_urgent { "Most urgent: lanes" } else { "Lanes" }
+    </span>
+    <span class="lanes">{lanes(pair.number)}</span>
+    <span class="check">{@due?.check.title else "Bowling"}</span>
+    <span class="about">
+      <span class="teams">"{pair.left.team} v {pair.right.team}"</span>
+      <span class="note">{guidance.lineup_note(pair)}</span>
+    </span>
+    <span class="pins">
+      for i, place in pair.places() key i { <Pin holder={place.holder}/> }
+    </span>
+    <span class="time">
+      if @due is some(due) {
+        (figure, word) = guidance.time_remaining(due.remaining)
+        "{figure} "
+        <small>
+          if pair.clock.is_held() { "{word}, held" } else { {word} }
+        </small>
+      } else if pair.stage is :started(at) {
+        "{time_of_day(at)} "
+        <small>"start"</small>
+      }
+    </span>
+    if not pair.has_started() { <Ball reading={pair.clock.read(desk.now)}/> }
+  </button>
+}
+
+// A ball rolls along each line by that pair's clock, so one that was held is seen to be behind.
+view Ball(reading: Int) {
+  percent = F64(reading.clamp(0, grace_end)) * 100.0 / F64(grace_end)
+
+  <span class="track"><span class="ball" style.left="{percent.round_to(1)}%"></span></span>
+}

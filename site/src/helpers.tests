@@ -1,0 +1,17 @@
+import test_tabs { BrowserTab, css }
+
+// The large type on each line of the board.
+pub fn lines(tab: BrowserTab) -> List<Text> {
+  lanes = tab.texts(css(".line .lanes"))
+  checks = tab.texts(css(".line .check"))
+  times = tab.texts(css(".line .time"))
+  List.filled_by(lanes.size, i => "{lanes[i]} {checks[i]} {times[i]}")
+}
+
+pub fn urgent_lanes(tab: BrowserTab) -> List<Text> { tab.texts(css(".urgent .lanes")) }
+
+// The text of the one element that matches.
+pub fn text(tab: BrowserTab, selector: Str) -> Text {
+  [found] = tab.texts(css(selector)) else panic("there isn't just one {selector}")
+  found
+}

@@ -1,0 +1,34 @@
+import ./desk
+import ./house_clock { Speed, stopwatch, time_of_day }
+import ./house_rules { league_time }
+import ./league { house_name, league_name }
+
+pub view Masthead() {
+  <header>
+    <hgroup>
+      <h1>"League Night Start-Up"</h1>
+      <p>"{league_name} · {house_name}"</p>
+    </hgroup>
+    <WallClock/>
+    <div class="segmented" role="group" aria-label="Clock speed">
+      for speed in Speed.all {
+        <button aria-pressed={desk.clock.speed == speed} on.click={desk.set_speed(speed)}>
+          {speed.label}
+        </button>
+      }
+    </div>
+  </header>
+}
+
+view WallClock() {
+  <p class="wall-clock" role="timer">
+    <strong>{time_of_day(desk.now)}<small>":{(desk.now % 60).zero_pad(2)}"</small></strong>
+    <span>
+      if desk.now < league_time {
+        "{stopwatch(league_time - desk.now)} to league time"
+      } else {
+        "League time was {time_of_day(league_time)}"
+      }
+    </span>
+  </p>
+}
