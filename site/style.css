@@ -23,5 +23,3 @@
 
 body { font-variant-numeric: tabular-nums }
 button { touch-action: manipulation }
-
-.page { max-width: 96rem; margin-inline: auto; padding: 0 clamp(0.75rem, 2.5vw, 2.5rem) 1.5rem }

@@ -78,6 +78,21 @@ li { margin: 0 }
   .ball { transition: left 200ms linear }
 }
 
+/* Beside a panel, the lines keep just their large type, and an arrowhead marks the open one. */
+@media (width >= 62rem) {
+  .compact .line { grid-template-columns: 2.9em minmax(0, 1fr) auto; font-size: 6.8cqi }
+  .compact .about, .compact .pins { display: none }
+
+  .line[aria-expanded="true"]::after {
+    content: "";
+    position: absolute;
+    left: calc(100% + 3px);
+    border: 14px solid transparent;
+    border-left-color: var(--foreground);
+    border-right: 0;
+  }
+}
+
 @media (width < 58rem) {
   .line { grid-template-columns: 3em minmax(0, 1fr) auto 4.2em; font-size: 5.2cqi }
   .about { display: none }

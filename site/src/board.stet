@@ -9,7 +9,7 @@ import ./pin { Pin }
 import ./schedule
 
 pub view Board() {
-  <ol class="board" aria-label="Pairs of lanes">
+  <ol class="board" class.compact={desk.opened is not none} aria-label="Pairs of lanes">
     for pair in desk.night.pairs key pair.number {
       <li><Line pair={pair}/></li>
     }
@@ -26,6 +26,8 @@ view Line(pair: Pair) {
     class.urgent={@is_urgent}
     class.held={pair.clock.is_held()}
     class.started={pair.has_started()}
+    aria-expanded={desk.opened == pair.number}
+    on.click={desk.open_pair(pair.number)}
   >
     <span class="sr-only">
       if @is_urgent { "Most urgent: lanes" } else { "Lanes" }

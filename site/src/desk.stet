@@ -1,13 +1,20 @@
 // The page's state. The journal is the only part that's saved, and the night is derived from it.
 import storage
+import widgets/toasts
 import ./house_clock { Speed }
-import ./journal { Journal }
+import ./guidance
+import ./journal { Act, Entry, Journal }
+import ./league { PairNumber }
+import ./pair { Step }
 import ./schedule
 
 const tick = 200ms
 
 live saved = storage.slot("league-night", Journal {})
 var moment = Clock.now()
+
+// The pair whose panel is open.
+pub var opened: PairNumber? = none
 
 pub live clock = @saved.value.clock
 pub live now = @clock.read(@moment)
@@ -27,4 +34,25 @@ pub fn set_speed(speed: Speed) {
   changed_at = Clock.now()
   @moment = changed_at
   @saved.change(it => it.clock.set_speed(speed, changed_at))
+}
+
+pub fn open_pair(number: PairNumber) {
+  @opened = number
+  Window.focus("panel")
+}
+
+pub fn close_pair() {
+  number = @opened else return
+  @opened = none
+  Window.focus("line-{number}")
+}
+
+pub fn take_step(number: PairNumber, step: Step) { record(number, :step(step)) }
+
+fn record(number: PairNumber, act: Act) {
+  @moment = Clock.now()
+  entry = Entry { number, at: @now, act }
+  @saved.change(it => it.record(entry)) catch refusal {
+    toasts.show(guidance.explain(refusal, @night), duration: 10s)
+  }
 }

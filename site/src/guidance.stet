@@ -1,7 +1,67 @@
 // What the page tells the secretary about where things stand.
-import ./house_clock { stopwatch }
-import ./pair { Pair }
-import ./wording { listed }
+import ./house_clock { stopwatch, time_of_day }
+import ./house_rules { grace_end, last_catch_up_frame, league_time }
+import ./league { lanes }
+import ./night { Night }
+import ./pair { Pair, Refusal }
+import ./schedule
+import ./wording { describe, listed, ordinal }
+
+// Her answer when a team asks what happens now.
+pub fn instruction(pair: Pair, now: Int) -> Text {
+  due = schedule.next_check(pair, now) else return after_first_ball(pair)
+  if pair.clock.is_held() {
+    return "This pair’s clock is held for a breakdown, and is {stopwatch(pair.clock.time_lost(now))} behind the house. The other pairs run on."
+  }
+
+  practice_ends = on_the_wall(pair, league_time, now)
+  grace_ends = on_the_wall(pair, grace_end, now)
+  match due.check {
+    :roll_call => "Call both teams. Those who signed in at the door are marked already, so tap a name only to change it."
+    :legal_lineup if not pair.can_start() =>
+      "{no_legal_lineup(pair)} They can practice, and have until {grace_ends} to make one."
+    :legal_lineup if pair.has_forfeit() => "A forfeit is recorded, so this pair can start."
+    :legal_lineup => "Both lineups are legal. Tell the captains that the handicap is {describe(pair.handicap(), pair)}."
+    :practice if pair.is_short() =>
+      "Practice runs until {practice_ends}. Anyone who’s missing then has until {grace_ends}."
+    :practice => "Practice runs until {practice_ends}, and there’s nobody to wait for."
+    :grace if pair.can_start() =>
+      "Wait until {grace_ends} for whoever’s missing, or start now with an absentee score."
+    :grace => "{no_legal_lineup(pair)} They have until {grace_ends} to make one."
+    :forfeit =>
+      "The grace period is over. {no_legal_lineup(pair)} Fill a place now, or record the forfeit."
+    :first_ball => "There’s nothing more to wait for. Call the lead-off bowlers up."
+  }
+}
+
+fn after_first_ball(pair: Pair) -> Text {
+  can_catch_up = pair.missing()
+    .any(spot => pair.place(spot).holder is :absentee and not pair.lineup(spot.side).has_forfeited)
+  if not can_catch_up { return "Game one is under way, and its lineups are final." }
+  "Game one is under way. A late bowler can still replace an absentee score through the {ordinal(last_catch_up_frame)} frame."
+}
+
+fn no_legal_lineup(pair: Pair) -> Text {
+  "The {pair.teams_where(lineup => not lineup.is_legal()).join(" and the ")} have no legal lineup."
+}
+
+// The time of day at which the pair's own clock will reach `reading`.
+pub fn on_the_wall(pair: Pair, reading: Int, now: Int) -> Text {
+  time_of_day(reading + pair.clock.time_lost(now))
+}
+
+pub fn explain(refusal: Refusal, night: Night) -> Text {
+  match refusal {
+    :out_of_turn => "That has already been done."
+    :lineups_closed => "The lineups closed at the first ball."
+    :lineup_is_legal => "A team with a legal lineup doesn’t forfeit."
+    :not_ready => "This pair needs two legal lineups, or a forfeit."
+    :substitute_is_busy(substitute) => {
+      place = night.find(substitute).map(number => "lanes {lanes(number)}") else "another pair"
+      "{substitute.full_name} is now on {place}, and can’t bowl in two places."
+    }
+  }
+}
 
 // The few words on a pair's line about what's most amiss with its lineups.
 pub fn lineup_note(pair: Pair) -> Text {

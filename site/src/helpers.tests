@@ -1,4 +1,4 @@
-import test_tabs { BrowserTab, css }
+import test_tabs { BrowserTab, css, wait }
 
 // The large type on each line of the board.
 pub fn lines(tab: BrowserTab) -> List<Text> {
@@ -14,4 +14,19 @@ pub fn urgent_lanes(tab: BrowserTab) -> List<Text> { tab.texts(css(".urgent .lan
 pub fn text(tab: BrowserTab, selector: Str) -> Text {
   [found] = tab.texts(css(selector)) else panic("there isn't just one {selector}")
   found
+}
+
+pub fn open_lanes(tab: BrowserTab, lanes: Str) { tab.click(css(".line .lanes", text: lanes)) }
+
+pub fn send_to_practice(tab: BrowserTab, lanes: Str) {
+  open_lanes(tab, lanes)
+  tab.click("Roll call done")
+  tab.click("Lineups checked")
+}
+
+// Moves the house clock on, and leaves it paused.
+pub fn pass_minutes(tab: BrowserTab, minutes: Int) {
+  tab.click("60×")
+  wait(1s * minutes)
+  tab.click("Pause")
 }

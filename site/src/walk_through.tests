@@ -1,0 +1,50 @@
+import test_tabs { css, open_tab }
+import ./helpers { lines, open_lanes, pass_minutes, send_to_practice, text, urgent_lanes }
+
+with test_tabs
+
+test "the page leads from each pair to the next" {
+  tab = open_tab("/")
+  open_lanes(tab, "1–2")
+  tab.click("Roll call done")
+  expect lines(tab)[0] == "1–2 Legal lineup 1:45 left"
+  expect text(tab, ".instruction")
+    == "Both lineups are legal. Tell the captains that the handicap is 26 pins for the Split Ends."
+  tab.click("Lineups checked")
+  expect lines(tab)[0] == "1–2 Practice 10:00 left"
+  expect urgent_lanes(tab) == ["3–4"]
+  tab.click("On to lanes 3–4")
+  expect text(tab, ".panel h2") == "Lanes 3–4"
+  tab.press("escape")
+  expect tab.count(css(".panel")) == 0 and tab.is_focused(css("#line-1"))
+}
+
+test "a short pair goes through practice and grace to the first ball" {
+  tab = open_tab("/")
+  send_to_practice(tab, "3–4")
+  expect text(tab, ".instruction")
+    == "Practice runs until 6:30. Anyone who’s missing then has until 6:35."
+  pass_minutes(tab, 12)
+  expect lines(tab)[1] == "3–4 Grace period 3:00 left"
+  expect text(tab, ".checklist [aria-current]") == "Grace period"
+  pass_minutes(tab, 3)
+  expect lines(tab)[1] == "3–4 First ball 1:00 left"
+  tab.click("Roll the first ball")
+  expect lines(tab)[1] == "3–4 Bowling 6:35 start"
+  expect tab.is_disabled("Roll the first ball") and tab.count(css(".checklist .done")) == 5
+}
+
+test "the first ball needs legal lineups, and nothing else" {
+  tab = open_tab("/")
+  open_lanes(tab, "7–8")
+  expect tab.is_disabled("Roll the first ball")
+  open_lanes(tab, "3–4")
+  expect not tab.is_disabled("Roll the first ball")
+}
+
+test "a double tap doesn't skip the lineup check" {
+  tab = open_tab("/")
+  open_lanes(tab, "1–2")
+  tab.double_click("Roll call done")
+  expect text(tab, ".checklist [aria-current]") == "Legal lineup"
+}
