@@ -10,6 +10,8 @@
   --shade: light-dark(#e6e0d2, #2f2b25);
   --muted: var(--shade);
   --accent: var(--shade);
+  --secondary: var(--shade);
+  --popover: var(--card);
   --rule: light-dark(#c4bcaa, #4a453c);
   --foreground: light-dark(#1c1915, #f3eee3);
   --muted-foreground: light-dark(#5c564b, #b3ab9b);

@@ -1,3 +1,4 @@
+import widgets/dialog
 import widgets/toasts
 import ./board { Board }
 import ./desk
@@ -15,6 +16,7 @@ view Page() {
         <PairPanel key={number} pair={desk.night.pairs[number]}/>
       }
     </main>
+    <dialog.ConfirmDialog/>
     <toasts.ToastList/>
   </div>
 }

@@ -1,7 +1,10 @@
 // What the page tells the secretary about where things stand.
 import ./house_clock { stopwatch, time_of_day }
-import ./house_rules { grace_end, last_catch_up_frame, league_time }
+import ./house_rules {
+  fewest_players, fewest_regulars, grace_end, last_catch_up_frame, league_time,
+}
 import ./league { lanes }
+import ./lineup { Lineup }
 import ./night { Night }
 import ./pair { Pair, Refusal }
 import ./schedule
@@ -61,6 +64,14 @@ pub fn explain(refusal: Refusal, night: Night) -> Text {
       "{substitute.full_name} is now on {place}, and can’t bowl in two places."
     }
   }
+}
+
+pub fn standing(lineup: Lineup) -> Text {
+  if lineup.is_legal() { return "Legal" }
+  if lineup.has_forfeited { return "Forfeit" }
+  regulars = fewest_regulars - lineup.regulars()
+  players = max(fewest_players - lineup.players(), regulars)
+  if regulars <= 0 { "Needs {players} more" } else { "Needs {players}, {regulars} from roster" }
 }
 
 // The few words on a pair's line about what's most amiss with its lineups.

@@ -30,3 +30,8 @@ pub fn pass_minutes(tab: BrowserTab, minutes: Int) {
   wait(1s * minutes)
   tab.click("Pause")
 }
+
+pub fn substitute(tab: BrowserTab, missing: Str, choice: Str) {
+  tab.click("Sub for {missing}")
+  tab.click(choice)
+}

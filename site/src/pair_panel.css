@@ -13,6 +13,22 @@
 header { display: flex; flex-wrap: wrap; align-items: center; gap: 0.5rem }
 h2 { margin: 0 auto 0 0; font-size: 1.625rem; font-weight: 700 }
 
+.lineups { display: grid; grid-template-columns: repeat(auto-fit, minmax(15rem, 1fr)); gap: 0.5rem 1.25rem }
+
+.handicap {
+  display: flex;
+  flex-wrap: wrap;
+  align-items: baseline;
+  justify-content: space-between;
+  column-gap: 1rem;
+  margin: -0.625rem 0 0;
+  padding-top: 0.375rem;
+  border-top: 2px solid;
+  font-size: 1.25rem;
+}
+
+.handicap small { color: var(--muted-foreground); font-size: 0.875rem }
+
 @media (width < 40rem) {
   .panel { padding-inline: 0.75rem }
 }

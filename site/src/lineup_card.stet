@@ -1,0 +1,125 @@
+// One team's places, where the roll is called and substitutes are sent in.
+import widgets/dialog
+import widgets/menus
+import ./desk
+import ./guidance
+import ./handicap { Side }
+import ./house_rules { grace_end }
+import ./league { Substitute, lanes }
+import ./lineup { Holder, Place }
+import ./pair { Pair, Spot }
+import ./pin { Pin }
+
+pub view LineupCard(pair: Pair, side: Side) {
+  lineup = pair.lineup(side)
+
+  <section class="lineup {side.name}" aria-label={lineup.team}>
+    <header>
+      <h3>{lineup.team}</h3>
+      <span class="standing" class.amiss={not lineup.is_legal()}>{guidance.standing(lineup)}</span>
+    </header>
+    <ol>
+      for position, place in lineup.places key position {
+        <PlaceRow pair={pair} spot={Spot { side, position }} place={place}/>
+      }
+    </ol>
+    <footer>
+      if not lineup.is_legal() and not lineup.has_forfeited {
+        <ForfeitButton pair={pair} side={side}/>
+      }
+      <span class="total">"Total " <b>"{lineup.total()}"</b></span>
+    </footer>
+  </section>
+}
+
+view PlaceRow(pair: Pair, spot: Spot, place: Place) {
+  <li>
+    if pair.has_started() {
+      <div class="who"><Who place={place}/></div>
+    } else {
+      <RollCallButton pair={pair} spot={spot} place={place}/>
+      if place.is_missing() {
+        <SubstituteMenu pair={pair} spot={spot} place={place}/>
+      }
+    }
+    <span class="counts-for">"{place.pins()}"</span>
+  </li>
+}
+
+// The second half of a double tap is ignored, since it would reverse the first.
+view RollCallButton(pair: Pair, spot: Spot, place: Place) {
+  (word, holder) = if place.is_missing() {
+    ("here", Holder.bowler)
+  } else {
+    ("absent", Holder.absentee)
+  }
+
+  <button
+    class="plain who"
+    aria-label="Mark {place.regular.name} {word}"
+    on.click={if event.click_count != 2 { desk.take_step(pair.number, :fill(spot, holder)) }}
+  >
+    <Who place={place}/>
+  </button>
+}
+
+view Who(place: Place) {
+  <Pin holder={place.holder}/>
+  <span class="holder">
+    match place.holder {
+      :bowler => <b>{place.regular.name}</b>
+      :substitute(substitute) => {
+        <b>"{substitute.full_name} "</b>
+        <small>"for {place.regular.name}"</small>
+      }
+      :absentee => {
+        <span>"{place.regular.name} "</span>
+        <small>"absentee score"</small>
+      }
+    }
+  </span>
+}
+
+view SubstituteMenu(pair: Pair, spot: Spot, place: Place) {
+  <menus.Menu class="small" aria-label="Sub for {place.regular.name}">
+    view label() { "Sub" }
+    for substitute in Substitute.all {
+      busy_on = desk.night.find(substitute)
+      <menus.MenuItem
+        disabled={busy_on is not none}
+        on.click={desk.take_step(pair.number, :fill(spot, :substitute(substitute)))}
+      >
+        "{substitute.full_name}, {substitute.average}"
+        if busy_on is some(number) { " (on lanes {lanes(number)})" }
+      </menus.MenuItem>
+    }
+    if place.holder is :substitute(_) {
+      <menus.MenuItem on.click={desk.take_step(pair.number, :fill(spot, :absentee))}>
+        "No substitute"
+      </menus.MenuItem>
+    }
+  </menus.Menu>
+}
+
+view ForfeitButton(pair: Pair, side: Side) {
+  action record_forfeit() {
+    skip if running
+
+    if pair.clock.read(desk.now) < grace_end {
+      question = "Do the {pair.lineup(side).team} concede?"
+      detail = "They still have until {guidance.on_the_wall(pair, grace_end, desk.now)} to make a legal lineup."
+      if not await dialog.confirm(
+        question,
+        detail: detail,
+        accept: "They concede",
+        decline: "Keep waiting",
+      ) {
+        return
+      }
+    }
+
+    desk.take_step(pair.number, :forfeit(side))
+  }
+
+  <button class="small" on.click={record_forfeit()}>"Record a forfeit"</button>
+}
