@@ -25,3 +25,12 @@
 
 body { font-variant-numeric: tabular-nums }
 button { touch-action: manipulation }
+
+.eyebrow {
+  margin: 0;
+  color: var(--muted-foreground);
+  font-size: 0.75rem;
+  font-weight: 700;
+  letter-spacing: 0.08em;
+  text-transform: uppercase;
+}

@@ -49,6 +49,8 @@ pub fn close_pair() {
 
 pub fn take_step(number: PairNumber, step: Step) { record(number, :step(step)) }
 
+pub fn undo(number: PairNumber) { record(number, :undo) }
+
 fn record(number: PairNumber, act: Act) {
   @moment = Clock.now()
   entry = Entry { number, at: @now, act }

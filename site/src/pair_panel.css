@@ -13,6 +13,11 @@
 header { display: flex; flex-wrap: wrap; align-items: center; gap: 0.5rem }
 h2 { margin: 0 auto 0 0; font-size: 1.625rem; font-weight: 700 }
 
+.tools { display: flex; gap: 0.5rem }
+
+/* Its label changes at every step, and mustn't push its neighbor about. */
+.undo { min-width: 12rem }
+
 .lineups { display: grid; grid-template-columns: repeat(auto-fit, minmax(15rem, 1fr)); gap: 0.5rem 1.25rem }
 
 .handicap {
@@ -31,4 +36,6 @@ h2 { margin: 0 auto 0 0; font-size: 1.625rem; font-weight: 700 }
 
 @media (width < 40rem) {
   .panel { padding-inline: 0.75rem }
+  .tools { order: 1; width: 100% }
+  .tools button { flex: 1; min-width: 0; padding-inline: 0.25rem; font-size: 0.875rem }
 }

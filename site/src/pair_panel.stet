@@ -2,9 +2,10 @@
 import icons { Icon }
 import ./desk
 import ./house_rules { handicap_percent }
-import ./league { lanes }
+import ./league { PairNumber, lanes }
 import ./lineup_card { LineupCard }
-import ./pair { Pair }
+import ./pair { Pair, Step }
+import ./read_aloud { Transcript }
 import ./walk_through { WalkThrough }
 import ./wording
 
@@ -12,6 +13,7 @@ pub view PairPanel(pair: Pair) {
   <section id="panel" class="panel" aria-label="Lanes {lanes(pair.number)}" tabindex="-1">
     <header>
       <h2>"Lanes {lanes(pair.number)}"</h2>
+      <div class="tools"><BreakdownButton pair={pair}/><UndoButton number={pair.number}/></div>
       <button class="ghost icon close" aria-label="Back to the board" on.click={desk.close_pair()}>
         <Icon name={icons.x}/>
       </button>
@@ -22,6 +24,7 @@ pub view PairPanel(pair: Pair) {
       <LineupCard pair={pair} side={:right}/>
     </div>
     <HandicapLine pair={pair}/>
+    <Transcript history={desk.night.histories[pair.number]}/>
   </section>
 }
 
@@ -32,4 +35,38 @@ view HandicapLine(pair: Pair) {
       "{handicap_percent}% of the {(pair.left.total() - pair.right.total()).abs()} between them"
     </small>
   </p>
+}
+
+view BreakdownButton(pair: Pair) {
+  if pair.clock.is_held() {
+    <button class="primary" on.click={desk.take_step(pair.number, :resume)}>
+      <Icon name={icons.play}/>"Lanes fixed"
+    </button>
+  } else if not pair.has_started() {
+    <button on.click={desk.take_step(pair.number, :hold)}>
+      <Icon name={icons.wrench}/>"Lane breakdown"
+    </button>
+  }
+}
+
+view UndoButton(number: PairNumber) {
+  latest = desk.night.histories[number].last()?.step
+
+  <button class="undo" disabled={latest is none} on.click={desk.undo(number)}>
+    <Icon name={icons.undo_2}/>
+    if latest is some(step) { "Undo {step_name(step)}" } else { "Undo" }
+  </button>
+}
+
+table step_name(step: Step) -> Str {
+  :fill(_, :bowler)        => "arrival"
+  :fill(_, :substitute(_)) => "substitute"
+  :fill(_, :absentee)      => "absence"
+  :finish_roll_call        => "roll call"
+  :begin_practice          => "lineup check"
+  :forfeit(_)              => "forfeit"
+  :hold                    => "breakdown"
+  :resume                  => "repair"
+  :start                   => "first ball"
+  :arrive_late(_, _)       => "late arrival"
 }
