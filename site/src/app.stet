@@ -2,6 +2,7 @@ import widgets/dialog
 import widgets/toasts
 import ./board { Board }
 import ./desk
+import ./late_arrival { ArrivalDialog, StillToCome }
 import ./masthead { Masthead }
 import ./pair_panel { PairPanel }
 
@@ -11,11 +12,15 @@ view Page() {
     <main class.has-panel={desk.opened is not none}>
       <div class="house">
         <Board/>
+        <StillToCome/>
       </div>
       if desk.opened is some(number) {
         <PairPanel key={number} pair={desk.night.pairs[number]}/>
       }
     </main>
+    if desk.latecomer is some((number, spot)) {
+      <ArrivalDialog pair={desk.night.pairs[number]} spot={spot}/>
+    }
     <dialog.ConfirmDialog/>
     <toasts.ToastList/>
   </div>

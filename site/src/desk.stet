@@ -5,7 +5,7 @@ import ./house_clock { Speed }
 import ./guidance
 import ./journal { Act, Entry, Journal }
 import ./league { PairNumber }
-import ./pair { Step }
+import ./pair { Spot, Step }
 import ./schedule
 
 const tick = 200ms
@@ -15,6 +15,9 @@ var moment = Clock.now()
 
 // The pair whose panel is open.
 pub var opened: PairNumber? = none
+
+// The bowler who has just come in, while she settles what happens.
+pub var latecomer: (PairNumber, Spot)? = none
 
 pub live clock = @saved.value.clock
 pub live now = @clock.read(@moment)
@@ -46,6 +49,10 @@ pub fn close_pair() {
   @opened = none
   Window.focus("line-{number}")
 }
+
+pub fn greet(number: PairNumber, spot: Spot) { @latecomer = (number, spot) }
+
+pub fn finish_greeting() { @latecomer = none }
 
 pub fn take_step(number: PairNumber, step: Step) { record(number, :step(step)) }
 

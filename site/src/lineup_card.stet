@@ -34,7 +34,15 @@ pub view LineupCard(pair: Pair, side: Side) {
 
 view PlaceRow(pair: Pair, spot: Spot, place: Place) {
   <li>
-    if pair.has_started() {
+    if pair.has_started() and place.is_missing() {
+      <button
+        class="plain who"
+        aria-label="Mark {place.regular.name} here"
+        on.click={desk.greet(pair.number, spot)}
+      >
+        <Who place={place}/>
+      </button>
+    } else if pair.has_started() {
       <div class="who"><Who place={place}/></div>
     } else {
       <RollCallButton pair={pair} spot={spot} place={place}/>
@@ -70,11 +78,15 @@ view Who(place: Place) {
       :bowler => <b>{place.regular.name}</b>
       :substitute(substitute) => {
         <b>"{substitute.full_name} "</b>
-        <small>"for {place.regular.name}"</small>
+        <small>
+          "for {place.regular.name}" if place.is_sitting_out { ", who bowls game two" }
+        </small>
       }
       :absentee => {
         <span>"{place.regular.name} "</span>
-        <small>"absentee score"</small>
+        <small>
+          "absentee score" if place.is_sitting_out { ", then bowls game two" }
+        </small>
       }
     }
   </span>

@@ -1,0 +1,138 @@
+// Someone rushes in: she taps the name, then the frame reached, and gets a sentence to read aloud.
+import widgets/dialog
+import ./desk
+import ./league { lanes }
+import ./lineup { Frame }
+import ./pair { Pair, Spot, Step }
+import ./pin { Pin }
+import ./read_aloud { ReadAloud }
+
+pub view StillToCome() {
+  <section class="still-to-come" class.compact={desk.opened is not none}>
+    <h2 class="eyebrow">"Someone just came in? Tap the name"</h2>
+    if desk.night.pairs.all(pair => pair.missing().is_empty()) { <p>"Everyone is here."</p> }
+    <ul>
+      for pair in desk.night.pairs key pair.number {
+        for spot in pair.missing() key pair.place(spot).regular.name {
+          <li><Name pair={pair} spot={spot}/></li>
+        }
+      }
+    </ul>
+  </section>
+}
+
+view Name(pair: Pair, spot: Spot) {
+  place = pair.place(spot)
+
+  <button
+    class="plain latecomer"
+    aria-label="{place.regular.name} came in"
+    on.click={desk.greet(pair.number, spot)}
+  >
+    <Pin holder={place.holder}/>
+    <span>
+      <b>{place.regular.name}</b>
+      <small>"{pair.lineup(spot.side).team}, {lanes(pair.number)}"</small>
+    </span>
+  </button>
+}
+
+pub view ArrivalDialog(pair: Pair, spot: Spot) {
+  // Teams don't always wait for the secretary, so a frame may be her first news that they've begun.
+  var has_recorded_start = false
+
+  live latest = desk.night.histories[pair.number].last()
+  live ruling = if @latest is some(change) and is_arrival(change.step, spot) {
+    @latest
+  } else {
+    none
+  }
+
+  fn take_back() {
+    if @ruling is none { return }
+    desk.undo(pair.number)
+    if @has_recorded_start and @latest?.step == :start { desk.undo(pair.number) }
+    @has_recorded_start = false
+  }
+
+  // A second choice corrects the first.
+  fn choose(arrival: Step) {
+    take_back()
+    if arrival is :arrive_late(_, _) and not desk.night.pairs[pair.number].has_started() {
+      desk.take_step(pair.number, :start)
+      @has_recorded_start = true
+    }
+
+    desk.take_step(pair.number, arrival)
+  }
+
+  name = pair.place(spot).regular.name
+
+  <dialog.Dialog class="arrival" aria-label="Arrival of {name}" on.close={desk.finish_greeting()}>
+    <hgroup>
+      <h2>{name}</h2>
+      <p>"{pair.lineup(spot.side).team}. Which frame have lanes {lanes(pair.number)} reached?"</p>
+    </hgroup>
+    <Frames
+      pair={@ruling?.before else pair}
+      spot={spot}
+      chosen={@ruling?.step}
+      may_be_early={@has_recorded_start or not pair.has_started()}
+      on.choose={choose(value)}
+    />
+    <ReadAloud change={@ruling}/>
+    <footer>
+      if @ruling is none {
+        <button on.click={desk.finish_greeting()}>"Cancel"</button>
+      } else {
+        <button
+          on.click={
+            take_back()
+            desk.finish_greeting()
+          }
+        >
+          "Wrong person"
+        </button>
+        <button class="primary" on.click={desk.finish_greeting()}>"Done"</button>
+      }
+    </footer>
+  </dialog.Dialog>
+}
+
+// `pair` is as it stood before this arrival.
+view Frames(pair: Pair, spot: Spot, chosen: Step?, may_be_early: Bool, on.choose: Step) {
+  may_be_bowling = pair.has_started() or pair.can_start()
+
+  <div class="frames" role="group" aria-label="Frame reached">
+    if may_be_early {
+      <button
+        class="early"
+        aria-pressed={chosen == :fill(spot, :bowler)}
+        on.click={on.choose(:fill(spot, :bowler))}
+      >
+        "They haven’t started"
+      </button>
+    }
+    for frame in 1..=10 {
+      arrival = Step.arrive_late(spot, Frame(frame))
+      <button
+        class="frame"
+        aria-label="Frame {frame}"
+        aria-pressed={chosen == arrival}
+        disabled={not may_be_bowling}
+        on.click={on.choose(arrival)}
+      >
+        "{frame}"
+      </button>
+    }
+  </div>
+  if not may_be_bowling {
+    <p class="hint">"They can’t have started without two legal lineups or a forfeit."</p>
+  } else if may_be_early {
+    <p class="hint">"Choosing a frame also records this pair’s first ball."</p>
+  }
+}
+
+fn is_arrival(step: Step, spot: Spot) -> Bool {
+  step is :fill(filled, :bowler) | :arrive_late(filled, _) and filled == spot
+}

@@ -1,0 +1,79 @@
+import test_tabs { BrowserTab, css, open_tab }
+import ./helpers { lines, open_lanes, text }
+
+with test_tabs
+
+fn bowling_on(lanes: Str) -> BrowserTab {
+  tab = open_tab("/")
+  open_lanes(tab, lanes)
+  tab.click("Roll the first ball")
+  tab
+}
+
+test "a name and a frame give the sentence, and change the handicap" {
+  tab = bowling_on("3–4")
+  tab.click("Dot Kowalski came in")
+  expect not tab.is_visible("They haven’t started")
+  tab.click("Frame 3")
+  expect text(tab, "dialog blockquote")
+    == "Dot Kowalski arrived in the third frame and catches up, so the handicap changes from "
+      + "3 pins for the Gutter Queens to 4 pins for the Pin Pushers."
+  tab.click("Done")
+  expect text(tab, ".handicap b") == "4 pins for the Pin Pushers"
+  expect tab.texts(css(".latecomer b")) == ["Ray Ortiz", "Lena Ortiz", "Walt Nakamura"]
+}
+
+test "a wrong frame is corrected by tapping the right one" {
+  tab = bowling_on("11–12")
+  tab.click("Mark Walt Nakamura here")
+  tab.click("Frame 3")
+  tab.double_click("Frame 4")
+  expect text(tab, "dialog blockquote")
+    == "Walt Nakamura arrived in the fourth frame, too late to catch up, and takes an absentee "
+      + "score of 172, so the handicap stays at 93 pins for the Slow Hooks, and in game two "
+      + "becomes 85 pins for the Slow Hooks."
+  tab.press("escape")
+  expect tab.texts(css(".right .holder"))[3] == "Walt Nakamura absentee score, then bowls game two"
+  tab.click("Undo late arrival")
+  expect tab.is_visible("Undo first ball") and tab.is_visible("Walt Nakamura came in")
+}
+
+test "a frame records a first ball that she missed, and a correction takes that back" {
+  tab = open_tab("/")
+  tab.click("Dot Kowalski came in")
+  tab.click("Frame 5")
+  expect lines(tab)[1] == "3–4 Bowling 6:20 start"
+  tab.click("They haven’t started")
+  expect text(tab, "dialog blockquote").starts_with("Dot Kowalski is here before the first ball")
+  expect lines(tab)[1] == "3–4 Roll call 2:00 left"
+}
+
+test "tapping the wrong name leaves no trace" {
+  tab = open_tab("/")
+  before = tab.screen()
+  tab.click("Walt Nakamura came in")
+  tab.click("Cancel")
+  tab.click("Walt Nakamura came in")
+  tab.click(each("They haven’t started", "Frame 1", "Frame 10"))
+  tab.click("Wrong person")
+  expect tab.screen() == before
+}
+
+test "taking back the wrong name keeps a first ball that was recorded earlier" {
+  tab = bowling_on("3–4")
+  tab.click("Dot Kowalski came in")
+  tab.click("Frame 1")
+  tab.click("Wrong person")
+  expect tab.is_visible("Undo first ball")
+}
+
+test "a frame can't start a pair that has no legal lineup" {
+  tab = open_tab("/")
+  tab.click("Ray Ortiz came in")
+  expect tab.is_disabled("Frame 1")
+  tab.click("They haven’t started")
+  expect text(tab, "dialog blockquote").ends_with("The Turkey Hunters now have a legal lineup.")
+
+  // The pair couldn't have begun without Ray, though it can now.
+  expect tab.is_disabled("Frame 1")
+}
