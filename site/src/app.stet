@@ -5,10 +5,12 @@ import ./desk
 import ./late_arrival { ArrivalDialog, StillToCome }
 import ./masthead { Masthead }
 import ./pair_panel { PairPanel }
+import ./prompter { Prompter }
 
 view Page() {
   <div class="page" on.keydown.escape={desk.close_pair()}>
     <Masthead/>
+    <Prompter/>
     <main class.has-panel={desk.opened is not none}>
       <div class="house">
         <Board/>

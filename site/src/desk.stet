@@ -20,6 +20,11 @@ pub var opened: PairNumber? = none
 pub var latecomer: (PairNumber, Spot)? = none
 
 pub live clock = @saved.value.clock
+pub live is_rehearsal = @saved.value.is_rehearsal
+
+pub live is_untouched =
+  not @clock.has_begun() and @night.histories.all(history => history.is_empty())
+
 pub live now = @clock.read(@moment)
 pub live night = journal.replay(@saved.value.entries)
 pub live most_urgent = schedule.most_urgent(@night.pairs, @now)
@@ -37,6 +42,21 @@ pub fn set_speed(speed: Speed) {
   changed_at = Clock.now()
   @moment = changed_at
   @saved.change(it => it.clock.set_speed(speed, changed_at))
+}
+
+pub fn begin(speed: Speed) {
+  set_speed(speed)
+  if @most_urgent is some(number) { open_pair(number) }
+}
+
+pub fn rehearse() {
+  @saved.change(it => it.is_rehearsal = true)
+  begin(:fast)
+}
+
+pub fn clear() {
+  @saved.set(Journal {})
+  @opened = none
 }
 
 pub fn open_pair(number: PairNumber) {

@@ -10,6 +10,26 @@ import ./pair { Pair, Refusal }
 import ./schedule
 import ./wording { describe, listed, ordinal }
 
+pub fn overview(night: Night) -> Text {
+  started = night.pairs.count(pair => pair.has_started())
+  if started == night.pairs.size {
+    missing = night.pairs.sum(pair => pair.missing().size)
+    if missing == 0 { return "Every pair is bowling, and everyone is here." }
+    return "Every pair is bowling. Watch the door for {missing.with_noun("bowler", "bowlers")}."
+  }
+
+  waiting = night.pairs.filter(pair => not pair.has_started())
+  short = waiting.sum(pair => pair.teams_where(lineup => lineup.is_short()).size)
+  shortage = if short == 0 {
+    "No team is waiting for a bowler."
+  } else {
+    "{short.with_noun("team is", "teams are")} short."
+  }
+
+  if started == 0 { return "{shortage} Tap a pair to see what happens now." }
+  "{started} of {night.pairs.size} pairs {if started == 1 { "has" } else { "have" }} started. {shortage}"
+}
+
 // Her answer when a team asks what happens now.
 pub fn instruction(pair: Pair, now: Int) -> Text {
   due = schedule.next_check(pair, now) else return after_first_ball(pair)

@@ -14,7 +14,12 @@ pub Act is Json
 pub data Entry { number: PairNumber, at: Seconds, act: Act }
 pub Entry is Json
 
-pub data Journal { clock: HouseClock = HouseClock(), entries: List<Entry> = [] }
+pub data Journal {
+  clock: HouseClock = HouseClock(),
+  entries: List<Entry> = [],
+  is_rehearsal: Bool = false,
+}
+
 pub Journal is Json
 
 pub fn Journal.record(edit self, entry: Entry) {

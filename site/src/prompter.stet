@@ -1,0 +1,34 @@
+// One line above the board, which says how the night stands or gives the rehearsal's next cue.
+import widgets/dialog
+import ./desk
+import ./guidance
+import ./rehearsal
+
+pub view Prompter() {
+  live cue = if desk.is_rehearsal { rehearsal.cue(desk.night, desk.now) } else { none }
+
+  <div class="prompter">
+    <p class="prompt" class.cue={@cue is not none} role="status">
+      if desk.is_rehearsal { <span class="eyebrow">"Rehearsal "</span> }
+      <span class="words">{@cue else guidance.overview(desk.night)}</span>
+    </p>
+    <div class="buttons">
+      if not desk.clock.has_begun() {
+        <button class="primary" on.click={desk.begin(:real)}>"Start the clock"</button>
+        <button on.click={desk.rehearse()}>"Rehearse at 10×"</button>
+      }
+      if not desk.is_untouched {
+        <button class="ghost" on.click={offer_new_night()}>"New night"</button>
+      }
+    </div>
+  </div>
+}
+
+action offer_new_night() {
+  skip if running
+
+  detail = "This clears every pair, and puts the clock back to ten minutes before league time."
+  if await dialog.confirm("Start a new night?", detail: detail, accept: "Clear this night") {
+    desk.clear()
+  }
+}
