@@ -34,3 +34,12 @@ button { touch-action: manipulation }
   letter-spacing: 0.08em;
   text-transform: uppercase;
 }
+
+/* A dialog that's read like a page, and may be printed. */
+dialog.paper { width: min(70rem, 100% - 1rem); max-width: none }
+dialog.paper > header { display: flex; align-items: center; gap: 0.5rem }
+dialog.paper h2 { flex: 1; margin: 0; font-size: clamp(1.125rem, 3vw, 1.625rem); font-weight: 700 }
+
+@media print {
+  dialog.paper button { display: none }
+}

@@ -3,8 +3,11 @@ import widgets/dialog
 import ./desk
 import ./guidance
 import ./rehearsal
+import ./start_sheet { StartSheet }
 
 pub view Prompter() {
+  var shows_sheet = false
+
   live cue = if desk.is_rehearsal { rehearsal.cue(desk.night, desk.now) } else { none }
 
   <div class="prompter">
@@ -17,11 +20,13 @@ pub view Prompter() {
         <button class="primary" on.click={desk.begin(:real)}>"Start the clock"</button>
         <button on.click={desk.rehearse()}>"Rehearse at 10×"</button>
       }
+      <button class="ghost" on.click={@shows_sheet = true}>"Start sheet"</button>
       if not desk.is_untouched {
         <button class="ghost" on.click={offer_new_night()}>"New night"</button>
       }
     </div>
   </div>
+  if @shows_sheet { <StartSheet on.close={@shows_sheet = false}/> }
 }
 
 action offer_new_night() {
