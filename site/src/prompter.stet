@@ -3,9 +3,11 @@ import widgets/dialog
 import ./desk
 import ./guidance
 import ./rehearsal
+import ./rule_book { RuleBook }
 import ./start_sheet { StartSheet }
 
 pub view Prompter() {
+  var shows_rules = false
   var shows_sheet = false
 
   live cue = if desk.is_rehearsal { rehearsal.cue(desk.night, desk.now) } else { none }
@@ -20,12 +22,14 @@ pub view Prompter() {
         <button class="primary" on.click={desk.begin(:real)}>"Start the clock"</button>
         <button on.click={desk.rehearse()}>"Rehearse at 10×"</button>
       }
+      <button class="ghost" on.click={@shows_rules = true}>"House rules"</button>
       <button class="ghost" on.click={@shows_sheet = true}>"Start sheet"</button>
       if not desk.is_untouched {
         <button class="ghost" on.click={offer_new_night()}>"New night"</button>
       }
     </div>
   </div>
+  if @shows_rules { <RuleBook on.close={@shows_rules = false}/> }
   if @shows_sheet { <StartSheet on.close={@shows_sheet = false}/> }
 }
 

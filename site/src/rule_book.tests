@@ -1,0 +1,21 @@
+import test_tabs { css, open_tab }
+
+test "the rule book gives the figures that the page goes by" with test_tabs {
+  tab = open_tab("/")
+  tab.click("House rules")
+  rules = tab.texts(css("dd")).join(" ")
+  for phrase in [
+    "At least 3 people must bowl, and 2 of them",
+    "less 10 pins",
+    "80% of the difference",
+    "ends at 6:30",
+    "until 6:35",
+    "through the third frame",
+    "and June Abara (119)",
+  ] {
+    expect rules.contains(phrase)
+  }
+
+  tab.click("Close")
+  expect tab.count(css("dialog")) == 0
+}
