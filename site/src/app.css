@@ -2,7 +2,9 @@
 
 main { display: grid; grid-template-columns: minmax(0, 1fr); align-items: start; gap: 1.25rem }
 
+/* The clocks stay in sight while a panel is scrolled. */
+.has-panel .house { position: sticky; z-index: 1; top: 0 }
+
 @media (width >= 62rem) {
   .has-panel { grid-template-columns: minmax(0, 2fr) minmax(0, 3fr) }
-  .has-panel .house { position: sticky; top: 0 }
 }

@@ -1,5 +1,5 @@
 import test_tabs { css, open_tab, wait }
-import ./helpers { lines, text, urgent_lanes }
+import ./helpers { lines, open_lanes, pass_minutes, send_to_practice, text, urgent_lanes }
 
 with test_tabs
 
@@ -41,4 +41,27 @@ test "the clock keeps running while the page is closed" {
   later = open_tab("/")
   expect text(later, ".wall-clock strong") == "6:31:00"
   expect text(later, ".wall-clock span") == "League time was 6:30"
+}
+
+test "the longest line fits a phone, a tablet and a laptop" {
+  set_time_limit(120s)
+  tab = open_tab("/")
+  tab.resize(each(360, 768, 1024, 1280), 800)
+  send_to_practice(tab, "7–8")
+  pass_minutes(tab, 80)
+  expect text(tab, "#line-3 .time") == "1:04:00 over"
+  for _ in ["with its panel", "without"] {
+    expect not tab.overflows_horizontally(css("html"))
+    expect not tab.overflows_horizontally(css("#line-3 .check"))
+    tab.press("escape")
+  }
+}
+
+test "on a phone, a panel takes the place of the other pairs' lines" {
+  tab = open_tab("/")
+  tab.resize(390, 800)
+  open_lanes(tab, "5–6")
+  expect lines(tab) == ["5–6 Roll call 3:00 left"]
+  tab.click("Back to the board")
+  expect lines(tab).size == 6
 }

@@ -16,7 +16,7 @@ li { margin: 0 }
   align-items: center;
   gap: 0.3em;
   width: 100%;
-  min-height: 5rem;
+  min-height: clamp(4rem, 10vh, 7rem);
   padding: 0 0.35em;
   border-bottom: 1px solid var(--rule);
   border-radius: 0;
@@ -80,7 +80,7 @@ li { margin: 0 }
 
 /* Beside a panel, the lines keep just their large type, and an arrowhead marks the open one. */
 @media (width >= 62rem) {
-  .compact .line { grid-template-columns: 2.9em minmax(0, 1fr) auto; font-size: 6.8cqi }
+  .compact .line { grid-template-columns: 2.9em minmax(0, 1fr) auto; font-size: 6.5cqi }
   .compact .about, .compact .pins { display: none }
 
   .line[aria-expanded="true"]::after {
@@ -93,12 +93,17 @@ li { margin: 0 }
   }
 }
 
+/* With no room for both, the panel takes the place of the other pairs' lines. */
+@media (width < 62rem) {
+  .compact .line[aria-expanded="false"] { display: none }
+}
+
 @media (width < 58rem) {
-  .line { grid-template-columns: 3em minmax(0, 1fr) auto 4.2em; font-size: 5.2cqi }
+  .line { grid-template-columns: 3em minmax(0, 1fr) auto 4.5em; font-size: 5cqi }
   .about { display: none }
 }
 
 @media (width < 34rem) {
-  .line { grid-template-columns: 2.8em minmax(0, 1fr) auto; min-height: 4rem; font-size: 6.8cqi }
+  .line { grid-template-columns: 2.8em minmax(0, 1fr) auto; min-height: 4rem; font-size: 6.4cqi }
   .pins { display: none }
 }

@@ -61,7 +61,7 @@ pub fn clear() {
 
 pub fn open_pair(number: PairNumber) {
   @opened = number
-  Window.focus("panel")
+  Window.focus("panel-title")
 }
 
 pub fn close_pair() {

@@ -81,6 +81,10 @@ li { margin: 0 }
   border-width: 0 0 1px 1px;
 }
 
+@media (width < 62rem) {
+  .still-to-come.compact { display: none }
+}
+
 @media (width < 40rem) {
   .still-to-come .latecomer { font-size: 1.875rem }
   .frames { grid-template-columns: repeat(5, minmax(0, 1fr)) }

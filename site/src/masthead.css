@@ -19,5 +19,7 @@ hgroup p, .wall-clock span { margin: 0; color: var(--muted-foreground); font-siz
 @media (width < 40rem) {
   header { gap: 0.625rem 0.25rem }
   h1 { font-size: 1.125rem }
+  .segmented { width: 100% }
+  .segmented button { flex: auto }
   hgroup p, .wall-clock span { font-size: 0.75rem }
 }

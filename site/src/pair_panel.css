@@ -11,7 +11,7 @@
 }
 
 header { display: flex; flex-wrap: wrap; align-items: center; gap: 0.5rem }
-h2 { margin: 0 auto 0 0; font-size: 1.625rem; font-weight: 700 }
+h2 { margin: 0 auto 0 0; font-size: 1.625rem; font-weight: 700; outline: none; scroll-margin-top: 7rem }
 
 .tools { display: flex; gap: 0.5rem }
 

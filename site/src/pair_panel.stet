@@ -10,9 +10,9 @@ import ./walk_through { WalkThrough }
 import ./wording
 
 pub view PairPanel(pair: Pair) {
-  <section id="panel" class="panel" aria-label="Lanes {lanes(pair.number)}" tabindex="-1">
+  <section class="panel" aria-label="Lanes {lanes(pair.number)}" tabindex="-1">
     <header>
-      <h2>"Lanes {lanes(pair.number)}"</h2>
+      <h2 id="panel-title" tabindex="-1">"Lanes {lanes(pair.number)}"</h2>
       <div class="tools"><BreakdownButton pair={pair}/><UndoButton number={pair.number}/></div>
       <button class="ghost icon close" aria-label="Back to the board" on.click={desk.close_pair()}>
         <Icon name={icons.x}/>

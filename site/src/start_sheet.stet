@@ -16,9 +16,9 @@ pub view StartSheet(on.close) {
   live rows = desk.night.pairs.map(pair => row(pair, desk.now))
   live columns = [
     data_table.column("lanes", "Lanes", sortable: false),
-    data_table.column("teams", "Teams and totals", sortable: false, cell_class: "wrap"),
+    data_table.column("teams", "Teams and totals", sortable: false, width: 330, cell_class: "wrap"),
     data_table.column("first_ball", "First ball", sortable: false),
-    data_table.column("handicap", "Handicap, game one", sortable: false),
+    data_table.column("handicap", "Handicap", sortable: false),
     data_table.column("notes", "Notes", sortable: false, cell_class: "wrap"),
   ]
   live table = data_table.table(@rows, it => it.lanes, @columns)
