@@ -7,7 +7,7 @@ import ./league { lanes }
 import ./lineup { Lineup }
 import ./night { Night }
 import ./pair { Pair, Refusal }
-import ./schedule
+import ./schedule { is_grace_over }
 import ./wording { describe, listed, ordinal }
 
 pub fn overview(night: Night) -> Text {
@@ -41,6 +41,7 @@ pub fn instruction(pair: Pair, now: Int) -> Text {
   grace_ends = on_the_wall(pair, grace_end, now)
   match due.check {
     :roll_call => "Call both teams. Those who signed in at the door are marked already, so tap a name only to change it."
+    :legal_lineup if not pair.can_start() and is_grace_over(pair, now) => out_of_time(pair)
     :legal_lineup if not pair.can_start() =>
       "{no_legal_lineup(pair)} They can practice, and have until {grace_ends} to make one."
     :legal_lineup if pair.has_forfeit() => "A forfeit is recorded, so this pair can start."
@@ -51,8 +52,7 @@ pub fn instruction(pair: Pair, now: Int) -> Text {
     :grace if pair.can_start() =>
       "Wait until {grace_ends} for whoever’s missing, or start now with an absentee score."
     :grace => "{no_legal_lineup(pair)} They have until {grace_ends} to make one."
-    :forfeit =>
-      "The grace period is over. {no_legal_lineup(pair)} Fill a place now, or record the forfeit."
+    :forfeit => out_of_time(pair)
     :first_ball => "There’s nothing more to wait for. Call the lead-off bowlers up."
   }
 }
@@ -62,6 +62,10 @@ fn after_first_ball(pair: Pair) -> Text {
     .any(spot => pair.place(spot).holder is :absentee and not pair.lineup(spot.side).has_forfeited)
   if not can_catch_up { return "Game one is under way, and its lineups are final." }
   "Game one is under way. A late bowler can still replace an absentee score through the {ordinal(last_catch_up_frame)} frame."
+}
+
+fn out_of_time(pair: Pair) -> Text {
+  "The grace period is over. {no_legal_lineup(pair)} Fill a place now, or record the forfeit."
 }
 
 fn no_legal_lineup(pair: Pair) -> Text {

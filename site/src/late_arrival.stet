@@ -58,7 +58,11 @@ pub view ArrivalDialog(pair: Pair, spot: Spot) {
   // A second choice corrects the first.
   fn choose(arrival: Step) {
     take_back()
-    if arrival is :arrive_late(_, _) and not desk.night.pairs[pair.number].has_started() {
+    current = desk.night.pairs[pair.number]
+    needs_start = arrival is :arrive_late(_, _) and not current.has_started()
+
+    // Another tab may have marked this bowler here, and then the arrival will be refused.
+    if needs_start and current.place(spot).is_missing() {
       desk.take_step(pair.number, :start)
       @has_recorded_start = true
     }

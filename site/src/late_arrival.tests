@@ -77,3 +77,14 @@ test "a frame can't start a pair that has no legal lineup" {
   // The pair couldn't have begun without Ray, though it can now.
   expect tab.is_disabled("Frame 1")
 }
+
+test "a bowler whom another tab has marked here doesn't start the pair by arriving again" {
+  (door, floor) = (open_tab("/"), open_tab("/"))
+  door.click("Dot Kowalski came in")
+  open_lanes(floor, "3–4")
+  floor.click("Mark Dot Kowalski here")
+  floor.click("Roll call done")
+  door.click("Frame 2")
+  expect door.is_visible("That has already been done.")
+  expect lines(floor)[1] == "3–4 Legal lineup 2:45 left"
+}

@@ -9,6 +9,7 @@ import ./league { Substitute, lanes }
 import ./lineup { Holder, Place }
 import ./pair { Pair, Spot }
 import ./pin { Pin }
+import ./schedule { is_grace_over }
 
 pub view LineupCard(pair: Pair, side: Side) {
   lineup = pair.lineup(side)
@@ -117,7 +118,7 @@ view ForfeitButton(pair: Pair, side: Side) {
   action record_forfeit() {
     skip if running
 
-    if pair.clock.read(desk.now) < grace_end {
+    if not is_grace_over(pair, desk.now) {
       question = "Do the {pair.lineup(side).team} concede?"
       detail = "They still have until {guidance.on_the_wall(pair, grace_end, desk.now)} to make a legal lineup."
       if not await dialog.confirm(

@@ -2,6 +2,7 @@
 import widgets/dialog
 import ./desk
 import ./guidance
+import ./house_clock { closing_time }
 import ./rehearsal
 import ./rule_book { RuleBook }
 import ./start_sheet { StartSheet }
@@ -10,12 +11,23 @@ pub view Prompter() {
   var shows_rules = false
   var shows_sheet = false
 
-  live cue = if desk.is_rehearsal { rehearsal.cue(desk.night, desk.now) } else { none }
+  live has_closed = desk.now == closing_time
+  live cue = if desk.is_rehearsal and not @has_closed {
+    rehearsal.cue(desk.night, desk.now)
+  } else {
+    none
+  }
 
   <div class="prompter">
     <p class="prompt" class.cue={@cue is not none} role="status">
       if desk.is_rehearsal { <span class="eyebrow">"Rehearsal "</span> }
-      <span class="words">{@cue else guidance.overview(desk.night)}</span>
+      <span class="words">
+        if @has_closed {
+          "The house has closed. Choose New night to begin again."
+        } else {
+          {@cue else guidance.overview(desk.night)}
+        }
+      </span>
     </p>
     <div class="buttons">
       if not desk.clock.has_begun() {

@@ -75,3 +75,11 @@ test "a new night clears everything, but only once she confirms" {
   wait(5s)
   expect tab.screen() == fresh
 }
+
+test "someone who comes back next week is told how to begin again" {
+  tab = open_tab("/")
+  tab.click("Rehearse at 10×")
+  tab.close()
+  wait(168h)
+  expect text(open_tab("/"), ".words") == "The house has closed. Choose New night to begin again."
+}

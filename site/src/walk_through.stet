@@ -15,7 +15,7 @@ pub view WalkThrough(pair: Pair) {
   <Checklist current={if @check == :forfeit { :first_ball } else { @check }}/>
   <p class="instruction">{guidance.instruction(pair, desk.now)}</p>
   <div class="moves">
-    <Onward pair={pair}/>
+    <Onward pair={pair} is_ready={@check == :first_ball}/>
     <button
       class="first-ball"
       class.primary={@check == :first_ball}
@@ -40,7 +40,7 @@ view Checklist(current: Check?) {
 }
 
 // The pair's next step if it has one, and otherwise the way to the pair that needs her most.
-view Onward(pair: Pair) {
+view Onward(pair: Pair, is_ready: Bool) {
   if pair.stage == :roll_call {
     <button class="primary" on.click={desk.take_step(pair.number, :finish_roll_call)}>
       "Roll call done"
@@ -50,7 +50,7 @@ view Onward(pair: Pair) {
       "Lineups checked"
     </button>
   } else if desk.most_urgent is some(next) and next != pair.number {
-    <button class="primary" on.click={desk.open_pair(next)}>
+    <button class.primary={not is_ready} on.click={desk.open_pair(next)}>
       "On to lanes {lanes(next)}" <Icon name={icons.arrow_right}/>
     </button>
   }

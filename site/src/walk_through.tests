@@ -48,3 +48,11 @@ test "a double tap doesn't skip the lineup check" {
   tab.double_click("Roll call done")
   expect text(tab, ".checklist [aria-current]") == "Legal lineup"
 }
+
+test "a lineup check that's made after the grace period doesn't promise more time" {
+  tab = open_tab("/")
+  pass_minutes(tab, 15)
+  open_lanes(tab, "7–8")
+  tab.click("Roll call done")
+  expect text(tab, ".instruction").starts_with("The grace period is over.")
+}
