@@ -65,3 +65,27 @@ test "on a phone, a panel takes the place of the other pairs' lines" {
   tab.click("Back to the board")
   expect lines(tab).size == 6
 }
+
+test "each ball shows its own pair's clock" {
+  tab = open_tab("/")
+  pass_minutes(tab, 3)
+  open_lanes(tab, "1–2")
+  tab.click("Lane breakdown")
+  pass_minutes(tab, 6)
+  expect tab.attribute(css("#line-0 .ball"), "style") == "left: 20%;"
+  expect tab.attribute(css("#line-1 .ball"), "style") == "left: 60%;"
+}
+
+test "a damaged save gives a fresh night that works" {
+  tab = open_tab("/")
+  tab.store(:local, "league-night", `{"entries":[{"number":9,"at":0,"act":"undo"}]}`)
+  tab.reload()
+  send_to_practice(tab, "1–2")
+  expect lines(tab)[0] == "1–2 Practice 10:00 left"
+}
+
+test "tapping at random never breaks the page, or gives two lines the accent" {
+  set_time_limit(120s)
+  tab = open_tab("/")
+  always(() => tab.count(css(".urgent")) <= 1, () => tab.run_random_steps(200))
+}

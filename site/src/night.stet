@@ -31,6 +31,12 @@ pub fn Night.find(self, substitute: Substitute) -> Int? {
 pub fn Night.apply(edit self, number: PairNumber, step: Step, now: Int) {
   claim if fails { identical(self, old self) }
   claim others_are_untouched(self, old self, number)
+  claim if succeeds {
+    @histories[number].last() is some(change)
+      and change.before == (old @pairs)[number]
+      and change.after == @pairs[number]
+  }
+
   claim if step is :start { succeeds == (old @pairs)[number].can_start() }
 
   if step is :fill(_, :substitute(substitute)) and @find(substitute) is not none {

@@ -128,6 +128,17 @@ pub fn Pair.apply(edit self, step: Step, now: Int) {
     succeeds == may_bowl(old @left, old @right) and succeeds == (@stage == :started(now))
   }
 
+  // Only a breakdown holds the clock, and no step makes it jump.
+  claim if succeeds {
+    @clock.is_held() == match step {
+      :hold => true
+      :resume | :start => false
+      else => old @clock.is_held()
+    }
+  }
+
+  claim @clock.read(now) == (old @clock).read(now)
+
   was_short = @is_short()
   match step {
     :fill(spot, holder) => @fill(spot, holder)

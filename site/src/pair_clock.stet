@@ -19,6 +19,10 @@ pub fn PairClock.held_at(self, now: Int) -> PairClock { :held(@read(now)) }
 
 pub fn PairClock.resumed_at(self, now: Int) -> PairClock { :running(@time_lost(now)) }
 
+pub proof fn a_running_clock_keeps_time(clock: PairClock, now: Int, later: Int) {
+  claim clock.read(later) - clock.read(now) == if clock.is_held() { 0 } else { later - now }
+}
+
 // However long a breakdown lasts, the clock stands still, and then goes on from where it stopped.
 pub proof fn a_breakdown_costs_no_time(
   clock: PairClock,
