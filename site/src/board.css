@@ -80,7 +80,7 @@ li { margin: 0 }
 
 /* Beside a panel, the lines keep just their large type, and an arrowhead marks the open one. */
 @media (width >= 62rem) {
-  .compact .line { grid-template-columns: 2.9em minmax(0, 1fr) auto; font-size: 6.5cqi }
+  .compact .line { grid-template-columns: 3.1em minmax(0, 1fr) auto; font-size: 6.5cqi }
   .compact .about, .compact .pins { display: none }
 
   .line[aria-expanded="true"]::after {
@@ -104,6 +104,6 @@ li { margin: 0 }
 }
 
 @media (width < 34rem) {
-  .line { grid-template-columns: 2.8em minmax(0, 1fr) auto; min-height: 4rem; font-size: 6.4cqi }
+  .line { grid-template-columns: 3em minmax(0, 1fr) auto; min-height: 4rem; font-size: 6.3cqi }
   .pins { display: none }
 }

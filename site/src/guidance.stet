@@ -27,25 +27,29 @@ pub fn overview(night: Night) -> Text {
   }
 
   if started == 0 { return "{shortage} Tap a pair to see what happens now." }
-  "{started} of {night.pairs.size} pairs {if started == 1 { "has" } else { "have" }} started. {shortage}"
+  verb = if started == 1 { "has" } else { "have" }
+  "{started} of {night.pairs.size} pairs {verb} started. {shortage}"
 }
 
 // Her answer when a team asks what happens now.
 pub fn instruction(pair: Pair, now: Int) -> Text {
   due = schedule.next_check(pair, now) else return after_first_ball(pair)
   if pair.clock.is_held() {
-    return "This pair’s clock is held for a breakdown, and is {stopwatch(pair.clock.time_lost(now))} behind the house. The other pairs run on."
+    lost = stopwatch(pair.clock.time_lost(now))
+    return "This pair’s clock is held for a breakdown, and is {lost} behind. The others run on."
   }
 
   practice_ends = on_the_wall(pair, league_time, now)
   grace_ends = on_the_wall(pair, grace_end, now)
   match due.check {
-    :roll_call => "Call both teams. Those who signed in at the door are marked already, so tap a name only to change it."
+    :roll_call =>
+      "Call both teams. The solid pins signed in at the door. Tap a name to mark it here or absent."
     :legal_lineup if not pair.can_start() and is_grace_over(pair, now) => out_of_time(pair)
     :legal_lineup if not pair.can_start() =>
       "{no_legal_lineup(pair)} They can practice, and have until {grace_ends} to make one."
     :legal_lineup if pair.has_forfeit() => "A forfeit is recorded, so this pair can start."
-    :legal_lineup => "Both lineups are legal. Tell the captains that the handicap is {describe(pair.handicap(), pair)}."
+    :legal_lineup => "Both lineups are legal. Tell the captains that "
+      + "the handicap is {describe(pair.handicap(), pair)}."
     :practice if pair.is_short() =>
       "Practice runs until {practice_ends}. Anyone who’s missing then has until {grace_ends}."
     :practice => "Practice runs until {practice_ends}, and there’s nobody to wait for."
@@ -94,8 +98,9 @@ pub fn standing(lineup: Lineup) -> Text {
   if lineup.is_legal() { return "Legal" }
   if lineup.has_forfeited { return "Forfeit" }
   regulars = fewest_regulars - lineup.regulars()
-  players = max(fewest_players - lineup.players(), regulars)
-  if regulars <= 0 { "Needs {players} more" } else { "Needs {players}, {regulars} from roster" }
+  players = fewest_players - lineup.players()
+  if players > regulars { return "Needs {players} more" }
+  "Needs {regulars.with_noun("regular", "regulars")}"
 }
 
 // The few words on a pair's line about what's most amiss with its lineups.

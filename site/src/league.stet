@@ -67,7 +67,7 @@ pub const teams: List<Team> = [
   ]),
 ]
 
-// Everyone else has signed in at the door by the time that the secretary begins.
+// These bowlers haven't signed in at the door when the secretary begins. Everyone else has.
 pub const not_signed_in: List<Text> = ["Dot Kowalski", "Ray Ortiz", "Lena Ortiz", "Walt Nakamura"]
 
 fn team(name: Str, roster: [(Str, Average); team_size]) -> Team {
