@@ -88,3 +88,17 @@ test "a bowler whom another tab has marked here doesn't start the pair by arrivi
   expect door.is_visible("That has already been done.")
   expect lines(floor)[1] == "3–4 Legal lineup 2:45 left"
 }
+
+test "whoever is missing is listed by team and lanes, until everyone is here" {
+  tab = open_tab("/")
+  expect tab.texts(css(".latecomer small"))
+    == ["Gutter Queens, 3–4", "Turkey Hunters, 7–8", "Turkey Hunters, 7–8", "Slow Hooks, 11–12"]
+  for name in tab.texts(css(".latecomer b")) {
+    expect not tab.is_visible("Everyone is here.")
+    tab.click("{name} came in")
+    tab.click("They haven’t started")
+    tab.click("Done")
+  }
+
+  expect tab.is_visible("Everyone is here.")
+}

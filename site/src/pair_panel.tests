@@ -77,3 +77,22 @@ test "two tabs work on the same night" {
   wait(5500ms)
   expect lines(desk_tab)[0] == "1–2 Roll call 0:55 left" and lines(floor_tab) == lines(desk_tab)
 }
+
+test "a pair's earlier steps are listed with their times, newest first" {
+  tab = open_tab("/")
+  send_to_practice(tab, "7–8")
+  pass_minutes(tab, 15)
+  for target in ["Record a forfeit", "Lane breakdown", "Lanes fixed", "Roll the first ball"] {
+    tab.click(target)
+    pass_minutes(tab, 1)
+  }
+
+  tab.click("5 earlier steps")
+  expect tab.texts(css(".earlier li")) == [
+    "6:37 The breakdown on lanes 7–8 is fixed, and their clock goes on from where it stopped.",
+    "6:36 There’s a breakdown on lanes 7–8, so their clock is held until it’s fixed.",
+    "6:35 The Turkey Hunters have no legal lineup, and forfeit game one.",
+    "6:20 Lineups are checked on lanes 7–8, where the handicap is 22 pins for the Night Owls.",
+    "6:20 Roll call is done on lanes 7–8, and we’re missing Ray Ortiz and Lena Ortiz.",
+  ]
+}
