@@ -65,7 +65,8 @@ fn after_first_ball(pair: Pair) -> Text {
   can_catch_up = pair.missing()
     .any(spot => pair.place(spot).holder is :absentee and not pair.lineup(spot.side).has_forfeited)
   if not can_catch_up { return "Game one is under way, and its lineups are final." }
-  "Game one is under way. A late bowler can still replace an absentee score through the {ordinal(last_catch_up_frame)} frame."
+  "Game one is under way. A late bowler can still replace an absentee score "
+    + "through the {ordinal(last_catch_up_frame)} frame."
 }
 
 fn out_of_time(pair: Pair) -> Text {

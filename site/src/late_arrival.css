@@ -68,7 +68,12 @@ li { margin: 0 }
 
 .frames button:hover { background: var(--shade) }
 .frames button:disabled { background: var(--shade); color: var(--rule); opacity: 1 }
-.frames button[aria-pressed="true"] { background: var(--foreground); color: var(--card); outline-color: var(--card) }
+
+.frames button[aria-pressed="true"] {
+  background: var(--foreground);
+  color: var(--card);
+  outline-color: var(--card);
+}
 
 .early { grid-column: 1 / -1; min-height: 3.25rem; font-size: 1.25rem }
 .frame { align-items: end; height: 4.25rem; padding: 0 0 0.25rem; font-size: 1.75rem }

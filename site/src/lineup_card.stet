@@ -119,8 +119,9 @@ view ForfeitButton(pair: Pair, side: Side) {
     skip if running
 
     if not is_grace_over(pair, desk.now) {
+      deadline = guidance.on_the_wall(pair, grace_end, desk.now)
       question = "Do the {pair.lineup(side).team} concede?"
-      detail = "They still have until {guidance.on_the_wall(pair, grace_end, desk.now)} to make a legal lineup."
+      detail = "They still have until {deadline} to make a legal lineup."
       if not await dialog.confirm(
         question,
         detail: detail,

@@ -11,14 +11,25 @@
 }
 
 header { display: flex; flex-wrap: wrap; align-items: center; gap: 0.5rem }
-h2 { margin: 0 auto 0 0; font-size: 1.625rem; font-weight: 700; outline: none; scroll-margin-top: 7rem }
+
+h2 {
+  margin: 0 auto 0 0;
+  font-size: 1.625rem;
+  font-weight: 700;
+  outline: none;
+  scroll-margin-top: 7rem;
+}
 
 .tools { display: flex; gap: 0.5rem }
 
 /* Its label changes at every step, and mustn't push its neighbor about. */
 .undo { min-width: 12rem }
 
-.lineups { display: grid; grid-template-columns: repeat(auto-fit, minmax(15rem, 1fr)); gap: 0.5rem 1.25rem }
+.lineups {
+  display: grid;
+  grid-template-columns: repeat(auto-fit, minmax(15rem, 1fr));
+  gap: 0.5rem 1.25rem;
+}
 
 .handicap {
   display: flex;

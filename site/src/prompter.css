@@ -1,4 +1,10 @@
-.prompter { display: flex; flex-wrap: wrap; align-items: center; gap: 0.25rem 1rem; margin-bottom: 0.625rem }
+.prompter {
+  display: flex;
+  flex-wrap: wrap;
+  align-items: center;
+  gap: 0.25rem 1rem;
+  margin-bottom: 0.625rem;
+}
 
 .prompt {
   display: flex;
@@ -11,7 +17,13 @@
   line-height: 1.15;
 }
 
-.cue { padding-inline: 0.875rem; border-radius: var(--radius); background: var(--foreground); color: var(--background) }
+.cue {
+  padding-inline: 0.875rem;
+  border-radius: var(--radius);
+  background: var(--foreground);
+  color: var(--background);
+}
+
 .cue .eyebrow { color: inherit }
 
 .buttons { display: flex; flex-wrap: wrap; gap: 0.375rem }

@@ -1,4 +1,9 @@
-figure { margin: 0; padding: 0.625rem 0.875rem; border-radius: var(--radius); background: var(--background) }
+figure {
+  margin: 0;
+  padding: 0.625rem 0.875rem;
+  border-radius: var(--radius);
+  background: var(--background);
+}
 
 blockquote {
   margin: 0.125rem 0 0;

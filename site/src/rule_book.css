@@ -1,4 +1,9 @@
-dl { display: grid; grid-template-columns: repeat(auto-fill, minmax(min(17rem, 100%), 1fr)); gap: 1.25rem 2rem }
+dl {
+  display: grid;
+  grid-template-columns: repeat(auto-fill, minmax(min(17rem, 100%), 1fr));
+  gap: 1.25rem 2rem;
+}
+
 dl > div { display: block; padding-top: 0.5rem; border-top: 2px solid }
 dt { color: var(--foreground); font-size: 1.125rem; font-weight: 700 }
 dd { margin: 0.25rem 0 0 }

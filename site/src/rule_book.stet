@@ -44,8 +44,8 @@ pub view RuleBook(on.close) {
         "substitute has the place or the team has forfeited. Otherwise they join in game two."
       </Rule>
       <Rule title="Forfeits">
-        "A team with no legal lineup can be made to forfeit game one once grace is over, or may concede "
-        "sooner. That’s lifted if it becomes legal before the first ball."
+        "A team with no legal lineup can be made to forfeit game one once grace is over, or "
+        "may concede sooner. That’s lifted if it becomes legal before the first ball."
       </Rule>
       <Rule title="Breakdowns">
         "A breakdown holds that pair’s clock, so it loses none of its practice or grace."

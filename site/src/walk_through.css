@@ -17,7 +17,12 @@
 }
 
 .checklist .done { border-color: var(--muted-foreground) }
-.checklist [aria-current] { border-color: var(--foreground); color: var(--foreground); font-weight: 700 }
+
+.checklist [aria-current] {
+  border-color: var(--foreground);
+  color: var(--foreground);
+  font-weight: 700;
+}
 
 .instruction { min-height: 2lh; margin: 0; font-size: 1.125rem; line-height: 1.3 }
 
