@@ -33,7 +33,7 @@ test "a wrong frame is corrected by tapping the right one" {
       + "score of 172, so the handicap stays at 93 pins for the Slow Hooks, and in game two "
       + "becomes 85 pins for the Slow Hooks."
   tab.press("escape")
-  expect tab.texts(css(".right .holder"))[3] == "Walt Nakamura absentee score, then bowls game two"
+  expect tab.texts(css(".right .holder"))[3] == "Walt Nakamura absentee until game two"
   tab.click("Undo late arrival")
   expect tab.is_visible("Undo first ball") and tab.is_visible("Walt Nakamura came in")
 }

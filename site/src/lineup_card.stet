@@ -80,13 +80,13 @@ view Who(place: Place) {
       :substitute(substitute) => {
         <b>"{substitute.full_name} "</b>
         <small>
-          "for {place.regular.name}" if place.is_sitting_out { ", who bowls game two" }
+          "for {place.regular.name}" if place.is_sitting_out { " until game two" }
         </small>
       }
       :absentee => {
         <span>"{place.regular.name} "</span>
         <small>
-          "absentee score" if place.is_sitting_out { ", then bowls game two" }
+          if place.is_sitting_out { "absentee until game two" } else { "absentee score" }
         </small>
       }
     }

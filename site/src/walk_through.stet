@@ -2,6 +2,7 @@
 import icons { Icon }
 import ./desk
 import ./guidance
+import ./house_clock { time_of_day }
 import ./league { lanes }
 import ./pair { Pair }
 import ./schedule { Check }
@@ -22,7 +23,11 @@ pub view WalkThrough(pair: Pair) {
       disabled={not pair.can_start()}
       on.click={desk.take_step(pair.number, :start)}
     >
-      "Roll the first ball"
+      if pair.stage is :started(at) {
+        "Started at {time_of_day(at)}"
+      } else {
+        "Roll the first ball"
+      }
     </button>
   </div>
 }

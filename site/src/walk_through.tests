@@ -31,7 +31,7 @@ test "a short pair goes through practice and grace to the first ball" {
   expect lines(tab)[1] == "3–4 First ball 1:00 left"
   tab.click("Roll the first ball")
   expect lines(tab)[1] == "3–4 Bowling 6:35 start"
-  expect tab.is_disabled("Roll the first ball") and tab.count(css(".checklist .done")) == 5
+  expect tab.is_disabled("Started at 6:35") and tab.count(css(".checklist .done")) == 5
 }
 
 test "the first ball needs legal lineups, and nothing else" {
