@@ -35,7 +35,7 @@ that they'd overflow a 64-bit number, and the house clock stops at 10 pm.
 | Each place holds one bowler, substitute or absentee score (by its type). No substitute holds two places, on one pair or across the house. | lineup, pair, night |
 | A place counts for its holder's average, or an absentee's less 10 pins. The lower total gets 80% of the difference, rounded down, which never makes it the favorite. | lineup, handicap |
 | A late bowler catches up exactly when it's the third frame or earlier, no substitute has the place, and the team hasn't forfeited. No other place changes. | pair |
-| A breakdown holds a pair's clock and its countdown, and they go on from where they stopped. A clock that isn't held keeps pace with the house. | pair_clock, pair, schedule |
+| A breakdown holds a pair's clock and its countdown, and the clock goes on from where it stopped. A clock that isn't held keeps pace with the house. | pair_clock, pair, schedule |
 | A step or an undo leaves every other pair untouched, and one that's refused changes nothing. An undo that's accepted puts its pair back as it was before the step. | night |
 | The most urgent pair has the least time left, of those that are neither held nor started. | schedule |
 | A pair's next check is never "Sub or forfeit" until its own clock has run fifteen minutes. | schedule |

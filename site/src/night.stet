@@ -31,10 +31,10 @@ pub fn Night.find(self, substitute: Substitute) -> Int? {
 pub fn Night.apply(edit self, number: PairNumber, step: Step, now: Int) {
   claim if fails { identical(self, old self) }
   claim others_are_untouched(self, old self, number)
+  spec before = (old @pairs)[number]
+  spec history = (old @histories)[number]
   claim if succeeds {
-    @histories[number].last() is some(change)
-      and change.before == (old @pairs)[number]
-      and change.after == @pairs[number]
+    @histories[number] == history + [Change { step, at: now, before, after: @pairs[number] }]
   }
 
   claim if step is :start { succeeds == (old @pairs)[number].can_start() }
@@ -54,7 +54,9 @@ pub fn Night.apply(edit self, number: PairNumber, step: Step, now: Int) {
 pub fn Night.undo(edit self, number: PairNumber) {
   claim if fails { identical(self, old self) }
   claim others_are_untouched(self, old self, number)
-  claim if succeeds { @pairs[number] == (old @histories)[number].last()?.before }
+  spec history = (old @histories)[number]
+  claim if succeeds { @pairs[number] == history.last()?.before }
+  claim if succeeds { @histories[number] == history[..history.size - 1] }
 
   change = @histories[number].last() else fail Refusal.out_of_turn
   if @borrowed_from(change.before, number) is some(substitute) {
