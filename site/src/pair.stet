@@ -4,6 +4,7 @@ import ./handicap { Handicap, Side }
 import ./league { PairNumber, Position, Substitute, teams }
 import ./lineup { Frame, Holder, Lineup, Place }
 import ./pair_clock { PairClock }
+import ./step_rules { follows, place_at }
 
 // One of a pair's eight places.
 pub data Spot { side: Side, position: Position }
@@ -116,6 +117,7 @@ pub fn Pair.can_start(self) -> Bool {
 // `now` is the time on the house clock.
 pub fn Pair.apply(edit self, step: Step, now: Int) {
   claim if fails { identical(self, old self) }
+  claim if succeeds { follows(old self, step, now, self) }
   claim @number == old @number
   claim every substitute: Substitute {
     if @has_substitute(substitute) and not (old self).has_substitute(substitute) {
@@ -128,16 +130,13 @@ pub fn Pair.apply(edit self, step: Step, now: Int) {
     succeeds == may_bowl(old @left, old @right) and succeeds == (@stage == :started(now))
   }
 
-  // Only a breakdown holds the clock, and no step makes it jump.
-  claim if succeeds {
-    @clock.is_held() == match step {
-      :hold => true
-      :resume | :start => false
-      else => old @clock.is_held()
+  // Once a game is under way, nobody who is bowling in it is ever taken out.
+  claim if old @stage is :started(_) {
+    every spot: Spot {
+      place_at(old self, spot).holder == :absentee
+        or place_at(self, spot).holder == place_at(old self, spot).holder
     }
   }
-
-  claim @clock.read(now) == (old @clock).read(now)
 
   was_short = @is_short()
   match step {

@@ -32,6 +32,16 @@ test "a legal team can't forfeit, and a forfeit is lifted if the team becomes le
   expect not after([:forfeit(:right), :fill(ray, :bowler)]).has_forfeit()
 }
 
+test "when neither team is legal, a forfeit falls on the one that's named" {
+  side = each(Side.left, :right)
+  pair = after([
+    :fill(Spot { side: :left, position: 0 }, :absentee),
+    :fill(Spot { side: :left, position: 1 }, :absentee),
+    :forfeit(side),
+  ])
+  expect (pair.left.has_forfeited, pair.right.has_forfeited) == (side == :left, side == :right)
+}
+
 test "a substitute can't fill two places" {
   twice: List<Step> = [:fill(ray, :substitute(:gus)), :fill(lena, :substitute(:gus))]
   expect after(twice) fails Refusal.substitute_is_busy(:gus)
