@@ -4,7 +4,7 @@ import ./handicap { Handicap, Side }
 import ./league { PairNumber, Position, Substitute, teams }
 import ./lineup { Frame, Holder, Lineup, Place }
 import ./pair_clock { PairClock }
-import ./step_rules { follows, place_at }
+import ./step_rules { allows, bowls_on, follows, may_bowl, place_at }
 
 // One of a pair's eight places.
 pub data Spot { side: Side, position: Position }
@@ -50,8 +50,10 @@ pub type Pair {
   // No substitute holds two places.
   claim every substitute: Substitute { @left.uses(substitute) + @right.uses(substitute) <= 1 }
 
-spec fn may_bowl(left: Lineup, right: Lineup) -> Bool {
-  (left.is_legal() and right.is_legal()) or left.has_forfeited or right.has_forfeited
+// The last claim above counts by `uses`, as the code does. This one looks at the places themselves.
+pub proof fn no_substitute_holds_two_places(pair: Pair, one: Spot, other: Spot) {
+  spec holder = place_at(pair, one).holder
+  claim if holder is :substitute(_) and one != other { place_at(pair, other).holder != holder }
 }
 
 pub fn Pair.new(number: PairNumber, missing: [Text]) -> Pair {
@@ -104,6 +106,8 @@ pub fn Pair.is_short(self) -> Bool {
 }
 
 pub fn Pair.has_substitute(self, substitute: Substitute) -> Bool {
+  claim result == bowls_on(self, substitute)
+
   @left.uses(substitute) + @right.uses(substitute) > 0
 }
 
@@ -116,6 +120,7 @@ pub fn Pair.can_start(self) -> Bool {
 
 // `now` is the time on the house clock.
 pub fn Pair.apply(edit self, step: Step, now: Int) {
+  claim succeeds == allows(old self, step)
   claim if fails { identical(self, old self) }
   claim if succeeds { follows(old self, step, now, self) }
   claim @number == old @number

@@ -1,9 +1,37 @@
-// What each step has to do to a pair. None of this runs: it's the words that claims are made in.
-// It reads a pair's fields and doesn't call the code that takes a step, so that one slip can't
-// change both.
+// When each step has to be accepted, and what it has to do to a pair. None of this runs: it's the
+// words that claims are made in. It reads a pair's fields and calls none of Pair's methods, so that
+// one slip can't change both.
 import ./handicap { Side }
+import ./league { Substitute }
 import ./lineup { Lineup, Place }
 import ./pair { Pair, Spot, Stage, Step }
+
+// Whether the pair, taken by itself, has to accept the step. It has to refuse any other.
+pub spec fn allows(pair: Pair, step: Step) -> Bool {
+  is_bowling = pair.stage is :started(_)
+  match step {
+    :fill(_, :substitute(substitute)) => not is_bowling and not bowls_on(pair, substitute)
+    :fill(spot, holder) => not is_bowling and place_at(pair, spot).holder != holder
+    :finish_roll_call => pair.stage == :roll_call
+    :begin_practice => pair.stage == :lineup_check
+    :forfeit(side) => not team_on(pair, side).is_legal() and not team_on(pair, side).has_forfeited
+    :hold => not is_bowling and pair.clock is :running(_)
+    :resume => pair.clock is :held(_)
+    :start => not is_bowling and may_bowl(pair.left, pair.right)
+    :arrive_late(spot, _) => is_bowling and is_awaited(place_at(pair, spot))
+  }
+}
+
+pub spec fn may_bowl(left: Lineup, right: Lineup) -> Bool {
+  (left.is_legal() and right.is_legal()) or left.has_forfeited or right.has_forfeited
+}
+
+pub spec fn bowls_on(pair: Pair, substitute: Substitute) -> Bool {
+  (any place in pair.left.places { place.holder == :substitute(substitute) })
+    or (any place in pair.right.places { place.holder == :substitute(substitute) })
+}
+
+spec fn is_awaited(place: Place) -> Bool { place.holder != :bowler and not place.is_sitting_out }
 
 // `pair` is what `was` has to become, if the step is accepted at `now` on the house clock.
 pub spec fn follows(was: Pair, step: Step, now: Int, pair: Pair) -> Bool {
