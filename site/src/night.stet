@@ -1,12 +1,17 @@
 // All the pairs, each with its own history to undo. The substitutes are all that they share.
 import ./league { PairNumber, Substitute, pair_count }
 import ./pair { Pair, Refusal, Step }
+import ./step_rules { allows, bowls_on, follows }
 
 // A step that has been taken, at a time on the house clock.
 pub data Change { step: Step, at: Int, before: Pair, after: Pair }
 
 pub type Night { pub readonly pairs: List<Pair>, pub readonly histories: List<List<Change>> }
   claim @pairs.size == pair_count and @histories.size == pair_count
+  // The page sends each step to the number that its pair bears, so that has to be its position.
+  claim every number, pair in @pairs { pair.number == number }
+  // The sentences are made from the history, so it has to end at the pair as it stands.
+  claim every number, pair in @pairs { leads_to(@histories[number], pair) }
   // No substitute is ever on two pairs at once.
   claim every substitute: Substitute {
     every i, one in @pairs {
@@ -25,18 +30,17 @@ pub fn Night.new(missing: [Text]) -> Night {
 
 // Returns the number of the pair that the substitute is bowling on.
 pub fn Night.find(self, substitute: Substitute) -> Int? {
+  claim every number, pair in @pairs { (result == number) == bowls_on(pair, substitute) }
+  claim if result is some(number) { 0 <= number < @pairs.size }
+
   @pairs.find_where(pair => pair.has_substitute(substitute))
 }
 
 pub fn Night.apply(edit self, number: PairNumber, step: Step, now: Int) {
+  claim succeeds == allows_step(old self, number, step)
   claim if fails { identical(self, old self) }
+  claim if succeeds { has_taken(old self, number, step, now, self) }
   claim others_are_untouched(self, old self, number)
-  spec before = (old @pairs)[number]
-  spec history = (old @histories)[number]
-  claim if succeeds {
-    @histories[number] == history + [Change { step, at: now, before, after: @pairs[number] }]
-  }
-
   claim if step is :start { succeeds == (old @pairs)[number].can_start() }
 
   if step is :fill(_, :substitute(substitute)) and @find(substitute) is not none {
@@ -52,11 +56,10 @@ pub fn Night.apply(edit self, number: PairNumber, step: Step, now: Int) {
 // Takes back a pair's latest step. If that freed a substitute whom another pair has since borrowed,
 // it's refused, since the only other choices are to change that pair or to have one person in both.
 pub fn Night.undo(edit self, number: PairNumber) {
+  claim succeeds == allows_undo(old self, number)
   claim if fails { identical(self, old self) }
+  claim if succeeds { has_undone(old self, number, self) }
   claim others_are_untouched(self, old self, number)
-  spec history = (old @histories)[number]
-  claim if succeeds { @pairs[number] == history.last()?.before }
-  claim if succeeds { @histories[number] == history[..history.size - 1] }
 
   change = @histories[number].last() else fail Refusal.out_of_turn
   if @borrowed_from(change.before, number) is some(substitute) {
@@ -74,7 +77,47 @@ fn Night.borrowed_from(self, earlier: Pair, number: PairNumber) -> Substitute? {
   )
 }
 
-spec fn others_are_untouched(now: Night, was: Night, number: PairNumber) -> Bool {
+// A step that its pair allows is refused only if it asks for a substitute who is bowling elsewhere.
+pub spec fn allows_step(night: Night, number: PairNumber, step: Step) -> Bool {
+  is_busy = step is :fill(_, :substitute(substitute)) and is_elsewhere(night, number, substitute)
+  allows(night.pairs[number], step) and not is_busy
+}
+
+// Any step can be undone, unless that would bring back a substitute who is now bowling elsewhere.
+pub spec fn allows_undo(night: Night, number: PairNumber) -> Bool {
+  latest = night.histories[number].last() else return false
+  every substitute: Substitute {
+    not (bowls_on(latest.before, substitute) and is_elsewhere(night, number, substitute))
+  }
+}
+
+spec fn is_elsewhere(night: Night, number: PairNumber, substitute: Substitute) -> Bool {
+  any other, pair in night.pairs { other != number and bowls_on(pair, substitute) }
+}
+
+// The pair has done what the step asks, and its history has gained a true record of that.
+pub spec fn has_taken(was: Night, number: PairNumber, step: Step, at: Int, now: Night) -> Bool {
+  (before, after) = (was.pairs[number], now.pairs[number])
+  follows(before, step, at, after)
+    and now.histories[number] == was.histories[number] + [Change { step, at, before, after }]
+}
+
+// The pair is as it was before its latest step, which has left its history.
+pub spec fn has_undone(was: Night, number: PairNumber, now: Night) -> Bool {
+  history = was.histories[number]
+  latest = history.last() else return false
+  now.pairs[number] == latest.before and now.histories[number] == history[..history.size - 1]
+}
+
+// Each change is this pair's, and ends where the next begins. The last ends at the pair itself.
+spec fn leads_to(history: [Change], pair: Pair) -> Bool {
+  every i, change in history {
+    change.before.number == pair.number
+      and change.after == if i + 1 < history.size { history[i + 1].before } else { pair }
+  }
+}
+
+pub spec fn others_are_untouched(now: Night, was: Night, number: PairNumber) -> Bool {
   every other in 0..pair_count {
     other == number
       or (now.pairs[other] == was.pairs[other] and now.histories[other] == was.histories[other])
