@@ -3,8 +3,9 @@
 import json { Json }
 import ./house_clock { HouseClock, Seconds }
 import ./league { PairNumber, not_signed_in }
-import ./night { Night }
+import ./night { Night, allows_step, allows_undo, has_taken, has_undone, others_are_untouched }
 import ./pair { Step }
+import ./pair_clock { PairClock }
 
 // An undo is an entry of its own. If it struck out the step that freed a substitute, another pair's
 // later use of that substitute would be refused when the journal was replayed.
@@ -22,13 +23,31 @@ pub data Journal {
 
 pub Journal is Json
 
+// The page shows the replay of its journal, so the claims compare the replays before and after.
 pub fn Journal.record(edit self, entry: Entry) {
+  spec was = replay(old @entries)
+  claim succeeds == allows_entry(was, entry)
+  claim if fails { identical(self, old self) }
+  claim if succeeds { has_played(was, entry, replay(@entries)) }
+  claim others_are_untouched(replay(@entries), was, entry.number)
+
+  // Nothing that was saved is lost, and the house clock, which all pairs go by, is left alone.
+  claim if succeeds { @entries == old @entries + [entry] }
+  claim identical(self, Journal { ..old self, entries: @entries })
+
+  // The claims above say nothing of a call that panics. Only a clock's overflow is left.
+  claim never panics except [PairClock.read, PairClock.time_lost]
+
   var night = replay(@entries)
   play(edit night, entry)
   @entries.push(entry)
+  proof replay_keeps_the_rules(@entries, @entries.size - 1)
 }
 
 pub fn replay(entries: [Entry]) -> Night {
+  claim if entries.is_empty() { result == Night(not_signed_in) }
+  claim never panics except [PairClock.read, PairClock.time_lost]
+
   var night = Night(not_signed_in)
   for entry in entries {
     // An entry is refused here only if it was saved by hand, or under other house rules.
@@ -39,8 +58,40 @@ pub fn replay(entries: [Entry]) -> Night {
 }
 
 fn play(edit night: Night, entry: Entry) {
+  claim succeeds == allows_entry(old night, entry)
+  claim if succeeds { has_played(old night, entry, night) } else { identical(night, old night) }
+
   match entry.act {
     :step(step) => night.apply(entry.number, step, entry.at)
     :undo => night.undo(entry.number)
+  }
+}
+
+spec fn allows_entry(night: Night, entry: Entry) -> Bool {
+  match entry.act {
+    :step(step) => allows_step(night, entry.number, step)
+    :undo => allows_undo(night, entry.number)
+  }
+}
+
+spec fn has_played(was: Night, entry: Entry, now: Night) -> Bool {
+  others_are_untouched(now, was, entry.number) and match entry.act {
+    :step(step) => has_taken(was, entry.number, step, entry.at, now)
+    :undo => has_undone(was, entry.number, now)
+  }
+}
+
+// Whatever a journal holds, even if it was written by hand, each entry is played by the rules or
+// else changes nothing.
+pub proof fn replay_keeps_the_rules(entries: [Entry], at: Int) {
+  require 0 <= at < entries.size
+
+  spec was = replay(entries[..at])
+  spec now = replay(entries[..at + 1])
+  claim if allows_entry(was, entries[at]) { has_played(was, entries[at], now) } else { now == was }
+
+  // The two replays go the same way until the shorter one ends.
+  prove every i in 0..at + 1 {
+    replay.given(entries[..at]).after(i).night == replay.given(entries[..at + 1]).after(i).night
   }
 }

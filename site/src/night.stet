@@ -43,6 +43,9 @@ pub fn Night.apply(edit self, number: PairNumber, step: Step, now: Int) {
   claim others_are_untouched(self, old self, number)
   claim if step is :start { succeeds == (old @pairs)[number].can_start() }
 
+  // A slip of the finger can always be taken back at once.
+  claim if succeeds { allows_undo(self, number) }
+
   if step is :fill(_, :substitute(substitute)) and @find(substitute) is not none {
     fail Refusal.substitute_is_busy(substitute)
   }
