@@ -2,10 +2,27 @@ import widgets/dialog
 import widgets/toasts
 import ./board { Board }
 import ./desk
+import ./journal { Journal }
 import ./late_arrival { ArrivalDialog, StillToCome }
 import ./masthead { Masthead }
 import ./pair_panel { PairPanel }
 import ./prompter { Prompter }
+import ./schedule
+
+// These cover every handler on the page, including any that's added later.
+
+// The night is never cleared unless she has said yes.
+claim before desk.clear() { dialog.confirm returned true }
+
+// A forfeit is recorded only once the grace period is over, or the team has conceded.
+claim before desk.take_step(number, step) {
+  step is not :forfeit(_)
+    or dialog.confirm returned true
+    or any schedule.is_grace_over(pair, _) returned true { pair.number == number }
+}
+
+// No step reaches the journal by a way that goes around that rule.
+claim never uses Journal.record except [desk.take_step, desk.undo]
 
 view Page() {
   <div class="page" on.keydown.escape={desk.close_pair()}>

@@ -57,6 +57,8 @@ pub view ArrivalDialog(pair: Pair, spot: Spot) {
 
   // A second choice corrects the first.
   fn choose(arrival: Step) {
+    require arrival is :fill(_, :bowler) | :arrive_late(_, _)
+
     take_back()
     current = desk.night.pairs[pair.number]
     needs_start = arrival is :arrive_late(_, _) and not current.has_started()

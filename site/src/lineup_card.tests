@@ -70,6 +70,37 @@ test "after the grace period, a forfeit lets the pair start" {
   expect text(tab, "#line-3 .note") == "Turkey Hunters forfeit"
 }
 
+test "a breakdown puts off the time from which a forfeit needs no word from the team" {
+  tab = open_tab("/")
+  open_lanes(tab, "7–8")
+  tab.click("Lane breakdown")
+  pass_minutes(tab, 1)
+  tab.click("Lanes fixed")
+  pass_minutes(tab, 14)
+  tab.click("Record a forfeit")
+  expect tab.is_visible("They still have until 6:36 to make a legal lineup.")
+  tab.click("Keep waiting")
+  pass_minutes(tab, 1)
+  tab.click("Record a forfeit")
+  expect tab.texts(css(".standing")) == ["Legal", "Forfeit"]
+}
+
+test "when neither team is legal, the one that's asked is the one that forfeits" {
+  (side, team, standings) = each(
+    ("left", "Night Owls", "Forfeit | Needs 1 more"),
+    ("right", "Turkey Hunters", "Needs 1 more | Forfeit"),
+  )
+  tab = open_tab("/")
+  open_lanes(tab, "7–8")
+  tab.click("Mark Edie Marsh absent")
+  tab.click("Mark Sue Yoder absent")
+  tab.click(css(".{side} footer button"))
+  expect tab.is_visible("Do the {team} concede?")
+  tab.click("They concede")
+  expect tab.texts(css(".standing")).join(" | ") == standings
+  expect text(tab, "blockquote") == "The {team} have no legal lineup, and forfeit game one."
+}
+
 test "a double tap on a name counts once, and the name keeps the focus" {
   tab = open_tab("/")
   open_lanes(tab, "3–4")

@@ -34,7 +34,11 @@ pub fn next_check(pair: Pair, now: Int) -> Due? {
   Due { check, remaining: deadline - reading }
 }
 
-pub fn is_grace_over(pair: Pair, now: Int) -> Bool { pair.clock.read(now) >= grace_end }
+pub fn is_grace_over(pair: Pair, now: Int) -> Bool {
+  claim result == (pair.clock.read(now) >= 15 * 60)
+
+  pair.clock.read(now) >= grace_end
+}
 
 // The secretary walks down the house, so each pair's turn comes after its neighbor's.
 fn roll_call_deadline(pair: Pair) -> Int { (pair.number + 1) * roll_call_seconds }
