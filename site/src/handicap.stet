@@ -1,7 +1,7 @@
 // The handicap between two teams. It's never stored, so it can't fall behind their lineups.
 import json { Json }
 import ./house_rules { handicap_percent }
-import ./lineup { Lineup }
+import ./lineup { Lineup, Place }
 
 // The odd-numbered lane of a pair is on the left.
 pub type Side = left | right
@@ -11,13 +11,7 @@ pub type Handicap = scratch | given(to: Side, pins: Int)
 
 pub fn between(left: Lineup, right: Lineup) -> Handicap {
   spec lead = four_places(left) - four_places(right)
-
-  // It's 80% of the difference, with the fraction dropped, and goes to the team that's behind.
-  claim match result {
-    :scratch => -1 <= lead <= 1
-    :given(:right, pins) => 5 * pins <= 4 * lead < 5 * (pins + 1)
-    :given(:left, pins) => 5 * pins <= -4 * lead < 5 * (pins + 1)
-  }
+  claim makes_up_for(result, lead)
 
   // No team is handed enough pins to make it the favorite.
   claim if result is :given(_, pins) { 0 < pins < max(lead, -lead) }
@@ -28,7 +22,26 @@ pub fn between(left: Lineup, right: Lineup) -> Handicap {
   :given(if difference > 0 { :right } else { :left }, pins)
 }
 
-spec fn four_places(lineup: Lineup) -> Int {
+// It's 80% of the left team's lead, with the fraction dropped, and goes to the team that's behind.
+pub spec fn makes_up_for(handicap: Handicap, lead: Int) -> Bool {
+  match handicap {
+    :scratch => -1 <= lead <= 1
+    :given(:right, pins) => pins > 0 and 5 * pins <= 4 * lead < 5 * (pins + 1)
+    :given(:left, pins) => pins > 0 and 5 * pins <= -4 * lead < 5 * (pins + 1)
+  }
+}
+
+pub spec fn four_places(lineup: Lineup) -> Int {
   places = lineup.places
   places[0].pins() + places[1].pins() + places[2].pins() + places[3].pins()
+}
+
+pub spec fn four_places_in_game_two(lineup: Lineup) -> Int {
+  [first, second, third, anchor] = lineup.places
+  in_game_two(first) + in_game_two(second) + in_game_two(third) + in_game_two(anchor)
+}
+
+// Everyone who has come by then, however late, bowls game two on their own average.
+spec fn in_game_two(place: Place) -> Int {
+  if place.is_sitting_out { place.regular.average } else { place.pins() }
 }

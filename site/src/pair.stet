@@ -1,10 +1,10 @@
 // One pair of lanes, and the steps that take it from roll call to the first ball.
 import json { Json }
-import ./handicap { Handicap, Side }
+import ./handicap { Handicap, Side, four_places, four_places_in_game_two, makes_up_for }
 import ./league { PairNumber, Position, Substitute, teams }
 import ./lineup { Frame, Holder, Lineup, Place }
 import ./pair_clock { PairClock }
-import ./step_rules { allows, bowls_on, follows, may_bowl, place_at }
+import ./step_rules { allows, bowls_on, follows, is_awaited, may_bowl, place_at, team_on }
 
 // One of a pair's eight places.
 pub data Spot { side: Side, position: Position }
@@ -76,6 +76,8 @@ pub fn Pair.places(self) -> List<Place> { @left.places[..] + @right.places[..] }
 
 // The places whose own bowlers haven't come yet.
 pub fn Pair.missing(self) -> List<Spot> {
+  claim every spot: Spot { result.has(spot) == is_awaited(place_at(self, spot)) }
+
   var spots = List<Spot>()
   for side in Side.all {
     for position, place in @lineup(side).places {
@@ -90,9 +92,17 @@ pub fn Pair.teams_where(self, is_wanted: fn(Lineup) -> Bool) -> List<Text> {
   [@left, @right].filter(is_wanted).map(lineup => lineup.team)
 }
 
-pub fn Pair.handicap(self) -> Handicap { handicap.between(@left, @right) }
+pub fn Pair.handicap(self) -> Handicap {
+  claim makes_up_for(result, four_places(@left) - four_places(@right))
+
+  handicap.between(@left, @right)
+}
 
 pub fn Pair.next_game_handicap(self) -> Handicap {
+  claim makes_up_for(result, four_places_in_game_two(@left) - four_places_in_game_two(@right))
+
+  prove four_places(@left.for_next_game()) == four_places_in_game_two(@left)
+  prove four_places(@right.for_next_game()) == four_places_in_game_two(@right)
   handicap.between(@left.for_next_game(), @right.for_next_game())
 }
 
@@ -141,6 +151,11 @@ pub fn Pair.apply(edit self, step: Step, now: Int) {
       place_at(old self, spot).holder == :absentee
         or place_at(self, spot).holder == place_at(old self, spot).holder
     }
+  }
+
+  // Nobody who has come in is left out of game two, whatever the frame.
+  claim if succeeds and step is :arrive_late(spot, _) {
+    team_on(self, spot.side).for_next_game().places[spot.position].holder == :bowler
   }
 
   was_short = @is_short()

@@ -31,7 +31,9 @@ pub spec fn bowls_on(pair: Pair, substitute: Substitute) -> Bool {
     or (any place in pair.right.places { place.holder == :substitute(substitute) })
 }
 
-spec fn is_awaited(place: Place) -> Bool { place.holder != :bowler and not place.is_sitting_out }
+pub spec fn is_awaited(place: Place) -> Bool {
+  place.holder != :bowler and not place.is_sitting_out
+}
 
 // `pair` is what `was` has to become, if the step is accepted at `now` on the house clock.
 pub spec fn follows(was: Pair, step: Step, now: Int, pair: Pair) -> Bool {

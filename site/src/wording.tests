@@ -39,6 +39,22 @@ test "a bowler who is early enough, but can't bowl, hears why" {
       + "Night Owls."
 }
 
+test "game two's handicap counts latecomers on both teams, and whoever is still away" {
+  edie = Spot { side: :left, position: 0 }
+  steps: List<Step> = [
+    :fill(edie, :substitute(:marv)),
+    :fill(ray, :substitute(:gus)),
+    :start,
+    :arrive_late(ray, 2),
+    :arrive_late(edie, 6),
+  ]
+
+  // The totals are 680 and 623 in game one. In game two they're 630 and 668, with Lena absent.
+  expect last_sentence(3, steps).ends_with(
+    "stays at 45 pins for the Turkey Hunters, and in game two becomes 30 pins for the Night Owls."
+  )
+}
+
 test "a change that makes a lineup legal, or spoils it, says so" {
   expect last_sentence(3, [:forfeit(:right), :fill(ray, :bowler)])
     == "Ray Ortiz is here before the first ball and bowls the whole game, so the handicap rises "
