@@ -32,7 +32,30 @@ pub HouseClock is Json
 
 pub fn HouseClock.new() -> HouseClock { HouseClock {} }
 
-pub fn HouseClock.read(self, now: Moment) -> Seconds { @milliseconds(now) / 1000 }
+pub fn HouseClock.read(self, now: Moment) -> Seconds {
+  claim never panics
+
+  @milliseconds(now) / 1000
+}
+
+// Until ten o'clock, each second on the device moves the clock on by what its speed says.
+pub proof fn the_clock_keeps_its_speed(
+  clock: HouseClock,
+  now: Moment,
+  later: Moment,
+  seconds: Int,
+) {
+  require clock.set_at.ms() <= now.ms(), seconds >= 0, later.ms() == now.ms() + 1000 * seconds
+
+  spec rate = match clock.speed {
+    :paused => 0
+    :real => 1
+    :fast => 10
+    :fastest => 60
+  }
+
+  claim clock.read(later) == min(clock.read(now) + rate * seconds, 220 * 60)
+}
 
 pub fn HouseClock.has_begun(self) -> Bool { @speed != :paused or @set_to > 0 }
 

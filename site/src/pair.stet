@@ -4,7 +4,9 @@ import ./handicap { Handicap, Side, four_places, four_places_in_game_two, makes_
 import ./league { PairNumber, Position, Substitute, teams }
 import ./lineup { Frame, Holder, Lineup, Place }
 import ./pair_clock { PairClock }
-import ./step_rules { allows, bowls_on, follows, is_awaited, may_bowl, place_at, team_on }
+import ./step_rules {
+  allows, bowls_on, follows, is_awaited, is_waiting, may_bowl, place_at, team_on,
+}
 
 // One of a pair's eight places.
 pub data Spot { side: Side, position: Position }
@@ -58,6 +60,8 @@ pub proof fn no_substitute_holds_two_places(pair: Pair, one: Spot, other: Spot) 
 
 pub fn Pair.new(number: PairNumber, missing: [Text]) -> Pair {
   claim every substitute: Substitute { not result.has_substitute(substitute) }
+  claim result.number == number and result.stage == :roll_call and result.clock == :running(0)
+  claim not result.left.has_forfeited and not result.right.has_forfeited
 
   Pair {
     number,
@@ -112,6 +116,8 @@ pub fn Pair.has_forfeit(self) -> Bool { @left.has_forfeited or @right.has_forfei
 
 // Whether there's anyone worth waiting for. After a forfeit, there isn't.
 pub fn Pair.is_short(self) -> Bool {
+  claim result == is_waiting(self)
+
   not @has_forfeit() and (@left.is_short() or @right.is_short())
 }
 

@@ -3,6 +3,7 @@ import ./house_rules {
   first_ball_seconds, grace_end, league_time, lineup_check_seconds, roll_call_seconds,
 }
 import ./pair { Pair }
+import ./step_rules { is_waiting, may_bowl }
 
 pub table Check | title: Str {
   roll_call     | "Roll call"
@@ -17,7 +18,8 @@ pub table Check | title: Str {
 pub data Due { check: Check, remaining: Int }
 
 pub fn next_check(pair: Pair, now: Int) -> Due? {
-  claim (result is none) == pair.has_started()
+  claim (result is none) == (pair.stage is :started(_))
+  claim if result is some(due) { is_on_the_timetable(due, pair, pair.clock.read(now)) }
   claim if result?.check == :first_ball { pair.can_start() }
 
   // No team is pressed to forfeit until it has had fifteen minutes of working lanes.
@@ -32,6 +34,19 @@ pub fn next_check(pair: Pair, now: Int) -> Due? {
   }
 
   Due { check, remaining: deadline - reading }
+}
+
+spec fn is_on_the_timetable(due: Due, pair: Pair, reading: Int) -> Bool {
+  (check, deadline) = (due.check, reading + due.remaining)
+  roll_call = 60 * (pair.number + 1)
+  if pair.stage == :roll_call { return check == :roll_call and deadline == roll_call }
+  if pair.stage == :lineup_check { return check == :legal_lineup and deadline == roll_call + 45 }
+  if reading < 600 { return check == :practice and deadline == 600 }
+  if reading < 900 and is_waiting(pair) { return check == :grace and deadline == 900 }
+
+  wait_ended = if is_waiting(pair) { 900 } else { min(max(pair.short_until, 600), 900) }
+  last_check = if may_bowl(pair.left, pair.right) { Check.first_ball } else { Check.forfeit }
+  check == last_check and deadline == wait_ended + 60
 }
 
 pub fn is_grace_over(pair: Pair, now: Int) -> Bool {
@@ -53,7 +68,8 @@ fn warm_up_check(pair: Pair, reading: Int) -> (Check, Int) {
 
 // A pair that's held or has started isn't counting down, so it can't be urgent.
 pub fn countdown(pair: Pair, now: Int) -> Int? {
-  claim (result is none) == (pair.has_started() or pair.clock.is_held())
+  claim (result is none) == (pair.stage is :started(_) or pair.clock is :held(_))
+  claim if result is some(remaining) { next_check(pair, now)?.remaining == remaining }
 
   if pair.clock.is_held() { none } else { next_check(pair, now)?.remaining }
 }
@@ -64,6 +80,10 @@ pub fn most_urgent(pairs: [Pair], now: Int) -> Int? {
   claim if result is some(found) {
     countdown(pairs[found], now) is some(least)
       and every pair in pairs { least <= (countdown(pair, now) else least) }
+  }
+
+  claim if result is some(found) {
+    every lower in 0..found { countdown(pairs[lower], now) != countdown(pairs[found], now) }
   }
 
   least = try pairs.filter_map(pair => countdown(pair, now)).min()

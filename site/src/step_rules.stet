@@ -35,12 +35,23 @@ pub spec fn is_awaited(place: Place) -> Bool {
   place.holder != :bowler and not place.is_sitting_out
 }
 
+// A pair waits for a team that has an empty place or isn't legal, unless there's been a forfeit.
+pub spec fn is_waiting(pair: Pair) -> Bool {
+  is_conceded = pair.left.has_forfeited or pair.right.has_forfeited
+  not is_conceded and not (is_complete(pair.left) and is_complete(pair.right))
+}
+
+spec fn is_complete(lineup: Lineup) -> Bool {
+  lineup.is_legal() and every place in lineup.places { place.holder != :absentee }
+}
+
 // `pair` is what `was` has to become, if the step is accepted at `now` on the house clock.
 pub spec fn follows(was: Pair, step: Step, now: Int, pair: Pair) -> Bool {
   (every spot: Spot { place_at(pair, spot) == place_after(was, step, spot) })
     and (every side: Side { team_follows(was, step, side, team_on(pair, side)) })
     and stage_follows(was.stage, step, now, pair.stage)
     and clock_follows(was, step, now, pair)
+    and pair.short_until == if is_waiting(was) { was.clock.read(now) } else { was.short_until }
 }
 
 // Only the place that a step names can change, and it keeps its own bowler's name and average.
