@@ -35,7 +35,8 @@ pub fn overview(night: Night) -> Text {
 pub fn instruction(pair: Pair, now: Int) -> Text {
   due = schedule.next_check(pair, now) else return after_first_ball(pair)
   if pair.clock.is_held() {
-    lost = stopwatch(pair.clock.time_lost(now))
+    // The device's clock may have been put back to before the breakdown.
+    lost = stopwatch(max(pair.clock.time_lost(now), 0))
     return "This pair’s clock is held for a breakdown, and is {lost} behind. The others run on."
   }
 

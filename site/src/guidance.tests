@@ -30,6 +30,12 @@ test "a held pair is told how far behind it is" {
   expect instruction(pair, 175).contains("is 1:15 behind")
 }
 
+test "a held pair is never said to be ahead, even if the device's clock has been put back" {
+  var pair = practicing([])
+  pair.apply(:hold, 100)
+  expect instruction(pair, 25).contains("is 0:00 behind")
+}
+
 test "catching up is offered only while someone could" {
   var pair = practicing(["Vic Tran"])
   pair.apply(:start, 900)

@@ -80,6 +80,8 @@ pub fn time_of_day(seconds: Int) -> Text {
 
 // Returns a length of time, as in "4:05" or "1:04:05".
 pub fn stopwatch(seconds: Int) -> Text {
+  proved require seconds >= 0
+
   minutes = seconds / 60
   rest = (seconds % 60).zero_pad(2)
   if minutes < 60 {
