@@ -1,0 +1,108 @@
+// The proofs begin at an entry in the journal. These tests cover the way there from each control,
+// on every pair.
+import json
+import test_tabs { BrowserTab, css, open_tab }
+import ./handicap { Side }
+import ./helpers { open_lanes, pass_minutes, substitute, text }
+import ./league { Substitute, lanes, teams }
+
+with test_tabs
+
+fn saved_entries(tab: BrowserTab) -> List<Entry> {
+  json.decode<Journal>(tab.stored(:local, "league-night") else panic("nothing is saved")).entries
+}
+
+fn last_entry(tab: BrowserTab) -> Entry? { saved_entries(tab).last() }
+
+fn entry(number: PairNumber, minute: Int, step: Step) -> Entry {
+  Entry { number, at: 60 * minute, act: :step(step) }
+}
+
+// Opens a pair's panel, with all eight of its bowlers marked here.
+fn open_full_pair(number: PairNumber) -> BrowserTab {
+  tab = open_tab("/")
+  open_lanes(tab, lanes(number))
+  for name in tab.texts(css(".holder span")) { tab.click("Mark {name} here") }
+  tab
+}
+
+test "each of a pair's buttons saves the step that it names, with that pair and the time" {
+  number = PairNumber(each(0..6))
+  tab = open_full_pair(number)
+  for button in [
+    "Roll call done",
+    "Lineups checked",
+    "Lane breakdown",
+    "Lanes fixed",
+    "Roll the first ball",
+    "Undo first ball",
+  ] {
+    pass_minutes(tab, 1)
+    tab.click(button)
+  }
+
+  expect saved_entries(tab).filter(it => it.at > 0) == [
+    entry(number, 1, :finish_roll_call),
+    entry(number, 2, :begin_practice),
+    entry(number, 3, :hold),
+    entry(number, 4, :resume),
+    entry(number, 5, :start),
+    Entry { number, at: 360, act: :undo },
+  ]
+}
+
+test "each of a team's controls saves a step for the place or the team that it names" {
+  set_time_limit(120s)
+  (number, side) = (PairNumber(each(0..6)), each(Side.left, :right))
+  bowlers = teams[2 * number + Int(side)].bowlers
+  tab = open_full_pair(number)
+  for position, bowler in bowlers {
+    (spot, sub) = (Spot { side, position }, Substitute.all[(number + position) % 4])
+    tab.click("Mark {bowler.name} absent")
+    expect last_entry(tab) == entry(number, 0, :fill(spot, :absentee))
+    substitute(tab, bowler.name, "{sub.full_name}, {sub.average}")
+    expect last_entry(tab) == entry(number, 0, :fill(spot, :substitute(sub)))
+    substitute(tab, bowler.name, "No substitute")
+    expect last_entry(tab) == entry(number, 0, :fill(spot, :absentee))
+    tab.click("Mark {bowler.name} here")
+    expect last_entry(tab) == entry(number, 0, :fill(spot, :bowler))
+    tab.click("Mark {bowler.name} absent")
+  }
+
+  tab.click("Record a forfeit")
+  tab.click("They concede")
+  expect last_entry(tab) == entry(number, 0, :forfeit(side))
+
+  for position, bowler in bowlers {
+    frame = (4 * number + position) % 10 + 1
+    for target in ["{bowler.name} came in", "Frame {frame}", "Done"] { tab.click(target) }
+    expect last_entry(tab) == entry(number, 0, :arrive_late(Spot { side, position }, frame))
+  }
+}
+
+// All that the page says about each pair, on its line and in its panel.
+fn pairs_shown(tab: BrowserTab) -> List<Text> {
+  List.filled_by(6, number => {
+    open_lanes(tab, lanes(number))
+    "{text(tab, "#line-{number}")} {text(tab, ".panel")}"
+  })
+}
+
+test "an undo on any pair puts that one back, and shows the other five as they were" {
+  set_time_limit(120s)
+  number = each(0..6)
+  tab = open_tab("/")
+  fresh = pairs_shown(tab)
+  for other in 0..6 {
+    open_lanes(tab, lanes(other))
+    tab.click("Roll call done")
+  }
+
+  var expected = pairs_shown(tab)
+  expected[number] = fresh[number]
+  open_lanes(tab, lanes(number))
+  tab.click("Undo roll call")
+  expect pairs_shown(tab) == expected
+  tab.reload()
+  expect pairs_shown(tab) == expected
+}
