@@ -1,5 +1,10 @@
+import json
 import test_tabs { css, open_tab }
-import ./helpers { open_lanes, pass_minutes, substitute }
+import ./helpers { open_lanes, pass_minutes, substitute, text }
+import ./journal { Entry, Journal, replay }
+import ./league { PairNumber }
+import ./lineup { Frame, Holder }
+import ./pair { Spot, Step }
 
 test "the start sheet has each pair's totals, time, handicap and exceptions" with test_tabs {
   tab = open_tab("/")
@@ -24,4 +29,53 @@ test "the start sheet has each pair's totals, time, handicap and exceptions" wit
   ]
   tab.click("Close")
   expect tab.count(css("dialog")) == 0
+}
+
+// The handicap in words, worked out from the totals alone.
+fn handicap_for(pair: Pair, left: Int, right: Int) -> Text {
+  pins = (left - right).abs() * 4 / 5
+  team = if left < right { pair.left.team } else { pair.right.team }
+  match pins {
+    0 => "zero"
+    1 => "1 pin for the {team}"
+    else => "{pins} pins for the {team}"
+  }
+}
+
+test "the sheet and the panel give the handicaps for whoever holds the places" (
+  number: PairNumber,
+  holders: [Holder; 8],
+  arrivals: List<(Spot, Frame)>,
+) with test_tabs {
+  set_time_limit(120s)
+  var steps = List<Step>()
+  for i, holder in holders {
+    steps.push(:fill(Spot { side: if i < 4 { :left } else { :right }, position: i % 4 }, holder))
+  }
+
+  // The replay passes over a forfeit by a legal team, so the pair always starts.
+  steps.extend([:forfeit(:left), :forfeit(:right), :start])
+  for (spot, frame) in arrivals { steps.push(:arrive_late(spot, frame)) }
+  entries = steps.map(step => Entry { number, at: 0, act: :step(step) })
+  pair = replay(entries).pairs[number]
+  first = pair.places().map(place => Int(place.pins()))
+  second = pair.places()
+    .map(place => Int(if place.is_sitting_out { place.regular.average } else { place.pins() }))
+  game_one = handicap_for(pair, first[..4].sum(), first[4..].sum())
+  game_two = handicap_for(pair, second[..4].sum(), second[4..].sum())
+
+  tab = open_tab("/")
+  tab.store(:local, "league-night", json.encode(Journal { entries }))
+  open_lanes(tab, lanes(number))
+  expect tab.texts(css(".counts-for")) == first.map(pins => "{pins}")
+  expect tab.texts(css(".total b")) == ["{first[..4].sum()}", "{first[4..].sum()}"]
+  expect text(tab, ".handicap b") == game_one
+  if game_two != game_one {
+    expect text(tab, "blockquote").ends_with("{game_one}, and in game two becomes {game_two}.")
+  }
+
+  tab.click("Start sheet")
+  cells = tab.texts(css("tbody td"))
+  expect cells[5 * number + 3] == game_one
+  expect cells[5 * number + 4].contains("Game two: {game_two}.") == (game_two != game_one)
 }
