@@ -64,11 +64,8 @@ pub view ArrivalDialog(pair: Pair, spot: Spot) {
     needs_start = arrival is :arrive_late(_, _) and not current.has_started()
 
     // Another tab may have marked this bowler here, and then the arrival will be refused.
-    if needs_start and current.place(spot).is_missing() {
-      desk.take_step(pair.number, :start)
-      @has_recorded_start = true
-    }
-
+    @has_recorded_start = needs_start and current.place(spot).is_missing()
+    if @has_recorded_start { desk.take_step(pair.number, :start) }
     desk.take_step(pair.number, arrival)
   }
 

@@ -89,6 +89,20 @@ test "a bowler whom another tab has marked here doesn't start the pair by arrivi
   expect lines(floor)[1] == "3–4 Legal lineup 2:45 left"
 }
 
+test "taking back the wrong name keeps a first ball that another tab has recorded since" {
+  (door, floor) = (open_tab("/"), open_tab("/"))
+  door.click("Dot Kowalski came in")
+  door.click("Frame 2")
+  open_lanes(floor, "3–4")
+  for target in ["Undo late arrival", "Undo first ball", "Roll the first ball"] {
+    floor.click(target)
+  }
+
+  door.click("Frame 1")
+  door.click("Wrong person")
+  expect lines(floor)[1] == "3–4 Bowling 6:20 start"
+}
+
 test "whoever is missing is listed by team and lanes, until everyone is here" {
   tab = open_tab("/")
   expect tab.texts(css(".latecomer small"))
