@@ -25,28 +25,48 @@ no server. The night is saved in the browser, and its clock runs on while the pa
 
 ## The rules that it keeps
 
-These are proved of the code that holds the rules. The proofs about time leave out readings so large
-that they'd overflow a 64-bit number, and the house clock stops at 10 pm.
+The page saves a journal of steps and undos, and shows the night that it replays to. The rules about
+steps are proved all the way from an entry in that journal to the replayed night.
+site/src/step_rules.stet says when each step is allowed, and what it has to do.
 
-| Rule | In site/src |
+| What's proved | In site/src |
 |-|-|
-| A pair that hasn't started can start exactly when both lineups are legal or a forfeit is recorded, and no game is ever under way otherwise. | pair, night |
-| A lineup is legal exactly when at least three people bowl, at least two of them from its roster. A legal team never has a forfeit against it. | lineup, pair |
-| Each place holds one bowler, substitute or absentee score (by its type). No substitute holds two places, on one pair or across the house. | lineup, pair, night |
-| A place counts for its holder's average, or an absentee's less 10 pins. The lower total gets 80% of the difference, rounded down, which never makes it the favorite. | lineup, handicap |
-| A late bowler catches up exactly when it's the third frame or earlier, no substitute has the place, and the team hasn't forfeited. No other place changes. | pair |
-| A breakdown holds a pair's clock and its countdown, and the clock goes on from where it stopped. A clock that isn't held keeps pace with the house. | pair_clock, pair, schedule |
-| A step or an undo leaves every other pair untouched, and one that's refused changes nothing. An undo that's accepted puts its pair back as it was before the step. | night |
-| The most urgent pair has the least time left, of those that are neither held nor started. | schedule |
-| A pair's next check is never "Sub or forfeit" until its own clock has run fifteen minutes. | schedule |
-| Changing the clock's speed never makes it jump. | house_clock |
+| A pair that hasn't started can start exactly when both lineups are legal or a forfeit is recorded, and no game is ever under way otherwise. | step_rules, pair |
+| A lineup is legal exactly when at least three people bowl, at least two of them from its roster. | lineup |
+| A forfeit is accepted exactly when the team isn't legal and hasn't forfeited. It falls on that team and no other, and stands until the team is legal. A legal team never has one against it. | step_rules, pair |
+| Each place holds one bowler, substitute or absentee score (by its type). Until the first ball it can be changed to its bowler, an absentee score or any free substitute. No other place changes. | lineup, step_rules, night |
+| No substitute holds two places, on one pair or across the house. | pair, night |
+| A place counts for its holder's average, or an absentee's less 10 pins. The pair's lower total gets 80% of the difference, rounded down, which never makes it the favorite. | lineup, handicap, pair |
+| Game two's handicap goes by the same rule, with everyone who has come in back in their own places. Whoever is still away keeps the substitute or absentee score. | handicap, pair |
+| Exactly those who haven't come are listed as missing, and can arrive late once their pair has started. | step_rules, pair |
+| A late bowler catches up exactly when it's the third frame or earlier, no substitute has the place, and the team hasn't forfeited. No other place changes, and no step takes anyone out of a game that's under way. | step_rules, pair |
+| A breakdown is accepted exactly when the pair is neither held nor started, and a repair when it's held. It holds the pair's clock and its countdown, and the clock goes on from where it stopped. A clock that isn't held keeps pace with the house. | step_rules, pair_clock, schedule |
+| A step or an undo leaves every other pair and the house clock untouched, and one that's refused changes nothing. | night, journal |
+| An undo puts its pair back as it was before its latest step. It's refused only if there's no step, or it would bring back a substitute who is on another pair. Any step can be undone at once. | night, journal |
+| The history that the sentences are made from always ends at the pair as it stands. | night |
+| Each entry of a saved journal, even one written by hand, is played by these rules or changes nothing. | journal |
+| Each pair's next check and time left follow the timetable. It's never "Sub or forfeit" until the pair's own clock has run fifteen minutes. | schedule |
+| The most urgent pair has the least time left, of those that are neither held nor started. A tie goes to the lower lanes. | schedule |
+| The house clock runs at the chosen speed until 10 pm, unless the device's clock is put back. Changing its speed never makes it jump. | house_clock |
+| No control records a forfeit unless it has found that pair's grace period to be over, or got a yes in a dialog. New night clears nothing without a yes. | app |
+
+Where the proofs stop:
+
+- They leave out a pair's clock so far off that it would overflow. The house clock stops at 10 pm,
+  and nothing else can make recording or replaying panic.
+- The last row rests on Stet's experimental model of a page. It doesn't say which question was
+  asked, or that the grace period was judged by the right time. Those are tested.
+- That the arrival dialog sends only arrivals, which that row relies on, is checked on every call.
+  The ranges of the numbers in a saved journal are checked as it's read.
 
 These are only tested:
 
-- All that the page shows, and that each button takes the step that it names. That includes showing
-  the current handicap, which is worked out afresh from the lineups and never stored.
-- The sentences, the timetable's deadlines, ties for the most urgent, and game two's handicap.
-- That an undo, a substitute, a forfeit or a breakdown is accepted when it should be.
+- That each control saves the entry that it names, with the right pair and time. That's tried for
+  every pair and place.
+- Correcting a late arrival's name or frame, which takes several entries.
+- All that the page shows. That includes showing both games' handicaps, which are worked out afresh
+  from the lineups and never stored, and are read back for generated lineups.
+- The words of the sentences and the advice, and who is in each lineup when the night begins.
 - Saving, two tabs at once, the rehearsal, and the fit on phones and tablets.
 
 Printing hasn't been tested.

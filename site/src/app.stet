@@ -21,7 +21,7 @@ claim before desk.take_step(number, step) {
     or any schedule.is_grace_over(pair, _) returned true { pair.number == number }
 }
 
-// No step reaches the journal by a way that goes around that rule.
+// No handler goes around that rule by calling `Journal.record` itself.
 claim never uses Journal.record except [desk.take_step, desk.undo]
 
 view Page() {
