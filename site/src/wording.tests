@@ -55,6 +55,14 @@ test "game two's handicap counts latecomers on both teams, and whoever is still 
   )
 }
 
+test "a latecomer who cancels out another's change to game two says so" {
+  abe = Spot { side: :right, position: 0 }
+  steps: List<Step> = [:fill(abe, :absentee), :start, :arrive_late(dot, 5), :arrive_late(abe, 6)]
+  expect last_sentence(1, steps[..3]).ends_with("in game two becomes 12 pins for the Pin Pushers.")
+  expect last_sentence(1, steps)
+    .ends_with("stays at 4 pins for the Pin Pushers, and is now the same in game two.")
+}
+
 test "a change that makes a lineup legal, or spoils it, says so" {
   expect last_sentence(3, [:forfeit(:right), :fill(ray, :bowler)])
     == "Ray Ortiz is here before the first ball and bowls the whole game, so the handicap rises "
