@@ -1,4 +1,5 @@
 import ./league { PairNumber, not_signed_in }
+import ./lineup { Holder }
 import ./night { Night }
 import ./pair { Step }
 
@@ -61,6 +62,33 @@ test "a latecomer who cancels out another's change to game two says so" {
   expect last_sentence(1, steps[..3]).ends_with("in game two becomes 12 pins for the Pin Pushers.")
   expect last_sentence(1, steps)
     .ends_with("stays at 4 pins for the Pin Pushers, and is now the same in game two.")
+}
+
+test "a captain who hears every sentence always knows game two's handicap" (
+  number: PairNumber,
+  holders: [Holder; 8],
+  arrivals: [(Spot, Frame); 12],
+) {
+  var steps = List<Step>()
+  for i, holder in holders {
+    steps.push(:fill(Spot { side: if i < 4 { :left } else { :right }, position: i % 4 }, holder))
+  }
+
+  // A forfeit by a legal team is refused and passed over, so the pair always starts.
+  steps.extend([:forfeit(:left), :forfeit(:right), :start])
+  for (spot, frame) in arrivals { steps.push(:arrive_late(spot, frame)) }
+
+  // While no figure has been given for game two, the captain takes it to be game one's.
+  var night = Night(not_signed_in), heard: Text? = none
+  for step in steps {
+    night.apply(number, step, 0) catch _ { continue }
+    change = night.histories[number].last() else panic("the step wasn't kept")
+    (words, pair) = (sentence(change), change.after)
+    if words.cut_text("in game two becomes ").1 is some(figure) { heard = figure }
+    if words.ends_with("the same in game two.") { heard = none }
+    expect (heard else "{describe(pair.handicap(), pair)}.")
+      == "{describe(pair.next_game_handicap(), pair)}."
+  }
 }
 
 test "a change that makes a lineup legal, or spoils it, says so" {
