@@ -19,7 +19,7 @@ pub fn sentence(change: Change) -> Text {
     :fill(spot, _) =>
       "{filling(change, spot)}, so {handicap_news(change)}.{legality_news(change, spot.side)}"
     :arrive_late(spot, frame) =>
-      "{late_ruling(pair, spot, frame)}, so {handicap_news(change)}{next_game_news(pair)}."
+      "{late_ruling(pair, spot, frame)}, so {handicap_news(change)}{next_game_news(change)}."
     :finish_roll_call => "Roll call is done on {here}, and {roll_call_news(pair)}."
     :begin_practice =>
       "Lineups are checked on {here}, where the handicap is {describe(pair.handicap(), pair)}."
@@ -56,9 +56,13 @@ fn handicap_news(change: Change) -> Text {
   "the handicap changes from {describe(was, pair)} to {describe(now, pair)}"
 }
 
-fn next_game_news(pair: Pair) -> Text {
+fn next_game_news(change: Change) -> Text {
+  (was, pair) = (change.before, change.after)
   next = pair.next_game_handicap()
-  if next == pair.handicap() { "" } else { ", and in game two becomes {describe(next, pair)}" }
+  if next != pair.handicap() { return ", and in game two becomes {describe(next, pair)}" }
+
+  // If an earlier sentence gave game two a figure of its own, this one has to take that back.
+  if was.next_game_handicap() != was.handicap() { ", and is now the same in game two" } else { "" }
 }
 
 fn filling(change: Change, spot: Spot) -> Text {
