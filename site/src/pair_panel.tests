@@ -52,6 +52,16 @@ test "undo takes back this pair's latest step, and leaves a later one elsewhere"
   expect tab.is_disabled("Undo") and tab.count(css("blockquote")) == 0
 }
 
+test "a double tap on Undo doesn't cost a pair the time that it was held" {
+  tab = open_tab("/")
+  send_to_practice(tab, "7–8")
+  tab.click("Lane breakdown")
+  pass_minutes(tab, 15)
+  tab.click("Lanes fixed")
+  tab.double_click("Undo repair")
+  expect lines(tab)[3] == "7–8 Practice 10:00 left, held"
+}
+
 test "an undo that would take another pair's substitute is refused, with the reason" {
   tab = open_tab("/")
   open_lanes(tab, "3–4")
