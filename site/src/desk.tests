@@ -80,6 +80,42 @@ test "each of a team's controls saves a step for the place or the team that it n
   }
 }
 
+// The taps that lead from the panel of lanes 7–8 to each control that saves an entry.
+const ways_to_save: List<List<Text>> = [
+  ["Roll call done"],
+  ["Roll call done", "Lineups checked"],
+  ["Lane breakdown"],
+  ["Lane breakdown", "Lanes fixed"],
+  ["Lane breakdown", "Roll call done", "Undo roll call"],
+  ["Mark Ray Ortiz here"],
+  ["Mark Fran Doyle absent"],
+  ["Sub for Ray Ortiz", "Gus Lindqvist, 141"],
+  ["Sub for Ray Ortiz", "Gus Lindqvist, 141", "Sub for Ray Ortiz", "No substitute"],
+  ["Record a forfeit", "They concede"],
+  ["Mark Ray Ortiz here", "Roll the first ball"],
+  ["Ray Ortiz came in", "They haven’t started"],
+  ["Mark Ray Ortiz here", "Lena Ortiz came in", "Frame 2"],
+  ["Mark Ray Ortiz here", "Lena Ortiz came in", "Frame 2", "Frame 5"],
+  ["Mark Ray Ortiz here", "Lena Ortiz came in", "Frame 2", "They haven’t started"],
+  ["Mark Ray Ortiz here", "Lena Ortiz came in", "Frame 2", "Wrong person"],
+]
+
+// Makes all but the last of the taps, and returns that one.
+fn lead_up_to(tab: BrowserTab, taps: [Text]) -> Text {
+  open_lanes(tab, "7–8")
+  for target in taps[..taps.size - 1] { tab.click(target) }
+  taps[taps.size - 1]
+}
+
+test "a double tap on any control saves what a single tap does" {
+  set_time_limit(120s)
+  taps = ways_to_save[each(0..ways_to_save.size)]
+  (steady, hurried) = (open_tab("/"), open_tab("/", browser: "another"))
+  steady.click(lead_up_to(steady, taps))
+  hurried.double_click(lead_up_to(hurried, taps))
+  expect saved_entries(hurried) == saved_entries(steady)
+}
+
 // All that the page says about each pair, on its line and in its panel.
 fn pairs_shown(tab: BrowserTab) -> List<Text> {
   List.filled_by(6, number => {
