@@ -100,20 +100,24 @@ const ways_to_save: List<List<Text>> = [
   ["Mark Ray Ortiz here", "Lena Ortiz came in", "Frame 2", "Wrong person"],
 ]
 
-// Makes all but the last of the taps, and returns that one.
+// Begins a fresh night, makes all but the last of the taps, and returns that one.
 fn lead_up_to(tab: BrowserTab, taps: [Text]) -> Text {
+  tab.store(:local, "league-night", json.encode(Journal {}))
+  tab.reload()
   open_lanes(tab, "7–8")
   for target in taps[..taps.size - 1] { tab.click(target) }
   taps[taps.size - 1]
 }
 
 test "a double tap on any control saves what a single tap does" {
-  set_time_limit(120s)
-  taps = ways_to_save[each(0..ways_to_save.size)]
-  (steady, hurried) = (open_tab("/"), open_tab("/", browser: "another"))
-  steady.click(lead_up_to(steady, taps))
-  hurried.double_click(lead_up_to(hurried, taps))
-  expect saved_entries(hurried) == saved_entries(steady)
+  set_time_limit(5m)
+  tab = open_tab("/")
+  for taps in ways_to_save {
+    tab.click(lead_up_to(tab, taps))
+    expected = saved_entries(tab)
+    tab.double_click(lead_up_to(tab, taps))
+    expect saved_entries(tab) == expected
+  }
 }
 
 // All that the page says about each pair, on its line and in its panel.

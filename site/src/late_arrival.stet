@@ -59,6 +59,7 @@ pub view ArrivalDialog(pair: Pair, spot: Spot) {
   fn choose(arrival: Step) {
     require arrival is :fill(_, :bowler) | :arrive_late(_, _)
 
+    if @ruling?.step == arrival { return }
     take_back()
     current = desk.night.pairs[pair.number]
     needs_start = arrival is :arrive_late(_, _) and not current.has_started()

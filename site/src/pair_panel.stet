@@ -49,10 +49,15 @@ view BreakdownButton(pair: Pair) {
   }
 }
 
+// The second half of a double tap is ignored, since nothing could bring that step back.
 view UndoButton(number: PairNumber) {
   latest = desk.night.histories[number].last()?.step
 
-  <button class="undo" disabled={latest is none} on.click={desk.undo(number)}>
+  <button
+    class="undo"
+    disabled={latest is none}
+    on.click={if event.click_count != 2 { desk.undo(number) }}
+  >
     <Icon name={icons.undo_2}/>
     if latest is some(step) { "Undo {step_name(step)}" } else { "Undo" }
   </button>
