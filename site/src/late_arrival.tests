@@ -1,4 +1,4 @@
-import test_tabs { BrowserTab, css, open_tab }
+import test_tabs { BrowserTab, css, open_tab, wait }
 import ./helpers { lines, open_lanes, text }
 
 with test_tabs
@@ -101,6 +101,30 @@ test "taking back the wrong name keeps a first ball that another tab has recorde
   door.click("Frame 1")
   door.click("Wrong person")
   expect lines(floor)[1] == "3–4 Bowling 6:20 start"
+}
+
+test "another tab's first ball is kept even if that tab has recorded the arrival too" {
+  (door, floor) = (open_tab("/"), open_tab("/"))
+  door.click("Dot Kowalski came in")
+  door.click("Frame 2")
+  open_lanes(floor, "3–4")
+  for target in ["Undo late arrival", "Undo first ball", "Roll the first ball"] {
+    floor.click(target)
+  }
+
+  for target in ["Dot Kowalski came in", "Frame 1", "Done"] { floor.click(target) }
+  door.click("Wrong person")
+  expect lines(floor)[1] == "3–4 Bowling 6:20 start"
+}
+
+test "correcting the frame doesn't move the time of the first ball" {
+  tab = open_tab("/")
+  tab.click("60×")
+  tab.click("Dot Kowalski came in")
+  tab.click("Frame 2")
+  wait(2s)
+  tab.click("Frame 3")
+  expect lines(tab)[1] == "3–4 Bowling 6:20 start"
 }
 
 test "whoever is missing is listed by team and lanes, until everyone is here" {
