@@ -1,5 +1,5 @@
 import test_tabs { BrowserTab, css, open_tab, wait }
-import ./helpers { lines, open_lanes, text }
+import ./helpers { lines, open_lanes, pass_minutes, text }
 
 with test_tabs
 
@@ -125,6 +125,45 @@ test "correcting the frame doesn't move the time of the first ball" {
   wait(2s)
   tab.click("Frame 3")
   expect lines(tab)[1] == "3–4 Bowling 6:20 start"
+}
+
+// The last two are made in another tab.
+type Move = frame | not_started | wrong_person | restart | restart_and_arrive
+
+test "a first ball keeps its time, and the dialog takes back none but its own" {
+  set_time_limit(120s)
+  (door, floor) = (open_tab("/"), open_tab("/"))
+  open_lanes(floor, "3–4")
+  var first_ball: Int? = none, is_from_dialog = false
+  for minute, move in [Move.frame, Move.all[each(0..5)], Move.all[each(0..3)]] {
+    if door.count(css("dialog")) == 0 { door.click("Dot Kowalski came in") }
+    match move {
+      :frame => {
+        door.click("Frame {minute + 2}")
+        if first_ball is none { (first_ball, is_from_dialog) = (minute, true) }
+      }
+      :not_started | :wrong_person => {
+        button = if move == :not_started { "They haven’t started" } else { "Wrong person" }
+        if door.is_visible(button) { door.click(button) }
+        if is_from_dialog { first_ball = none }
+      }
+      :restart | :restart_and_arrive => {
+        for target in ["Undo late arrival", "Undo first ball", "Roll the first ball"] {
+          floor.click(target)
+        }
+
+        if move == :restart_and_arrive {
+          for target in ["Dot Kowalski came in", "Frame 1", "Done"] { floor.click(target) }
+        }
+
+        (first_ball, is_from_dialog) = (minute, false)
+      }
+    }
+
+    expected = first_ball.map(at => "Started at 6:2{at}") else "Roll the first ball"
+    expect text(floor, ".first-ball") == expected
+    pass_minutes(floor, 1)
+  }
 }
 
 test "whoever is missing is listed by team and lanes, until everyone is here" {
