@@ -74,6 +74,10 @@ pub fn greet(number: PairNumber, spot: Spot) { @latecomer = (number, spot) }
 
 pub fn finish_greeting() { @latecomer = none }
 
+pub fn entries_for(number: PairNumber) -> List<Entry> {
+  @saved.value.entries.filter(entry => entry.number == number)
+}
+
 pub fn take_step(number: PairNumber, step: Step) { record(number, :step(step)) }
 
 pub fn undo(number: PairNumber) { record(number, :undo) }

@@ -1,6 +1,7 @@
 // Someone rushes in: she taps the name, then the frame reached, and gets a sentence to read aloud.
 import widgets/dialog
 import ./desk
+import ./journal { Entry }
 import ./league { lanes }
 import ./lineup { Frame }
 import ./pair { Pair, Spot, Step }
@@ -39,8 +40,11 @@ view Name(pair: Pair, spot: Spot) {
 
 pub view ArrivalDialog(pair: Pair, spot: Spot) {
   // Teams don't always wait for the secretary, so a frame may be her first news that they've begun.
-  var has_recorded_start = false
+  // The dialog then records the first ball, and may take that back for as long as the pair's
+  // entries are as it left them.
+  var entries_left: List<Entry>? = none
 
+  live has_recorded_start = @entries_left == desk.entries_for(pair.number)
   live latest = desk.night.histories[pair.number].last()
   live ruling = if @latest is some(change) and is_arrival(change.step, spot) {
     @latest
@@ -50,9 +54,9 @@ pub view ArrivalDialog(pair: Pair, spot: Spot) {
 
   fn take_back() {
     if @ruling is none { return }
+    undoes_start = @has_recorded_start
     desk.undo(pair.number)
-    if @has_recorded_start and @latest?.step == :start { desk.undo(pair.number) }
-    @has_recorded_start = false
+    if undoes_start { desk.undo(pair.number) }
   }
 
   // A second choice corrects the first.
@@ -60,14 +64,16 @@ pub view ArrivalDialog(pair: Pair, spot: Spot) {
     require arrival is :fill(_, :bowler) | :arrive_late(_, _)
 
     if @ruling?.step == arrival { return }
-    take_back()
-    current = desk.night.pairs[pair.number]
-    needs_start = arrival is :arrive_late(_, _) and not current.has_started()
+    is_late = arrival is :arrive_late(_, _)
+    keeps_start = is_late and @has_recorded_start
+    if keeps_start { desk.undo(pair.number) } else { take_back() }
 
     // Another tab may have marked this bowler here, and then the arrival will be refused.
-    @has_recorded_start = needs_start and current.place(spot).is_missing()
-    if @has_recorded_start { desk.take_step(pair.number, :start) }
+    current = desk.night.pairs[pair.number]
+    needs_start = is_late and not current.has_started() and current.place(spot).is_missing()
+    if needs_start { desk.take_step(pair.number, :start) }
     desk.take_step(pair.number, arrival)
+    @entries_left = if keeps_start or needs_start { desk.entries_for(pair.number) } else { none }
   }
 
   name = pair.place(spot).regular.name
