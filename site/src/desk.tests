@@ -8,9 +8,11 @@ import ./league { Substitute, lanes, teams }
 
 with test_tabs
 
-fn saved_entries(tab: BrowserTab) -> List<Entry> {
-  json.decode<Journal>(tab.stored(:local, "league-night") else panic("nothing is saved")).entries
+fn saved_journal(tab: BrowserTab) -> Journal {
+  json.decode<Journal>(tab.stored(:local, "league-night") else panic("nothing is saved"))
 }
+
+fn saved_entries(tab: BrowserTab) -> List<Entry> { saved_journal(tab).entries }
 
 fn last_entry(tab: BrowserTab) -> Entry? { saved_entries(tab).last() }
 
@@ -145,4 +147,30 @@ test "an undo on any pair puts that one back, and shows the other five as they w
   expect pairs_shown(tab) == expected
   tab.reload()
   expect pairs_shown(tab) == expected
+}
+
+// Another tab saves an entry while this one is frozen, so this one doesn't hear of it.
+fn save_unheard(tab: BrowserTab, unheard: Entry) {
+  var newer = saved_journal(tab)
+  newer.record(unheard)
+  tab.store(:local, "league-night", json.encode(newer), is_heard: false)
+}
+
+test "Undo in a tab that has fallen behind doesn't take back a step that it never showed" {
+  tab = open_full_pair(0)
+  tab.click("Roll call done")
+  save_unheard(tab, entry(0, 0, :start))
+  tab.click("Undo roll call")
+  expect tab.is_visible("Undo first ball")
+}
+
+test "a tab that missed a breakdown doesn't forfeit a team that still has time" {
+  tab = open_tab("/")
+  open_lanes(tab, "7–8")
+  pass_minutes(tab, 15)
+  save_unheard(tab, entry(3, 5, :hold))
+  tab.click("Record a forfeit")
+  expect last_entry(tab) == entry(3, 5, :hold)
+  tab.click("Record a forfeit")
+  expect tab.is_visible("Do the Turkey Hunters concede?")
 }
