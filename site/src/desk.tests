@@ -174,3 +174,19 @@ test "a tab that missed a breakdown doesn't forfeit a team that still has time" 
   tab.click("Record a forfeit")
   expect tab.is_visible("Do the Turkey Hunters concede?")
 }
+
+test "in a tab that has fallen behind, any control catches up, says so and saves nothing" {
+  set_time_limit(120s)
+  tab = open_tab("/")
+  for taps in ways_to_save {
+    control = lead_up_to(tab, taps)
+    save_unheard(tab, entry(0, 0, :start))
+    expected = saved_entries(tab)
+    tab.click(control)
+    expect saved_entries(tab) == expected
+    expect tab.is_visible(
+      "Another tab has changed the night. Look again, and repeat that if need be."
+    )
+    expect text(tab, "#line-0 .check") == "Bowling"
+  }
+}
