@@ -78,14 +78,29 @@ pub fn entries_for(number: PairNumber) -> List<Entry> {
   @saved.value.entries.filter(entry => entry.number == number)
 }
 
-pub fn take_step(number: PairNumber, step: Step) { record(number, :step(step)) }
+// These two return false, and tell her why, if nothing was recorded.
+pub fn take_step(number: PairNumber, step: Step) -> ignorable Bool { record(number, :step(step)) }
 
-pub fn undo(number: PairNumber) { record(number, :undo) }
+pub fn undo(number: PairNumber) -> ignorable Bool { record(number, :undo) }
 
-fn record(number: PairNumber, act: Act) {
+fn record(number: PairNumber, act: Act) -> Bool {
+  // She went by what's on the screen, and a tab that was frozen may have missed another's saves.
+  shown = @saved.value
+  @saved.read_again()
+  if @saved.value != shown {
+    return refuse("Another tab has changed the night. Look again, and repeat that if need be.")
+  }
+
   @moment = Clock.now()
   entry = Entry { number, at: @now, act }
   @saved.change(it => it.record(entry)) catch refusal {
-    toasts.show(guidance.explain(refusal, @night), duration: 10s)
+    return refuse(guidance.explain(refusal, @night))
   }
+
+  true
+}
+
+fn refuse(reason: Str) -> Bool {
+  toasts.show(reason, duration: 10s)
+  false
 }

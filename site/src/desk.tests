@@ -190,3 +190,16 @@ test "in a tab that has fallen behind, any control catches up, says so and saves
     expect text(tab, "#line-0 .check") == "Bowling"
   }
 }
+
+test "steps that a full device couldn't save are kept, and saved once there's room" {
+  tab = open_full_pair(0)
+  tab.click("Roll call done")
+  tab.set_storage_full(true)
+  tab.click("Lineups checked")
+  tab.click("Lane breakdown")
+  expect tab.is_visible("Your changes couldn't be saved on this device.")
+  tab.set_storage_full(false)
+  tab.click("Lanes fixed")
+  steps: List<Step> = [:finish_roll_call, :begin_practice, :hold, :resume]
+  expect saved_entries(tab) == steps.map(step => entry(0, 0, step))
+}

@@ -52,11 +52,11 @@ pub view ArrivalDialog(pair: Pair, spot: Spot) {
     none
   }
 
-  fn take_back() {
-    if @ruling is none { return }
-    undoes_start = @has_recorded_start
-    desk.undo(pair.number)
-    if undoes_start { desk.undo(pair.number) }
+  // Returns false if an undo is refused.
+  fn take_back(keeps_start: Bool) -> Bool {
+    if @ruling is none { return true }
+    undoes_start = @has_recorded_start and not keeps_start
+    desk.undo(pair.number) and (not undoes_start or desk.undo(pair.number))
   }
 
   // A second choice corrects the first.
@@ -66,12 +66,12 @@ pub view ArrivalDialog(pair: Pair, spot: Spot) {
     if @ruling?.step == arrival { return }
     is_late = arrival is :arrive_late(_, _)
     keeps_start = is_late and @has_recorded_start
-    if keeps_start { desk.undo(pair.number) } else { take_back() }
+    if not take_back(keeps_start) { return }
 
     // Another tab may have marked this bowler here, and then the arrival will be refused.
     current = desk.night.pairs[pair.number]
     needs_start = is_late and not current.has_started() and current.place(spot).is_missing()
-    if needs_start { desk.take_step(pair.number, :start) }
+    if needs_start and not desk.take_step(pair.number, :start) { return }
     desk.take_step(pair.number, arrival)
     @entries_left = if keeps_start or needs_start { desk.entries_for(pair.number) } else { none }
   }
@@ -95,12 +95,7 @@ pub view ArrivalDialog(pair: Pair, spot: Spot) {
       if @ruling is none {
         <button on.click={desk.finish_greeting()}>"Cancel"</button>
       } else {
-        <button
-          on.click={
-            take_back()
-            desk.finish_greeting()
-          }
-        >
+        <button on.click={if take_back(keeps_start: false) { desk.finish_greeting() }}>
           "Wrong person"
         </button>
         <button class="primary" on.click={desk.finish_greeting()}>"Done"</button>
