@@ -1,7 +1,8 @@
 // The proofs begin at an entry in the journal. These tests cover the way there from each control,
 // on every pair.
 import json
-import test_tabs { BrowserTab, css, open_tab }
+import test_tabs { BrowserTab, css, open_tab, wait }
+import time
 import ./handicap { Side }
 import ./helpers { open_lanes, pass_minutes, substitute, text }
 import ./league { Substitute, lanes, teams }
@@ -202,4 +203,24 @@ test "steps that a full device couldn't save are kept, and saved once there's ro
   tab.click("Lanes fixed")
   steps: List<Step> = [:finish_roll_call, :begin_practice, :hold, :resume]
   expect saved_entries(tab) == steps.map(step => entry(0, 0, step))
+}
+
+// A test can't set the page's clock, but moving the moment that was saved comes to the same.
+fn reopen_with_the_device_put_back(tab: BrowserTab, amount: Duration) {
+  stored = json.encode(saved_journal(tab))
+  set_at = (stored.cut_text(`"set_at":"`).1 else panic("no moment is saved")).cut('"').0
+  moved = (time.parse(set_at) else panic("that isn't a moment")) + amount
+  tab.store(:local, "league-night", stored.replace(set_at, "{moved}"), is_heard: false)
+  tab.reload()
+}
+
+test "the night goes on after the device's clock is put back an hour" {
+  tab = open_tab("/")
+  tab.click("Rehearse at 10×")
+  wait(30s)
+  tab.click("Roll call done")
+  reopen_with_the_device_put_back(tab, 1h)
+  wait(6s)
+  tab.click("Pause")
+  expect text(tab, ".wall-clock strong") == "6:26:00"
 }
