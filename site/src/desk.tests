@@ -224,3 +224,16 @@ test "the night goes on after the device's clock is put back an hour" {
   tab.click("Pause")
   expect text(tab, ".wall-clock strong") == "6:26:00"
 }
+
+test "however far the device is put back, the clock goes on from the last step at its speed" {
+  (speed, rate) = each(("Pause", 0), ("Real time", 1), ("10×", 10), ("60×", 60))
+  tab = open_full_pair(0)
+  tab.click(speed)
+  wait(5s)
+  tab.click("Lane breakdown")
+  reopen_with_the_device_put_back(tab, each(0s, 2s, 5s, 7s, 9000h))
+  wait(3s)
+  open_lanes(tab, "1–2")
+  tab.click("Lanes fixed")
+  expect saved_entries(tab).map(it => Int(it.at)) == [5 * rate, 8 * rate]
+}
