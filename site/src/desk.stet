@@ -1,7 +1,7 @@
 // The page's state. The journal is the only part that's saved, and the night is derived from it.
 import storage
 import widgets/toasts
-import ./house_clock { Speed }
+import ./house_clock { Glance, HouseClock, Speed }
 import ./guidance
 import ./journal { Act, Entry, Journal }
 import ./league { PairNumber }
@@ -11,7 +11,7 @@ import ./schedule
 const tick = 200ms
 
 live saved = storage.slot("league-night", Journal {})
-var moment = Clock.now()
+var glance = Glance { clock: HouseClock(), at: Clock.now() }
 
 // The pair whose panel is open.
 pub var opened: PairNumber? = none
@@ -25,22 +25,32 @@ pub live is_rehearsal = @saved.value.is_rehearsal
 pub live is_untouched =
   not @clock.has_begun() and @night.histories.all(history => history.is_empty())
 
-pub live now = @clock.read(@moment)
+pub live now = @clock.read(@glance.at)
 pub live night = journal.replay(@saved.value.entries)
 pub live most_urgent = schedule.most_urgent(@night.pairs, @now)
 
 task keep_time {
-  run while @clock.speed != :paused
+  restart on @clock
 
-  loop {
-    @moment = Clock.now()
+  while @clock.speed != :paused {
+    look_at_the_clock()
     await sleep(tick)
   }
 }
 
+// This saves only if the device's clock has been put back, since a save could cross another tab's.
+fn look_at_the_clock() {
+  (last_glance, at) = (@glance, Clock.now())
+  if @saved.value.clock_at(at, last_glance) != @clock {
+    @saved.change(it => it.clock = it.clock_at(at, last_glance))
+  }
+
+  @glance = Glance { clock: @clock, at }
+}
+
 pub fn set_speed(speed: Speed) {
-  changed_at = Clock.now()
-  @moment = changed_at
+  look_at_the_clock()
+  changed_at = @glance.at
   @saved.change(it => it.clock.set_speed(speed, changed_at))
 }
 
@@ -91,7 +101,7 @@ fn record(number: PairNumber, act: Act) -> Bool {
     return refuse("Another tab has changed the night. Look again, and repeat that if need be.")
   }
 
-  @moment = Clock.now()
+  look_at_the_clock()
   entry = Entry { number, at: @now, act }
   @saved.change(it => it.record(entry)) catch refusal {
     return refuse(guidance.explain(refusal, @night))

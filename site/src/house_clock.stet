@@ -30,6 +30,9 @@ pub type HouseClock {
 
 pub HouseClock is Json
 
+// A look at the clock, at a moment on the device.
+pub data Glance { clock: HouseClock, at: Moment }
+
 pub fn HouseClock.new() -> HouseClock { HouseClock {} }
 
 pub fn HouseClock.read(self, now: Moment) -> Seconds {
@@ -38,6 +41,8 @@ pub fn HouseClock.read(self, now: Moment) -> Seconds {
   @milliseconds(now) / 1000
 }
 
+pub spec fn was_set_by(clock: HouseClock, now: Moment) -> Bool { clock.set_at.ms() <= now.ms() }
+
 // Until ten o'clock, each second on the device moves the clock on by what its speed says.
 pub proof fn the_clock_keeps_its_speed(
   clock: HouseClock,
@@ -45,7 +50,7 @@ pub proof fn the_clock_keeps_its_speed(
   later: Moment,
   seconds: Int,
 ) {
-  require clock.set_at.ms() <= now.ms(), seconds >= 0, later.ms() == now.ms() + 1000 * seconds
+  require was_set_by(clock, now), seconds >= 0, later.ms() == now.ms() + 1000 * seconds
 
   spec rate = match clock.speed {
     :paused => 0
@@ -60,10 +65,21 @@ pub proof fn the_clock_keeps_its_speed(
 pub fn HouseClock.has_begun(self) -> Bool { @speed != :paused or @set_to > 0 }
 
 pub fn HouseClock.set_speed(edit self, speed: Speed, now: Moment) {
-  // A change of speed never makes the clock jump.
-  claim @read(now) == (old self).read(now) and @speed == speed
+  // A change of speed never makes the clock jump, and takes effect at once.
+  claim @read(now) == (old self).read(now) and @speed == speed and was_set_by(self, now)
 
   self = HouseClock { speed, set_at: now, set_to: @milliseconds(now) }
+}
+
+// If the device's clock has been put back, this sets the clock afresh at the time that it's known
+// to have reached. Otherwise it would lose that time, and might stand still.
+pub fn HouseClock.going_on_from(self, reached: Seconds, now: Moment) -> HouseClock {
+  claim result.read(now) == max(@read(now), reached)
+  claim result.speed == @speed and was_set_by(result, now)
+  claim if was_set_by(self, now) and @read(now) >= reached { result == self }
+
+  if @set_at.ms() <= now.ms() and @read(now) >= reached { return self }
+  HouseClock { ..self, set_at: now, set_to: max(@milliseconds(now), reached * 1000) }
 }
 
 fn HouseClock.milliseconds(self, now: Moment) -> Milliseconds {

@@ -1,7 +1,7 @@
 // What's saved in the browser. It holds the steps and not their results, so that a night which is
 // read back has been through the same rules as one that was never closed.
 import json { Json }
-import ./house_clock { HouseClock, Seconds }
+import ./house_clock { Glance, HouseClock, Seconds, was_set_by }
 import ./league { PairNumber, not_signed_in }
 import ./night { Night, allows_step, allows_undo, has_taken, has_undone, others_are_untouched }
 import ./pair { Step }
@@ -42,6 +42,26 @@ pub fn Journal.record(edit self, entry: Entry) {
   play(edit night, entry)
   @entries.push(entry)
   proof replay_keeps_the_rules(@entries, @entries.size - 1)
+}
+
+// Returns the clock to go by now. It's the saved one, unless the device's has been put back.
+pub fn Journal.clock_at(self, now: Moment, last_glance: Glance) -> HouseClock {
+  spec time = result.read(now)
+  spec time_seen = if last_glance.clock == @clock { @clock.read(last_glance.at) } else { 0 }
+
+  // It keeps going, and is never behind a step that was saved or a time that was seen on it.
+  claim result.speed == @clock.speed and was_set_by(result, now)
+  claim time >= @clock.read(now) and time >= time_seen
+  claim every entry in @entries { time >= entry.at }
+
+  // It doesn't cost any team its grace by jumping further than that.
+  claim time == @clock.read(now) or time == time_seen or any entry in @entries { time == entry.at }
+
+  var reached: Seconds = @entries.map(entry => entry.at).max() else 0
+
+  // If another tab has set the clock since, perhaps for a new night, that glance says nothing.
+  if last_glance.clock == @clock { reached = max(reached, @clock.read(last_glance.at)) }
+  @clock.going_on_from(reached, now)
 }
 
 pub fn replay(entries: [Entry]) -> Night {

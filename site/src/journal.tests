@@ -36,3 +36,14 @@ test "a saved journal gives the night that was played" (entries: List<Entry>) {
 
   expect replay(json.decode<Journal>(json.encode(journal)).entries) == night
 }
+
+test "an open page loses no time when the device is put back, and a second tab adds none" {
+  (began, hour_back) = (Moment.from_seconds(1_800_000_000), Moment.from_seconds(1_799_996_400))
+  var journal = Journal {}
+  journal.clock.set_speed(:real, began)
+  last_glance = Glance { clock: journal.clock, at: began + 7m }
+  for _ in ["this tab", "another"] {
+    journal.clock = journal.clock_at(hour_back, last_glance)
+    expect journal.clock.read(hour_back + 1m) == 8 * 60
+  }
+}
