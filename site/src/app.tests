@@ -76,6 +76,13 @@ test "each ball shows its own pair's clock" {
   expect tab.attribute(css("#line-1 .ball"), "style") == "left: 60%;"
 }
 
+// A test can't kill the browser. Of the areas for a slot, only this one outlasts that.
+test "the night is saved where a crash can't take it" {
+  tab = open_tab("/")
+  send_to_practice(tab, "1–2")
+  expect tab.stored(:unsent, "league-night") is some(saved) and saved.contains("begin_practice")
+}
+
 test "a damaged save gives a fresh night that works" {
   tab = open_tab("/")
   tab.store(:local, "league-night", `{"entries":[{"number":9,"at":0,"act":"undo"}]}`)
