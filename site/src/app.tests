@@ -1,4 +1,4 @@
-import test_tabs { css, open_tab, wait }
+import test_tabs { css, open_blank_tab, open_tab, wait }
 import ./helpers { lines, open_lanes, pass_minutes, send_to_practice, text, urgent_lanes }
 
 with test_tabs
@@ -83,9 +83,21 @@ test "the night is saved where a crash can't take it" {
   expect tab.stored(:unsent, "league-night") is some(saved) and saved.contains("begin_practice")
 }
 
+test "a night that an earlier version saved goes on, and stays cleared once she clears it" {
+  tab = open_blank_tab()
+  tab.store(:local, "league-night", `{"entries":[{"number":0,"at":0,"act":{"step":"start"}}]}`)
+  tab.visit("/")
+  send_to_practice(tab, "3–4")
+  tab.reload()
+  expect lines(tab)[..2] == ["1–2 Bowling 6:20 start", "3–4 Practice 10:00 left"]
+  for target in ["New night", "Clear this night"] { tab.click(target) }
+  tab.reload()
+  expect lines(tab)[0] == "1–2 Roll call 1:00 left"
+}
+
 test "a damaged save gives a fresh night that works" {
   tab = open_tab("/")
-  tab.store(:local, "league-night", `{"entries":[{"number":9,"at":0,"act":"undo"}]}`)
+  tab.store(:unsent, "league-night", `{"entries":[{"number":9,"at":0,"act":"undo"}]}`)
   tab.reload()
   send_to_practice(tab, "1–2")
   expect lines(tab)[0] == "1–2 Practice 10:00 left"

@@ -10,7 +10,10 @@ import ./schedule
 
 const tick = 200ms
 
-live saved = storage.slot("league-night", Journal {})
+// :unsent outlasts a crash of the browser. Earlier versions of the page saved the night in :local.
+live saved_earlier = storage.slot("league-night", Journal {})
+live saved = storage.slot("league-night", @saved_earlier.value, area: :unsent)
+
 var glance = Glance { clock: HouseClock(), at: Clock.now() }
 
 // The pair whose panel is open.

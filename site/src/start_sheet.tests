@@ -65,7 +65,7 @@ test "the sheet and the panel give the handicaps for whoever holds the places" (
   game_two = handicap_for(pair, second[..4].sum(), second[4..].sum())
 
   tab = open_tab("/")
-  tab.store(:local, "league-night", json.encode(Journal { entries }))
+  tab.store(:unsent, "league-night", json.encode(Journal { entries }))
   open_lanes(tab, lanes(number))
   expect tab.texts(css(".counts-for")) == first.map(pins => "{pins}")
   expect tab.texts(css(".total b")) == ["{first[..4].sum()}", "{first[4..].sum()}"]
