@@ -31,6 +31,21 @@ test "the start sheet has each pair's totals, time, handicap and exceptions" wit
   expect tab.count(css("dialog")) == 0
 }
 
+test "on paper, the sheet has every column and no buttons" with test_tabs {
+  tab = open_tab("/")
+  for target in ["Walt Nakamura came in", "Frame 8", "Done", "Start sheet"] { tab.click(target) }
+  expect tab.is_visible("Print")
+
+  // This is about what the margins leave of an A4 sheet.
+  tab.resize(700, 1000)
+  tab.set_printing(true)
+  cells = tab.bounding_boxes(css("tbody td"))
+  expect cells.size == 6 * 5
+  expect cells.all(cell => cell.x + cell.width <= 700.0 and cell.y + cell.height <= 1000.0)
+  expect not tab.overflows_horizontally(css("dialog, dialog div"))
+  expect not tab.is_visible("Print")
+}
+
 // The handicap in words, worked out from the totals alone.
 fn handicap_for(pair: Pair, left: Int, right: Int) -> Text {
   pins = (left - right).abs() * 4 / 5
