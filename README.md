@@ -11,6 +11,25 @@ no server. The night is saved in the browser, and its clock runs on while the pa
     stet run --watch    # serves the page, and prints its address
     stet prove --thorough && stet test --thorough --scripts
 
+## Questions for the owner
+
+The brief doesn't settle these, and each can do harm as it's built.
+
+1. **Should one team's forfeit end the other's grace?** If neither is legal and one concedes, the
+   page calls the first ball at 6:30, which closes the other's lineup. It could wait until 6:35.
+2. **Should a frame be checked against earlier ones?** After an arrival in frame 9, one in frame 1
+   on the same pair still catches up. That lets her enter them out of order. It could ask first.
+3. **Should she be able to set the clock?** It always begins at 6:20, and can't be wound back. A
+   stray tap on 60×, or a device whose clock jumps ahead, uses up everyone's grace, and a forfeit
+   then needs no concession. The fast speeds could also be kept for rehearsals.
+4. **What time should a first ball that she missed have?** It gets the time when she chose the
+   frame, even the eighth, and the start sheet prints that. It could say "by 6:45".
+5. **Should there be a Redo?** Undoing a breakdown or a first ball loses its time for good, and is
+   the only way to undo a step that came before it.
+6. **Should a damaged save be announced?** One that can't be read gives a fresh night without a
+   word. A saved step that the rules refuse, as after they're edited, is passed over, and its undo
+   then takes back the step before.
+
 ## Using it
 
 - **Start the clock** at ten to league time, or **Rehearse at 10×**, which adds a jammed pinsetter,
@@ -47,15 +66,18 @@ site/src/step_rules.stet says when each step is allowed, and what it has to do.
 | Each entry of a saved journal, even one written by hand, is played by these rules or changes nothing. | journal |
 | Each pair's next check and time left follow the timetable. It's never "Sub or forfeit" until the pair's own clock has run fifteen minutes. | schedule |
 | The most urgent pair has the least time left, of those that are neither held nor started. A tie goes to the lower lanes. | schedule |
-| The house clock runs at the chosen speed until 10 pm, unless the device's clock is put back. Changing its speed never makes it jump. | house_clock |
+| The house clock runs at the chosen speed until 10 pm, by the device's clock. Changing its speed never makes it jump. | house_clock |
+| If the device's clock is put back, the house clock is set to go on from the latest saved step or the time last seen on it, and is put no further ahead than that. | house_clock, journal |
 | No control records a forfeit unless it has found that pair's grace period to be over, or got a yes in a dialog. New night clears nothing without a yes. | app |
 
 Where the proofs stop:
 
-- They leave out a pair's clock so far off that it would overflow. The house clock stops at 10 pm,
-  and nothing else can make recording or replaying panic.
+- They leave out a pair's clock so far off that it would overflow. An entry moves it by less than
+  four hours, so no journal that a browser can hold gets there. Nothing else can make recording or
+  replaying panic.
 - The last row rests on Stet's experimental model of a page. It doesn't say which question was
-  asked, or that the grace period was judged by the right time. Those are tested.
+  asked, or that the grace period was judged by the right time and the newest journal. Those are
+  tested.
 - That the arrival dialog sends only arrivals, which that row relies on, is checked on every call.
   The ranges of the numbers in a saved journal are checked as it's read.
 
@@ -67,9 +89,14 @@ These are only tested:
 - All that the page shows. That includes showing both games' handicaps, which are worked out afresh
   from the lineups and never stored, and are read back for generated lineups.
 - The words of the sentences and the advice, and who is in each lineup when the night begins.
-- Saving, two tabs at once, the rehearsal, and the fit on phones and tablets.
+- That a double tap saves what a single one does.
+- That a tab which has missed another's saves refuses a step or an undo, and catches up.
+- That the page notices a device's clock that was put back. If it was closed then, it may lose the
+  time since the last step.
+- Saving, two tabs at once, the rehearsal, and the fit on phones, tablets and paper.
 
-Printing hasn't been tested.
+A crash of the browser, and a device's clock that's put back while the page is open, were tried only
+by hand. If two tabs save within a few milliseconds of each other, one step may be lost.
 
 ## Where the brief left a choice
 
