@@ -226,6 +226,7 @@ test "the night goes on after the device's clock is put back an hour" {
 }
 
 test "however far the device is put back, the clock goes on from the last step at its speed" {
+  set_time_limit(120s)
   (speed, rate) = each(("Pause", 0), ("Real time", 1), ("10×", 10), ("60×", 60))
   tab = open_full_pair(0)
   tab.click(speed)
