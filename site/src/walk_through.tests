@@ -1,4 +1,4 @@
-import test_tabs { css, open_tab }
+import test_tabs { BrowserTab, css, open_tab }
 import ./helpers { lines, open_lanes, pass_minutes, send_to_practice, text, urgent_lanes }
 
 with test_tabs
@@ -55,4 +55,49 @@ test "a lineup check that's made after the grace period doesn't promise more tim
   open_lanes(tab, "7–8")
   tab.click("Roll call done")
   expect text(tab, ".instruction").starts_with("The grace period is over.")
+}
+
+// On lanes 7–8, these Night Owls are absent, both checks are done, and the Turkey Hunters concede.
+fn after_a_concession(absent: [Str]) -> BrowserTab {
+  tab = open_tab("/")
+  open_lanes(tab, "7–8")
+  for name in absent { tab.click("Mark {name} absent") }
+  send_to_practice(tab, "7–8")
+  tab.click(css(".right footer button"))
+  tab.click("They concede")
+  tab
+}
+
+test "a team that isn't legal keeps its grace when the other concedes" {
+  tab = after_a_concession(["Edie Marsh", "Omar Haddad"])
+  pass_minutes(tab, 10)
+  expect lines(tab)[3] == "7–8 Grace period 5:00 left"
+  expect text(tab, ".instruction")
+    == "The Night Owls have no legal lineup. They have until 6:35 to make one."
+  expect not tab.is_disabled("Roll the first ball")
+
+  pass_minutes(tab, 5)
+  expect lines(tab)[3] == "7–8 Sub or forfeit 1:00 left"
+  expect text(tab, ".instruction")
+    == "The grace period is over. The Night Owls have no legal lineup. "
+      + "Fill a place now, or record the forfeit."
+  expect not tab.is_disabled("Roll the first ball")
+  tab.click("Record a forfeit")
+  expect lines(tab)[3] == "7–8 First ball 1:00 left"
+}
+
+test "after a concession, grace lasts until the other team's last place is filled" {
+  tab = after_a_concession(["Edie Marsh", "Omar Haddad"])
+  pass_minutes(tab, 12)
+  tab.click("Mark Edie Marsh here")
+  expect lines(tab)[3] == "7–8 Grace period 3:00 left"
+  pass_minutes(tab, 1)
+  tab.click("Mark Omar Haddad here")
+  expect lines(tab)[3] == "7–8 First ball 1:00 left"
+}
+
+test "a full team doesn't wait for one that has conceded" {
+  tab = after_a_concession([])
+  pass_minutes(tab, 10)
+  expect lines(tab)[3] == "7–8 First ball 1:00 left"
 }
