@@ -1,5 +1,6 @@
+import ./handicap { Side }
 import ./league { pair_count, teams }
-import ./pair { Spot }
+import ./pair { Spot, Step }
 
 const two_cats: List<Text> = ["Bea Novak", "Hal Brandt"]
 
@@ -22,6 +23,42 @@ test "the advice in the grace period depends on whether the pair could start" {
     == "Wait until 6:35 for whoever’s missing, or start now with an absentee score."
   expect instruction(practicing(two_cats + ["Vic Tran", "Ned Foley"]), 700)
     == "The Alley Cats and the Split Ends have no legal lineup. They have until 6:35 to make one."
+}
+
+type Turnout = full | one_short | illegal | forfeited
+
+fn turn_out(edit pair: Pair, side: Side, turnout: Turnout) {
+  if turnout == :full { return }
+  pair.apply(:fill(Spot { side, position: 0 }, :absentee), 0)
+  if turnout == :one_short { return }
+  pair.apply(:fill(Spot { side, position: 1 }, :absentee), 0)
+  if turnout == :forfeited { pair.apply(:forfeit(side), 0) }
+}
+
+test "the advice waits for each team that hasn't forfeited, and names just those that aren't legal" {
+  (left, right) = (Turnout.all[each(0..4)], Turnout.all[each(0..4)])
+  var pair = Pair(0, [])
+  turn_out(edit pair, :left, left)
+  turn_out(edit pair, :right, right)
+  named: Str? = match (left, right) {
+    (:illegal, :illegal) => "The Alley Cats and the Split Ends have no legal lineup."
+    (:illegal, _) => "The Alley Cats have no legal lineup."
+    (_, :illegal) => "The Split Ends have no legal lineup."
+    else => none
+  }
+
+  now = each(600, 899, 900)
+  for step in [Step.finish_roll_call, :begin_practice] {
+    pair.apply(step, 0)
+    advice = instruction(pair, now)
+    expect advice.contains("no legal lineup") == (named is not none)
+    if named is some(sentence) {
+      expect advice.contains(sentence) and advice.contains("until 6:35") == (now < 900)
+    }
+  }
+
+  has_time = now < 900 and (left == :one_short or right == :one_short)
+  expect instruction(pair, now).contains("Call the lead-off") == (named is none and not has_time)
 }
 
 test "a held pair is told how far behind it is" {

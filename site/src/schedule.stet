@@ -1,9 +1,10 @@
 // Which check each pair faces next, how long it has for that, and which pair is the most urgent.
+import ./handicap { Side }
 import ./house_rules {
   first_ball_seconds, grace_end, league_time, lineup_check_seconds, roll_call_seconds,
 }
 import ./pair { Pair }
-import ./step_rules { is_waiting, may_bowl }
+import ./step_rules { is_complete, is_waiting, may_bowl, team_on }
 
 pub table Check | title: Str {
   roll_call     | "Roll call"
@@ -24,6 +25,15 @@ pub fn next_check(pair: Pair, now: Int) -> Due? {
 
   // No team is pressed to forfeit until it has had fifteen minutes of working lanes.
   claim if result?.check == :forfeit { pair.clock.read(now) >= 15 * 60 and not pair.can_start() }
+
+  // Whatever its opponents do, a team that hasn't forfeited is never called to the first ball
+  // unless it's legal, nor with an empty place until it has had those fifteen minutes.
+  claim every side: Side {
+    team = team_on(pair, side)
+    if result?.check == :first_ball and not team.has_forfeited {
+      team.is_legal() and (is_complete(team) or pair.clock.read(now) >= 15 * 60)
+    }
+  }
 
   reading = pair.clock.read(now)
   (check, deadline) = match pair.stage {

@@ -41,7 +41,7 @@ pub spec fn is_waiting(pair: Pair) -> Bool {
   not is_conceded and not (is_complete(pair.left) and is_complete(pair.right))
 }
 
-spec fn is_complete(lineup: Lineup) -> Bool {
+pub spec fn is_complete(lineup: Lineup) -> Bool {
   lineup.is_legal() and every place in lineup.places { place.holder != :absentee }
 }
 
