@@ -45,8 +45,8 @@ pub fn instruction(pair: Pair, now: Int) -> Text {
   match due.check {
     :roll_call =>
       "Call both teams. The solid pins signed in at the door. Tap a name to mark it here or absent."
-    :legal_lineup if not pair.can_start() and is_grace_over(pair, now) => out_of_time(pair)
-    :legal_lineup if not pair.can_start() =>
+    :legal_lineup if pair.is_unsettled() and is_grace_over(pair, now) => out_of_time(pair)
+    :legal_lineup if pair.is_unsettled() =>
       "{no_legal_lineup(pair)} They can practice, and have until {grace_ends} to make one."
     :legal_lineup if pair.has_forfeit() => "A forfeit is recorded, so this pair can start."
     :legal_lineup => "Both lineups are legal. Tell the captains that "
@@ -54,7 +54,7 @@ pub fn instruction(pair: Pair, now: Int) -> Text {
     :practice if pair.is_short() =>
       "Practice runs until {practice_ends}. Anyone who’s missing then has until {grace_ends}."
     :practice => "Practice runs until {practice_ends}, and there’s nobody to wait for."
-    :grace if pair.can_start() =>
+    :grace if not pair.is_unsettled() =>
       "Wait until {grace_ends} for whoever’s missing, or start now with an absentee score."
     :grace => "{no_legal_lineup(pair)} They have until {grace_ends} to make one."
     :forfeit => out_of_time(pair)
@@ -75,7 +75,7 @@ fn out_of_time(pair: Pair) -> Text {
 }
 
 fn no_legal_lineup(pair: Pair) -> Text {
-  "The {pair.teams_where(lineup => not lineup.is_legal()).join(" and the ")} have no legal lineup."
+  "The {pair.teams_where(lineup => lineup.is_unsettled()).join(" and the ")} have no legal lineup."
 }
 
 // The time of day at which the pair's own clock will reach `reading`.

@@ -67,6 +67,9 @@ pub fn Lineup.is_legal(self) -> Bool {
 
 pub fn Lineup.is_short(self) -> Bool { @players() < team_size or not @is_legal() }
 
+// Whether the team still has to make a legal lineup, or else forfeit.
+pub fn Lineup.is_unsettled(self) -> Bool { not @is_legal() and not @has_forfeited }
+
 pub fn Lineup.uses(self, substitute: Substitute) -> Int {
   @places.count(place => place.holder == :substitute(substitute))
 }

@@ -25,7 +25,7 @@ pub view LineupCard(pair: Pair, side: Side) {
       }
     </ol>
     <footer>
-      if not lineup.is_legal() and not lineup.has_forfeited {
+      if lineup.is_unsettled() {
         <ForfeitButton pair={pair} side={side}/>
       }
       <span class="total">"Total " <b>"{lineup.total()}"</b></span>

@@ -114,11 +114,13 @@ pub fn Pair.has_started(self) -> Bool { @stage is :started(_) }
 
 pub fn Pair.has_forfeit(self) -> Bool { @left.has_forfeited or @right.has_forfeited }
 
-// Whether there's anyone worth waiting for. After a forfeit, there isn't.
+pub fn Pair.is_unsettled(self) -> Bool { @left.is_unsettled() or @right.is_unsettled() }
+
+// Whether there's anyone worth waiting for. A team that has forfeited isn't, but the other may be.
 pub fn Pair.is_short(self) -> Bool {
   claim result == is_waiting(self)
 
-  not @has_forfeit() and (@left.is_short() or @right.is_short())
+  (@left.is_short() and not @left.has_forfeited) or (@right.is_short() and not @right.has_forfeited)
 }
 
 pub fn Pair.has_substitute(self, substitute: Substitute) -> Bool {

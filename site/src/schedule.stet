@@ -4,7 +4,7 @@ import ./house_rules {
   first_ball_seconds, grace_end, league_time, lineup_check_seconds, roll_call_seconds,
 }
 import ./pair { Pair }
-import ./step_rules { is_complete, is_waiting, may_bowl, team_on }
+import ./step_rules { is_complete, is_settled, is_waiting, team_on }
 
 pub table Check | title: Str {
   roll_call     | "Roll call"
@@ -24,7 +24,7 @@ pub fn next_check(pair: Pair, now: Int) -> Due? {
   claim if result?.check == :first_ball { pair.can_start() }
 
   // No team is pressed to forfeit until it has had fifteen minutes of working lanes.
-  claim if result?.check == :forfeit { pair.clock.read(now) >= 15 * 60 and not pair.can_start() }
+  claim if result?.check == :forfeit { pair.clock.read(now) >= 15 * 60 and not is_settled(pair) }
 
   // Whatever its opponents do, a team that hasn't forfeited is never called to the first ball
   // unless it's legal, nor with an empty place until it has had those fifteen minutes.
@@ -55,7 +55,7 @@ spec fn is_on_the_timetable(due: Due, pair: Pair, reading: Int) -> Bool {
   if reading < 900 and is_waiting(pair) { return check == :grace and deadline == 900 }
 
   wait_ended = if is_waiting(pair) { 900 } else { min(max(pair.short_until, 600), 900) }
-  last_check = if may_bowl(pair.left, pair.right) { Check.first_ball } else { Check.forfeit }
+  last_check = if is_settled(pair) { Check.first_ball } else { Check.forfeit }
   check == last_check and deadline == wait_ended + 60
 }
 
@@ -73,7 +73,7 @@ fn warm_up_check(pair: Pair, reading: Int) -> (Check, Int) {
   if reading < grace_end and pair.is_short() { return (:grace, grace_end) }
   wait_ended = pair.short_until.clamp(league_time, grace_end)
   ready_at = if pair.is_short() { grace_end } else { wait_ended }
-  (if pair.can_start() { :first_ball } else { :forfeit }, ready_at + first_ball_seconds)
+  (if pair.is_unsettled() { :forfeit } else { :first_ball }, ready_at + first_ball_seconds)
 }
 
 // A pair that's held or has started isn't counting down, so it can't be urgent.

@@ -35,10 +35,13 @@ pub spec fn is_awaited(place: Place) -> Bool {
   place.holder != :bowler and not place.is_sitting_out
 }
 
-// A pair waits for a team that has an empty place or isn't legal, unless there's been a forfeit.
+// A pair waits for each team that has an empty place or isn't legal, unless that team has forfeited.
 pub spec fn is_waiting(pair: Pair) -> Bool {
-  is_conceded = pair.left.has_forfeited or pair.right.has_forfeited
-  not is_conceded and not (is_complete(pair.left) and is_complete(pair.right))
+  any side: Side { not is_complete(team_on(pair, side)) and not team_on(pair, side).has_forfeited }
+}
+
+pub spec fn is_settled(pair: Pair) -> Bool {
+  every side: Side { team_on(pair, side).is_legal() or team_on(pair, side).has_forfeited }
 }
 
 pub spec fn is_complete(lineup: Lineup) -> Bool {
