@@ -31,6 +31,12 @@ pub fn pass_minutes(tab: BrowserTab, minutes: Int) {
   tab.click("Pause")
 }
 
+pub fn pass_seconds(tab: BrowserTab, seconds: Int) {
+  tab.click("10×")
+  wait(100ms * seconds)
+  tab.click("Pause")
+}
+
 pub fn substitute(tab: BrowserTab, missing: Str, choice: Str) {
   tab.click("Sub for {missing}")
   tab.click(choice)

@@ -1,6 +1,6 @@
-import test_tabs { css, open_tab, wait }
+import test_tabs { BrowserTab, css, open_tab, wait }
 import ./helpers {
-  lines, open_lanes, pass_minutes, send_to_practice, substitute, text, urgent_lanes,
+  lines, open_lanes, pass_minutes, pass_seconds, send_to_practice, substitute, text, urgent_lanes,
 }
 
 with test_tabs
@@ -18,6 +18,34 @@ test "a breakdown holds one pair's clock while the rest run on" {
     == "Practice runs until 6:33. Anyone who’s missing then has until 6:38."
   pass_minutes(tab, 7)
   expect lines(tab)[..2] == ["1–2 First ball 0:00 left", "3–4 Practice 2:00 left"]
+}
+
+fn after_a_breakdown(seconds: Int) -> BrowserTab {
+  tab = open_tab("/")
+  send_to_practice(tab, "7–8")
+  tab.click("Lane breakdown")
+  pass_seconds(tab, seconds)
+  tab.click("Lanes fixed")
+  tab
+}
+
+test "after a breakdown of 55 seconds, each deadline gives its seconds" {
+  tab = after_a_breakdown(55)
+  expect text(tab, ".instruction")
+    == "Practice runs until 6:30:55. Anyone who’s missing then has until 6:35:55."
+  pass_minutes(tab, 14)
+  pass_seconds(tab, 10)
+  expect text(tab, ".wall-clock strong") == "6:35:05"
+  expect lines(tab)[3] == "7–8 Grace period 0:50 left"
+  expect text(tab, ".instruction")
+    == "The Turkey Hunters have no legal lineup. They have until 6:35:55 to make one."
+  tab.click("Record a forfeit")
+  expect tab.is_visible("They still have until 6:35:55 to make a legal lineup.")
+}
+
+test "after a breakdown of a whole minute, no deadline gives seconds" {
+  expect text(after_a_breakdown(60), ".instruction")
+    == "Practice runs until 6:31. Anyone who’s missing then has until 6:36."
 }
 
 test "the accent passes over a held pair, and an undone breakdown never happened" {
