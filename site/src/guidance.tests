@@ -1,4 +1,5 @@
 import ./handicap { Side }
+import ./house_clock { Seconds }
 import ./league { pair_count, teams }
 import ./pair { Spot, Step }
 
@@ -59,6 +60,29 @@ test "the advice waits for each team that hasn't forfeited, and names just those
 
   has_time = now < 900 and (left == :one_short or right == :one_short)
   expect instruction(pair, now).contains("Call the lead-off") == (named is none and not has_time)
+}
+
+// Each time that a captain hears in the advice, in seconds since 6:20.
+fn times_heard(advice: Str) -> List<Int> {
+  advice.words().list().filter(word => word.has(':')).map(time => {
+    parts = time.replace(".", "").split(':').list().map(part => part.to_int() else panic("no time"))
+    (parts[0] - 6) * 3600 + (parts[1] - 20) * 60 + parts[2..].sum()
+  })
+}
+
+test "however long a breakdown lasts, each deadline is the second when its countdown ends" (
+  lost: Seconds,
+) {
+  var pair = Pair(0, two_cats)
+  pair.apply(:hold, 0)
+  pair.apply(:resume, lost)
+  pair.apply(:finish_roll_call, lost)
+  expect times_heard(instruction(pair, lost)) == [lost + 900]
+  pair.apply(:begin_practice, lost)
+  expect times_heard(instruction(pair, lost)) == [lost + 600, lost + 900]
+  expect times_heard(instruction(pair, lost + 899)) == [lost + 900]
+  pair.apply(:fill(Spot { side: :left, position: 0 }, :bowler), lost + 899)
+  expect times_heard(instruction(pair, lost + 899)) == [lost + 900]
 }
 
 test "a held pair is told how far behind it is" {
