@@ -1,5 +1,5 @@
 // What the page tells the secretary about where things stand.
-import ./house_clock { stopwatch, time_of_day }
+import ./house_clock { exact_time_of_day, stopwatch }
 import ./house_rules {
   fewest_players, fewest_regulars, grace_end, last_catch_up_frame, league_time,
 }
@@ -80,7 +80,7 @@ fn no_legal_lineup(pair: Pair) -> Text {
 
 // The time of day at which the pair's own clock will reach `reading`.
 pub fn on_the_wall(pair: Pair, reading: Int, now: Int) -> Text {
-  time_of_day(reading + pair.clock.time_lost(now))
+  exact_time_of_day(reading + pair.clock.time_lost(now))
 }
 
 pub fn explain(refusal: Refusal, night: Night) -> Text {

@@ -94,6 +94,12 @@ pub fn time_of_day(seconds: Int) -> Text {
   "{minutes / 60 - 12}:{(minutes % 60).zero_pad(2)}"
 }
 
+// Gives the seconds too, as in "6:35:55", unless it's on a whole minute.
+pub fn exact_time_of_day(seconds: Int) -> Text {
+  rest = (begins_at + seconds) % 60
+  if rest == 0 { time_of_day(seconds) } else { "{time_of_day(seconds)}:{rest.zero_pad(2)}" }
+}
+
 // Returns a length of time, as in "4:05" or "1:04:05".
 pub fn stopwatch(seconds: Int) -> Text {
   proved require seconds >= 0

@@ -18,4 +18,5 @@ test "the clock stops at closing time, and doesn't run back past where it was se
 }
 
 expect time_of_day(0) == "6:20" and time_of_day(599) == "6:29" and time_of_day(2700) == "7:05"
+expect exact_time_of_day(900) == "6:35" and exact_time_of_day(905) == "6:35:05"
 expect stopwatch(0) == "0:00" and stopwatch(245) == "4:05" and stopwatch(3845) == "1:04:05"
