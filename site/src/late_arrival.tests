@@ -1,5 +1,6 @@
 import test_tabs { BrowserTab, css, open_tab, wait }
 import ./helpers { lines, open_lanes, pass_minutes, text }
+import ./league { PairNumber }
 
 with test_tabs
 
@@ -125,6 +126,44 @@ test "correcting the frame doesn't move the time of the first ball" {
   wait(2s)
   tab.click("Frame 3")
   expect lines(tab)[1] == "3–4 Bowling 6:20 start"
+}
+
+// A pair's first ball, as it's given on the board, in the panel and on the start sheet.
+fn first_ball_shown(tab: BrowserTab, number: PairNumber) -> List<Text> {
+  tab.click(css("#line-{number}"))
+  tab.click("Start sheet")
+  cell = tab.texts(css("tbody td"))[5 * number + 2]
+  tab.click("Close")
+  [text(tab, "#line-{number} .time"), text(tab, ".first-ball"), cell]
+}
+
+test "a first ball that she missed was by a time, and one that she rolled was at it" {
+  tab = open_tab("/")
+  pass_minutes(tab, 25)
+  for target in ["Dot Kowalski came in", "Frame 9", "Frame 2", "Done"] { tab.click(target) }
+  open_lanes(tab, "11–12")
+  for target in ["Roll the first ball", "Walt Nakamura came in", "Frame 1", "Done"] {
+    tab.click(target)
+  }
+
+  for _ in ["before a reload", "after it"] {
+    expect first_ball_shown(tab, 1) == ["by 6:45 start", "Started by 6:45", "by 6:45"]
+    tab.click("1 earlier step")
+    expect text(tab, ".earlier li").starts_with("by 6:45 First ball on lanes 3–4")
+    expect first_ball_shown(tab, 5) == ["6:45 start", "Started at 6:45", "6:45"]
+    tab.click("1 earlier step")
+    expect text(tab, ".earlier li").starts_with("6:45 First ball on lanes 11–12")
+    tab.reload()
+  }
+}
+
+test "a first ball that an earlier version saved keeps its plain time, even if a frame recorded it" {
+  start = `{"number":1,"at":1500,"act":{"step":"start"}}`
+  arrival = `{"number":1,"at":1500,"act":{"step":{"arrive_late":[{"side":"left","position":1},9]}}}`
+  tab = open_tab("/")
+  tab.store(:unsent, "league-night", `{"entries":[` + "{start},{arrival}" + `]}`)
+  tab.reload()
+  expect first_ball_shown(tab, 1) == ["6:45 start", "Started at 6:45", "6:45"]
 }
 
 // The last two are made in another tab.
