@@ -169,8 +169,8 @@ test "a first ball that an earlier version saved keeps its plain time, even if a
 // The last two are made in another tab.
 type Move = frame | not_started | wrong_person | restart | restart_and_arrive
 
-test "a first ball keeps its time, and the dialog takes back none but its own" {
-  set_time_limit(120s)
+test "a first ball keeps its true time, and the dialog takes back none but its own" {
+  set_time_limit(5m)
   (door, floor) = (open_tab("/"), open_tab("/"))
   open_lanes(floor, "3–4")
   var first_ball: Int? = none, is_from_dialog = false
@@ -199,8 +199,14 @@ test "a first ball keeps its time, and the dialog takes back none but its own" {
       }
     }
 
-    expected = first_ball.map(at => "Started at 6:2{at}") else "Roll the first ball"
-    expect text(floor, ".first-ball") == expected
+    shown = first_ball_shown(floor, 1)
+    match first_ball {
+      none => expect shown[1..] == ["Roll the first ball", "Not yet"]
+      some(at) if is_from_dialog =>
+        expect shown == ["by 6:2{at} start", "Started by 6:2{at}", "by 6:2{at}"]
+      some(at) => expect shown == ["6:2{at} start", "Started at 6:2{at}", "6:2{at}"]
+    }
+
     pass_minutes(floor, 1)
   }
 }
