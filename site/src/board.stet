@@ -1,12 +1,12 @@
 // One line for each pair. They stay in lane order, so that none moves as it's about to be tapped.
 import ./desk
 import ./guidance
-import ./house_clock { time_of_day }
 import ./house_rules { grace_end }
 import ./league { lanes }
 import ./pair { Pair }
 import ./pin { Pin }
 import ./schedule
+import ./wording { start_time }
 
 pub view Board() {
   <ol class="board" class.compact={desk.opened is not none} aria-label="Pairs of lanes">
@@ -48,8 +48,8 @@ view Line(pair: Pair) {
         <small>
           if pair.clock.is_held() { "{word}, held" } else { {word} }
         </small>
-      } else if pair.stage is :started(at) {
-        "{time_of_day(at)} "
+      } else if pair.stage is :started(ball) {
+        "{start_time(ball)} "
         <small>"start"</small>
       }
     </span>

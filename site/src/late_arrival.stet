@@ -71,7 +71,7 @@ pub view ArrivalDialog(pair: Pair, spot: Spot) {
     // Another tab may have marked this bowler here, and then the arrival will be refused.
     current = desk.night.pairs[pair.number]
     needs_start = is_late and not current.has_started() and current.place(spot).is_missing()
-    if needs_start and not desk.take_step(pair.number, :start) { return }
+    if needs_start and not desk.take_step(pair.number, :missed_start) { return }
     desk.take_step(pair.number, arrival)
     @entries_left = if keeps_start or needs_start { desk.entries_for(pair.number) } else { none }
   }

@@ -43,7 +43,7 @@ test "a frame records a first ball that she missed, and a correction takes that 
   tab = open_tab("/")
   tab.click("Dot Kowalski came in")
   tab.click("Frame 5")
-  expect lines(tab)[1] == "3–4 Bowling 6:20 start"
+  expect lines(tab)[1] == "3–4 Bowling by 6:20 start"
   tab.click("They haven’t started")
   expect text(tab, "dialog blockquote").starts_with("Dot Kowalski is here before the first ball")
   expect lines(tab)[1] == "3–4 Roll call 2:00 left"
@@ -125,7 +125,7 @@ test "correcting the frame doesn't move the time of the first ball" {
   tab.click("Frame 2")
   wait(2s)
   tab.click("Frame 3")
-  expect lines(tab)[1] == "3–4 Bowling 6:20 start"
+  expect lines(tab)[1] == "3–4 Bowling by 6:20 start"
 }
 
 // A pair's first ball, as it's given on the board, in the panel and on the start sheet.

@@ -41,7 +41,7 @@ pub fn Night.apply(edit self, number: PairNumber, step: Step, now: Int) {
   claim if fails { identical(self, old self) }
   claim if succeeds { has_taken(old self, number, step, now, self) }
   claim others_are_untouched(self, old self, number)
-  claim if step is :start { succeeds == (old @pairs)[number].can_start() }
+  claim if step is :start | :missed_start { succeeds == (old @pairs)[number].can_start() }
 
   // A slip of the finger can always be taken back at once.
   claim if succeeds { allows_undo(self, number) }

@@ -12,8 +12,11 @@ import ./step_rules {
 pub data Spot { side: Side, position: Position }
 pub Spot is Json
 
+// If she missed it, `at` is when she learned of it, and it was thrown at some time before that.
+pub data FirstBall { at: Int, was_missed: Bool }
+
 // While a pair is warming up, its clock takes it through practice and the grace period.
-pub type Stage = roll_call | lineup_check | warming_up | started(at: Int)
+pub type Stage = roll_call | lineup_check | warming_up | started(FirstBall)
 
 pub type Step =
   | fill(spot: Spot, holder: Holder)
@@ -23,6 +26,7 @@ pub type Step =
   | hold
   | resume
   | start
+  | missed_start
   | arrive_late(spot: Spot, frame: Frame)
 
 pub Step is Json
@@ -149,8 +153,9 @@ pub fn Pair.apply(edit self, step: Step, now: Int) {
   }
 
   // A pair can start exactly when both teams have a legal lineup or a forfeit is recorded.
-  claim if step is :start and old @stage is not :started(_) {
-    succeeds == may_bowl(old @left, old @right) and succeeds == (@stage == :started(now))
+  claim if step is :start | :missed_start and old @stage is not :started(_) {
+    succeeds == may_bowl(old @left, old @right)
+      and succeeds == (@stage is :started(ball) and ball.at == now)
   }
 
   // Once a game is under way, nobody who is bowling in it is ever taken out.
@@ -175,7 +180,8 @@ pub fn Pair.apply(edit self, step: Step, now: Int) {
     :hold if not @clock.is_held() and not @has_started() => @clock = @clock.held_at(now)
     :resume if @clock.is_held() => @clock = @clock.resumed_at(now)
     :hold | :resume => fail Refusal.out_of_turn
-    :start => @start(now)
+    :start => @start(FirstBall { at: now, was_missed: false })
+    :missed_start => @start(FirstBall { at: now, was_missed: true })
     :arrive_late(spot, frame) => @arrive_late(spot, frame)
   }
 
@@ -213,11 +219,11 @@ fn Pair.forfeit(edit self, side: Side) {
 
 // Neither a check that was skipped nor a breakdown stands in the way. If a ball has been thrown,
 // the lanes must be working again.
-fn Pair.start(edit self, now: Int) {
+fn Pair.start(edit self, ball: FirstBall) {
   if @has_started() { fail Refusal.out_of_turn }
   if not @can_start() { fail Refusal.not_ready }
-  @stage = :started(now)
-  @clock = @clock.resumed_at(now)
+  @stage = :started(ball)
+  @clock = @clock.resumed_at(ball.at)
 }
 
 fn Pair.arrive_late(edit self, spot: Spot, frame: Frame) {

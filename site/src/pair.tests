@@ -17,7 +17,7 @@ test "a pair can't start while a team has only two bowlers" {
 
 test "a bowler, a substitute or a forfeit lets it start" {
   remedy: Step = each(:fill(ray, :bowler), :fill(lena, :substitute(:gus)), :forfeit(:right))
-  expect after([remedy, :start]).stage == :started(60)
+  expect after([remedy, :start]).stage == :started(FirstBall { at: 60, was_missed: false })
 }
 
 test "the handicap follows whoever holds a place" {

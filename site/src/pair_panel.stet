@@ -72,6 +72,6 @@ table step_name(step: Step) -> Str {
   :forfeit(_)              => "forfeit"
   :hold                    => "breakdown"
   :resume                  => "repair"
-  :start                   => "first ball"
+  :start or :missed_start  => "first ball"
   :arrive_late(_, _)       => "late arrival"
 }

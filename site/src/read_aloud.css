@@ -18,4 +18,4 @@ summary { min-height: 0; padding-block: 0.125rem; color: var(--muted-foreground)
 
 .earlier { margin: 0; padding: 0; list-style: none }
 .earlier li { display: flex; gap: 0.75rem; margin-top: 0.375rem }
-.earlier time { font-weight: 700 }
+.earlier time { flex: none; font-weight: 700 }

@@ -1,4 +1,3 @@
-import ./house_clock { time_of_day }
 import ./night { Change }
 import ./wording
 
@@ -23,7 +22,7 @@ pub view Transcript(history: [Change]) {
       <summary>{earlier.size.with_noun("earlier step", "earlier steps")}</summary>
       <ol class="earlier">
         for i, change in earlier.reversed() key i {
-          <li><time>"{time_of_day(change.at)} "</time>{wording.sentence(change)}</li>
+          <li><time>"{wording.time_of(change)} "</time>{wording.sentence(change)}</li>
         }
       </ol>
     </details>

@@ -31,7 +31,7 @@ fn breakdown(night: Night, now: Int) -> Text? {
 // A rehearsed frame takes two minutes.
 fn latecomer(pair: Pair, name: Str, frame: Frame, now: Int) -> Text? {
   :started(first_ball) = pair.stage else return none
-  if not is_missing(pair, name) or now < first_ball + (frame - 1) * 120 { return none }
+  if not is_missing(pair, name) or now < first_ball.at + (frame - 1) * 120 { return none }
   "{name} runs in, shoes in hand. Lanes {lanes(pair.number)} are in the {ordinal(frame)} frame."
 }
 

@@ -3,11 +3,11 @@ import fields
 import extra/data_table
 import widgets/dialog
 import ./desk
-import ./house_clock { stopwatch, time_of_day }
+import ./house_clock { stopwatch }
 import ./league { lanes, league_name }
 import ./lineup { Place }
 import ./pair { Pair }
-import ./wording { describe }
+import ./wording { describe, start_time }
 
 pub data SheetRow { lanes: Text, teams: Text, first_ball: Text, handicap: Text, notes: Text }
 pub SheetRow is fields.Fields
@@ -37,7 +37,7 @@ fn row(pair: Pair, now: Int) -> SheetRow {
   SheetRow {
     lanes: lanes(pair.number),
     teams: "{pair.left.team} {pair.left.total()} v {pair.right.team} {pair.right.total()}",
-    first_ball: if pair.stage is :started(at) { time_of_day(at) } else { "Not yet" },
+    first_ball: if pair.stage is :started(ball) { start_time(ball) } else { "Not yet" },
     handicap: describe(pair.handicap(), pair),
     notes: notes(pair, now).join(" "),
   }

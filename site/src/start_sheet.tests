@@ -25,7 +25,7 @@ test "the start sheet has each pair's totals, time, handicap and exceptions" wit
     "5–6 | Spare Parts 632 v Holy Rollers 689 | Not yet | 45 pins for the Spare Parts | ",
     "7–8 | Night Owls 630 v Turkey Hunters 658 | Not yet | 22 pins for the Night Owls | Turkey Hunters forfeit. Absentee 176 for Ray Ortiz. Absentee 138 for Lena Ortiz.",
     "9–10 | Lane Rangers 649 v Lucky Strikes 649 | Not yet | zero | ",
-    "11–12 | King Pins 725 v Slow Hooks 608 | 6:37 | 93 pins for the Slow Hooks | Absentee 172 for Walt Nakamura. Game two: 85 pins for the Slow Hooks.",
+    "11–12 | King Pins 725 v Slow Hooks 608 | by 6:37 | 93 pins for the Slow Hooks | Absentee 172 for Walt Nakamura. Game two: 85 pins for the Slow Hooks.",
   ]
   tab.click("Close")
   expect tab.count(css("dialog")) == 0

@@ -17,7 +17,7 @@ pub spec fn allows(pair: Pair, step: Step) -> Bool {
     :forfeit(side) => not team_on(pair, side).is_legal() and not team_on(pair, side).has_forfeited
     :hold => not is_bowling and pair.clock is :running(_)
     :resume => pair.clock is :held(_)
-    :start => not is_bowling and may_bowl(pair.left, pair.right)
+    :start | :missed_start => not is_bowling and may_bowl(pair.left, pair.right)
     :arrive_late(spot, _) => is_bowling and is_awaited(place_at(pair, spot))
   }
 }
@@ -80,7 +80,8 @@ spec fn stage_follows(was: Stage, step: Step, now: Int, stage: Stage) -> Bool {
   match step {
     :finish_roll_call => stage == :lineup_check
     :begin_practice => stage == :warming_up
-    :start => stage is :started(at) and at == now
+    :start => stage is :started(ball) and ball.at == now and not ball.was_missed
+    :missed_start => stage is :started(ball) and ball.at == now and ball.was_missed
     else => stage == was
   }
 }
@@ -89,7 +90,7 @@ spec fn stage_follows(was: Stage, step: Step, now: Int, stage: Stage) -> Bool {
 spec fn clock_follows(was: Pair, step: Step, now: Int, pair: Pair) -> Bool {
   is_held = match step {
     :hold => true
-    :resume | :start => false
+    :resume | :start | :missed_start => false
     else => was.clock.is_held()
   }
 

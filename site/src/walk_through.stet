@@ -2,10 +2,10 @@
 import icons { Icon }
 import ./desk
 import ./guidance
-import ./house_clock { time_of_day }
 import ./league { lanes }
 import ./pair { Pair }
 import ./schedule { Check }
+import ./wording { start_time }
 
 // A forfeit is a way to reach the first ball, so it has no place of its own here.
 const checklist: List<Check> = [:roll_call, :legal_lineup, :practice, :grace, :first_ball]
@@ -23,8 +23,8 @@ pub view WalkThrough(pair: Pair) {
       disabled={not pair.can_start()}
       on.click={desk.take_step(pair.number, :start)}
     >
-      if pair.stage is :started(at) {
-        "Started at {time_of_day(at)}"
+      if pair.stage is :started(ball) {
+        if ball.was_missed { "Started {start_time(ball)}" } else { "Started at {start_time(ball)}" }
       } else {
         "Roll the first ball"
       }

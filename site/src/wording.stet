@@ -1,10 +1,11 @@
 // What the secretary reads aloud. Each sentence is made by comparing a pair before and after a
 // step, so it reports what the rules did and never decides anything itself.
 import ./handicap { Handicap, Side }
+import ./house_clock { time_of_day }
 import ./league { lanes }
 import ./lineup { Frame, Place }
 import ./night { Change }
-import ./pair { Pair, Spot }
+import ./pair { FirstBall, Pair, Spot }
 
 const ordinals: List<Text> = [
   "first", "second", "third", "fourth", "fifth", "sixth", "seventh", "eighth", "ninth", "tenth",
@@ -26,7 +27,7 @@ pub fn sentence(change: Change) -> Text {
     :forfeit(side) => "The {pair.lineup(side).team} have no legal lineup, and forfeit game one."
     :hold => "There’s a breakdown on {here}, so their clock is held until it’s fixed."
     :resume => "The breakdown on {here} is fixed, and their clock goes on from where it stopped."
-    :start => "First ball on {here}, where {opening_news(pair)}."
+    :start | :missed_start => "First ball on {here}, where {opening_news(pair)}."
   }
 }
 
@@ -34,6 +35,18 @@ pub fn describe(handicap: Handicap, pair: Pair) -> Text {
   match handicap {
     :scratch => "zero"
     :given(side, pins) => "{pins.with_noun("pin", "pins")} for the {pair.lineup(side).team}"
+  }
+}
+
+pub fn start_time(ball: FirstBall) -> Text {
+  if ball.was_missed { "by {time_of_day(ball.at)}" } else { time_of_day(ball.at) }
+}
+
+pub fn time_of(change: Change) -> Text {
+  if change.after.stage is :started(ball) and not change.before.has_started() {
+    start_time(ball)
+  } else {
+    time_of_day(change.at)
   }
 }
 
