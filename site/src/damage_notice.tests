@@ -1,5 +1,9 @@
+import json
 import test_tabs { BrowserTab, css, open_tab }
 import ./helpers { lines, open_lanes }
+import ./journal { Entry, Journal }
+import ./league { lanes }
+import ./wording { listed }
 
 with test_tabs
 
@@ -45,4 +49,79 @@ test "an unreadable save doesn't bring back a night that an earlier version left
   tab.store(:local, "league-night", `{"entries":[{"number":0,"at":0,"act":{"step":"start"}}]}`)
   tab.reload()
   expect lines(tab)[0] == "1–2 Roll call 1:00 left" and notices(tab) == [unreadable]
+}
+
+test "each way of being unreadable is announced, whichever version saved the night" {
+  damaged = each(
+    "",
+    "null",
+    "[]",
+    stray_repair.first_bytes(70),
+    stray_repair.replace(`"number":1`, `"number":6`),
+    stray_repair.replace(`"at":0`, `"at":-1`),
+    stray_repair.replace("resume", "reboot"),
+  )
+  tab = open_tab("/")
+  fresh = lines(tab)
+  expect notices(tab).is_empty()
+  tab.store(each(:unsent, :local), "league-night", damaged, is_heard: false)
+  tab.reload()
+  expect lines(tab) == fresh and notices(tab) == [unreadable]
+  tab.click("Dismiss")
+  tab.reload()
+  expect notices(tab).is_empty()
+}
+
+test "exactly the lanes with a refused entry are named, and a sound save has no notice" (
+  entries: List<Entry>,
+) {
+  set_time_limit(120s)
+  var sound = Journal {}, is_damaged = [false; 6]
+  for entry in entries {
+    sound.record(entry) catch _ { is_damaged[entry.number] = true }
+  }
+
+  var named = List<Text>()
+  for number in 0..6 {
+    if is_damaged[number] { named.push(lanes(number)) }
+  }
+
+  tab = open_saved(json.encode(sound))
+  board = lines(tab)
+  expect notices(tab).is_empty()
+  if named.is_empty() { return }
+  tab.store(:unsent, "league-night", json.encode(Journal { entries }))
+  expect lines(tab) == board and notices(tab) == [check_lanes(listed(named))]
+}
+
+test "a notice stays in every tab and after a reload, until it's dismissed or the night cleared" {
+  (saved, notice) = each((Text("garbage"), Text(unreadable)), (stray_repair, check_lanes("1–2")))
+  tab = open_saved(saved)
+  for target in ["Start the clock", "Roll call done", "Undo roll call"] { tab.click(target) }
+  tab.reload()
+  other = open_tab("/")
+  expect notices(tab) == [notice] and notices(other) == [notice]
+
+  if each(true, false) {
+    other.click("Dismiss")
+  } else {
+    for target in ["New night", "Clear this night"] { other.click(target) }
+  }
+
+  other.reload()
+  expect notices(tab).is_empty() and notices(other).is_empty()
+}
+
+test "dismissing a notice doesn't hide damage that comes later, or that it didn't show" {
+  tab = open_saved(stray_repair)
+  tab.click("Dismiss")
+  saved = tab.stored(:unsent, "league-night") else panic("nothing is saved")
+  var newer = json.decode<Journal>(saved)
+  newer.entries.push(Entry { number: 2, at: 0, act: :undo })
+  tab.store(:unsent, "league-night", json.encode(newer))
+  expect notices(tab) == [check_lanes("5–6")]
+
+  tab.store(:unsent, "league-night", "garbage", is_heard: false)
+  tab.click("Dismiss")
+  expect notices(tab) == [unreadable]
 }
