@@ -1,6 +1,7 @@
 import widgets/dialog
 import widgets/toasts
 import ./board { Board }
+import ./damage_notice { DamageNotice }
 import ./desk
 import ./journal { Journal }
 import ./late_arrival { ArrivalDialog, StillToCome }
@@ -27,6 +28,7 @@ claim never uses Journal.record except [desk.take_step, desk.undo]
 view Page() {
   <div class="page" on.keydown.escape={desk.close_pair()}>
     <Masthead/>
+    <DamageNotice/>
     <Prompter/>
     <main class.has-panel={desk.opened is not none}>
       <div class="house">

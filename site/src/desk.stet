@@ -3,7 +3,7 @@ import storage
 import widgets/toasts
 import ./house_clock { Glance, HouseClock, Speed }
 import ./guidance
-import ./journal { Act, Entry, Journal }
+import ./journal { Act, Entry, Journal, read_saved }
 import ./league { PairNumber }
 import ./pair { Spot, Step }
 import ./schedule
@@ -11,8 +11,10 @@ import ./schedule
 const tick = 200ms
 
 // :unsent outlasts a crash of the browser. Earlier versions of the page saved the night in :local.
-live saved_earlier = storage.slot("league-night", Journal {})
-live saved = storage.slot("league-night", @saved_earlier.value, area: :unsent)
+live saved_earlier = storage.slot("league-night", Journal {}, from_text: read_saved)
+
+live saved =
+  storage.slot("league-night", @saved_earlier.value, from_text: read_saved, area: :unsent)
 
 var glance = Glance { clock: HouseClock(), at: Clock.now() }
 
@@ -24,6 +26,8 @@ pub var latecomer: (PairNumber, Spot)? = none
 
 pub live clock = @saved.value.clock
 pub live is_rehearsal = @saved.value.is_rehearsal
+pub live was_unreadable = @saved.value.was_unreadable
+pub live pairs_to_check = @saved.value.pairs_to_check()
 
 pub live is_untouched =
   not @clock.has_begun() and @night.histories.all(history => history.is_empty())
@@ -72,6 +76,10 @@ pub fn clear() {
   @opened = none
 }
 
+pub fn dismiss_damage() {
+  if is_up_to_date() { @saved.change(it => it.dismiss_damage()) }
+}
+
 pub fn open_pair(number: PairNumber) {
   @opened = number
   Window.focus("panel-title")
@@ -97,13 +105,7 @@ pub fn take_step(number: PairNumber, step: Step) -> ignorable Bool { record(numb
 pub fn undo(number: PairNumber) -> ignorable Bool { record(number, :undo) }
 
 fn record(number: PairNumber, act: Act) -> Bool {
-  // She went by what's on the screen, and a tab that was frozen may have missed another's saves.
-  shown = @saved.value
-  @saved.read_again()
-  if @saved.value != shown {
-    return refuse("Another tab has changed the night. Look again, and repeat that if need be.")
-  }
-
+  if not is_up_to_date() { return false }
   look_at_the_clock()
   entry = Entry { number, at: @now, act }
   @saved.change(it => it.record(entry)) catch refusal {
@@ -111,6 +113,15 @@ fn record(number: PairNumber, act: Act) -> Bool {
   }
 
   true
+}
+
+// She went by what's on the screen, and a tab that was frozen may have missed another's saves.
+// If so, this catches it up, and tells her.
+fn is_up_to_date() -> Bool {
+  shown = @saved.value
+  @saved.read_again()
+  if @saved.value == shown { return true }
+  refuse("Another tab has changed the night. Look again, and repeat that if need be.")
 }
 
 fn refuse(reason: Str) -> Bool {

@@ -19,9 +19,18 @@ pub data Journal {
   clock: HouseClock = HouseClock(),
   entries: List<Entry> = [],
   is_rehearsal: Bool = false,
+  // This night took the place of one that couldn't be read, and she hasn't dismissed that news.
+  was_unreadable: Bool = false,
+  // The positions of the refused entries whose notice she has dismissed.
+  dismissed: Set<Int> = Set(),
 }
 
 pub Journal is Json
+
+// Saved text that can't be read gives a fresh night, which says so.
+pub fn read_saved(text: Str) -> Journal? {
+  some(json.try_decode<Journal>(text) else Journal { was_unreadable: true })
+}
 
 // The page shows the replay of its journal, so the claims compare the replays before and after.
 pub fn Journal.record(edit self, entry: Entry) {
@@ -75,6 +84,50 @@ pub fn replay(entries: [Entry]) -> Night {
   }
 
   night
+}
+
+// The pairs with a refused entry whose notice she hasn't dismissed.
+pub fn Journal.pairs_to_check(self) -> Set<PairNumber> {
+  claim every number: PairNumber {
+    result.has(number)
+      == any at in refusals(@entries) { @entries[at].number == number and not @dismissed.has(at) }
+  }
+
+  Set.of(refusals(@entries).filter(at => not @dismissed.has(at)).map(at => @entries[at].number))
+}
+
+pub fn Journal.dismiss_damage(edit self) {
+  claim every number: PairNumber { not @pairs_to_check().has(number) }
+  claim identical(self, Journal { ..old self, was_unreadable: false, dismissed: @dismissed })
+
+  @was_unreadable = false
+  @dismissed = Set.of(refusals(@entries))
+}
+
+// The positions of the entries that a replay passes over.
+fn refusals(entries: [Entry]) -> List<Int> {
+  claim every at: Int {
+    result.has(at) == (0 <= at < entries.size and is_refused(entries, at))
+  }
+
+  var night = Night(not_signed_in), found = List<Int>()
+  for at, entry in entries {
+    invariant night == replay.given(entries).after(at).night
+    invariant every i: Int { found.has(i) == (0 <= i < at and is_refused(entries, i)) }
+
+    prove every i in 0..at + 1 {
+      replay.given(entries[..at]).after(i).night == replay.given(entries).after(i).night
+    }
+
+    prove night == replay(entries[..at])
+    play(edit night, entry) catch _ { found.push(at) }
+  }
+
+  found
+}
+
+spec fn is_refused(entries: [Entry], at: Int) -> Bool {
+  not allows_entry(replay(entries[..at]), entries[at])
 }
 
 fn play(edit night: Night, entry: Entry) {

@@ -35,13 +35,17 @@ pub spec fn is_awaited(place: Place) -> Bool {
   place.holder != :bowler and not place.is_sitting_out
 }
 
-// A pair waits for each team that has an empty place or isn't legal, unless that team has forfeited.
+// A pair waits for each team that has an empty place or isn't legal, and that hasn't forfeited.
 pub spec fn is_waiting(pair: Pair) -> Bool {
-  any side: Side { not is_complete(team_on(pair, side)) and not team_on(pair, side).has_forfeited }
+  any side: Side {
+    not is_complete(team_on(pair, side)) and not team_on(pair, side).has_forfeited
+  }
 }
 
 pub spec fn is_settled(pair: Pair) -> Bool {
-  every side: Side { team_on(pair, side).is_legal() or team_on(pair, side).has_forfeited }
+  every side: Side {
+    team_on(pair, side).is_legal() or team_on(pair, side).has_forfeited
+  }
 }
 
 pub spec fn is_complete(lineup: Lineup) -> Bool {

@@ -1,0 +1,23 @@
+// Says when the night on the screen may not be the one that she saved.
+import ./desk
+import ./league { lanes }
+import ./wording { listed }
+
+pub view DamageNotice() {
+  if desk.was_unreadable or not desk.pairs_to_check.is_empty() {
+    <div class="notice" role="alert">
+      <div>
+        if desk.was_unreadable {
+          <p>"The saved night couldn’t be read, so this is a fresh one. Check every lineup."</p>
+        }
+        if not desk.pairs_to_check.is_empty() {
+          <p>
+            "Part of the saved night broke the rules, and was passed over. "
+            "Check lanes {listed(desk.pairs_to_check.keys().sorted().map(lanes))}."
+          </p>
+        }
+      </div>
+      <button on.click={desk.dismiss_damage()}>"Dismiss"</button>
+    </div>
+  }
+}
