@@ -11,24 +11,28 @@ no server. The night is saved in the browser, and its clock runs on while the pa
     stet run --watch    # serves the page, and prints its address
     stet prove --thorough && stet test --thorough --scripts
 
-## Questions for the owner
+## The owner's rules and limits
 
-The brief doesn't settle these, and each can do harm as it's built.
-
-1. **Should one team's forfeit end the other's grace?** If neither is legal and one concedes, the
-   page calls the first ball at 6:30, which closes the other's lineup. It could wait until 6:35.
-2. **Should a frame be checked against earlier ones?** After an arrival in frame 9, one in frame 1
-   on the same pair still catches up. That lets her enter them out of order. It could ask first.
-3. **Should she be able to set the clock?** It always begins at 6:20, and can't be wound back. A
-   stray tap on 60×, or a device whose clock jumps ahead, uses up everyone's grace, and a forfeit
-   then needs no concession. The fast speeds could also be kept for rehearsals.
-4. **What time should a first ball that she missed have?** It gets the time when she chose the
-   frame, even the eighth, and the start sheet prints that. It could say "by 6:45".
-5. **Should there be a Redo?** Undoing a breakdown or a first ball loses its time for good, and is
-   the only way to undo a step that came before it.
-6. **Should a damaged save be announced?** One that can't be read gives a fresh night without a
-   word. A saved step that the rules refuse, as after they're edited, is passed over, and its undo
-   then takes back the step before.
+- **A pair stops waiting only for a team that has forfeited.** The other gets its usual grace while
+  it has an empty place or isn't legal. If it isn't legal, the advice names it, and once grace is
+  over the check is "Sub or forfeit".
+- **"Exactly when" is literal.** A pair may start before its checks are done, and one forfeit lets
+  her roll the first ball at any time, even if neither team is legal.
+- **A deadline that isn't on a whole minute gives its seconds,** as in "until 6:35:55".
+- **A first ball that was recorded by choosing a frame reads "by 6:45".** One that she rolled, or
+  that an earlier version saved, has its plain time.
+- **A damaged save is announced.** One that can't be read gives a fresh night. An entry that the
+  rules refuse is passed over, and its lanes are named for her to check, since a saved undo of it
+  takes back the step before. Either notice stays, in every tab and after a reload, until she
+  dismisses it or chooses New night.
+- **A night begun by Start the clock never runs fast without her yes.** Going from Pause or Real
+  time to 10× or 60× asks each time, and the clock keeps its speed while she decides. A night that
+  was begun any other way, or saved by an earlier version, doesn't ask.
+- **The frame that she taps is believed,** even if it's earlier than another arrival's on that pair.
+- **There's no Redo, and no way to set the clock.** It always begins at 6:20, and an undone
+  breakdown or first ball loses its time for good.
+- **An undo that would take a substitute from another pair is refused,** and the page says where
+  that person is.
 
 ## Using it
 
@@ -100,10 +104,8 @@ by hand. If two tabs save within a few milliseconds of each other, one step may 
 
 ## Where the brief left a choice
 
-- "Exactly when" is taken at its word. A pair may start before its checks are done, or during a
-  breakdown, which that ends. One forfeit is enough even if neither team is legal.
-- The substitutes are shared. An undo that would take one back from another pair is refused, and the
-  page says where that person is.
+- A pair may start during a breakdown, which that ends.
+- The substitutes are shared by the whole house.
 - A forfeit before the grace period ends needs the team to concede. A forfeit is lifted if the team
   becomes legal before the first ball.
 - Choosing a frame for a pair that could have started also records its first ball.
