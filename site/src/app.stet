@@ -3,6 +3,7 @@ import widgets/toasts
 import ./board { Board }
 import ./damage_notice { DamageNotice }
 import ./desk
+import ./house_clock { HouseClock }
 import ./journal { Journal }
 import ./late_arrival { ArrivalDialog, StillToCome }
 import ./masthead { Masthead }
@@ -24,6 +25,13 @@ claim before desk.take_step(number, step) {
 
 // No handler goes around that rule by calling `Journal.record` itself.
 claim never uses Journal.record except [desk.take_step, desk.undo]
+
+// A journal is told that she agreed to a speed only if she did, and nothing else sets the speed.
+claim before Journal.set_speed(_, _, _, has_said_yes) {
+  not has_said_yes or dialog.confirm returned true
+}
+
+claim never uses HouseClock.set_speed except [Journal.set_speed]
 
 view Page() {
   <div class="page" on.keydown.escape={desk.close_pair()}>

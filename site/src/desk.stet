@@ -29,8 +29,8 @@ pub live is_rehearsal = @saved.value.is_rehearsal
 pub live was_unreadable = @saved.value.was_unreadable
 pub live pairs_to_check = @saved.value.pairs_to_check()
 
-pub live is_untouched =
-  not @clock.has_begun() and @night.histories.all(history => history.is_empty())
+pub live has_begun = @clock.has_begun() or @saved.value.is_for_real
+pub live is_untouched = not @has_begun and @night.histories.all(history => history.is_empty())
 
 pub live now = @clock.read(@glance.at)
 pub live night = journal.replay(@saved.value.entries)
@@ -55,18 +55,26 @@ fn look_at_the_clock() {
   @glance = Glance { clock: @clock, at }
 }
 
-pub fn set_speed(speed: Speed) {
+// Returns false if she has to be asked first. The newest save decides, even if this tab missed it.
+pub fn set_speed(speed: Speed, has_said_yes: Bool = false) -> ignorable Bool {
   look_at_the_clock()
   changed_at = @glance.at
-  @saved.change(it => it.clock.set_speed(speed, changed_at))
+  @saved.change(it => it.set_speed(speed, changed_at, has_said_yes))
 }
 
-pub fn begin(speed: Speed) {
+fn begin(speed: Speed) {
   set_speed(speed)
   if @most_urgent is some(number) { open_pair(number) }
 }
 
+pub fn start_clock() {
+  @saved.change(it => if not it.clock.has_begun() { it.is_for_real = true })
+  begin(:real)
+}
+
 pub fn rehearse() {
+  // Another tab may have begun the night for real.
+  if not is_up_to_date() { return }
   @saved.change(it => it.is_rehearsal = true)
   begin(:fast)
 }

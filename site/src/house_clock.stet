@@ -22,6 +22,8 @@ pub table Speed | rate: u8 | label: Str {
 
 pub Speed is Json
 
+pub fn Speed.is_fast(self) -> Bool { @rate > 1 }
+
 pub type HouseClock {
   pub readonly speed: Speed = :paused,
   set_at: Moment = Moment.epoch(),

@@ -1,7 +1,7 @@
 // What's saved in the browser. It holds the steps and not their results, so that a night which is
 // read back has been through the same rules as one that was never closed.
 import json { Json }
-import ./house_clock { Glance, HouseClock, Seconds, was_set_by }
+import ./house_clock { Glance, HouseClock, Seconds, Speed, was_set_by }
 import ./league { PairNumber, not_signed_in }
 import ./night { Night, allows_step, allows_undo, has_taken, has_undone, others_are_untouched }
 import ./pair { Step }
@@ -19,6 +19,8 @@ pub data Journal {
   clock: HouseClock = HouseClock(),
   entries: List<Entry> = [],
   is_rehearsal: Bool = false,
+  // She began this night by Start the clock. One begun by a speed's own button is neither kind.
+  is_for_real: Bool = false,
   // This night took the place of one that couldn't be read, and she hasn't dismissed that news.
   was_unreadable: Bool = false,
   // The positions of the refused entries whose notice she has dismissed.
@@ -51,6 +53,20 @@ pub fn Journal.record(edit self, entry: Entry) {
   play(edit night, entry)
   @entries.push(entry)
   proof replay_keeps_the_rules(@entries, @entries.size - 1)
+}
+
+// Returns false if she has to be asked first.
+pub fn Journal.set_speed(edit self, speed: Speed, now: Moment, has_said_yes: Bool) -> Bool {
+  spec speeds_up = old @clock.speed is :paused | :real and speed is :fast | :fastest
+  claim result == (has_said_yes or not (old @is_for_real and speeds_up))
+  claim if result { @clock.speed == speed } else { identical(self, old self) }
+  claim @clock.read(now) == (old @clock).read(now)
+  claim identical(self, Journal { ..old self, clock: @clock })
+
+  needs_yes = @is_for_real and speed.is_fast() and not @clock.speed.is_fast()
+  if needs_yes and not has_said_yes { return false }
+  @clock.set_speed(speed, now)
+  true
 }
 
 // Returns the clock to go by now. It's the saved one, unless the device's has been put back.

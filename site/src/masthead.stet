@@ -1,3 +1,4 @@
+import widgets/dialog
 import ./desk
 import ./house_clock { Speed, stopwatch, time_of_day }
 import ./house_rules { league_time }
@@ -12,12 +13,26 @@ pub view Masthead() {
     <WallClock/>
     <div class="segmented" role="group" aria-label="Clock speed">
       for speed in Speed.all {
-        <button aria-pressed={desk.clock.speed == speed} on.click={desk.set_speed(speed)}>
+        <button aria-pressed={desk.clock.speed == speed} on.click={choose_speed(speed)}>
           {speed.label}
         </button>
       }
     </div>
   </header>
+}
+
+action choose_speed(speed: Speed) {
+  skip if running
+
+  if desk.set_speed(speed) { return }
+  if await dialog.confirm(
+    "Run the clock at {speed.label}?",
+    detail: "This uses up every pair’s practice and grace, and the time can’t be given back.",
+    accept: "Yes, run at {speed.label}",
+    decline: "No, leave it",
+  ) {
+    desk.set_speed(speed, has_said_yes: true)
+  }
 }
 
 view WallClock() {

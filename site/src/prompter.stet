@@ -30,8 +30,8 @@ pub view Prompter() {
       </span>
     </p>
     <div class="buttons">
-      if not desk.clock.has_begun() {
-        <button class="primary" on.click={desk.begin(:real)}>"Start the clock"</button>
+      if not desk.has_begun {
+        <button class="primary" on.click={desk.start_clock()}>"Start the clock"</button>
         <button on.click={desk.rehearse()}>"Rehearse at 10×"</button>
       }
       <button class="ghost" on.click={@shows_rules = true}>"House rules"</button>

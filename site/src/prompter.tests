@@ -11,6 +11,7 @@ test "starting the clock opens the first pair, and a real night has no cues" {
   tab.click("Start the clock")
   wait(10100ms)
   expect text(tab, ".panel h2") == "Lanes 1–2" and lines(tab)[0] == "1–2 Roll call 0:50 left"
+  for target in ["60×", "Yes, run at 60×"] { tab.click(target) }
   pass_minutes(tab, 12)
   expect tab.count(css(".cue")) == 0
 }
