@@ -51,6 +51,8 @@ pub fn instruction(pair: Pair, now: Int) -> Text {
     :legal_lineup if pair.has_forfeit() => "A forfeit is recorded, so this pair can start."
     :legal_lineup => "Both lineups are legal. Tell the captains that "
       + "the handicap is {describe(pair.handicap(), pair)}."
+    :practice if pair.has_forfeit() and pair.is_unsettled() => "Practice runs until "
+      + "{practice_ends}. {no_legal_lineup(pair)} They have until {grace_ends} to make one."
     :practice if pair.is_short() =>
       "Practice runs until {practice_ends}. Anyone who’s missing then has until {grace_ends}."
     :practice => "Practice runs until {practice_ends}, and there’s nobody to wait for."

@@ -70,6 +70,10 @@ fn after_a_concession(absent: [Str]) -> BrowserTab {
 
 test "a team that isn't legal keeps its grace when the other concedes" {
   tab = after_a_concession(["Edie Marsh", "Omar Haddad"])
+  expect text(tab, ".instruction")
+    == "Practice runs until 6:30. The Night Owls have no legal lineup. "
+      + "They have until 6:35 to make one."
+
   pass_minutes(tab, 10)
   expect lines(tab)[3] == "7–8 Grace period 5:00 left"
   expect text(tab, ".instruction")
