@@ -131,11 +131,11 @@ fn refusals(entries: [Entry]) -> List<Int> {
     invariant night == replay.given(entries).after(at).night
     invariant every i: Int { found.has(i) == (0 <= i < at and is_refused(entries, i)) }
 
+    // So far, this has gone the same way as a replay of just the earlier entries.
     prove every i in 0..at + 1 {
       replay.given(entries[..at]).after(i).night == replay.given(entries).after(i).night
     }
 
-    prove night == replay(entries[..at])
     play(edit night, entry) catch _ { found.push(at) }
   }
 
