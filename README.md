@@ -14,8 +14,8 @@ no server. The night is saved in the browser, and its clock runs on while the pa
 ## The owner's rules and limits
 
 - **A pair stops waiting only for a team that has forfeited.** The other gets its usual grace while
-  it has an empty place or isn't legal. If it isn't legal, the advice names it, and once grace is
-  over the check is "Sub or forfeit".
+  it has an empty place or isn't legal. If it isn't legal, the advice names it, except at roll call
+  or in a breakdown, and once grace is over the check is "Sub or forfeit".
 - **"Exactly when" is literal.** A pair may start before its checks are done, and one forfeit lets
   her roll the first ball at any time, even if neither team is legal.
 - **A deadline that isn't on a whole minute gives its seconds,** as in "until 6:35:55".
@@ -68,10 +68,15 @@ site/src/step_rules.stet says when each step is allowed, and what it has to do.
 | An undo puts its pair back as it was before its latest step. It's refused only if there's no step, or it would bring back a substitute who is on another pair. Any step can be undone at once. | night, journal |
 | The history that the sentences are made from always ends at the pair as it stands. | night |
 | Each entry of a saved journal, even one written by hand, is played by these rules or changes nothing. | journal |
+| The pairs to check are exactly those with an entry that the rules refuse and that she hasn't dismissed. Dismissing leaves none to check, and changes neither the entries nor the clock. | journal |
+| A first ball keeps the time of its step, and is marked as missed exactly when its step says so. | step_rules, pair |
 | Each pair's next check and time left follow the timetable. It's never "Sub or forfeit" until the pair's own clock has run fifteen minutes. | schedule |
+| The check is never "First ball" while a team that hasn't forfeited isn't legal, nor in those fifteen minutes while it has an empty place. | schedule |
 | The most urgent pair has the least time left, of those that are neither held nor started. A tie goes to the lower lanes. | schedule |
 | The house clock runs at the chosen speed until 10 pm, by the device's clock. Changing its speed never makes it jump. | house_clock |
 | If the device's clock is put back, the house clock is set to go on from the latest saved step or the time last seen on it, and is put no further ahead than that. | house_clock, journal |
+| A change of speed needs a yes exactly when it takes a night that's marked as begun by Start the clock from Pause or Real time to 10× or 60×. Without one, nothing changes. | journal |
+| No control sets the speed except by that rule, or gives it a yes that didn't come from a dialog. | app |
 | No control records a forfeit unless it has found that pair's grace period to be over, or got a yes in a dialog. New night clears nothing without a yes. | app |
 
 Where the proofs stop:
@@ -79,28 +84,36 @@ Where the proofs stop:
 - They leave out a pair's clock so far off that it would overflow. An entry moves it by less than
   four hours, so no journal that a browser can hold gets there. Nothing else can make recording or
   replaying panic.
-- The last row rests on Stet's experimental model of a page. It doesn't say which question was
+- The last two rows rest on Stet's experimental model of a page. They don't say which question was
   asked, or that the grace period was judged by the right time and the newest journal. Those are
   tested.
-- That the arrival dialog sends only arrivals, which that row relies on, is checked on every call.
-  The ranges of the numbers in a saved journal are checked as it's read.
+- That the arrival dialog sends only arrivals, which the last row relies on, is checked on every
+  call. The ranges of the numbers in a saved journal are checked as it's read.
 
 These are only tested:
 
 - That each control saves the entry that it names, with the right pair and time. That's tried for
   every pair and place.
-- Correcting a late arrival's name or frame, which takes several entries.
+- Correcting a late arrival's name or frame, which takes several entries, and that a frame saves its
+  first ball as a missed one.
+- That Start the clock marks the night, and that the mark lasts until New night.
+- That an unreadable save gives a fresh night and a notice, and how long either notice stays.
 - All that the page shows. That includes showing both games' handicaps, which are worked out afresh
   from the lineups and never stored, and are read back for generated lineups.
-- The words of the sentences and the advice, and who is in each lineup when the night begins.
+- The words of the sentences and the advice, with their deadlines and "by", and who is in each
+  lineup when the night begins.
 - That a double tap saves what a single one does.
-- That a tab which has missed another's saves refuses a step or an undo, and catches up.
+- That a tab which has missed another's saves refuses a step, an undo, Dismiss or Rehearse at 10×,
+  and catches up.
 - That the page notices a device's clock that was put back. If it was closed then, it may lose the
   time since the last step.
 - Saving, two tabs at once, the rehearsal, and the fit on phones, tablets and paper.
 
 A crash of the browser, and a device's clock that's put back while the page is open, were tried only
 by hand. If two tabs save within a few milliseconds of each other, one step may be lost.
+
+Nights that earlier versions saved still open. An earlier version can't read a night that has had a
+missed first ball.
 
 ## Where the brief left a choice
 
@@ -122,5 +135,7 @@ It uses the look, icons, dialog, menus, toasts and extra/data_table. It leaves t
   restoring it, which the substitutes need.
 - **extra/data_table** draws the start sheet, but not the board or the lineups, which are lists of
   large buttons with no headings.
+- **toasts** give a refusal's reason, but not the notice of a damaged save. That has to outlast a
+  reload, go when another tab dismisses it, and cover no control.
 - **tabs** would hide the clocks, and **shortcuts** would add little for someone walking the lanes
   with a tablet. Every control works by keyboard, and Escape closes a pair.
