@@ -29,10 +29,47 @@ no server. The night is saved in the browser, and its clock runs on while the pa
   time to 10× or 60× asks each time, and the clock keeps its speed while she decides. A night that
   was begun any other way, or saved by an earlier version, doesn't ask.
 - **The frame that she taps is believed,** even if it's earlier than another arrival's on that pair.
-- **There's no Redo, and no way to set the clock.** It always begins at 6:20, and an undone
-  breakdown or first ball loses its time for good.
+- **There's no Redo, and no way to set the clock by hand.** An undone breakdown or first ball loses
+  its time for good.
 - **An undo that would take a substitute from another pair is refused,** and the page says where
   that person is.
+- **Team size and the other house rules are fixed.** A team is always four bowlers, and the numbers
+  in site/src/house_rules.stet can't be changed on the page.
+
+### Her league
+
+- **A league** has a name, a house, a league time from 8:00 am to 10:00 pm, 2 to 24 teams, up to 20
+  substitutes, and one or more matches on lanes 1–2 to 99–100. A team without a match has a bye.
+- **Names** are trimmed, and have 1 to 30 characters. No two teams share one, nor two people,
+  ignoring case, and no team is called "Sub". Averages are whole numbers from 0 to 300.
+- **A paste** has rows of team, bowler and average, split at tabs, or at commas in a row with no
+  tab. Blank rows are skipped, and the team "Sub" means a substitute. It replaces all teams and
+  substitutes, and keeps the matches whose teams both remain.
+- **Nothing counts until she saves.** A bad paste or save changes nothing, keeps her typing, and
+  names the row or field. A save is refused if another tab saved the league meanwhile. Leaving with
+  unsaved changes asks first.
+- **The league outlasts reloads and New night.** An unreadable one is announced, and neither it nor
+  an unreadable night takes the other with it.
+- **A night that has begun keeps the league that it began with,** whatever happens to the saved one.
+  It has begun once it has had a step, even one that was undone, or its clock has run. Until then a
+  saved league applies at once. Afterward it waits for New night, and the page says so.
+- **No team, person or pair of lanes is in a night twice,** and the rules of starting, places,
+  handicap and undo hold for any league. On hers, everyone begins as here.
+- **A walk-in** can't have a name that's in tonight's matches or among tonight's substitutes. They
+  stay one of tonight's substitutes, even after an undo, and don't join the league.
+- **Until she saves a league, the night is an invented one's,** and a rehearsal always is. Its clock
+  always begins at 6:20. On her league, a rehearsal is offered only before the night has begun.
+
+### Her clock
+
+- **Start the clock sets it to the device's time of day.** So does Real time, if the clock hasn't
+  run, and that counts as Start the clock. More than an hour from league time, both refuse, and say
+  when she can start. Earlier steps count as taken at the start.
+- **On a clock that hasn't run, 10× and 60× give a dry run** from ten to league time.
+- **Each pair's clock counts from ten to league time,** and a breakdown can't be recorded before
+  then.
+- **Roll calls fall due a minute apart,** or 45 seconds with more than nine pairs. The house closes
+  three and a half hours after league time.
 
 ## Using it
 
