@@ -2,7 +2,6 @@
 import ./desk
 import ./guidance
 import ./house_rules { grace_end }
-import ./league { lanes }
 import ./pair { Pair }
 import ./pin { Pin }
 import ./schedule
@@ -32,7 +31,7 @@ view Line(pair: Pair) {
     <span class="sr-only">
       if @is_urgent { "Most urgent: lanes" } else { "Lanes" }
     </span>
-    <span class="lanes">{lanes(pair.number)}</span>
+    <span class="lanes">{pair.lanes.label()}</span>
     <span class="check">{@due?.check.title else "Bowling"}</span>
     <span class="about">
       <span class="teams">"{pair.left.team} v {pair.right.team}"</span>

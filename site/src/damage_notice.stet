@@ -1,6 +1,5 @@
 // Says when the night on the screen may not be the one that she saved.
 import ./desk
-import ./league { lanes }
 import ./wording { listed }
 
 pub view DamageNotice() {
@@ -13,7 +12,7 @@ pub view DamageNotice() {
         if not desk.pairs_to_check.is_empty() {
           <p>
             "Part of the saved night broke the rules, and was passed over. "
-            "Check lanes {listed(desk.pairs_to_check.keys().sorted().map(lanes))}."
+            "Check lanes {listed(desk.pairs_to_check.keys().sorted().map(it => desk.lanes(it)))}."
           </p>
         }
       </div>

@@ -1,8 +1,7 @@
 import json
 import test_tabs { BrowserTab, css, open_tab }
-import ./helpers { lines, open_lanes }
+import ./helpers { invented_lanes, lines, open_lanes }
 import ./journal { Entry, Journal }
-import ./league { lanes }
 import ./wording { listed }
 
 with test_tabs
@@ -73,9 +72,10 @@ test "each way of being unreadable is announced, whichever version saved the nig
 }
 
 test "exactly the lanes with a refused entry are named, and a sound save has no notice" (
-  entries: List<Entry>,
+  generated: List<Entry>,
 ) {
   set_time_limit(120s)
+  entries = generated.map(entry => Entry { ..entry, number: entry.number % 6 })
   var sound = Journal {}, is_damaged = [false; 6]
   for entry in entries {
     sound.record(entry) catch _ { is_damaged[entry.number] = true }
@@ -83,7 +83,7 @@ test "exactly the lanes with a refused entry are named, and a sound save has no 
 
   var named = List<Text>()
   for number in 0..6 {
-    if is_damaged[number] { named.push(lanes(number)) }
+    if is_damaged[number] { named.push(invented_lanes(number)) }
   }
 
   tab = open_saved(json.encode(sound))

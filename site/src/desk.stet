@@ -103,6 +103,8 @@ pub fn greet(number: PairNumber, spot: Spot) { @latecomer = (number, spot) }
 
 pub fn finish_greeting() { @latecomer = none }
 
+pub fn lanes(number: Int) -> Text { @night.pairs[number].lanes.label() }
+
 pub fn entries_for(number: PairNumber) -> List<Entry> {
   @saved.value.entries.filter(entry => entry.number == number)
 }

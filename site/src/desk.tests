@@ -4,8 +4,9 @@ import json
 import test_tabs { BrowserTab, css, open_tab, wait }
 import time
 import ./handicap { Side }
-import ./helpers { open_lanes, pass_minutes, substitute, text }
-import ./league { Substitute, lanes, teams }
+import ./helpers { invented_lanes, open_lanes, pass_minutes, substitute, text }
+import ./invented { teams }
+import ./league { Substitute }
 
 with test_tabs
 
@@ -24,7 +25,7 @@ fn entry(number: PairNumber, minute: Int, step: Step) -> Entry {
 // Opens a pair's panel, with all eight of its bowlers marked here.
 fn open_full_pair(number: PairNumber) -> BrowserTab {
   tab = open_tab("/")
-  open_lanes(tab, lanes(number))
+  open_lanes(tab, invented_lanes(number))
   for name in tab.texts(css(".holder span")) { tab.click("Mark {name} here") }
   tab
 }
@@ -126,7 +127,7 @@ test "a double tap on any control saves what a single tap does" {
 // All that the page says about each pair, on its line and in its panel.
 fn pairs_shown(tab: BrowserTab) -> List<Text> {
   List.filled_by(6, number => {
-    open_lanes(tab, lanes(number))
+    open_lanes(tab, invented_lanes(number))
     "{text(tab, "#line-{number}")} {text(tab, ".panel")}"
   })
 }
@@ -137,13 +138,13 @@ test "an undo on any pair puts that one back, and shows the other five as they w
   tab = open_tab("/")
   fresh = pairs_shown(tab)
   for other in 0..6 {
-    open_lanes(tab, lanes(other))
+    open_lanes(tab, invented_lanes(other))
     tab.click("Roll call done")
   }
 
   var expected = pairs_shown(tab)
   expected[number] = fresh[number]
-  open_lanes(tab, lanes(number))
+  open_lanes(tab, invented_lanes(number))
   tab.click("Undo roll call")
   expect pairs_shown(tab) == expected
   tab.reload()

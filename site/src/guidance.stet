@@ -3,7 +3,6 @@ import ./house_clock { exact_time_of_day, stopwatch }
 import ./house_rules {
   fewest_players, fewest_regulars, grace_end, last_catch_up_frame, league_time,
 }
-import ./league { lanes }
 import ./lineup { Lineup }
 import ./night { Night }
 import ./pair { Pair, Refusal }
@@ -87,12 +86,14 @@ pub fn on_the_wall(pair: Pair, reading: Int, now: Int) -> Text {
 
 pub fn explain(refusal: Refusal, night: Night) -> Text {
   match refusal {
+    :no_such_pair => "That pair has no match tonight."
     :out_of_turn => "That has already been done."
     :lineups_closed => "The lineups closed at the first ball."
     :lineup_is_legal => "A team with a legal lineup doesn’t forfeit."
     :not_ready => "This pair needs two legal lineups, or a forfeit."
     :substitute_is_busy(substitute) => {
-      place = night.find(substitute).map(number => "lanes {lanes(number)}") else "another pair"
+      place = night.find(substitute).map(number => "lanes {night.pairs[number].lanes.label()}")
+        else "another pair"
       "{substitute.full_name} is now on {place}, and can’t bowl in two places."
     }
   }

@@ -1,12 +1,12 @@
 import ./handicap { Side }
 import ./house_clock { Seconds }
-import ./league { pair_count, teams }
+import ./invented { invented_league, teams }
 import ./pair { Spot, Step }
 
 const two_cats: List<Text> = ["Bea Novak", "Hal Brandt"]
 
 fn practicing(missing: [Text]) -> Pair {
-  var pair = Pair(0, missing)
+  var pair = Pair(invented_league, 0, missing)
   pair.apply(:finish_roll_call, 0)
   pair.apply(:begin_practice, 0)
   pair
@@ -38,7 +38,7 @@ fn turn_out(edit pair: Pair, side: Side, turnout: Turnout) {
 
 test "the advice waits for each team that hasn't forfeited, and names just those that aren't legal" {
   (left, right) = (Turnout.all[each(0..4)], Turnout.all[each(0..4)])
-  var pair = Pair(0, [])
+  var pair = Pair(invented_league, 0, [])
   turn_out(edit pair, :left, left)
   turn_out(edit pair, :right, right)
   named: Str? = match (left, right) {
@@ -73,7 +73,7 @@ fn times_heard(advice: Str) -> List<Int> {
 test "however long a breakdown lasts, each deadline is the second when its countdown ends" (
   lost: Seconds,
 ) {
-  var pair = Pair(0, two_cats)
+  var pair = Pair(invented_league, 0, two_cats)
   pair.apply(:hold, 0)
   pair.apply(:resume, lost)
   pair.apply(:finish_roll_call, lost)
@@ -107,7 +107,7 @@ test "catching up is offered only while someone could" {
 }
 
 test "the overview counts the short teams that have yet to start" {
-  var night = Night(["Bea Novak", "Vic Tran", "Ida Moss"])
+  var night = Night(invented_league, ["Bea Novak", "Vic Tran", "Ida Moss"])
   expect overview(night).starts_with("3 teams are short.")
   night.apply(0, :start, 0)
   expect overview(night) == "1 of 6 pairs has started. 1 team is short."
@@ -116,7 +116,7 @@ test "the overview counts the short teams that have yet to start" {
 }
 
 test "the overview says when there's nothing left to do" {
-  var night = Night([])
-  for number in 0..pair_count { night.apply(number, :start, 0) }
+  var night = Night(invented_league, [])
+  for number in 0..6 { night.apply(number, :start, 0) }
   expect overview(night) == "Every pair is bowling, and everyone is here."
 }

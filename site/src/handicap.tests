@@ -1,4 +1,4 @@
-import ./league { teams }
+import ./invented { teams }
 
 // At full strength, the Gutter Queens total 648 and the Pin Pushers 642.
 fn queens(missing: [Text]) -> Lineup { Lineup(teams[2], missing) }

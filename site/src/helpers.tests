@@ -1,4 +1,48 @@
 import test_tabs { BrowserTab, css, wait }
+import ./invented { team }
+import ./league { Lanes, League, Match }
+
+pub const tuesday_fours = League {
+  name: "Tuesday Fours",
+  house: "Maple Bowl",
+  time: 19 * 60 + 15,
+  teams: [
+    team("Otters", [("Ann Bell", 150), ("Bo Chen", 160), ("Cal Dunn", 170), ("Di Evans", 180)]),
+    team("The Misfits", [("Ed Fox", 140), ("Fay Gill", 145), ("Gil Hart", 155), ("Hana Ito", 165)]),
+    team("Comets", [("Ian Joy", 200), ("Jo King", 190), ("Kit Lam", 185), ("Lee Moy", 175)]),
+    team("Badgers", [("Mo Nash", 120), ("Nan Orr", 130), ("Oz Pike", 135), ("Pat Roy", 125)]),
+    team("Herons", [("Quin Sims", 151), ("Rae Todd", 152), ("Sam Usher", 153), ("Tia Voss", 154)]),
+  ],
+  substitutes: [],
+  matches: [
+    Match { lanes: Lanes { odd: 13 }, left: 0, right: 1 },
+    Match { lanes: Lanes { odd: 21 }, left: 2, right: 3 },
+  ],
+}
+
+// Thirty wide letters, with nowhere to break a line.
+pub fn long_name(start: Str) -> Text { start + "W".repeat(30 - start.size) }
+
+// A league at every limit, whose last match is on lanes 99–100 if it has all twelve.
+pub fn largest_league(match_count: Int) -> League {
+  League {
+    name: long_name("League"),
+    house: long_name("House"),
+    time: 22 * 60,
+    teams: List.filled_by(24, i => team(long_name("Team{i}"), [
+      (long_name("A{i}"), 300),
+      (long_name("B{i}"), 300),
+      (long_name("C{i}"), 300),
+      (long_name("D{i}"), 300 * (i % 2)),
+    ])),
+    substitutes: [],
+    matches: List.filled_by(match_count, i => Match {
+      lanes: Lanes { odd: 77 + 2 * i },
+      left: 2 * i,
+      right: 2 * i + 1,
+    }),
+  }
+}
 
 // The large type on each line of the board.
 pub fn lines(tab: BrowserTab) -> List<Text> {
@@ -7,6 +51,11 @@ pub fn lines(tab: BrowserTab) -> List<Text> {
   times = tab.texts(css(".line .time"))
   List.filled_by(lanes.size, i => "{lanes[i]} {checks[i]} {times[i]}")
 }
+
+pub type InventedPair = Int where 0 <= it < 6
+
+// The lanes of one of the invented league's pairs.
+pub fn invented_lanes(number: Int) -> Text { "{2 * number + 1}–{2 * number + 2}" }
 
 pub fn urgent_lanes(tab: BrowserTab) -> List<Text> { tab.texts(css(".urgent .lanes")) }
 

@@ -21,3 +21,7 @@ pub const league_time = 10 * 60
 pub const grace_seconds = 5 * 60
 pub const first_ball_seconds = 60
 pub const grace_end = league_time + grace_seconds
+
+// With more pairs than this the roll calls are quicker, so that every check is due by league time.
+pub const most_unhurried_pairs = 9
+pub const hurried_roll_call_seconds = 45

@@ -2,7 +2,8 @@
 // read back has been through the same rules as one that was never closed.
 import json { Json }
 import ./house_clock { Glance, HouseClock, Seconds, Speed, was_set_by }
-import ./league { PairNumber, not_signed_in }
+import ./invented { invented_league, not_signed_in }
+import ./league { PairNumber }
 import ./night { Night, allows_step, allows_undo, has_taken, has_undone, others_are_untouched }
 import ./pair { Step }
 import ./pair_clock { PairClock }
@@ -29,9 +30,15 @@ pub data Journal {
 
 pub Journal is Json
 
-// Saved text that can't be read gives a fresh night, which says so.
+// Saved text that can't be read, or that names a pair which its night doesn't have, gives a fresh
+// night that says so.
 pub fn read_saved(text: Str) -> Journal? {
-  some(json.try_decode<Journal>(text) else Journal { was_unreadable: true })
+  if json.try_decode<Journal>(text) is some(journal) {
+    pair_count = invented_league.matches.size
+    if journal.entries.all(entry => entry.number < pair_count) { return journal }
+  }
+
+  Journal { was_unreadable: true }
 }
 
 // The page shows the replay of its journal, so the claims compare the replays before and after.
@@ -90,10 +97,10 @@ pub fn Journal.clock_at(self, now: Moment, last_glance: Glance) -> HouseClock {
 }
 
 pub fn replay(entries: [Entry]) -> Night {
-  claim if entries.is_empty() { result == Night(not_signed_in) }
+  claim if entries.is_empty() { result == Night(invented_league, not_signed_in) }
   claim never panics except [PairClock.read, PairClock.time_lost]
 
-  var night = Night(not_signed_in)
+  var night = Night(invented_league, not_signed_in)
   for entry in entries {
     // An entry is refused here only if it was saved by hand, or under other house rules.
     play(edit night, entry) catch _ { continue }
@@ -126,7 +133,7 @@ fn refusals(entries: [Entry]) -> List<Int> {
     result.has(at) == (0 <= at < entries.size and is_refused(entries, at))
   }
 
-  var night = Night(not_signed_in), found = List<Int>()
+  var night = Night(invented_league, not_signed_in), found = List<Int>()
   for at, entry in entries {
     invariant night == replay.given(entries).after(at).night
     invariant every i: Int { found.has(i) == (0 <= i < at and is_refused(entries, i)) }

@@ -28,7 +28,7 @@ test "an undo leaves the history of a pair that borrowed the substitute meanwhil
 }
 
 test "a saved journal gives the night that was played" (entries: List<Entry>) {
-  var journal = Journal {}, night = Night(not_signed_in)
+  var journal = Journal {}, night = Night(invented_league, not_signed_in)
   for entry in entries {
     play(edit night, entry) catch _ { continue }
     journal.record(entry)

@@ -2,7 +2,6 @@
 import widgets/dialog
 import ./desk
 import ./journal { Entry }
-import ./league { lanes }
 import ./lineup { Frame }
 import ./pair { Pair, Spot, Step }
 import ./pin { Pin }
@@ -33,7 +32,7 @@ view Name(pair: Pair, spot: Spot) {
     <Pin holder={place.holder}/>
     <span>
       <b>{place.regular.name}</b>
-      <small>"{pair.lineup(spot.side).team}, {lanes(pair.number)}"</small>
+      <small>"{pair.lineup(spot.side).team}, {pair.lanes.label()}"</small>
     </span>
   </button>
 }
@@ -81,7 +80,7 @@ pub view ArrivalDialog(pair: Pair, spot: Spot) {
   <dialog.Dialog class="arrival" aria-label="Arrival of {name}" on.close={desk.finish_greeting()}>
     <hgroup>
       <h2>{name}</h2>
-      <p>"{pair.lineup(spot.side).team}. Which frame have lanes {lanes(pair.number)} reached?"</p>
+      <p>"{pair.lineup(spot.side).team}. Which frame have lanes {pair.lanes.label()} reached?"</p>
     </hgroup>
     <Frames
       pair={@ruling?.before else pair}

@@ -1,21 +1,38 @@
-// The people of the league. All of them are invented.
+// A league's people and matches, and the limits on them.
 import json { Json }
+import unicode
 
-pub const league_name = "Friday Mixed Fours"
-pub const house_name = "Starlite Lanes"
 pub const team_size = 4
-pub const pair_count = 6
+pub const fewest_teams = 2
+pub const most_teams = 24
+pub const most_substitutes = 20
+pub const most_matches = most_teams / 2
+pub const longest_name = 30
+pub const last_lane = 100
+
+pub type Name = Text where 1 <= it.char_count() <= longest_name and unicode.trim(it) == it
+
+// Names that differ only in case have the same key.
+pub fn name_key(name: Str) -> Text { unicode.fold_full(name) }
 
 pub type Average = Int where 0 <= it <= 300
+
+// In minutes since midnight.
+pub type LeagueTime = Int where 8 * 60 <= it <= 22 * 60
 
 // A place in a team's order, from the lead-off bowler to the anchor.
 pub type Position = Int where 0 <= it < team_size
 
-// Pairs are numbered along the house, so 0 is lanes 1 and 2.
-pub type PairNumber = Int where 0 <= it < pair_count
+// A night's pairs are numbered along the house, so 0 is the match on the lowest lanes.
+pub type PairNumber = Int where 0 <= it < most_matches
 
-pub data Bowler { name: Text, average: Average }
-pub data Team { name: Text, bowlers: [Bowler; team_size] }
+// A pair of lanes, which is known by the lower of the two.
+pub data Lanes { odd: Int } where 1 <= odd < last_lane and odd % 2 == 1
+
+pub fn Lanes.label(self) -> Text { "{@odd}–{@odd + 1}" }
+
+pub data Bowler { name: Name, average: Average }
+pub data Team { name: Name, bowlers: [Bowler; team_size] }
 
 // The substitutes belong to the whole league, and any team may borrow one.
 pub table Substitute | full_name: Str  | average: Average {
@@ -27,64 +44,57 @@ pub table Substitute | full_name: Str  | average: Average {
 
 pub Substitute is Json
 
-// The teams are in lane order, so each two of them share a pair.
-pub const teams: List<Team> = [
-  team("Alley Cats", [
-    ("Bea Novak", 152), ("Hal Brandt", 171), ("Mina Cho", 139), ("Otis Reed", 194),
-  ]),
-  team("Split Ends", [
-    ("Carla Diaz", 147), ("Ned Foley", 160), ("Ruth Amsel", 133), ("Vic Tran", 183),
-  ]),
-  team("Gutter Queens", [
-    ("Flo Baptiste", 158), ("Dot Kowalski", 167), ("Ida Moss", 144), ("Pearl Singh", 179),
-  ]),
-  team("Pin Pushers", [
-    ("Abe Lerner", 149), ("Joy Okafor", 162), ("Stan Pruitt", 155), ("Tess Malone", 176),
-  ]),
-  team("Spare Parts", [
-    ("Lou Ferrante", 181), ("Kim Sato", 126), ("Earl Hobbs", 168), ("Nina Petrov", 157),
-  ]),
-  team("Holy Rollers", [
-    ("Grace Obi", 173), ("Tom Keane", 165), ("Alma Ruiz", 150), ("Cy Whitlock", 201),
-  ]),
-  team("Night Owls", [
-    ("Edie Marsh", 138), ("Omar Haddad", 177), ("Sue Yoder", 146), ("Buck Tanner", 169),
-  ]),
-  team("Turkey Hunters", [
-    ("Fran Doyle", 154), ("Ray Ortiz", 186), ("Lena Ortiz", 148), ("Moe Sandler", 190),
-  ]),
-  team("Lane Rangers", [
-    ("Hank Boyd", 163), ("Wen Liu", 172), ("Patty Quinn", 129), ("Sal Greco", 185),
-  ]),
-  team("Lucky Strikes", [
-    ("Rosa Vega", 156), ("Del Carver", 143), ("Ivy Mensah", 170), ("Chet Olsen", 180),
-  ]),
-  team("King Pins", [
-    ("Max Adler", 192), ("Cora Finch", 161), ("Raj Patel", 174), ("Lil Dupree", 198),
-  ]),
-  team("Slow Hooks", [
-    ("Opal Green", 135), ("Ben Asante", 159), ("Meg Rourke", 142), ("Walt Nakamura", 182),
-  ]),
-]
+// `left` and `right` are positions among the league's teams.
+pub data Match { lanes: Lanes, left: Int, right: Int }
 
-// These bowlers haven't signed in at the door when the secretary begins. Everyone else has.
-pub const not_signed_in: List<Text> = ["Dot Kowalski", "Ray Ortiz", "Lena Ortiz", "Walt Nakamura"]
+// Its limits are checked whenever one is made, or read from a save.
+pub data League {
+  name: Name,
+  house: Name,
+  time: LeagueTime,
+  teams: List<Team>,
+  substitutes: List<Substitute>,
+  matches: List<Match>,
+}
+  where fewest_teams <= teams.size <= most_teams
+    and substitutes.size <= most_substitutes
+    and 1 <= matches.size <= most_matches
+    and matches.all(it => 0 <= it.left < teams.size and 0 <= it.right < teams.size)
+    and are_apart(matches)
+    and have_own_names(teams)
+    and are_different_people(teams, substitutes)
 
-fn team(name: Str, roster: [(Str, Average); team_size]) -> Team {
-  [first, second, third, anchor] = roster
-  Team { name, bowlers: [bowler(first), bowler(second), bowler(third), bowler(anchor)] }
+// In a paste, this stands where a substitute's team would.
+pub fn means_substitute(team: Str) -> Bool { name_key(team) == "sub" }
+
+// The matches are in lane order, and no team or pair of lanes is matched twice.
+fn are_apart(matches: [Match]) -> Bool {
+  for i, one in matches {
+    if one.left == one.right { return false }
+    for earlier in matches[..i] {
+      if earlier.lanes.odd >= one.lanes.odd or earlier.has(one.left) or earlier.has(one.right) {
+        return false
+      }
+    }
+  }
+
+  true
 }
 
-fn bowler(entry: (Str, Average)) -> Bowler { Bowler { name: entry.0, average: entry.1 } }
+fn Match.has(self, team: Int) -> Bool { @left == team or @right == team }
 
-pub fn lanes(number: PairNumber) -> Text { "{2 * number + 1}–{2 * number + 2}" }
-
-expect lanes(0) == "1–2" and lanes(5) == "11–12"
-expect teams.size == 2 * pair_count
-
-test "no two people share a name, since the page knows them by it" {
-  regulars = teams.flat_map(team => team.bowlers.map(bowler => bowler.name))
-  names = regulars + Substitute.all.map(substitute => Text(substitute.full_name))
-  expect Set.of(names).size == names.size
-  expect not_signed_in.all(name => regulars.has(name))
+fn have_own_names(teams: [Team]) -> Bool {
+  all_differ(teams.map(team => Text(team.name)))
+    and not teams.any(team => means_substitute(team.name))
 }
+
+fn are_different_people(teams: [Team], substitutes: [Substitute]) -> Bool {
+  regulars = teams.flat_map(team => team.bowlers.map(bowler => Text(bowler.name)))
+  all_differ(regulars + substitutes.map(substitute => Text(substitute.full_name)))
+}
+
+fn all_differ(names: [Text]) -> Bool {
+  Set.of(names.map(name => name_key(name))).size == names.size
+}
+
+expect Lanes { odd: 1 }.label() == "1–2" and Lanes { odd: 99 }.label() == "99–100"

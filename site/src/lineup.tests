@@ -1,4 +1,4 @@
-import ./league { teams }
+import ./invented { teams }
 
 // The Alley Cats average 152, 171, 139 and 194.
 fn alley_cats(holders: [Holder; 4]) -> Lineup {

@@ -5,7 +5,7 @@ import ./desk
 import ./guidance
 import ./handicap { Side }
 import ./house_rules { grace_end }
-import ./league { Substitute, lanes }
+import ./league { Substitute }
 import ./lineup { Holder, Place }
 import ./pair { Pair, Spot }
 import ./pin { Pin }
@@ -103,7 +103,7 @@ view SubstituteMenu(pair: Pair, spot: Spot, place: Place) {
         on.click={desk.take_step(pair.number, :fill(spot, :substitute(substitute)))}
       >
         "{substitute.full_name}, {substitute.average}"
-        if busy_on is some(number) { " (on lanes {lanes(number)})" }
+        if busy_on is some(number) { " (on lanes {desk.lanes(number)})" }
       </menus.MenuItem>
     }
     if place.holder is :substitute(_) {

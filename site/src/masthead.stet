@@ -2,13 +2,12 @@ import widgets/dialog
 import ./desk
 import ./house_clock { Speed, stopwatch, time_of_day }
 import ./house_rules { league_time }
-import ./league { house_name, league_name }
 
 pub view Masthead() {
   <header>
     <hgroup>
       <h1>"League Night Start-Up"</h1>
-      <p>"{league_name} · {house_name}"</p>
+      <p>"{desk.night.league.name} · {desk.night.league.house}"</p>
     </hgroup>
     <WallClock/>
     <div class="segmented" role="group" aria-label="Clock speed">

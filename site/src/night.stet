@@ -1,13 +1,17 @@
 // All the pairs, each with its own history to undo. The substitutes are all that they share.
-import ./league { PairNumber, Substitute, pair_count }
+import ./league { League, PairNumber, Substitute }
 import ./pair { Pair, Refusal, Step }
 import ./step_rules { allows, bowls_on, follows }
 
 // A step that has been taken, at a time on the house clock.
 pub data Change { step: Step, at: Int, before: Pair, after: Pair }
 
-pub type Night { pub readonly pairs: List<Pair>, pub readonly histories: List<List<Change>> }
-  claim @pairs.size == pair_count and @histories.size == pair_count
+pub type Night {
+  pub readonly league: League,
+  pub readonly pairs: List<Pair>,
+  pub readonly histories: List<List<Change>>,
+}
+  claim @pairs.size == @league.matches.size and @histories.size == @pairs.size
   // The page sends each step to the number that its pair bears, so that has to be its position.
   claim every number, pair in @pairs { pair.number == number }
   // The sentences are made from the history, so it has to end at the pair as it stands.
@@ -21,10 +25,11 @@ pub type Night { pub readonly pairs: List<Pair>, pub readonly histories: List<Li
     }
   }
 
-pub fn Night.new(missing: [Text]) -> Night {
+pub fn Night.new(league: League, missing: [Text]) -> Night {
   Night {
-    pairs: List.filled_by(pair_count, number => Pair(number, missing)),
-    histories: List.filled(pair_count, List<Change>()),
+    league,
+    pairs: List.filled_by(league.matches.size, number => Pair(league, number, missing)),
+    histories: List.filled(league.matches.size, List<Change>()),
   }
 }
 
@@ -41,11 +46,14 @@ pub fn Night.apply(edit self, number: PairNumber, step: Step, now: Int) {
   claim if fails { identical(self, old self) }
   claim if succeeds { has_taken(old self, number, step, now, self) }
   claim others_are_untouched(self, old self, number)
-  claim if step is :start | :missed_start { succeeds == (old @pairs)[number].can_start() }
+  claim if step is :start | :missed_start and number < @pairs.size {
+    succeeds == (old @pairs)[number].can_start()
+  }
 
   // A slip of the finger can always be taken back at once.
   claim if succeeds { allows_undo(self, number) }
 
+  if number >= @pairs.size { fail Refusal.no_such_pair }
   if step is :fill(_, :substitute(substitute)) and @find(substitute) is not none {
     fail Refusal.substitute_is_busy(substitute)
   }
@@ -64,6 +72,7 @@ pub fn Night.undo(edit self, number: PairNumber) {
   claim if succeeds { has_undone(old self, number, self) }
   claim others_are_untouched(self, old self, number)
 
+  if number >= @pairs.size { fail Refusal.no_such_pair }
   change = @histories[number].last() else fail Refusal.out_of_turn
   if @borrowed_from(change.before, number) is some(substitute) {
     fail Refusal.substitute_is_busy(substitute)
@@ -83,11 +92,12 @@ fn Night.borrowed_from(self, earlier: Pair, number: PairNumber) -> Substitute? {
 // A step that its pair allows is refused only if it asks for a substitute who is bowling elsewhere.
 pub spec fn allows_step(night: Night, number: PairNumber, step: Step) -> Bool {
   is_busy = step is :fill(_, :substitute(substitute)) and is_elsewhere(night, number, substitute)
-  allows(night.pairs[number], step) and not is_busy
+  number < night.pairs.size and allows(night.pairs[number], step) and not is_busy
 }
 
 // Any step can be undone, unless that would bring back a substitute who is now bowling elsewhere.
 pub spec fn allows_undo(night: Night, number: PairNumber) -> Bool {
+  if number >= night.pairs.size { return false }
   latest = night.histories[number].last() else return false
   every substitute: Substitute {
     not (bowls_on(latest.before, substitute) and is_elsewhere(night, number, substitute))
@@ -121,7 +131,7 @@ spec fn leads_to(history: [Change], pair: Pair) -> Bool {
 }
 
 pub spec fn others_are_untouched(now: Night, was: Night, number: PairNumber) -> Bool {
-  every other in 0..pair_count {
+  every other in 0..was.pairs.size {
     other == number
       or (now.pairs[other] == was.pairs[other] and now.histories[other] == was.histories[other])
   }

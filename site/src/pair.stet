@@ -1,7 +1,7 @@
 // One pair of lanes, and the steps that take it from roll call to the first ball.
 import json { Json }
 import ./handicap { Handicap, Side, four_places, four_places_in_game_two, makes_up_for }
-import ./league { PairNumber, Position, Substitute, teams }
+import ./league { Lanes, League, PairNumber, Position, Substitute }
 import ./lineup { Frame, Holder, Lineup, Place }
 import ./pair_clock { PairClock }
 import ./step_rules {
@@ -32,6 +32,7 @@ pub type Step =
 pub Step is Json
 
 pub type Refusal =
+  | no_such_pair
   | out_of_turn
   | lineups_closed
   | lineup_is_legal
@@ -40,6 +41,9 @@ pub type Refusal =
 
 pub type Pair {
   pub readonly number: PairNumber,
+  // How many pairs the night has, which sets the pace of the roll calls.
+  pub readonly out_of: Int,
+  pub readonly lanes: Lanes,
   pub readonly left: Lineup,
   pub readonly right: Lineup,
   pub readonly stage: Stage = :roll_call,
@@ -62,15 +66,20 @@ pub proof fn no_substitute_holds_two_places(pair: Pair, one: Spot, other: Spot) 
   claim if holder is :substitute(_) and one != other { place_at(pair, other).holder != holder }
 }
 
-pub fn Pair.new(number: PairNumber, missing: [Text]) -> Pair {
+pub fn Pair.new(league: League, number: PairNumber, missing: [Text]) -> Pair {
+  require number < league.matches.size
+
   claim every substitute: Substitute { not result.has_substitute(substitute) }
   claim result.number == number and result.stage == :roll_call and result.clock == :running(0)
   claim not result.left.has_forfeited and not result.right.has_forfeited
 
+  drawn = league.matches[number]
   Pair {
     number,
-    left: Lineup(teams[2 * number], missing),
-    right: Lineup(teams[2 * number + 1], missing),
+    out_of: league.matches.size,
+    lanes: drawn.lanes,
+    left: Lineup(league.teams[drawn.left], missing),
+    right: Lineup(league.teams[drawn.right], missing),
   }
 }
 

@@ -1,11 +1,11 @@
-import ./league { not_signed_in }
+import ./invented { invented_league, not_signed_in }
 
 const ray = Spot { side: :right, position: 1 }
 const lena = Spot { side: :right, position: 2 }
 
 // On lanes 7 and 8, the Night Owls total 630. The Turkey Hunters total 658 without Ray and Lena.
 fn after(steps: [Step]) -> Pair {
-  var pair = Pair(3, not_signed_in)
+  var pair = Pair(invented_league, 3, not_signed_in)
   for step in steps { pair.apply(step, 60) }
   pair
 }

@@ -2,7 +2,7 @@
 import icons { Icon }
 import ./desk
 import ./house_rules { handicap_percent }
-import ./league { PairNumber, lanes }
+import ./league { PairNumber }
 import ./lineup_card { LineupCard }
 import ./pair { Pair, Step }
 import ./read_aloud { Transcript }
@@ -10,9 +10,9 @@ import ./walk_through { WalkThrough }
 import ./wording
 
 pub view PairPanel(pair: Pair) {
-  <section class="panel" aria-label="Lanes {lanes(pair.number)}" tabindex="-1">
+  <section class="panel" aria-label="Lanes {pair.lanes.label()}" tabindex="-1">
     <header>
-      <h2 id="panel-title" tabindex="-1">"Lanes {lanes(pair.number)}"</h2>
+      <h2 id="panel-title" tabindex="-1">"Lanes {pair.lanes.label()}"</h2>
       <div class="tools"><BreakdownButton pair={pair}/><UndoButton number={pair.number}/></div>
       <button class="ghost icon close" aria-label="Back to the board" on.click={desk.close_pair()}>
         <Icon name={icons.x}/>

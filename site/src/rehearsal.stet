@@ -1,6 +1,6 @@
 // The mishaps of a rehearsal. A cue only tells her what has happened, and it stays until the night
 // shows that she has dealt with it.
-import ./league { PairNumber, lanes }
+import ./league { PairNumber }
 import ./lineup { Frame }
 import ./night { Night }
 import ./pair { Pair }
@@ -23,16 +23,16 @@ fn breakdown(night: Night, now: Int) -> Text? {
   pair = night.pairs[jammed_pair]
   if pair.has_started() or now < jam_time { return none }
   hold = night.histories[jammed_pair].last_where(change => change.step == :hold)
-    else return "Crunch. A pinsetter has jammed on lanes {lanes(jammed_pair)}."
+    else return "Crunch. A pinsetter has jammed on lanes {pair.lanes.label()}."
   if not pair.clock.is_held() or now < hold.at + repair_seconds { return none }
-  "The mechanic waves. Lanes {lanes(jammed_pair)} are fixed."
+  "The mechanic waves. Lanes {pair.lanes.label()} are fixed."
 }
 
 // A rehearsed frame takes two minutes.
 fn latecomer(pair: Pair, name: Str, frame: Frame, now: Int) -> Text? {
   :started(first_ball) = pair.stage else return none
   if not is_missing(pair, name) or now < first_ball.at + (frame - 1) * 120 { return none }
-  "{name} runs in, shoes in hand. Lanes {lanes(pair.number)} are in the {ordinal(frame)} frame."
+  "{name} runs in, shoes in hand. Lanes {pair.lanes.label()} are in the {ordinal(frame)} frame."
 }
 
 fn phone_call(pair: Pair, now: Int) -> Text? {
@@ -41,7 +41,7 @@ fn phone_call(pair: Pair, now: Int) -> Text? {
     return none
   }
 
-  "Ray and Lena Ortiz phone with a flat tire. Lanes {lanes(pair.number)} need a sub or a forfeit."
+  "Ray and Lena Ortiz phone with a flat tire. Lanes {pair.lanes.label()} need a sub or a forfeit."
 }
 
 fn is_missing(pair: Pair, name: Str) -> Bool {

@@ -1,7 +1,8 @@
 // Which check each pair faces next, how long it has for that, and which pair is the most urgent.
 import ./handicap { Side }
 import ./house_rules {
-  first_ball_seconds, grace_end, league_time, lineup_check_seconds, roll_call_seconds,
+  first_ball_seconds, grace_end, hurried_roll_call_seconds, league_time, lineup_check_seconds,
+  most_unhurried_pairs, roll_call_seconds,
 }
 import ./pair { Pair }
 import ./step_rules { is_complete, is_settled, is_waiting, team_on }
@@ -48,7 +49,7 @@ pub fn next_check(pair: Pair, now: Int) -> Due? {
 
 spec fn is_on_the_timetable(due: Due, pair: Pair, reading: Int) -> Bool {
   (check, deadline) = (due.check, reading + due.remaining)
-  roll_call = 60 * (pair.number + 1)
+  roll_call = (if pair.out_of > 9 { 45 } else { 60 }) * (pair.number + 1)
   if pair.stage == :roll_call { return check == :roll_call and deadline == roll_call }
   if pair.stage == :lineup_check { return check == :legal_lineup and deadline == roll_call + 45 }
   if reading < 600 { return check == :practice and deadline == 600 }
@@ -66,7 +67,10 @@ pub fn is_grace_over(pair: Pair, now: Int) -> Bool {
 }
 
 // The secretary walks down the house, so each pair's turn comes after its neighbor's.
-fn roll_call_deadline(pair: Pair) -> Int { (pair.number + 1) * roll_call_seconds }
+fn roll_call_deadline(pair: Pair) -> Int {
+  is_hurried = pair.out_of > most_unhurried_pairs
+  (pair.number + 1) * if is_hurried { hurried_roll_call_seconds } else { roll_call_seconds }
+}
 
 fn warm_up_check(pair: Pair, reading: Int) -> (Check, Int) {
   if reading < league_time { return (:practice, league_time) }

@@ -1,11 +1,13 @@
-import ./league { PairNumber, not_signed_in }
+import ./helpers { largest_league }
+import ./invented { invented_league, not_signed_in }
+import ./league { PairNumber }
 import ./pair { Spot }
 
 const dot = Spot { side: :left, position: 1 }
 
 // Pair 0 is at full strength, pair 1 lacks Dot, and pair 3 has no legal lineup.
 fn practicing(number: PairNumber) -> Pair {
-  var pair = Pair(number, not_signed_in)
+  var pair = Pair(invented_league, number, not_signed_in)
   pair.apply(:finish_roll_call, 0)
   pair.apply(:begin_practice, 0)
   pair
@@ -14,11 +16,19 @@ fn practicing(number: PairNumber) -> Pair {
 fn due(check: Check, remaining: Int) -> Due { Due { check, remaining } }
 
 test "roll calls fall due a minute apart, and each lineup check 45 seconds later" {
-  var pair = Pair(2, [])
+  var pair = Pair(invented_league, 2, [])
   expect next_check(pair, 10) == due(:roll_call, 170)
   expect next_check(pair, 200) == due(:roll_call, -20)
   pair.apply(:finish_roll_call, 200)
   expect next_check(pair, 200) == due(:legal_lineup, 25)
+}
+
+test "with more than nine pairs, roll calls fall due 45 seconds apart" {
+  (pair_count, last_due) = each((1, 60), (9, 540), (10, 450), (12, 540))
+  var last = Pair(largest_league(pair_count), pair_count - 1, [])
+  expect next_check(last, 0) == due(:roll_call, last_due)
+  last.apply(:finish_roll_call, 0)
+  expect next_check(last, 0) == due(:legal_lineup, last_due + 45)
 }
 
 test "a full pair goes from practice straight to the first ball" {
@@ -55,7 +65,12 @@ test "a team with too many substitutes gets its grace too" {
 }
 
 test "the most urgent pair has the least time left, and is neither held nor started" {
-  var pairs: List<Pair> = [practicing(0), practicing(1), Pair(2, []), Pair(3, [])]
+  var pairs: List<Pair> = [
+    practicing(0),
+    practicing(1),
+    Pair(invented_league, 2, []),
+    Pair(invented_league, 3, []),
+  ]
   expect most_urgent(pairs, 30) == 2
   pairs[2].apply(:hold, 30)
   expect most_urgent(pairs, 30) == 3

@@ -4,7 +4,6 @@ import extra/data_table
 import widgets/dialog
 import ./desk
 import ./house_clock { stopwatch }
-import ./league { lanes, league_name }
 import ./lineup { Place }
 import ./pair { Pair }
 import ./wording { describe, start_time }
@@ -25,7 +24,7 @@ pub view StartSheet(on.close) {
 
   <dialog.Dialog class="paper" aria-label="Start sheet" on.close={on.close()}>
     <header>
-      <h2>"Start sheet: {league_name}"</h2>
+      <h2>"Start sheet: {desk.night.league.name}"</h2>
       <button on.click={Window.print()}>"Print"</button>
       <button class="primary" autofocus on.click={on.close()}>"Close"</button>
     </header>
@@ -35,7 +34,7 @@ pub view StartSheet(on.close) {
 
 fn row(pair: Pair, now: Int) -> SheetRow {
   SheetRow {
-    lanes: lanes(pair.number),
+    lanes: pair.lanes.label(),
     teams: "{pair.left.team} {pair.left.total()} v {pair.right.team} {pair.right.total()}",
     first_ball: if pair.stage is :started(ball) { start_time(ball) } else { "Not yet" },
     handicap: describe(pair.handicap(), pair),

@@ -1,8 +1,7 @@
 import json
 import test_tabs { css, open_tab }
-import ./helpers { open_lanes, pass_minutes, substitute, text }
+import ./helpers { InventedPair, invented_lanes, open_lanes, pass_minutes, substitute, text }
 import ./journal { Entry, Journal, replay }
-import ./league { PairNumber }
 import ./lineup { Frame, Holder }
 import ./pair { Spot, Step }
 
@@ -58,7 +57,7 @@ fn handicap_for(pair: Pair, left: Int, right: Int) -> Text {
 }
 
 test "the sheet and the panel give the handicaps for whoever holds the places" (
-  number: PairNumber,
+  number: InventedPair,
   holders: [Holder; 8],
   arrivals: List<(Spot, Frame)>,
 ) with test_tabs {
@@ -81,7 +80,7 @@ test "the sheet and the panel give the handicaps for whoever holds the places" (
 
   tab = open_tab("/")
   tab.store(:unsent, "league-night", json.encode(Journal { entries }))
-  open_lanes(tab, lanes(number))
+  open_lanes(tab, invented_lanes(number))
   expect tab.texts(css(".counts-for")) == first.map(pins => "{pins}")
   expect tab.texts(css(".total b")) == ["{first[..4].sum()}", "{first[4..].sum()}"]
   expect text(tab, ".handicap b") == game_one

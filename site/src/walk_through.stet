@@ -2,7 +2,6 @@
 import icons { Icon }
 import ./desk
 import ./guidance
-import ./league { lanes }
 import ./pair { Pair }
 import ./schedule { Check }
 import ./wording { start_time }
@@ -56,7 +55,7 @@ view Onward(pair: Pair, is_ready: Bool) {
     </button>
   } else if desk.most_urgent is some(next) and next != pair.number {
     <button class.primary={not is_ready} on.click={desk.open_pair(next)}>
-      "On to lanes {lanes(next)}" <Icon name={icons.arrow_right}/>
+      "On to lanes {desk.lanes(next)}" <Icon name={icons.arrow_right}/>
     </button>
   }
 }

@@ -2,7 +2,6 @@
 // step, so it reports what the rules did and never decides anything itself.
 import ./handicap { Handicap, Side }
 import ./house_clock { time_of_day }
-import ./league { lanes }
 import ./lineup { Frame, Place }
 import ./night { Change }
 import ./pair { FirstBall, Pair, Spot }
@@ -15,7 +14,7 @@ pub fn ordinal(frame: Frame) -> Text { ordinals[frame - 1] }
 
 pub fn sentence(change: Change) -> Text {
   pair = change.after
-  here = "lanes {lanes(pair.number)}"
+  here = "lanes {pair.lanes.label()}"
   match change.step {
     :fill(spot, _) =>
       "{filling(change, spot)}, so {handicap_news(change)}.{legality_news(change, spot.side)}"

@@ -1,4 +1,6 @@
-import ./league { PairNumber, not_signed_in }
+import ./helpers { InventedPair }
+import ./invented { invented_league, not_signed_in }
+import ./league { PairNumber }
 import ./lineup { Holder }
 import ./night { Night }
 import ./pair { Step }
@@ -8,7 +10,7 @@ const ray = Spot { side: :right, position: 1 }
 const walt = Spot { side: :right, position: 3 }
 
 fn last_sentence(number: PairNumber, steps: [Step]) -> Text {
-  var night = Night(not_signed_in)
+  var night = Night(invented_league, not_signed_in)
   for step in steps { night.apply(number, step, 0) }
   sentence(night.histories[number][steps.size - 1])
 }
@@ -65,7 +67,7 @@ test "a latecomer who cancels out another's change to game two says so" {
 }
 
 test "a captain who hears every sentence always knows game two's handicap" (
-  number: PairNumber,
+  number: InventedPair,
   holders: [Holder; 8],
   arrivals: [(Spot, Frame); 12],
 ) {
@@ -79,7 +81,7 @@ test "a captain who hears every sentence always knows game two's handicap" (
   for (spot, frame) in arrivals { steps.push(:arrive_late(spot, frame)) }
 
   // While no figure has been given for game two, the captain takes it to be game one's.
-  var night = Night(not_signed_in), heard: Text? = none
+  var night = Night(invented_league, not_signed_in), heard: Text? = none
   for step in steps {
     night.apply(number, step, 0) catch _ { continue }
     change = night.histories[number].last() else panic("the step wasn't kept")
