@@ -48,7 +48,7 @@ view Line(pair: Pair) {
           if pair.clock.is_held() { "{word}, held" } else { {word} }
         </small>
       } else if pair.stage is :started(ball) {
-        "{start_time(ball)} "
+        "{start_time(ball, desk.league)} "
         <small>"start"</small>
       }
     </span>

@@ -34,6 +34,7 @@ pub live is_untouched = not @has_begun and @night.histories.all(history => histo
 
 pub live now = @clock.read(@glance.at)
 pub live night = journal.replay(@saved.value.entries)
+pub live league = @night.league
 pub live most_urgent = schedule.most_urgent(@night.pairs, @now)
 
 task keep_time {

@@ -3,11 +3,13 @@ import ./house_clock { exact_time_of_day, stopwatch }
 import ./house_rules {
   fewest_players, fewest_regulars, grace_end, last_catch_up_frame, league_time,
 }
+import ./invented { invented_league }
+import ./league { League }
 import ./lineup { Lineup }
 import ./night { Night }
 import ./pair { Pair, Refusal }
 import ./schedule { is_grace_over }
-import ./wording { describe, listed, ordinal }
+import ./wording { after_the, describe, listed, ordinal }
 
 pub fn overview(night: Night) -> Text {
   started = night.pairs.count(pair => pair.has_started())
@@ -31,7 +33,7 @@ pub fn overview(night: Night) -> Text {
 }
 
 // Her answer when a team asks what happens now.
-pub fn instruction(pair: Pair, now: Int) -> Text {
+pub fn instruction(pair: Pair, now: Int, league: League) -> Text {
   due = schedule.next_check(pair, now) else return after_first_ball(pair)
   if pair.clock.is_held() {
     // The device's clock may have been put back to before the breakdown.
@@ -39,11 +41,13 @@ pub fn instruction(pair: Pair, now: Int) -> Text {
     return "This pair’s clock is held for a breakdown, and is {lost} behind. The others run on."
   }
 
-  practice_ends = on_the_wall(pair, league_time, now)
-  grace_ends = on_the_wall(pair, grace_end, now)
+  practice_ends = on_the_wall(pair, league_time, now, league)
+  grace_ends = on_the_wall(pair, grace_end, now, league)
   match due.check {
-    :roll_call =>
+    :roll_call if league == invented_league =>
       "Call both teams. The solid pins signed in at the door. Tap a name to mark it here or absent."
+    :roll_call =>
+      "Call both teams. Everyone begins as here. Tap a name to mark it absent, or here again."
     :legal_lineup if pair.is_unsettled() and is_grace_over(pair, now) => out_of_time(pair)
     :legal_lineup if pair.is_unsettled() =>
       "{no_legal_lineup(pair)} They can practice, and have until {grace_ends} to make one."
@@ -76,12 +80,13 @@ fn out_of_time(pair: Pair) -> Text {
 }
 
 fn no_legal_lineup(pair: Pair) -> Text {
-  "The {pair.teams_where(lineup => lineup.is_unsettled()).join(" and the ")} have no legal lineup."
+  teams = pair.teams_where(lineup => lineup.is_unsettled()).map(after_the)
+  "The {teams.join(" and the ")} have no legal lineup."
 }
 
 // The time of day at which the pair's own clock will reach `reading`.
-pub fn on_the_wall(pair: Pair, reading: Int, now: Int) -> Text {
-  exact_time_of_day(reading + pair.clock.time_lost(now))
+pub fn on_the_wall(pair: Pair, reading: Int, now: Int, league: League) -> Text {
+  exact_time_of_day(reading + pair.clock.time_lost(now), league)
 }
 
 pub fn explain(refusal: Refusal, night: Night) -> Text {

@@ -1,4 +1,5 @@
 import ./handicap { Side }
+import ./helpers { tuesday_fours }
 import ./house_clock { Seconds }
 import ./invented { invented_league, teams }
 import ./pair { Spot, Step }
@@ -20,9 +21,9 @@ test "a team is told how many it needs, and when a substitute won't do" {
 }
 
 test "the advice in the grace period depends on whether the pair could start" {
-  expect instruction(practicing(["Vic Tran"]), 700)
+  expect instruction(practicing(["Vic Tran"]), 700, invented_league)
     == "Wait until 6:35 for whoever’s missing, or start now with an absentee score."
-  expect instruction(practicing(two_cats + ["Vic Tran", "Ned Foley"]), 700)
+  expect instruction(practicing(two_cats + ["Vic Tran", "Ned Foley"]), 700, invented_league)
     == "The Alley Cats and the Split Ends have no legal lineup. They have until 6:35 to make one."
 }
 
@@ -51,7 +52,7 @@ test "the advice waits for each team that hasn't forfeited, and names just those
   now = each(600, 899, 900)
   for step in [Step.finish_roll_call, :begin_practice] {
     pair.apply(step, 0)
-    advice = instruction(pair, now)
+    advice = instruction(pair, now, invented_league)
     expect advice.contains("no legal lineup") == (named is not none)
     if named is some(sentence) {
       expect advice.contains(sentence) and advice.contains("until 6:35") == (now < 900)
@@ -59,7 +60,8 @@ test "the advice waits for each team that hasn't forfeited, and names just those
   }
 
   has_time = now < 900 and (left == :one_short or right == :one_short)
-  expect instruction(pair, now).contains("Call the lead-off") == (named is none and not has_time)
+  expect instruction(pair, now, invented_league).contains("Call the lead-off")
+    == (named is none and not has_time)
 }
 
 // Each time that a captain hears in the advice, in seconds since 6:20.
@@ -77,32 +79,32 @@ test "however long a breakdown lasts, each deadline is the second when its count
   pair.apply(:hold, 0)
   pair.apply(:resume, lost)
   pair.apply(:finish_roll_call, lost)
-  expect times_heard(instruction(pair, lost)) == [lost + 900]
+  expect times_heard(instruction(pair, lost, invented_league)) == [lost + 900]
   pair.apply(:begin_practice, lost)
-  expect times_heard(instruction(pair, lost)) == [lost + 600, lost + 900]
-  expect times_heard(instruction(pair, lost + 899)) == [lost + 900]
+  expect times_heard(instruction(pair, lost, invented_league)) == [lost + 600, lost + 900]
+  expect times_heard(instruction(pair, lost + 899, invented_league)) == [lost + 900]
   pair.apply(:fill(Spot { side: :left, position: 0 }, :bowler), lost + 899)
-  expect times_heard(instruction(pair, lost + 899)) == [lost + 900]
+  expect times_heard(instruction(pair, lost + 899, invented_league)) == [lost + 900]
 }
 
 test "a held pair is told how far behind it is" {
   var pair = practicing([])
   pair.apply(:hold, 100)
-  expect instruction(pair, 175).contains("is 1:15 behind")
+  expect instruction(pair, 175, invented_league).contains("is 1:15 behind")
 }
 
 test "a held pair is never said to be ahead, even if the device's clock has been put back" {
   var pair = practicing([])
   pair.apply(:hold, 100)
-  expect instruction(pair, 25).contains("is 0:00 behind")
+  expect instruction(pair, 25, invented_league).contains("is 0:00 behind")
 }
 
 test "catching up is offered only while someone could" {
   var pair = practicing(["Vic Tran"])
   pair.apply(:start, 900)
-  expect instruction(pair, 900).ends_with("through the third frame.")
+  expect instruction(pair, 900, invented_league).ends_with("through the third frame.")
   pair.apply(:arrive_late(Spot { side: :right, position: 3 }, 9), 990)
-  expect instruction(pair, 990).ends_with("its lineups are final.")
+  expect instruction(pair, 990, invented_league).ends_with("its lineups are final.")
   expect lineup_note(pair) == "Absentee score for Vic Tran"
 }
 
@@ -119,4 +121,17 @@ test "the overview says when there's nothing left to do" {
   var night = Night(invented_league, [])
   for number in 0..6 { night.apply(number, :start, 0) }
   expect overview(night) == "Every pair is bowling, and everyone is here."
+}
+
+test "only the invented league's bowlers are said to have signed in" {
+  expect instruction(Pair(invented_league, 0, []), 0, invented_league).contains("signed in")
+  expect not instruction(Pair(tuesday_fours, 0, []), 0, tuesday_fours).contains("signed in")
+}
+
+test "the advice gives her league's times, and doesn't double a team's The" {
+  var pair = Pair(tuesday_fours, 0, ["Ann Bell", "Bo Chen", "Ed Fox", "Fay Gill"])
+  pair.apply(:finish_roll_call, 0)
+  expect instruction(pair, 0, tuesday_fours)
+    == "The Otters and the Misfits have no legal lineup. "
+      + "They can practice, and have until 7:20 to make one."
 }

@@ -2,13 +2,13 @@
 // last set and doesn't count ticks, so it stays right while the screen is asleep or the page is
 // closed.
 import json { Json }
+import ./house_rules { league_time }
+import ./league { League }
 
-const begins_at = (18 * 60 + 20) * 60
+// The clock stops three and a half hours after league time.
+pub const closing_time = league_time + 210 * 60
 
-// The clock stops at ten o'clock.
-pub const closing_time = 22 * 60 * 60 - begins_at
-
-// A time on the house clock, in seconds since 6:20 pm.
+// A time on the house clock, in seconds since ten to league time.
 pub type Seconds = Int where 0 <= it <= closing_time
 
 type Milliseconds = Int where 0 <= it <= closing_time * 1000
@@ -45,7 +45,7 @@ pub fn HouseClock.read(self, now: Moment) -> Seconds {
 
 pub spec fn was_set_by(clock: HouseClock, now: Moment) -> Bool { clock.set_at.ms() <= now.ms() }
 
-// Until ten o'clock, each second on the device moves the clock on by what its speed says.
+// Until closing time, each second on the device moves the clock on by what its speed says.
 pub proof fn the_clock_keeps_its_speed(
   clock: HouseClock,
   now: Moment,
@@ -90,16 +90,20 @@ fn HouseClock.milliseconds(self, now: Moment) -> Milliseconds {
   min(@set_to + passed * Int(@speed.rate), closing_time * 1000)
 }
 
+// Ten to league time, in seconds since midnight.
+fn begins_at(league: League) -> Int { 60 * league.time - league_time }
+
 // Returns the hour and minute, as in "6:30".
-pub fn time_of_day(seconds: Int) -> Text {
-  minutes = (begins_at + seconds) / 60
-  "{minutes / 60 - 12}:{(minutes % 60).zero_pad(2)}"
+pub fn time_of_day(seconds: Int, league: League) -> Text {
+  minutes = (begins_at(league) + seconds) / 60
+  "{(minutes / 60 + 11) % 12 + 1}:{(minutes % 60).zero_pad(2)}"
 }
 
 // Gives the seconds too, as in "6:35:55", unless it's on a whole minute.
-pub fn exact_time_of_day(seconds: Int) -> Text {
-  rest = (begins_at + seconds) % 60
-  if rest == 0 { time_of_day(seconds) } else { "{time_of_day(seconds)}:{rest.zero_pad(2)}" }
+pub fn exact_time_of_day(seconds: Int, league: League) -> Text {
+  rest = seconds.floor_mod(60)
+  minute = time_of_day(seconds, league)
+  if rest == 0 { minute } else { "{minute}:{rest.zero_pad(2)}" }
 }
 
 // Returns a length of time, as in "4:05" or "1:04:05".

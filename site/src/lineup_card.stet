@@ -10,6 +10,7 @@ import ./lineup { Holder, Place }
 import ./pair { Pair, Spot }
 import ./pin { Pin }
 import ./schedule { is_grace_over }
+import ./wording { after_the }
 
 pub view LineupCard(pair: Pair, side: Side) {
   lineup = pair.lineup(side)
@@ -119,8 +120,8 @@ view ForfeitButton(pair: Pair, side: Side) {
     skip if running
 
     if not is_grace_over(pair, desk.now) {
-      deadline = guidance.on_the_wall(pair, grace_end, desk.now)
-      question = "Do the {pair.lineup(side).team} concede?"
+      deadline = guidance.on_the_wall(pair, grace_end, desk.now, desk.league)
+      question = "Do the {after_the(pair.lineup(side).team)} concede?"
       detail = "They still have until {deadline} to make a legal lineup."
       if not await dialog.confirm(
         question,

@@ -7,7 +7,7 @@ pub view Masthead() {
   <header>
     <hgroup>
       <h1>"League Night Start-Up"</h1>
-      <p>"{desk.night.league.name} · {desk.night.league.house}"</p>
+      <p>"{desk.league.name} · {desk.league.house}"</p>
     </hgroup>
     <WallClock/>
     <div class="segmented" role="group" aria-label="Clock speed">
@@ -36,12 +36,12 @@ action choose_speed(speed: Speed) {
 
 view WallClock() {
   <p class="wall-clock" role="timer">
-    <strong>{time_of_day(desk.now)}<small>":{(desk.now % 60).zero_pad(2)}"</small></strong>
+    <strong>{time_of_day(desk.now, desk.league)}<small>":{(desk.now % 60).zero_pad(2)}"</small></strong>
     <span>
       if desk.now < league_time {
         "{stopwatch(league_time - desk.now)} to league time"
       } else {
-        "League time was {time_of_day(league_time)}"
+        "League time was {time_of_day(league_time, desk.league)}"
       }
     </span>
   </p>

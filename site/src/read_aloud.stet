@@ -1,3 +1,4 @@
+import ./desk
 import ./night { Change }
 import ./wording
 
@@ -22,7 +23,7 @@ pub view Transcript(history: [Change]) {
       <summary>{earlier.size.with_noun("earlier step", "earlier steps")}</summary>
       <ol class="earlier">
         for i, change in earlier.reversed() key i {
-          <li><time>"{wording.time_of(change)} "</time>{wording.sentence(change)}</li>
+          <li><time>"{wording.time_of(change, desk.league)} "</time>{wording.sentence(change)}</li>
         }
       </ol>
     </details>

@@ -1,5 +1,6 @@
 // The house rules in words, for the captain who wants to see them.
 import widgets/dialog
+import ./desk
 import ./house_clock { time_of_day }
 import ./house_rules {
   absentee_penalty, fewest_players, fewest_regulars, grace_end, handicap_percent,
@@ -33,8 +34,8 @@ pub view RuleBook(on.close) {
         "{listed(substitutes)} can each fill one place, at any time before the first ball."
       </Rule>
       <Rule title="Practice and grace">
-        "Practice ends at {time_of_day(league_time)}. A pair that’s short a bowler may wait until "
-        "{time_of_day(grace_end)}."
+        "Practice ends at {time_of_day(league_time, desk.league)}. A pair that’s short a bowler may wait until "
+        "{time_of_day(grace_end, desk.league)}."
       </Rule>
       <Rule title="First ball">
         "A pair can start as soon as both teams have a legal lineup, or a forfeit is recorded."

@@ -4,6 +4,7 @@ import extra/data_table
 import widgets/dialog
 import ./desk
 import ./house_clock { stopwatch }
+import ./league { League }
 import ./lineup { Place }
 import ./pair { Pair }
 import ./wording { describe, start_time }
@@ -12,7 +13,7 @@ pub data SheetRow { lanes: Text, teams: Text, first_ball: Text, handicap: Text, 
 pub SheetRow is fields.Fields
 
 pub view StartSheet(on.close) {
-  live rows = desk.night.pairs.map(pair => row(pair, desk.now))
+  live rows = desk.night.pairs.map(pair => row(pair, desk.now, desk.league))
   live columns = [
     data_table.column("lanes", "Lanes", sortable: false),
     data_table.column("teams", "Teams and totals", sortable: false, width: 330, cell_class: "wrap"),
@@ -24,7 +25,7 @@ pub view StartSheet(on.close) {
 
   <dialog.Dialog class="paper" aria-label="Start sheet" on.close={on.close()}>
     <header>
-      <h2>"Start sheet: {desk.night.league.name}"</h2>
+      <h2>"Start sheet: {desk.league.name}"</h2>
       <button on.click={Window.print()}>"Print"</button>
       <button class="primary" autofocus on.click={on.close()}>"Close"</button>
     </header>
@@ -32,11 +33,11 @@ pub view StartSheet(on.close) {
   </dialog.Dialog>
 }
 
-fn row(pair: Pair, now: Int) -> SheetRow {
+fn row(pair: Pair, now: Int, league: League) -> SheetRow {
   SheetRow {
     lanes: pair.lanes.label(),
     teams: "{pair.left.team} {pair.left.total()} v {pair.right.team} {pair.right.total()}",
-    first_ball: if pair.stage is :started(ball) { start_time(ball) } else { "Not yet" },
+    first_ball: if pair.stage is :started(ball) { start_time(ball, league) } else { "Not yet" },
     handicap: describe(pair.handicap(), pair),
     notes: notes(pair, now).join(" "),
   }

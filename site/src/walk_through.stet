@@ -13,7 +13,7 @@ pub view WalkThrough(pair: Pair) {
   live check = schedule.next_check(pair, desk.now)?.check
 
   <Checklist current={if @check == :forfeit { :first_ball } else { @check }}/>
-  <p class="instruction">{guidance.instruction(pair, desk.now)}</p>
+  <p class="instruction">{guidance.instruction(pair, desk.now, desk.league)}</p>
   <div class="moves">
     <Onward pair={pair} is_ready={@check == :first_ball}/>
     <button
@@ -23,7 +23,11 @@ pub view WalkThrough(pair: Pair) {
       on.click={desk.take_step(pair.number, :start)}
     >
       if pair.stage is :started(ball) {
-        if ball.was_missed { "Started {start_time(ball)}" } else { "Started at {start_time(ball)}" }
+        if ball.was_missed {
+          "Started {start_time(ball, desk.league)}"
+        } else {
+          "Started at {start_time(ball, desk.league)}"
+        }
       } else {
         "Roll the first ball"
       }

@@ -2,6 +2,7 @@
 // step, so it reports what the rules did and never decides anything itself.
 import ./handicap { Handicap, Side }
 import ./house_clock { time_of_day }
+import ./league { League }
 import ./lineup { Frame, Place }
 import ./night { Change }
 import ./pair { FirstBall, Pair, Spot }
@@ -23,7 +24,8 @@ pub fn sentence(change: Change) -> Text {
     :finish_roll_call => "Roll call is done on {here}, and {roll_call_news(pair)}."
     :begin_practice =>
       "Lineups are checked on {here}, where the handicap is {describe(pair.handicap(), pair)}."
-    :forfeit(side) => "The {pair.lineup(side).team} have no legal lineup, and forfeit game one."
+    :forfeit(side) =>
+      "The {after_the(pair.lineup(side).team)} have no legal lineup, and forfeit game one."
     :hold => "There’s a breakdown on {here}, so their clock is held until it’s fixed."
     :resume => "The breakdown on {here} is fixed, and their clock goes on from where it stopped."
     :start | :missed_start => "First ball on {here}, where {opening_news(pair)}."
@@ -33,20 +35,28 @@ pub fn sentence(change: Change) -> Text {
 pub fn describe(handicap: Handicap, pair: Pair) -> Text {
   match handicap {
     :scratch => "zero"
-    :given(side, pins) => "{pins.with_noun("pin", "pins")} for the {pair.lineup(side).team}"
+    :given(side, pins) =>
+      "{pins.with_noun("pin", "pins")} for the {after_the(pair.lineup(side).team)}"
   }
 }
 
-pub fn start_time(ball: FirstBall) -> Text {
-  if ball.was_missed { "by {time_of_day(ball.at)}" } else { time_of_day(ball.at) }
+pub fn start_time(ball: FirstBall, league: League) -> Text {
+  time = time_of_day(ball.at, league)
+  if ball.was_missed { "by {time}" } else { time }
 }
 
-pub fn time_of(change: Change) -> Text {
+pub fn time_of(change: Change, league: League) -> Text {
   if change.after.stage is :started(ball) and not change.before.has_started() {
-    start_time(ball)
+    start_time(ball, league)
   } else {
-    time_of_day(change.at)
+    time_of_day(change.at, league)
   }
+}
+
+// A team's name as it follows "the", so that nobody has to say "the The Misfits".
+pub fn after_the(team: Str) -> Text {
+  (first_word, some(rest)) = team.cut(' ') else return team
+  if first_word.equals_no_case_ascii("the") { rest.trim() } else { team }
 }
 
 // Joins names as in "Ann, Bo and Cy".
@@ -109,9 +119,12 @@ fn legality_news(change: Change, side: Side) -> Text {
   was = change.before.lineup(side)
   now = change.after.lineup(side)
   if was.is_legal() == now.is_legal() { return "" }
-  if was.is_legal() { return " The {now.team} no longer have a legal lineup." }
+  if was.is_legal() {
+    return " The {after_the(now.team)} no longer have a legal lineup."
+  }
+
   lifted = if was.has_forfeited { ", and their forfeit is lifted" } else { "" }
-  " The {now.team} now have a legal lineup{lifted}."
+  " The {after_the(now.team)} now have a legal lineup{lifted}."
 }
 
 fn roll_call_news(pair: Pair) -> Text {
@@ -122,5 +135,5 @@ fn roll_call_news(pair: Pair) -> Text {
 fn opening_news(pair: Pair) -> Text {
   forfeiters = pair.teams_where(lineup => lineup.has_forfeited)
   if forfeiters.is_empty() { return "the handicap is {describe(pair.handicap(), pair)}" }
-  "the {forfeiters.join(" and the ")} have forfeited game one"
+  "the {forfeiters.map(after_the).join(" and the ")} have forfeited game one"
 }

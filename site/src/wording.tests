@@ -1,4 +1,4 @@
-import ./helpers { InventedPair }
+import ./helpers { InventedPair, tuesday_fours }
 import ./invented { invented_league, not_signed_in }
 import ./league { PairNumber }
 import ./lineup { Holder }
@@ -108,6 +108,27 @@ test "the first ball is announced with its handicap or its forfeit" {
   expect last_sentence(4, [:start]) == "First ball on lanes 9–10, where the handicap is zero."
   expect last_sentence(3, [:forfeit(:right), :start])
     == "First ball on lanes 7–8, where the Turkey Hunters have forfeited game one."
+}
+
+test "no sentence doubles a team's The" {
+  (ed, fay) = (Spot { side: :right, position: 0 }, Spot { side: :right, position: 1 })
+  steps: List<Step> = [
+    :fill(ed, :absentee), :fill(fay, :absentee), :forfeit(:right), :fill(fay, :bowler),
+    :fill(fay, :absentee), :forfeit(:right), :start, :arrive_late(ed, 2),
+  ]
+  var night = Night(tuesday_fours, [])
+  for step in steps { night.apply(0, step, 0) }
+  for change in night.histories[0] {
+    words = sentence(change).lower_ascii()
+    expect words.contains("the misfits") and not words.contains("the the")
+  }
+}
+
+test after_the {
+  "The Misfits"   => "Misfits"
+  "THE  MISFITS"  => "MISFITS"
+  "Theater Club"  => "Theater Club"
+  "Over the Line" => "Over the Line"
 }
 
 expect listed(["Ann"]) == "Ann" and listed(["Ann", "Bo", "Cy"]) == "Ann, Bo and Cy"
