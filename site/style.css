@@ -35,6 +35,15 @@ button { touch-action: manipulation }
   text-transform: uppercase;
 }
 
+/* What's wrong with something that she typed. */
+.problems {
+  padding: 0.5rem 0.875rem;
+  border: 2px solid;
+  border-radius: var(--radius);
+  color: var(--foreground);
+  font-weight: 700;
+}
+
 /* A dialog that's read like a page, and may be printed. */
 dialog.paper { width: min(70rem, 100% - 1rem); max-width: none }
 dialog.paper > header { display: flex; align-items: center; gap: 0.5rem }

@@ -24,7 +24,7 @@ claim before desk.take_step(number, step) {
 }
 
 // No handler goes around that rule by calling `Journal.record` itself.
-claim never uses Journal.record except [desk.take_step, desk.undo]
+claim never uses Journal.record except [desk.take_step, desk.undo, desk.walk_in]
 
 // A journal is told that she agreed to a speed only if she did, and nothing else sets the speed.
 claim before Journal.set_speed(_, _, _, has_said_yes) {

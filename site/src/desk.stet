@@ -4,7 +4,7 @@ import widgets/toasts
 import ./house_clock { Glance, HouseClock, Speed }
 import ./guidance
 import ./journal { Act, Entry, Journal, read_saved }
-import ./league { PairNumber }
+import ./league { Bowler, PairNumber }
 import ./pair { Spot, Step }
 import ./schedule
 
@@ -30,7 +30,7 @@ pub live was_unreadable = @saved.value.was_unreadable
 pub live pairs_to_check = @saved.value.pairs_to_check()
 
 pub live has_begun = @clock.has_begun() or @saved.value.is_for_real
-pub live is_untouched = not @has_begun and @night.histories.all(history => history.is_empty())
+pub live is_untouched = not @has_begun and @night.histories.all(history => history.is_empty()) and @night.substitutes == @league.substitutes
 
 pub live now = @clock.read(@glance.at)
 pub live night = journal.replay(@saved.value.entries)
@@ -110,10 +110,14 @@ pub fn entries_for(number: PairNumber) -> List<Entry> {
   @saved.value.entries.filter(entry => entry.number == number)
 }
 
-// These two return false, and tell her why, if nothing was recorded.
+// These three return false, and tell her why, if nothing was recorded.
 pub fn take_step(number: PairNumber, step: Step) -> ignorable Bool { record(number, :step(step)) }
 
 pub fn undo(number: PairNumber) -> ignorable Bool { record(number, :undo) }
+
+pub fn walk_in(number: PairNumber, spot: Spot, bowler: Bowler) -> Bool {
+  record(number, :walk_in(spot, bowler))
+}
 
 fn record(number: PairNumber, act: Act) -> Bool {
   if not is_up_to_date() { return false }

@@ -5,8 +5,7 @@ import test_tabs { BrowserTab, css, open_tab, wait }
 import time
 import ./handicap { Side }
 import ./helpers { invented_lanes, open_lanes, pass_minutes, substitute, text }
-import ./invented { teams }
-import ./league { Substitute }
+import ./invented { invented_league, teams }
 
 with test_tabs
 
@@ -61,10 +60,10 @@ test "each of a team's controls saves a step for the place or the team that it n
   bowlers = teams[2 * number + Int(side)].bowlers
   tab = open_full_pair(number)
   for position, bowler in bowlers {
-    (spot, sub) = (Spot { side, position }, Substitute.all[(number + position) % 4])
+    (spot, sub) = (Spot { side, position }, invented_league.substitutes[(number + position) % 4])
     tab.click("Mark {bowler.name} absent")
     expect last_entry(tab) == entry(number, 0, :fill(spot, :absentee))
-    substitute(tab, bowler.name, "{sub.full_name}, {sub.average}")
+    substitute(tab, bowler.name, "{sub.full_name()}, {sub.average()}")
     expect last_entry(tab) == entry(number, 0, :fill(spot, :substitute(sub)))
     substitute(tab, bowler.name, "No substitute")
     expect last_entry(tab) == entry(number, 0, :fill(spot, :absentee))

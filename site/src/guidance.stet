@@ -96,10 +96,12 @@ pub fn explain(refusal: Refusal, night: Night) -> Text {
     :lineups_closed => "The lineups closed at the first ball."
     :lineup_is_legal => "A team with a legal lineup doesn’t forfeit."
     :not_ready => "This pair needs two legal lineups, or a forfeit."
+    :no_such_substitute => "That isn’t one of tonight’s substitutes."
+    :name_is_taken(name) => "{name} is already in tonight’s matches, or among tonight’s substitutes."
     :substitute_is_busy(substitute) => {
       place = night.find(substitute).map(number => "lanes {night.pairs[number].lanes.label()}")
         else "another pair"
-      "{substitute.full_name} is now on {place}, and can’t bowl in two places."
+      "{substitute.full_name()} is now on {place}, and can’t bowl in two places."
     }
   }
 }

@@ -1,6 +1,6 @@
 import test_tabs { BrowserTab, css, wait }
 import ./invented { team }
-import ./league { Lanes, League, Match }
+import ./league { Bowler, Lanes, League, Match, Substitute }
 
 pub const tuesday_fours = League {
   name: "Tuesday Fours",
@@ -13,7 +13,7 @@ pub const tuesday_fours = League {
     team("Badgers", [("Mo Nash", 120), ("Nan Orr", 130), ("Oz Pike", 135), ("Pat Roy", 125)]),
     team("Herons", [("Quin Sims", 151), ("Rae Todd", 152), ("Sam Usher", 153), ("Tia Voss", 154)]),
   ],
-  substitutes: [],
+  substitutes: [:other(Bowler { name: "Zoe Park", average: 172 })],
   matches: [
     Match { lanes: Lanes { odd: 13 }, left: 0, right: 1 },
     Match { lanes: Lanes { odd: 21 }, left: 2, right: 3 },
@@ -35,7 +35,7 @@ pub fn largest_league(match_count: Int) -> League {
       (long_name("C{i}"), 300),
       (long_name("D{i}"), 300 * (i % 2)),
     ])),
-    substitutes: [],
+    substitutes: List.filled_by(20, i => Substitute.other(Bowler { name: long_name("S{i}"), average: 300 })),
     matches: List.filled_by(match_count, i => Match {
       lanes: Lanes { odd: 77 + 2 * i },
       left: 2 * i,
@@ -89,4 +89,23 @@ pub fn pass_seconds(tab: BrowserTab, seconds: Int) {
 pub fn substitute(tab: BrowserTab, missing: Str, choice: Str) {
   tab.click("Sub for {missing}")
   tab.click(choice)
+}
+
+pub fn walk_in(tab: BrowserTab, missing: Str, name: Str, average: Str) {
+  substitute(tab, missing, "Someone else")
+  tab.type("Name", name)
+  tab.type("Average", average)
+  tab.click("Send in")
+}
+
+pub fn house_rule(tab: BrowserTab, title: Str) -> Text {
+  tab.click("House rules")
+  at = tab.texts(css("dt")).find(title) else panic("there's no rule called {title}")
+  words = tab.texts(css("dd"))[at]
+  tab.click("Close")
+  words
+}
+
+pub fn new_night(tab: BrowserTab) {
+  for target in ["New night", "Clear this night"] { tab.click(target) }
 }

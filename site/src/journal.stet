@@ -3,14 +3,16 @@
 import json { Json }
 import ./house_clock { Glance, HouseClock, Seconds, Speed, was_set_by }
 import ./invented { invented_league, not_signed_in }
-import ./league { PairNumber }
-import ./night { Night, allows_step, allows_undo, has_taken, has_undone, others_are_untouched }
-import ./pair { Step }
+import ./league { Bowler, PairNumber }
+import ./night {
+  Night, allows_step, allows_undo, allows_walk_in, has_taken, has_undone, others_are_untouched,
+}
+import ./pair { Spot, Step }
 import ./pair_clock { PairClock }
 
 // An undo is an entry of its own. If it struck out the step that freed a substitute, another pair's
 // later use of that substitute would be refused when the journal was replayed.
-pub type Act = step(Step) | undo
+pub type Act = step(Step) | undo | walk_in(Spot, Bowler)
 pub Act is Json
 
 pub data Entry { number: PairNumber, at: Seconds, act: Act }
@@ -160,6 +162,7 @@ fn play(edit night: Night, entry: Entry) {
   match entry.act {
     :step(step) => night.apply(entry.number, step, entry.at)
     :undo => night.undo(entry.number)
+    :walk_in(spot, bowler) => night.walk_in(entry.number, spot, bowler, entry.at)
   }
 }
 
@@ -167,6 +170,7 @@ spec fn allows_entry(night: Night, entry: Entry) -> Bool {
   match entry.act {
     :step(step) => allows_step(night, entry.number, step)
     :undo => allows_undo(night, entry.number)
+    :walk_in(_, bowler) => allows_walk_in(night, entry.number, bowler)
   }
 }
 
@@ -174,6 +178,8 @@ spec fn has_played(was: Night, entry: Entry, now: Night) -> Bool {
   others_are_untouched(now, was, entry.number) and match entry.act {
     :step(step) => has_taken(was, entry.number, step, entry.at, now)
     :undo => has_undone(was, entry.number, now)
+    :walk_in(spot, bowler) =>
+      has_taken(was, entry.number, :fill(spot, :substitute(:other(bowler))), entry.at, now)
   }
 }
 

@@ -32,17 +32,36 @@ pub data Lanes { odd: Int } where 1 <= odd < last_lane and odd % 2 == 1
 pub fn Lanes.label(self) -> Text { "{@odd}–{@odd + 1}" }
 
 pub data Bowler { name: Name, average: Average }
+pub Bowler is Json
+
 pub data Team { name: Name, bowlers: [Bowler; team_size] }
 
-// The substitutes belong to the whole league, and any team may borrow one.
-pub table Substitute | full_name: Str  | average: Average {
-  marv               | "Marv Delaney"  | 188
-  priya              | "Priya Raman"   | 164
-  gus                | "Gus Lindqvist" | 141
-  june               | "June Abara"    | 119
+// Any team may borrow a substitute. The first four are the invented league's, whom saved nights
+// know by these names.
+pub type Substitute = marv | priya | gus | june | other(Bowler)
+pub Substitute is Json
+
+pub fn Substitute.full_name(self) -> Str {
+  match self {
+    :marv => "Marv Delaney"
+    :priya => "Priya Raman"
+    :gus => "Gus Lindqvist"
+    :june => "June Abara"
+    :other(bowler) => bowler.name
+  }
 }
 
-pub Substitute is Json
+pub fn Substitute.average(self) -> Average {
+  claim if self is :other(bowler) { result == bowler.average }
+
+  match self {
+    :marv => 188
+    :priya => 164
+    :gus => 141
+    :june => 119
+    :other(bowler) => bowler.average
+  }
+}
 
 // `left` and `right` are positions among the league's teams.
 pub data Match { lanes: Lanes, left: Int, right: Int }
@@ -90,7 +109,7 @@ fn have_own_names(teams: [Team]) -> Bool {
 
 fn are_different_people(teams: [Team], substitutes: [Substitute]) -> Bool {
   regulars = teams.flat_map(team => team.bowlers.map(bowler => Text(bowler.name)))
-  all_differ(regulars + substitutes.map(substitute => Text(substitute.full_name)))
+  all_differ(regulars + substitutes.map(substitute => Text(substitute.full_name())))
 }
 
 fn all_differ(names: [Text]) -> Bool {

@@ -5,11 +5,11 @@ import ./desk
 import ./guidance
 import ./handicap { Side }
 import ./house_rules { grace_end }
-import ./league { Substitute }
 import ./lineup { Holder, Place }
 import ./pair { Pair, Spot }
 import ./pin { Pin }
 import ./schedule { is_grace_over }
+import ./walk_in { WalkInDialog }
 import ./wording { after_the }
 
 pub view LineupCard(pair: Pair, side: Side) {
@@ -79,7 +79,7 @@ view Who(place: Place) {
     match place.holder {
       :bowler => <b>{place.regular.name}</b>
       :substitute(substitute) => {
-        <b>"{substitute.full_name} "</b>
+        <b>"{substitute.full_name()} "</b>
         <small>
           "for {place.regular.name}" if place.is_sitting_out { " until game two" }
         </small>
@@ -95,24 +95,30 @@ view Who(place: Place) {
 }
 
 view SubstituteMenu(pair: Pair, spot: Spot, place: Place) {
+  var has_walk_in = false
+
   <menus.Menu class="small" aria-label="Sub for {place.regular.name}">
     view label() { "Sub" }
-    for substitute in Substitute.all {
+    for substitute in desk.night.substitutes key substitute.full_name() {
       busy_on = desk.night.find(substitute)
       <menus.MenuItem
         disabled={busy_on is not none}
         on.click={desk.take_step(pair.number, :fill(spot, :substitute(substitute)))}
       >
-        "{substitute.full_name}, {substitute.average}"
+        "{substitute.full_name()}, {substitute.average()}"
         if busy_on is some(number) { " (on lanes {desk.lanes(number)})" }
       </menus.MenuItem>
     }
+    <menus.MenuItem on.click={@has_walk_in = true}>"Someone else"</menus.MenuItem>
     if place.holder is :substitute(_) {
       <menus.MenuItem on.click={desk.take_step(pair.number, :fill(spot, :absentee))}>
         "No substitute"
       </menus.MenuItem>
     }
   </menus.Menu>
+  if @has_walk_in {
+    <WalkInDialog pair={pair} spot={spot} on.close={@has_walk_in = false}/>
+  }
 }
 
 view ForfeitButton(pair: Pair, side: Side) {

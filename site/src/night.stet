@@ -1,6 +1,6 @@
 // All the pairs, each with its own history to undo. The substitutes are all that they share.
-import ./league { League, PairNumber, Substitute }
-import ./pair { Pair, Refusal, Step }
+import ./league { Bowler, League, PairNumber, Substitute, name_key }
+import ./pair { Pair, Refusal, Spot, Step }
 import ./step_rules { allows, bowls_on, follows }
 
 // A step that has been taken, at a time on the house clock.
@@ -8,6 +8,8 @@ pub data Change { step: Step, at: Int, before: Pair, after: Pair }
 
 pub type Night {
   pub readonly league: League,
+  // The league's, and then tonight's walk-ins.
+  pub readonly substitutes: List<Substitute>,
   pub readonly pairs: List<Pair>,
   pub readonly histories: List<List<Change>>,
 }
@@ -28,6 +30,7 @@ pub type Night {
 pub fn Night.new(league: League, missing: [Text]) -> Night {
   Night {
     league,
+    substitutes: league.substitutes,
     pairs: List.filled_by(league.matches.size, number => Pair(league, number, missing)),
     histories: List.filled(league.matches.size, List<Change>()),
   }
@@ -54,14 +57,31 @@ pub fn Night.apply(edit self, number: PairNumber, step: Step, now: Int) {
   claim if succeeds { allows_undo(self, number) }
 
   if number >= @pairs.size { fail Refusal.no_such_pair }
-  if step is :fill(_, :substitute(substitute)) and @find(substitute) is not none {
-    fail Refusal.substitute_is_busy(substitute)
+  if step is :fill(_, :substitute(substitute)) {
+    if not @substitutes.has(substitute) { fail Refusal.no_such_substitute }
+    if @find(substitute) is not none { fail Refusal.substitute_is_busy(substitute) }
   }
 
   var after = @pairs[number]
   after.apply(step, now)
   @histories[number].push(Change { step, at: now, before: @pairs[number], after })
   @pairs[number] = after
+}
+
+// Whether someone of this name is in one of tonight's matches, or among tonight's substitutes.
+pub fn Night.has_name(self, name: Str) -> Bool {
+  key = name_key(name)
+  @pairs.any(pair => pair.places().any(place => name_key(place.regular.name) == key))
+    or @substitutes.any(substitute => name_key(substitute.full_name()) == key)
+}
+
+// Adds a substitute for tonight, and sends them in. An undo takes back only the sending in.
+pub fn Night.walk_in(edit self, number: PairNumber, spot: Spot, bowler: Bowler, now: Int) {
+  if number >= @pairs.size { fail Refusal.no_such_pair }
+  if @pairs[number].has_started() { fail Refusal.lineups_closed }
+  if @has_name(bowler.name) { fail Refusal.name_is_taken(bowler.name) }
+  @substitutes.push(:other(bowler))
+  @apply(number, :fill(spot, :substitute(:other(bowler))), now)
 }
 
 // Takes back a pair's latest step. If that freed a substitute whom another pair has since borrowed,
@@ -84,15 +104,23 @@ pub fn Night.undo(edit self, number: PairNumber) {
 
 // Finds a substitute of `earlier` who is now on a pair other than `number`.
 fn Night.borrowed_from(self, earlier: Pair, number: PairNumber) -> Substitute? {
-  Substitute.all.first_where(
+  @substitutes.first_where(
     substitute => earlier.has_substitute(substitute) and (@find(substitute) else number) != number
   )
 }
 
-// A step that its pair allows is refused only if it asks for a substitute who is bowling elsewhere.
+// A step that its pair allows is refused only if it asks for a substitute who isn't one of
+// tonight's, or is bowling elsewhere.
 pub spec fn allows_step(night: Night, number: PairNumber, step: Step) -> Bool {
-  is_busy = step is :fill(_, :substitute(substitute)) and is_elsewhere(night, number, substitute)
-  number < night.pairs.size and allows(night.pairs[number], step) and not is_busy
+  is_unavailable = step is :fill(_, :substitute(substitute))
+    and (not night.substitutes.has(substitute) or is_elsewhere(night, number, substitute))
+  number < night.pairs.size and allows(night.pairs[number], step) and not is_unavailable
+}
+
+pub spec fn allows_walk_in(night: Night, number: PairNumber, bowler: Bowler) -> Bool {
+  number < night.pairs.size
+    and night.pairs[number].stage is not :started(_)
+    and not night.has_name(bowler.name)
 }
 
 // Any step can be undone, unless that would bring back a substitute who is now bowling elsewhere.

@@ -38,6 +38,8 @@ pub type Refusal =
   | lineup_is_legal
   | not_ready
   | substitute_is_busy(Substitute)
+  | no_such_substitute
+  | name_is_taken(Text)
 
 pub type Pair {
   pub readonly number: PairNumber,

@@ -6,12 +6,13 @@ import ./house_rules {
   absentee_penalty, fewest_players, fewest_regulars, grace_end, handicap_percent,
   last_catch_up_frame, league_time,
 }
-import ./league { Substitute, team_size }
+import ./league { team_size }
 import ./pin { Pin }
 import ./wording { listed, ordinal }
 
 pub view RuleBook(on.close) {
-  substitutes = Substitute.all.map(substitute => "{substitute.full_name} ({substitute.average})")
+  substitutes =
+    desk.night.substitutes.map(substitute => "{substitute.full_name()} ({substitute.average()})")
 
   <dialog.Dialog class="paper" aria-label="House rules" on.close={on.close()}>
     <header>
@@ -31,7 +32,12 @@ pub view RuleBook(on.close) {
         "{handicap_percent}% of the difference, with the fraction dropped."
       </Rule>
       <Rule title="Substitutes">
-        "{listed(substitutes)} can each fill one place, at any time before the first ball."
+        match substitutes.size {
+          0 => "The league has none, but a walk-in can"
+          1 => "{substitutes[0]} can"
+          else => "{listed(substitutes)} can each"
+        }
+        " fill one place, at any time before the first ball."
       </Rule>
       <Rule title="Practice and grace">
         "Practice ends at {time_of_day(league_time, desk.league)}. A pair that’s short a bowler may wait until "
