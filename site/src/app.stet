@@ -43,12 +43,12 @@ view Page() {
         <Board/>
         <StillToCome/>
       </div>
-      if desk.opened is some(number) {
-        <PairPanel key={number} pair={desk.night.pairs[number]}/>
+      if desk.opened is some(number) and desk.night.pairs.get(number) is some(pair) {
+        <PairPanel key={number} pair={pair}/>
       }
     </main>
-    if desk.latecomer is some((number, spot)) {
-      <ArrivalDialog pair={desk.night.pairs[number]} spot={spot}/>
+    if desk.latecomer is some((number, spot)) and desk.night.pairs.get(number) is some(pair) {
+      <ArrivalDialog pair={pair} spot={spot}/>
     }
     <dialog.ConfirmDialog/>
     <toasts.ToastList/>

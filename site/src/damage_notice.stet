@@ -1,13 +1,16 @@
-// Says when the night on the screen may not be the one that she saved.
+// Says when the night or the league on the screen may not be the one that she saved.
 import ./desk
 import ./wording { listed }
 
 pub view DamageNotice() {
-  if desk.was_unreadable or not desk.pairs_to_check.is_empty() {
+  if desk.was_unreadable or desk.saved_league.was_unreadable or not desk.pairs_to_check.is_empty() {
     <div class="notice" role="alert">
       <div>
         if desk.was_unreadable {
           <p>"The saved night couldn’t be read, so this is a fresh one. Check every lineup."</p>
+        }
+        if desk.saved_league.was_unreadable {
+          <p>"The saved league couldn’t be read. Enter it again under League."</p>
         }
         if not desk.pairs_to_check.is_empty() {
           <p>

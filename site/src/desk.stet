@@ -1,4 +1,4 @@
-// The page's state. The journal is the only part that's saved, and the night is derived from it.
+// The page's state. Only the journal and her league are saved, and the night is derived from them.
 import storage
 import widgets/toasts
 import ./house_clock { Glance, HouseClock, Speed }
@@ -6,6 +6,7 @@ import ./guidance
 import ./journal { Act, Entry, Journal, read_saved }
 import ./league { Bowler, PairNumber }
 import ./pair { Spot, Step }
+import ./saved_league { SavedLeague, read_league }
 import ./schedule
 
 const tick = 200ms
@@ -16,6 +17,8 @@ live saved_earlier = storage.slot("league-night", Journal {}, from_text: read_sa
 live saved =
   storage.slot("league-night", @saved_earlier.value, from_text: read_saved, area: :unsent)
 
+live league_slot = storage.slot("league", SavedLeague { saves: 0 }, from_text: read_league, area: :unsent)
+
 var glance = Glance { clock: HouseClock(), at: Clock.now() }
 
 // The pair whose panel is open.
@@ -25,15 +28,25 @@ pub var opened: PairNumber? = none
 pub var latecomer: (PairNumber, Spot)? = none
 
 pub live clock = @saved.value.clock
-pub live is_rehearsal = @saved.value.is_rehearsal
+pub live is_rehearsal = @saved.value.is_rehearsal and @own_league is none
 pub live was_unreadable = @saved.value.was_unreadable
 pub live pairs_to_check = @saved.value.pairs_to_check()
 
-pub live has_begun = @clock.has_begun() or @saved.value.is_for_real
-pub live is_untouched = not @has_begun and @night.histories.all(history => history.is_empty()) and @night.substitutes == @league.substitutes
+pub live saved_league = @league_slot.value
+live own_league = @saved.value.own_league(@saved_league.league)
+pub live is_league_waiting = @saved_league.league is not none and @saved_league.league != @own_league
+
+pub live has_clock_run = @saved.value.has_clock_run()
+pub live may_rehearse = not @has_clock_run and @saved.value.league is none
+
+// Whether New night would change nothing that she could see.
+pub live is_untouched = @may_rehearse
+  and not @is_league_waiting
+  and @night.histories.all(history => history.is_empty())
+  and @night.substitutes == @league.substitutes
 
 pub live now = @clock.read(@glance.at)
-pub live night = journal.replay(@saved.value.entries)
+pub live night = journal.replay(@own_league, @saved.value.entries)
 pub live league = @night.league
 pub live most_urgent = schedule.most_urgent(@night.pairs, @now)
 
@@ -44,6 +57,14 @@ task keep_time {
     look_at_the_clock()
     await sleep(tick)
   }
+}
+
+// Another tab can change tonight's league while this one has a pair or a bowler in hand.
+task follow_the_league {
+  restart on @league
+
+  @latecomer = none
+  if @opened is some(number) and number >= @night.pairs.size { @opened = none }
 }
 
 // This saves only if the device's clock has been put back, since a save could cross another tab's.
@@ -60,7 +81,16 @@ fn look_at_the_clock() {
 pub fn set_speed(speed: Speed, has_said_yes: Bool = false) -> ignorable Bool {
   look_at_the_clock()
   changed_at = @glance.at
-  @saved.change(it => it.set_speed(speed, changed_at, has_said_yes))
+  newest = newest_league().league
+  @saved.change(it => {
+    if speed != :paused { it.settle_league(newest) }
+    it.set_speed(speed, changed_at, has_said_yes)
+  })
+}
+
+pub fn newest_league() -> SavedLeague {
+  @league_slot.read_again()
+  @saved_league
 }
 
 fn begin(speed: Speed) {
@@ -69,7 +99,11 @@ fn begin(speed: Speed) {
 }
 
 pub fn start_clock() {
-  @saved.change(it => if not it.clock.has_begun() { it.is_for_real = true })
+  newest = newest_league().league
+  @saved.change(it => {
+    it.settle_league(newest)
+    if not it.clock.has_begun() { it.is_for_real = true }
+  })
   begin(:real)
 }
 
@@ -86,7 +120,10 @@ pub fn clear() {
 }
 
 pub fn dismiss_damage() {
-  if is_up_to_date() { @saved.change(it => it.dismiss_damage()) }
+  has_seen_league_notice = @saved_league.was_unreadable
+  if not is_up_to_date() { return }
+  @saved.change(it => it.dismiss_damage())
+  if has_seen_league_notice { @league_slot.change(it => it.was_unreadable = false) }
 }
 
 pub fn open_pair(number: PairNumber) {
@@ -123,7 +160,11 @@ fn record(number: PairNumber, act: Act) -> Bool {
   if not is_up_to_date() { return false }
   look_at_the_clock()
   entry = Entry { number, at: @now, act }
-  @saved.change(it => it.record(entry)) catch refusal {
+  shown = @own_league
+  @saved.change(it => {
+    it.settle_league(shown)
+    it.record(entry)
+  }) catch refusal {
     return refuse(guidance.explain(refusal, @night))
   }
 
@@ -133,9 +174,10 @@ fn record(number: PairNumber, act: Act) -> Bool {
 // She went by what's on the screen, and a tab that was frozen may have missed another's saves.
 // If so, this catches it up, and tells her.
 fn is_up_to_date() -> Bool {
-  shown = @saved.value
+  shown = (@saved.value, @own_league)
   @saved.read_again()
-  if @saved.value == shown { return true }
+  @league_slot.read_again()
+  if (@saved.value, @own_league) == shown { return true }
   refuse("Another tab has changed the night. Look again, and repeat that if need be.")
 }
 

@@ -1,6 +1,8 @@
-import test_tabs { BrowserTab, css, wait }
+import json
+import test_tabs { BrowserTab, css, open_tab, wait }
 import ./invented { team }
 import ./league { Bowler, Lanes, League, Match, Substitute }
+import ./saved_league { SavedLeague }
 
 pub const tuesday_fours = League {
   name: "Tuesday Fours",
@@ -42,6 +44,31 @@ pub fn largest_league(match_count: Int) -> League {
       right: 2 * i + 1,
     }),
   }
+}
+
+// Saves a league, as another tab would.
+pub fn store_league(tab: BrowserTab, league: League, is_heard: Bool = true) {
+  tab.store(:unsent, "league", json.encode(SavedLeague { league, saves: 1 }), is_heard: is_heard)
+}
+
+pub fn open_league(league: League) -> BrowserTab {
+  tab = open_tab("/")
+  store_league(tab, league)
+  tab
+}
+
+pub const tuesday_lines: List<Text> = ["13–14 Roll call 1:00 left", "21–22 Roll call 2:00 left"]
+
+pub fn wall_clock(tab: BrowserTab) -> Text { text(tab, ".wall-clock strong") }
+
+pub fn handicap_on(tab: BrowserTab, lanes: Str) -> Text {
+  open_lanes(tab, lanes)
+  text(tab, ".handicap b")
+}
+
+pub fn mark_absent(tab: BrowserTab, lanes: Str, name: Str) {
+  open_lanes(tab, lanes)
+  tab.click("Mark {name} absent")
 }
 
 // The large type on each line of the board.

@@ -3,7 +3,7 @@
 import json { Json }
 import ./house_clock { Glance, HouseClock, Seconds, Speed, was_set_by }
 import ./invented { invented_league, not_signed_in }
-import ./league { Bowler, PairNumber }
+import ./league { Bowler, League, PairNumber }
 import ./night {
   Night, allows_step, allows_undo, allows_walk_in, has_taken, has_undone, others_are_untouched,
 }
@@ -19,6 +19,9 @@ pub data Entry { number: PairNumber, at: Seconds, act: Act }
 pub Entry is Json
 
 pub data Journal {
+  // Her league, as it was when this night began. A night that began without one is the invented
+  // league's.
+  league: League? = none,
   clock: HouseClock = HouseClock(),
   entries: List<Entry> = [],
   is_rehearsal: Bool = false,
@@ -36,20 +39,36 @@ pub Journal is Json
 // night that says so.
 pub fn read_saved(text: Str) -> Journal? {
   if json.try_decode<Journal>(text) is some(journal) {
-    pair_count = invented_league.matches.size
+    pair_count = (journal.league else invented_league).matches.size
     if journal.entries.all(entry => entry.number < pair_count) { return journal }
   }
 
   Journal { was_unreadable: true }
 }
 
+pub fn Journal.has_clock_run(self) -> Bool { @clock.has_begun() or @is_for_real }
+
+pub fn Journal.has_begun(self) -> Bool {
+  not @entries.is_empty() or @has_clock_run() or @is_rehearsal or @league is not none
+}
+
+// Tonight's league, given the one that's saved, or none if it's the invented one.
+pub fn Journal.own_league(self, saved: League?) -> League? {
+  if @has_begun() { @league } else { saved }
+}
+
+// This comes before anything that would begin the night.
+pub fn Journal.settle_league(edit self, saved: League?) {
+  if not @has_begun() { @league = saved }
+}
+
 // The page shows the replay of its journal, so the claims compare the replays before and after.
 pub fn Journal.record(edit self, entry: Entry) {
-  spec was = replay(old @entries)
+  spec was = replay(old @league, old @entries)
   claim succeeds == allows_entry(was, entry)
   claim if fails { identical(self, old self) }
-  claim if succeeds { has_played(was, entry, replay(@entries)) }
-  claim others_are_untouched(replay(@entries), was, entry.number)
+  claim if succeeds { has_played(was, entry, replay(@league, @entries)) }
+  claim others_are_untouched(replay(@league, @entries), was, entry.number)
 
   // Nothing that was saved is lost, and the house clock, which all pairs go by, is left alone.
   claim if succeeds { @entries == old @entries + [entry] }
@@ -58,10 +77,10 @@ pub fn Journal.record(edit self, entry: Entry) {
   // The claims above say nothing of a call that panics. Only a clock's overflow is left.
   claim never panics except [PairClock.read, PairClock.time_lost]
 
-  var night = replay(@entries)
+  var night = replay(@league, @entries)
   play(edit night, entry)
   @entries.push(entry)
-  proof replay_keeps_the_rules(@entries, @entries.size - 1)
+  proof replay_keeps_the_rules(@league, @entries, @entries.size - 1)
 }
 
 // Returns false if she has to be asked first.
@@ -98,11 +117,15 @@ pub fn Journal.clock_at(self, now: Moment, last_glance: Glance) -> HouseClock {
   @clock.going_on_from(reached, now)
 }
 
-pub fn replay(entries: [Entry]) -> Night {
-  claim if entries.is_empty() { result == Night(invented_league, not_signed_in) }
+fn first_night(league: League?) -> Night {
+  if league is some(own) { Night(own, []) } else { Night(invented_league, not_signed_in) }
+}
+
+pub fn replay(league: League?, entries: [Entry]) -> Night {
+  claim if entries.is_empty() { result == first_night(league) }
   claim never panics except [PairClock.read, PairClock.time_lost]
 
-  var night = Night(invented_league, not_signed_in)
+  var night = first_night(league)
   for entry in entries {
     // An entry is refused here only if it was saved by hand, or under other house rules.
     play(edit night, entry) catch _ { continue }
@@ -114,11 +137,14 @@ pub fn replay(entries: [Entry]) -> Night {
 // The pairs with a refused entry whose notice she hasn't dismissed.
 pub fn Journal.pairs_to_check(self) -> Set<PairNumber> {
   claim every number: PairNumber {
-    result.has(number)
-      == any at in refusals(@entries) { @entries[at].number == number and not @dismissed.has(at) }
+    result.has(number) == any at in refusals(@league, @entries) {
+      @entries[at].number == number and not @dismissed.has(at)
+    }
   }
 
-  Set.of(refusals(@entries).filter(at => not @dismissed.has(at)).map(at => @entries[at].number))
+  Set.of(
+    refusals(@league, @entries).filter(at => not @dismissed.has(at)).map(at => @entries[at].number)
+  )
 }
 
 pub fn Journal.dismiss_damage(edit self) {
@@ -126,23 +152,26 @@ pub fn Journal.dismiss_damage(edit self) {
   claim identical(self, Journal { ..old self, was_unreadable: false, dismissed: @dismissed })
 
   @was_unreadable = false
-  @dismissed = Set.of(refusals(@entries))
+  @dismissed = Set.of(refusals(@league, @entries))
 }
 
 // The positions of the entries that a replay passes over.
-fn refusals(entries: [Entry]) -> List<Int> {
+fn refusals(league: League?, entries: [Entry]) -> List<Int> {
   claim every at: Int {
-    result.has(at) == (0 <= at < entries.size and is_refused(entries, at))
+    result.has(at) == (0 <= at < entries.size and is_refused(league, entries, at))
   }
 
-  var night = Night(invented_league, not_signed_in), found = List<Int>()
+  var night = first_night(league), found = List<Int>()
   for at, entry in entries {
-    invariant night == replay.given(entries).after(at).night
-    invariant every i: Int { found.has(i) == (0 <= i < at and is_refused(entries, i)) }
+    invariant night == replay.given(league, entries).after(at).night
+    invariant every i: Int {
+      found.has(i) == (0 <= i < at and is_refused(league, entries, i))
+    }
 
     // So far, this has gone the same way as a replay of just the earlier entries.
     prove every i in 0..at + 1 {
-      replay.given(entries[..at]).after(i).night == replay.given(entries).after(i).night
+      replay.given(league, entries[..at]).after(i).night
+        == replay.given(league, entries).after(i).night
     }
 
     play(edit night, entry) catch _ { found.push(at) }
@@ -151,8 +180,8 @@ fn refusals(entries: [Entry]) -> List<Int> {
   found
 }
 
-spec fn is_refused(entries: [Entry], at: Int) -> Bool {
-  not allows_entry(replay(entries[..at]), entries[at])
+spec fn is_refused(league: League?, entries: [Entry], at: Int) -> Bool {
+  not allows_entry(replay(league, entries[..at]), entries[at])
 }
 
 fn play(edit night: Night, entry: Entry) {
@@ -185,15 +214,16 @@ spec fn has_played(was: Night, entry: Entry, now: Night) -> Bool {
 
 // Whatever a journal holds, even if it was written by hand, each entry is played by the rules or
 // else changes nothing.
-pub proof fn replay_keeps_the_rules(entries: [Entry], at: Int) {
+pub proof fn replay_keeps_the_rules(league: League?, entries: [Entry], at: Int) {
   require 0 <= at < entries.size
 
-  spec was = replay(entries[..at])
-  spec now = replay(entries[..at + 1])
+  spec was = replay(league, entries[..at])
+  spec now = replay(league, entries[..at + 1])
   claim if allows_entry(was, entries[at]) { has_played(was, entries[at], now) } else { now == was }
 
   // The two replays go the same way until the shorter one ends.
   prove every i in 0..at + 1 {
-    replay.given(entries[..at]).after(i).night == replay.given(entries[..at + 1]).after(i).night
+    replay.given(league, entries[..at]).after(i).night
+      == replay.given(league, entries[..at + 1]).after(i).night
   }
 }

@@ -12,7 +12,7 @@ test "a step that's refused isn't recorded" {
 }
 
 test "a forged entry can't start a pair that has no legal lineup" {
-  night = replay([step(3, :start), step(0, :start)])
+  night = replay(none, [step(3, :start), step(0, :start)])
   expect not night.pairs[3].has_started() and night.pairs[0].has_started()
 }
 
@@ -23,7 +23,7 @@ test "an undo leaves the history of a pair that borrowed the substitute meanwhil
   journal.record(step(3, :fill(ray, :substitute(:marv))))
   journal.record(step(3, :fill(ray, :bowler)))
   journal.record(Entry { number: 1, at: 0, act: :undo })
-  night = replay(journal.entries)
+  night = replay(none, journal.entries)
   expect night.find(:marv) == 1 and night.histories[3].size == 2
 }
 
@@ -34,7 +34,7 @@ test "a saved journal gives the night that was played" (entries: List<Entry>) {
     journal.record(entry)
   }
 
-  expect replay(json.decode<Journal>(json.encode(journal)).entries) == night
+  expect replay(none, json.decode<Journal>(json.encode(journal)).entries) == night
 }
 
 test "an open page loses no time when the device is put back, and a second tab adds none" {

@@ -28,6 +28,7 @@ pub type PairNumber = Int where 0 <= it < most_matches
 
 // A pair of lanes, which is known by the lower of the two.
 pub data Lanes { odd: Int } where 1 <= odd < last_lane and odd % 2 == 1
+pub Lanes is Json
 
 pub fn Lanes.label(self) -> Text { "{@odd}–{@odd + 1}" }
 
@@ -35,6 +36,7 @@ pub data Bowler { name: Name, average: Average }
 pub Bowler is Json
 
 pub data Team { name: Name, bowlers: [Bowler; team_size] }
+pub Team is Json
 
 // Any team may borrow a substitute. The first four are the invented league's, whom saved nights
 // know by these names.
@@ -65,6 +67,7 @@ pub fn Substitute.average(self) -> Average {
 
 // `left` and `right` are positions among the league's teams.
 pub data Match { lanes: Lanes, left: Int, right: Int }
+pub Match is Json
 
 // Its limits are checked whenever one is made, or read from a save.
 pub data League {
@@ -82,6 +85,8 @@ pub data League {
     and are_apart(matches)
     and have_own_names(teams)
     and are_different_people(teams, substitutes)
+
+pub League is Json
 
 // In a paste, this stands where a substitute's team would.
 pub fn means_substitute(team: Str) -> Bool { name_key(team) == "sub" }

@@ -28,6 +28,8 @@
 
 .buttons { display: flex; flex-wrap: wrap; gap: 0.375rem }
 
+.waiting { margin: 0 0 0.625rem; font-weight: 700 }
+
 @media (width < 40rem) {
   .prompt { min-height: 3.75rem; font-size: 1rem }
   .buttons { width: 100% }

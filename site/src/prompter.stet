@@ -30,8 +30,10 @@ pub view Prompter() {
       </span>
     </p>
     <div class="buttons">
-      if not desk.has_begun {
+      if not desk.has_clock_run {
         <button class="primary" on.click={desk.start_clock()}>"Start the clock"</button>
+      }
+      if desk.may_rehearse {
         <button on.click={desk.rehearse()}>"Rehearse at 10×"</button>
       }
       <button class="ghost" on.click={@shows_rules = true}>"House rules"</button>
@@ -41,6 +43,11 @@ pub view Prompter() {
       }
     </div>
   </div>
+  if desk.is_league_waiting {
+    <p class="waiting" role="status">
+      "This night has begun, so the saved league waits for New night."
+    </p>
+  }
   if @shows_rules { <RuleBook on.close={@shows_rules = false}/> }
   if @shows_sheet { <StartSheet on.close={@shows_sheet = false}/> }
 }

@@ -71,7 +71,7 @@ test "the sheet and the panel give the handicaps for whoever holds the places" (
   steps.extend([:forfeit(:left), :forfeit(:right), :start])
   for (spot, frame) in arrivals { steps.push(:arrive_late(spot, frame)) }
   entries = steps.map(step => Entry { number, at: 0, act: :step(step) })
-  pair = replay(entries).pairs[number]
+  pair = replay(none, entries).pairs[number]
   first = pair.places().map(place => Int(place.pins()))
   second = pair.places()
     .map(place => Int(if place.is_sitting_out { place.regular.average } else { place.pins() }))

@@ -1,5 +1,8 @@
 import test_tabs { css, open_tab }
-import ./helpers { house_rule, new_night, open_lanes, substitute, text, walk_in }
+import ./helpers {
+  handicap_on, house_rule, mark_absent, new_night, open_lanes, open_league, substitute, text,
+  tuesday_fours, walk_in,
+}
 
 with test_tabs
 
@@ -48,4 +51,36 @@ test "two tabs can't send in the same walk-in" {
   expect text(door, ".problems").starts_with("Will Young is already")
   door.click("Cancel")
   expect text(door, ".handicap b") == "3 pins for the Gutter Queens"
+}
+
+test "on her league, a walk-in can move to another pair, and a bowler with a bye can walk in" {
+  set_time_limit(120s)
+  tab = open_league(tuesday_fours)
+  mark_absent(tab, "13–14", "Ed Fox")
+  walk_in(tab, "Ed Fox", "Will Young", "201")
+  expect text(tab, "blockquote")
+    == "Will Young bowls for Ed Fox on an average of 201, so the handicap changes from "
+      + "52 pins for the Misfits to 4 pins for the Otters."
+
+  mark_absent(tab, "21–22", "Mo Nash")
+  tab.click("Sub for Mo Nash")
+  expect tab.is_disabled("Will Young, 201 (on lanes 13–14)")
+  tab.press("escape")
+  for name in ["will young", "Zoe Park", "Ann Bell"] {
+    walk_in(tab, "Mo Nash", name, "150")
+    expect text(tab, ".problems").starts_with("{name} is already")
+    tab.click("Cancel")
+  }
+
+  open_lanes(tab, "13–14")
+  tab.click("Undo substitute")
+  tab.reload()
+  open_lanes(tab, "21–22")
+  substitute(tab, "Mo Nash", "Will Young, 201")
+  expect text(tab, ".handicap b") == "127 pins for the Badgers"
+  open_lanes(tab, "13–14")
+  walk_in(tab, "Ed Fox", "Quin Sims", "151")
+  expect text(tab, ".handicap b") == "35 pins for the Misfits"
+  new_night(tab)
+  expect house_rule(tab, "Substitutes").starts_with("Zoe Park (172) can fill")
 }

@@ -1,0 +1,18 @@
+// Her league as it's saved in the browser, apart from the night.
+import json { Json }
+import ./league { League }
+
+pub data SavedLeague {
+  league: League? = none,
+  // Each save adds one, so that a tab can tell whether another has saved.
+  saves: Int,
+  // The one that was here couldn't be read, and she hasn't dismissed that news.
+  was_unreadable: Bool = false,
+} where saves >= 0 and (league is none) == (saves == 0)
+
+pub SavedLeague is Json
+
+// Saved text that can't be read gives no league, and says so.
+pub fn read_league(text: Str) -> SavedLeague? {
+  some(json.try_decode<SavedLeague>(text) else SavedLeague { saves: 0, was_unreadable: true })
+}
