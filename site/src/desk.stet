@@ -1,5 +1,6 @@
 // The page's state. Only the journal and her league are saved, and the night is derived from them.
 import storage
+import time
 import widgets/toasts
 import ./house_clock { Glance, HouseClock, Speed }
 import ./guidance
@@ -99,12 +100,19 @@ fn begin(speed: Speed) {
 }
 
 pub fn start_clock() {
-  newest = newest_league().league
-  @saved.change(it => {
-    it.settle_league(newest)
-    if not it.clock.has_begun() { it.is_for_real = true }
-  })
-  begin(:real)
+  (newest, at) = (newest_league().league, Clock.now())
+  device_time = time.time_of_day(at + 1m * Window.utc_offset_minutes()).ms_since_midnight()
+  if @saved.change(it => it.start_clock(newest, device_time, at)) {
+    begin(:real)
+  } else {
+    _ = refuse(guidance.when_to_start(@league))
+  }
+}
+
+// Whether Real time counts as Start the clock. The newest save decides this too.
+pub fn awaits_device_time() -> Bool {
+  catch_up()
+  @own_league is not none and not @has_clock_run
 }
 
 pub fn rehearse() {
@@ -175,10 +183,14 @@ fn record(number: PairNumber, act: Act) -> Bool {
 // If so, this catches it up, and tells her.
 fn is_up_to_date() -> Bool {
   shown = (@saved.value, @own_league)
-  @saved.read_again()
-  @league_slot.read_again()
+  catch_up()
   if (@saved.value, @own_league) == shown { return true }
   refuse("Another tab has changed the night. Look again, and repeat that if need be.")
+}
+
+fn catch_up() {
+  @saved.read_again()
+  @league_slot.read_again()
 }
 
 fn refuse(reason: Str) -> Bool {

@@ -1,5 +1,5 @@
 // What the page tells the secretary about where things stand.
-import ./house_clock { exact_time_of_day, stopwatch }
+import ./house_clock { earliest_start, exact_time_of_day, latest_start, stopwatch, time_of_day }
 import ./house_rules {
   fewest_players, fewest_regulars, grace_end, last_catch_up_frame, league_time,
 }
@@ -96,14 +96,23 @@ pub fn explain(refusal: Refusal, night: Night) -> Text {
     :lineups_closed => "The lineups closed at the first ball."
     :lineup_is_legal => "A team with a legal lineup doesn’t forfeit."
     :not_ready => "This pair needs two legal lineups, or a forfeit."
+    :too_early_to_hold => "A breakdown can’t be recorded until {time_of_day(0, night.league)}, "
+      + "since it costs no practice before then."
     :no_such_substitute => "That isn’t one of tonight’s substitutes."
-    :name_is_taken(name) => "{name} is already in tonight’s matches, or among tonight’s substitutes."
+    :name_is_taken(name) =>
+      "{name} is already in tonight’s matches, or among tonight’s substitutes."
     :substitute_is_busy(substitute) => {
       place = night.find(substitute).map(number => "lanes {night.pairs[number].lanes.label()}")
         else "another pair"
       "{substitute.full_name()} is now on {place}, and can’t bowl in two places."
     }
   }
+}
+
+pub fn when_to_start(league: League) -> Text {
+  "You can start the clock from {time_of_day(earliest_start, league)} to "
+    + "{time_of_day(latest_start, league)}, within an hour of league time. That’s "
+    + "{time_of_day(league_time, league)} {if league.time < 12 * 60 { "am" } else { "pm" }}."
 }
 
 pub fn standing(lineup: Lineup) -> Text {

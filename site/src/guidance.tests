@@ -1,6 +1,6 @@
 import ./handicap { Side }
 import ./helpers { tuesday_fours }
-import ./house_clock { Seconds }
+import ./house_clock { closing_time }
 import ./invented { invented_league, teams }
 import ./pair { Spot, Step }
 
@@ -72,8 +72,10 @@ fn times_heard(advice: Str) -> List<Int> {
   })
 }
 
+type TimeLost = Int where 0 <= it <= closing_time
+
 test "however long a breakdown lasts, each deadline is the second when its countdown ends" (
-  lost: Seconds,
+  lost: TimeLost,
 ) {
   var pair = Pair(invented_league, 0, two_cats)
   pair.apply(:hold, 0)

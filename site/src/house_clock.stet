@@ -8,10 +8,18 @@ import ./league { League }
 // The clock stops three and a half hours after league time.
 pub const closing_time = league_time + 210 * 60
 
-// A time on the house clock, in seconds since ten to league time.
-pub type Seconds = Int where 0 <= it <= closing_time
+// She may start the clock this long before or after league time.
+const start_window = 60 * 60
+pub const earliest_start = league_time - start_window
+pub const latest_start = league_time + start_window
 
-type Milliseconds = Int where 0 <= it <= closing_time * 1000
+// A time on the house clock, in seconds since ten to league time.
+pub type Seconds = Int where earliest_start <= it <= closing_time
+
+type Milliseconds = Int where earliest_start * 1000 <= it <= closing_time * 1000
+
+// The device's time of day, in milliseconds since midnight.
+pub type DeviceTime = Int where 0 <= it < 24 * 60 * 60 * 1000
 
 pub table Speed | rate: u8 | label: Str {
   paused        | 0        | "Pause"
@@ -37,10 +45,17 @@ pub data Glance { clock: HouseClock, at: Moment }
 
 pub fn HouseClock.new() -> HouseClock { HouseClock {} }
 
+// A clock that keeps the device's time of day, or none if that's too far from league time.
+pub fn HouseClock.by_device(league: League, device_time: DeviceTime, now: Moment) -> HouseClock? {
+  set_to = device_time - 1000 * begins_at(league)
+  if not earliest_start <= set_to.floor_div(1000) <= latest_start { return none }
+  HouseClock { speed: :real, set_at: now, set_to }
+}
+
 pub fn HouseClock.read(self, now: Moment) -> Seconds {
   claim never panics
 
-  @milliseconds(now) / 1000
+  @milliseconds(now).floor_div(1000)
 }
 
 pub spec fn was_set_by(clock: HouseClock, now: Moment) -> Bool { clock.set_at.ms() <= now.ms() }
@@ -64,7 +79,7 @@ pub proof fn the_clock_keeps_its_speed(
   claim clock.read(later) == min(clock.read(now) + rate * seconds, 220 * 60)
 }
 
-pub fn HouseClock.has_begun(self) -> Bool { @speed != :paused or @set_to > 0 }
+pub fn HouseClock.has_begun(self) -> Bool { @speed != :paused or @set_to != 0 }
 
 pub fn HouseClock.set_speed(edit self, speed: Speed, now: Moment) {
   // A change of speed never makes the clock jump, and takes effect at once.

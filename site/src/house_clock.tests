@@ -1,3 +1,10 @@
+import tasks
+import test_tabs { BrowserTab, css, open_blank_tab, open_tab, wait }
+import time
+import ./helpers {
+  lines, mark_absent, new_night, open_lanes, open_league, send_to_practice, store_league, text,
+  tuesday_fours, tuesday_lines, wall_clock,
+}
 import ./invented { invented_league }
 
 const evening = Moment.from_seconds(1_800_000_000)
@@ -29,12 +36,129 @@ expect exact_time_of_day(900, invented_league) == "6:35"
 expect stopwatch(0) == "0:00" and stopwatch(245) == "4:05" and stopwatch(3845) == "1:04:05"
 
 test "the time of day goes by league time, through noon and midnight" {
-  (time, expected) = each(
+  (minutes, expected) = each(
     (8 * 60, "7:50 8:00 11:30"),
     (12 * 60 + 5, "11:55 12:05 3:35"),
     (20 * 60 + 31, "8:21 8:31 12:01"),
     (22 * 60, "9:50 10:00 1:30"),
   )
-  league = League { ..invented_league, time }
+  league = League { ..invented_league, time: minutes }
   expect [0, 600, closing_time].map(seconds => time_of_day(seconds, league)).join(" ") == expected
+}
+
+// Opens the Tuesday Fours when it's this time of day in UTC.
+fn open_at(utc: Str, zone: Str = "UTC") -> BrowserTab {
+  _ = tasks.sleep((time.parse("2027-03-02T{utc}Z") else panic("that isn't a time")) - Clock.now())
+  tab = open_blank_tab()
+  tab.set_time_zone(zone)
+  tab.visit("/")
+  store_league(tab, tuesday_fours)
+  tab
+}
+
+const too_far =
+  "You can start the clock from 6:15 to 8:15, within an hour of league time. That’s 7:15 pm."
+
+test "her clock starts at the device's time, within an hour of league time" with test_tabs {
+  (utc, reading) = each(
+    ("07:15:00", ""),
+    ("18:14:59.999", ""),
+    ("18:15:00", "6:15:00"),
+    ("19:04:59.500", "7:04:59"),
+    ("20:15:00", "8:15:00"),
+    ("20:15:01", ""),
+  )
+  tab = open_at(utc)
+  tab.click(each("Start the clock", "Real time"))
+  is_refused = reading.is_empty()
+  expect tab.is_visible(too_far) == is_refused and tab.is_visible("Rehearse at 10×") == is_refused
+  expect wall_clock(tab) == if is_refused { "7:05:00" } else { reading }
+}
+
+test "the device's time of day is in its own zone" with test_tabs {
+  (utc, zone) = each(("00:10:00", "America/New_York"), ("13:40:00", "Asia/Kolkata"))
+  tab = open_at(utc, zone: zone)
+  tab.click("Start the clock")
+  expect wall_clock(tab) == "7:10:00"
+}
+
+test "after an early start, the pairs still count from ten to league time" with test_tabs {
+  set_time_limit(120s)
+  tab = open_at("18:14:59")
+  mark_absent(tab, "13–14", "Di Evans")
+  tab.click("Start the clock")
+  expect tab.is_visible(too_far)
+  wait(43m + 31s)
+  tab.click("Start the clock")
+  expect wall_clock(tab) == "6:58:30" and lines(tab)[0] == "13–14 Roll call 7:30 left"
+  send_to_practice(tab, "13–14")
+  expect lines(tab)[0] == "13–14 Practice 16:30 left"
+  tab.click("2 earlier steps")
+  expect tab.texts(css(".earlier li"))[1].starts_with("6:58 Di Evans isn’t here")
+
+  wait(6m + 29s)
+  tab.click("Lane breakdown")
+  expect tab.is_visible(
+    "A breakdown can’t be recorded until 7:05, since it costs no practice before then."
+  )
+  wait(1s)
+  for target in ["Lane breakdown", "Undo breakdown"] { tab.click(target) }
+  wait(1m)
+  tab.click("Lane breakdown")
+  wait(55s)
+  tab.click("Lanes fixed")
+  wait(9m)
+  expect wall_clock(tab) == "7:15:55" and lines(tab)[0] == "13–14 Grace period 5:00 left"
+  expect text(tab, ".instruction").contains("until 7:20:55")
+}
+
+test "a late start by Real time finds the pairs late, and asks before it runs fast" with test_tabs {
+  tab = open_at("19:17:00")
+  tab.click("Real time")
+  mark_absent(tab, "13–14", "Di Evans")
+  send_to_practice(tab, "13–14")
+  expect lines(tab) == ["13–14 Grace period 3:00 left", "21–22 Roll call 10:00 over"]
+  for target in ["60×", "No, leave it", "Pause"] { tab.click(target) }
+  wait(2h)
+  tab.click("Real time")
+  expect wall_clock(tab) == "7:17:00"
+}
+
+test "a dry run begins at ten to league time, and Real time only slows it" with test_tabs {
+  tab = open_at("14:00:00")
+  tab.click("60×")
+  wait(1s)
+  expect wall_clock(tab) == "7:06:00"
+  tab.click("Real time")
+  wait(1s)
+  tab.click("10×")
+  wait(1s)
+  expect wall_clock(tab) == "7:06:11"
+}
+
+test "a breakdown from before the start stays, and costs only practice" with test_tabs {
+  set_time_limit(120s)
+  (utc, line) = each(
+    ("19:02:00", "13–14 Roll call 2:00 left"),
+    ("19:04:00", "13–14 Roll call 1:00 left"),
+    ("19:10:00", "13–14 Roll call 4:00 over"),
+  )
+  tab = open_at(utc)
+  open_lanes(tab, "13–14")
+  for target in ["Lane breakdown", "Start the clock"] { tab.click(target) }
+  wait(2m)
+  open_lanes(tab, "13–14")
+  tab.click("Lanes fixed")
+  expect lines(tab)[0] == line and tab.count(css(".notice")) == 0
+}
+
+test "a tab that missed the start doesn't start the clock again" with test_tabs {
+  tab = open_at("19:00:00")
+  for target in ["Start the clock", "Roll call done", "Pause"] { tab.click(target) }
+  started = tab.stored(:unsent, "league-night")
+  new_night(tab)
+  wait(10m)
+  tab.store(:unsent, "league-night", started, is_heard: false)
+  tab.click(each("Start the clock", "Real time"))
+  expect wall_clock(tab) == "7:00:00"
 }

@@ -1,13 +1,13 @@
 // What's saved in the browser. It holds the steps and not their results, so that a night which is
 // read back has been through the same rules as one that was never closed.
 import json { Json }
-import ./house_clock { Glance, HouseClock, Seconds, Speed, was_set_by }
+import ./house_clock { DeviceTime, Glance, HouseClock, Seconds, Speed, earliest_start, was_set_by }
 import ./invented { invented_league, not_signed_in }
 import ./league { Bowler, League, PairNumber }
 import ./night {
   Night, allows_step, allows_undo, allows_walk_in, has_taken, has_undone, others_are_untouched,
 }
-import ./pair { Spot, Step }
+import ./pair { Refusal, Spot, Step }
 import ./pair_clock { PairClock }
 
 // An undo is an entry of its own. If it struck out the step that freed a substitute, another pair's
@@ -65,7 +65,7 @@ pub fn Journal.settle_league(edit self, saved: League?) {
 // The page shows the replay of its journal, so the claims compare the replays before and after.
 pub fn Journal.record(edit self, entry: Entry) {
   spec was = replay(old @league, old @entries)
-  claim succeeds == allows_entry(was, entry)
+  claim succeeds == (allows_entry(was, entry) and (entry.act != :step(:hold) or entry.at >= 0))
   claim if fails { identical(self, old self) }
   claim if succeeds { has_played(was, entry, replay(@league, @entries)) }
   claim others_are_untouched(replay(@league, @entries), was, entry.number)
@@ -77,6 +77,7 @@ pub fn Journal.record(edit self, entry: Entry) {
   // The claims above say nothing of a call that panics. Only a clock's overflow is left.
   claim never panics except [PairClock.read, PairClock.time_lost]
 
+  if entry.act == :step(:hold) and entry.at < 0 { fail Refusal.too_early_to_hold }
   var night = replay(@league, @entries)
   play(edit night, entry)
   @entries.push(entry)
@@ -97,10 +98,34 @@ pub fn Journal.set_speed(edit self, speed: Speed, now: Moment, has_said_yes: Boo
   true
 }
 
+// Begins the night for real, unless its clock has run. Returns false if it's her own league's, and
+// the device's time is too far from league time.
+pub fn Journal.start_clock(
+  edit self,
+  saved: League?,
+  device_time: DeviceTime,
+  now: Moment,
+) -> Bool {
+  if @has_clock_run() { return true }
+  if @own_league(saved) is some(league) {
+    @clock = HouseClock.by_device(league, device_time, now) else return false
+    @league = league
+    start = @clock.read(now)
+    @entries = @entries.map(entry => Entry { ..entry, at: start })
+  }
+
+  @is_for_real = true
+  true
+}
+
 // Returns the clock to go by now. It's the saved one, unless the device's has been put back.
 pub fn Journal.clock_at(self, now: Moment, last_glance: Glance) -> HouseClock {
   spec time = result.read(now)
-  spec time_seen = if last_glance.clock == @clock { @clock.read(last_glance.at) } else { 0 }
+  spec time_seen = if last_glance.clock == @clock {
+    @clock.read(last_glance.at)
+  } else {
+    earliest_start
+  }
 
   // It keeps going, and is never behind a step that was saved or a time that was seen on it.
   claim result.speed == @clock.speed and was_set_by(result, now)
@@ -110,7 +135,7 @@ pub fn Journal.clock_at(self, now: Moment, last_glance: Glance) -> HouseClock {
   // It doesn't cost any team its grace by jumping further than that.
   claim time == @clock.read(now) or time == time_seen or any entry in @entries { time == entry.at }
 
-  var reached: Seconds = @entries.map(entry => entry.at).max() else 0
+  var reached: Seconds = @entries.map(entry => entry.at).max() else earliest_start
 
   // If another tab has set the clock since, perhaps for a new night, that glance says nothing.
   if last_glance.clock == @clock { reached = max(reached, @clock.read(last_glance.at)) }

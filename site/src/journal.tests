@@ -30,6 +30,11 @@ test "an undo leaves the history of a pair that borrowed the substitute meanwhil
 test "a saved journal gives the night that was played" (entries: List<Entry>) {
   var journal = Journal {}, night = Night(invented_league, not_signed_in)
   for entry in entries {
+    if entry.act == :step(:hold) and entry.at < 0 {
+      expect journal.record(entry) fails Refusal.too_early_to_hold
+      continue
+    }
+
     play(edit night, entry) catch _ { continue }
     journal.record(entry)
   }

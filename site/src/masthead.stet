@@ -23,6 +23,7 @@ pub view Masthead() {
 action choose_speed(speed: Speed) {
   skip if running
 
+  if speed == :real and desk.awaits_device_time() { return desk.start_clock() }
   if desk.set_speed(speed) { return }
   if await dialog.confirm(
     "Run the clock at {speed.label}?",
@@ -36,7 +37,9 @@ action choose_speed(speed: Speed) {
 
 view WallClock() {
   <p class="wall-clock" role="timer">
-    <strong>{time_of_day(desk.now, desk.league)}<small>":{(desk.now % 60).zero_pad(2)}"</small></strong>
+    <strong>
+      {time_of_day(desk.now, desk.league)}<small>":{desk.now.floor_mod(60).zero_pad(2)}"</small>
+    </strong>
     <span>
       if desk.now < league_time {
         "{stopwatch(league_time - desk.now)} to league time"

@@ -37,6 +37,7 @@ pub type Refusal =
   | lineups_closed
   | lineup_is_legal
   | not_ready
+  | too_early_to_hold
   | substitute_is_busy(Substitute)
   | no_such_substitute
   | name_is_taken(Text)

@@ -1,9 +1,13 @@
 // A pair's own clock, which follows the house clock except while its lanes are broken down. Both
-// count the seconds since the secretary began.
+// count the seconds since ten to league time.
+//
+// Before then there's no practice to lose, so no pair is behind. A breakdown that she recorded
+// before an early start holds the clock only once practice has begun.
 
 pub type PairClock = running(behind: Int) | held(reading: Int)
 
 pub fn PairClock.read(self, now: Int) -> Int {
+  if now < 0 { return now }
   match self {
     :running(behind) => now - behind
     :held(reading) => reading
@@ -15,7 +19,7 @@ pub fn PairClock.is_held(self) -> Bool { self is :held(_) }
 // How long the pair has lost to breakdowns so far.
 pub fn PairClock.time_lost(self, now: Int) -> Int { now - @read(now) }
 
-pub fn PairClock.held_at(self, now: Int) -> PairClock { :held(@read(now)) }
+pub fn PairClock.held_at(self, now: Int) -> PairClock { :held(@read(max(now, 0))) }
 
 pub fn PairClock.resumed_at(self, now: Int) -> PairClock { :running(@time_lost(now)) }
 
@@ -39,4 +43,10 @@ test "two breakdowns add up" {
   clock = PairClock.running(0).held_at(100).resumed_at(130).held_at(200).resumed_at(245)
   expect clock.read(300) == 225
   expect clock.time_lost(300) == 75
+}
+
+test "a breakdown costs only what it takes from practice" {
+  held = PairClock.running(0).held_at(-390)
+  expect held.read(-100) == -100 and held.read(100) == 0
+  expect held.resumed_at(-100).time_lost(300) == 0 and held.resumed_at(100).time_lost(300) == 100
 }
