@@ -22,6 +22,13 @@ pub const tuesday_fours = League {
   ],
 }
 
+// A league's people, as she would paste them.
+pub fn rows_of(league: League, separator: Str = ", ") -> List<Text> {
+  regulars = league.teams.flat_map(it => it.bowlers.map(bowler => "{it.name}|{bowler.name}|{bowler.average}"))
+  substitutes = league.substitutes.map(it => "Sub|{it.full_name()}|{it.average()}")
+  (regulars + substitutes).map(row => row.replace("|", separator))
+}
+
 // Thirty wide letters, with nowhere to break a line.
 pub fn long_name(start: Str) -> Text { start + "W".repeat(30 - start.size) }
 
