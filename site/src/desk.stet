@@ -5,7 +5,7 @@ import widgets/toasts
 import ./house_clock { Glance, HouseClock, Speed }
 import ./guidance
 import ./journal { Act, Entry, Journal, read_saved }
-import ./league { Bowler, PairNumber }
+import ./league { Bowler, League, PairNumber }
 import ./pair { Spot, Step }
 import ./saved_league { SavedLeague, read_league }
 import ./schedule
@@ -34,6 +34,7 @@ pub live was_unreadable = @saved.value.was_unreadable
 pub live pairs_to_check = @saved.value.pairs_to_check()
 
 pub live saved_league = @league_slot.value
+pub live has_league_save_failed = @league_slot.has_failed
 live own_league = @saved.value.own_league(@saved_league.league)
 pub live is_league_waiting = @saved_league.league is not none and @saved_league.league != @own_league
 
@@ -89,7 +90,7 @@ pub fn set_speed(speed: Speed, has_said_yes: Bool = false) -> ignorable Bool {
   })
 }
 
-pub fn newest_league() -> SavedLeague {
+fn newest_league() -> SavedLeague {
   @league_slot.read_again()
   @saved_league
 }
@@ -125,6 +126,11 @@ pub fn rehearse() {
 pub fn clear() {
   @saved.set(Journal {})
   @opened = none
+}
+
+// Returns false if another tab has saved the league since it was as `seen`.
+pub fn save_league(edited: League, seen: SavedLeague) -> Bool {
+  @league_slot.change(it => it.save(edited, seen))
 }
 
 pub fn dismiss_damage() {
@@ -188,7 +194,7 @@ fn is_up_to_date() -> Bool {
   refuse("Another tab has changed the night. Look again, and repeat that if need be.")
 }
 
-fn catch_up() {
+pub fn catch_up() {
   @saved.read_again()
   @league_slot.read_again()
 }

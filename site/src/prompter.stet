@@ -3,11 +3,13 @@ import widgets/dialog
 import ./desk
 import ./guidance
 import ./house_clock { closing_time }
+import ./league_screen { LeagueScreen }
 import ./rehearsal
 import ./rule_book { RuleBook }
 import ./start_sheet { StartSheet }
 
 pub view Prompter() {
+  var shows_league = false
   var shows_rules = false
   var shows_sheet = false
 
@@ -36,6 +38,7 @@ pub view Prompter() {
       if desk.may_rehearse {
         <button on.click={desk.rehearse()}>"Rehearse at 10×"</button>
       }
+      <button class="ghost" on.click={desk.catch_up(); @shows_league = true}>"League"</button>
       <button class="ghost" on.click={@shows_rules = true}>"House rules"</button>
       <button class="ghost" on.click={@shows_sheet = true}>"Start sheet"</button>
       if not desk.is_untouched {
@@ -48,6 +51,7 @@ pub view Prompter() {
       "This night has begun, so the saved league waits for New night."
     </p>
   }
+  if @shows_league { <LeagueScreen on.close={@shows_league = false}/> }
   if @shows_rules { <RuleBook on.close={@shows_rules = false}/> }
   if @shows_sheet { <StartSheet on.close={@shows_sheet = false}/> }
 }

@@ -16,3 +16,11 @@ pub SavedLeague is Json
 pub fn read_league(text: Str) -> SavedLeague? {
   some(json.try_decode<SavedLeague>(text) else SavedLeague { saves: 0, was_unreadable: true })
 }
+
+// `seen` is what was saved when she began editing. Returns false if another tab has saved since.
+pub fn SavedLeague.save(edit self, league: League, seen: SavedLeague) -> Bool {
+  // One that has become unreadable meanwhile is no loss.
+  if @league is not none and (@saves != seen.saves or @league != seen.league) { return false }
+  self = SavedLeague { league, saves: @saves + 1 }
+  true
+}
