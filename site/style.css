@@ -26,6 +26,10 @@
 body { font-variant-numeric: tabular-nums }
 button { touch-action: manipulation }
 
+/* A name may have thirty letters and no space. */
+h2, h3, p, dd, blockquote, [role="menuitem"], .toast { overflow-wrap: anywhere }
+[role="menuitem"] { white-space: normal }
+
 .eyebrow {
   margin: 0;
   color: var(--muted-foreground);
@@ -49,6 +53,9 @@ dialog.paper { width: min(70rem, 100% - 1rem); max-width: none }
 dialog.paper > header { display: flex; align-items: center; gap: 0.5rem }
 dialog.paper h2 { flex: 1; margin: 0; font-size: clamp(1.125rem, 3vw, 1.625rem); font-weight: 700 }
 
+dialog.paper td.wrap { overflow-wrap: anywhere }
+
 @media print {
+  dialog.paper td:not(.wrap) { white-space: nowrap }
   dialog.paper button { display: none }
 }

@@ -1,5 +1,8 @@
-import test_tabs { css, open_blank_tab, open_tab, wait }
-import ./helpers { lines, open_lanes, pass_minutes, send_to_practice, text, urgent_lanes }
+import test_tabs { BrowserTab, css, open_blank_tab, open_tab, wait }
+import ./helpers {
+  largest_league, lines, long_name, mark_absent, open_lanes, open_league, pass_minutes,
+  send_to_practice, store_league, text, tuesday_fours, urgent_lanes, wall_clock,
+}
 
 with test_tabs
 
@@ -107,4 +110,62 @@ test "tapping at random never breaks the page, or gives two lines the accent" {
   set_time_limit(120s)
   tab = open_tab("/")
   always(() => tab.count(css(".urgent")) <= 1, () => tab.run_random_steps(200))
+}
+
+test "tapping at random never breaks the page on her own league" {
+  set_time_limit(5m)
+  tab = open_league(tuesday_fours)
+  always(() => tab.count(css(".urgent")) <= 1, () => tab.run_random_steps(200))
+}
+
+test "the largest league's checks are all due by league time, and its house closes at 1:30" {
+  set_time_limit(120s)
+  tab = open_league(largest_league(9))
+  expect tab.texts(css(".line .time")) == List.filled_by(9, i => "{i + 1}:00 left")
+  tab.click("League")
+  for target in ["Add a match", "Add a match", "Add a match", "Save"] { tab.click(target) }
+  expect tab.texts(css(".line .time")).join(" ").replace(" left", "")
+    == "0:45 1:30 2:15 3:00 3:45 4:30 5:15 6:00 6:45 7:30 8:15 9:00"
+  open_lanes(tab, "99–100")
+  tab.click("Roll call done")
+  expect wall_clock(tab) == "9:50:00" and lines(tab)[11] == "99–100 Legal lineup 9:45 left"
+
+  tab.click("60×")
+  tab.close()
+  wait(1h)
+  expect wall_clock(open_tab("/")) == "1:30:00"
+}
+
+fn fits(tab: BrowserTab) -> Bool {
+  not tab.overflows_horizontally(
+    css("html, dialog, [role=menu], .lanes, .check, .lineup, .latecomer")
+  )
+}
+
+test "the largest league fits a phone, a laptop and the paper's width" {
+  set_time_limit(5m)
+  tab = open_league(largest_league(12))
+  tab.resize(each(360, 1024), 800)
+  (first, second) = (long_name("A23"), long_name("B23"))
+  for name in [first, second] { mark_absent(tab, "99–100", name) }
+  send_to_practice(tab, "99–100")
+  for opener in ["League", "House rules", "Start sheet", "Sub for {first}", "Record a forfeit"] {
+    tab.click(opener)
+    expect fits(tab)
+    tab.press("escape")
+  }
+
+  for target in [
+    "Sub for {first}", "{long_name("S19")}, 300", "4 earlier steps", "Back to the board",
+    "{second} came in", "Frame 5", "Done", "Start sheet",
+  ] {
+    tab.click(target)
+    expect fits(tab)
+  }
+
+  tab.resize(700, 1000)
+  tab.set_printing(true)
+  cells = tab.bounding_boxes(css("tbody td"))
+  expect cells.size == 12 * 5 and cells.all(cell => cell.x + cell.width <= 700.0)
+  expect not tab.overflows_horizontally(css("dialog, dialog div, td"))
 }

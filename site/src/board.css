@@ -39,6 +39,7 @@ li { margin: 0 }
 }
 
 .lanes { font-weight: 400 }
+.lanes.three-digits { font-size: 0.85em }
 
 .about { display: grid; gap: 0.2em; font-size: max(0.8125rem, 0.36em); letter-spacing: 0 }
 .about > * { overflow: hidden; line-height: 1.2; text-overflow: ellipsis }

@@ -31,7 +31,7 @@ view Line(pair: Pair) {
     <span class="sr-only">
       if @is_urgent { "Most urgent: lanes" } else { "Lanes" }
     </span>
-    <span class="lanes">{pair.lanes.label()}</span>
+    <span class="lanes" class.three-digits={pair.lanes.odd == 99}>{pair.lanes.label()}</span>
     <span class="check">{@due?.check.title else "Bowling"}</span>
     <span class="about">
       <span class="teams">"{pair.left.team} v {pair.right.team}"</span>

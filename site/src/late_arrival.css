@@ -28,7 +28,7 @@ li { margin: 0 }
 }
 
 .latecomer:hover { border-color: var(--foreground) }
-.latecomer span { display: grid; font-size: 0.56em; line-height: 1.2 }
+.latecomer span { display: grid; font-size: 0.56em; line-height: 1.2; overflow-wrap: anywhere }
 .latecomer small { color: var(--muted-foreground); font-size: max(0.75rem, 0.62em) }
 .compact .latecomer { font-size: 2rem }
 

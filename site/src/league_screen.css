@@ -24,6 +24,7 @@ textarea { max-height: 12rem }
 .fields { display: flex; align-items: center; gap: 0.25rem }
 .average { flex: none; width: 4rem; text-align: end }
 .count { flex: none; width: 1.5rem }
+.byes { overflow-wrap: anywhere }
 .remove { flex: none }
 
 .match {

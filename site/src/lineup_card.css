@@ -32,7 +32,7 @@ li { margin: 0; border-bottom: 1px solid var(--shade) }
 
 button.who:hover { background: var(--background) }
 
-.holder { display: grid; font-size: 1.0625rem; line-height: 1.15 }
+.holder { display: grid; font-size: 1.0625rem; line-height: 1.15; overflow-wrap: anywhere }
 .holder small { color: var(--muted-foreground); font-size: 0.8125rem }
 
 .counts-for, .total b { color: var(--foreground); font-size: 1.0625rem }

@@ -34,5 +34,5 @@
   .prompt { min-height: 3.75rem; font-size: 1rem }
   .buttons { width: 100% }
   .buttons button { flex: 1 1 40% }
-  .buttons .ghost { flex-basis: 25%; padding-inline: 0.25rem }
+  .buttons .ghost { flex-basis: auto; padding-inline: 0.25rem }
 }

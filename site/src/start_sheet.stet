@@ -18,7 +18,7 @@ pub view StartSheet(on.close) {
     data_table.column("lanes", "Lanes", sortable: false),
     data_table.column("teams", "Teams and totals", sortable: false, width: 330, cell_class: "wrap"),
     data_table.column("first_ball", "First ball", sortable: false),
-    data_table.column("handicap", "Handicap", sortable: false),
+    data_table.column("handicap", "Handicap", sortable: false, cell_class: "wrap"),
     data_table.column("notes", "Notes", sortable: false, cell_class: "wrap"),
   ]
   live table = data_table.table(@rows, it => it.lanes, @columns)
