@@ -5,7 +5,7 @@ import widgets/toasts
 import ./house_clock { Glance, HouseClock, Speed }
 import ./guidance
 import ./journal { Act, Entry, Journal, read_saved }
-import ./league { Bowler, League, PairNumber }
+import ./league { Bowler, OwnLeague, PairNumber }
 import ./pair { Spot, Step }
 import ./saved_league { SavedLeague, read_league }
 import ./schedule
@@ -18,7 +18,8 @@ live saved_earlier = storage.slot("league-night", Journal {}, from_text: read_sa
 live saved =
   storage.slot("league-night", @saved_earlier.value, from_text: read_saved, area: :unsent)
 
-live league_slot = storage.slot("league", SavedLeague { saves: 0 }, from_text: read_league, area: :unsent)
+live league_slot =
+  storage.slot("league", SavedLeague { saves: 0 }, from_text: read_league, area: :unsent)
 
 var glance = Glance { clock: HouseClock(), at: Clock.now() }
 
@@ -36,7 +37,9 @@ pub live pairs_to_check = @saved.value.pairs_to_check()
 pub live saved_league = @league_slot.value
 pub live has_league_save_failed = @league_slot.has_failed
 live own_league = @saved.value.own_league(@saved_league.league)
-pub live is_league_waiting = @saved_league.league is not none and @saved_league.league != @own_league
+
+pub live is_league_waiting =
+  @saved_league.league is not none and @saved_league.league != @own_league
 
 pub live has_clock_run = @saved.value.has_clock_run()
 pub live may_rehearse = not @has_clock_run and @saved.value.league is none
@@ -129,7 +132,7 @@ pub fn clear() {
 }
 
 // Returns false if another tab has saved the league since it was as `seen`.
-pub fn save_league(edited: League, seen: SavedLeague) -> Bool {
+pub fn save_league(edited: OwnLeague, seen: SavedLeague) -> Bool {
   @league_slot.change(it => it.save(edited, seen))
 }
 

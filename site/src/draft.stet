@@ -1,8 +1,8 @@
 // A league as she's typing it, mistakes and all, and the check that turns it into a League.
 import time { TimeOfDay }
 import ./league {
-  Bowler, Lanes, League, LeagueTime, Match, Name, Substitute, Team, fewest_teams, last_lane,
-  means_substitute, most_substitutes, most_teams, name_key, team_size,
+  Bowler, Lanes, League, LeagueTime, Match, Name, OwnLeague, Substitute, Team, fewest_teams,
+  last_lane, means_substitute, most_substitutes, most_teams, name_key, team_size,
 }
 import ./typed { average_rule, name_rule, read_average, read_name }
 
@@ -91,7 +91,7 @@ pub fn Draft.add_match(edit self) {
 }
 
 // Fails with all that's wrong.
-pub fn Draft.to_league(self) -> League {
+pub fn Draft.to_league(self) -> OwnLeague {
   var checker = Checker {}
   name = checker.name("League name", @name)
   house = checker.name("House name", @house)

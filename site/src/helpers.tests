@@ -24,7 +24,9 @@ pub const tuesday_fours = League {
 
 // A league's people, as she would paste them.
 pub fn rows_of(league: League, separator: Str = ", ") -> List<Text> {
-  regulars = league.teams.flat_map(it => it.bowlers.map(bowler => "{it.name}|{bowler.name}|{bowler.average}"))
+  regulars = league.teams.flat_map(
+    it => it.bowlers.map(bowler => "{it.name}|{bowler.name}|{bowler.average}")
+  )
   substitutes = league.substitutes.map(it => "Sub|{it.full_name()}|{it.average()}")
   (regulars + substitutes).map(row => row.replace("|", separator))
 }
@@ -44,7 +46,10 @@ pub fn largest_league(match_count: Int) -> League {
       (long_name("C{i}"), 300),
       (long_name("D{i}"), 300 * (i % 2)),
     ])),
-    substitutes: List.filled_by(20, i => Substitute.other(Bowler { name: long_name("S{i}"), average: 300 })),
+    substitutes: List.filled_by(20, i => Substitute.other(Bowler {
+      name: long_name("S{i}"),
+      average: 300,
+    })),
     matches: List.filled_by(match_count, i => Match {
       lanes: Lanes { odd: 77 + 2 * i },
       left: 2 * i,

@@ -65,3 +65,4 @@ pub fn team(name: Str, roster: [(Str, Average); team_size]) -> Team {
 fn bowler(entry: (Str, Average)) -> Bowler { Bowler { name: entry.0, average: entry.1 } }
 
 expect not_signed_in.all(name => teams.any(team => team.bowlers.any(it => it.name == name)))
+expect invented_league.names_differ()

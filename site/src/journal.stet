@@ -3,7 +3,7 @@
 import json { Json }
 import ./house_clock { DeviceTime, Glance, HouseClock, Seconds, Speed, earliest_start, was_set_by }
 import ./invented { invented_league, not_signed_in }
-import ./league { Bowler, League, PairNumber }
+import ./league { Bowler, OwnLeague, PairNumber, Substitute }
 import ./night {
   Night, allows_step, allows_undo, allows_walk_in, has_taken, has_undone, others_are_untouched,
 }
@@ -21,7 +21,7 @@ pub Entry is Json
 pub data Journal {
   // Her league, as it was when this night began. A night that began without one is the invented
   // league's.
-  league: League? = none,
+  league: OwnLeague? = none,
   clock: HouseClock = HouseClock(),
   entries: List<Entry> = [],
   is_rehearsal: Bool = false,
@@ -53,12 +53,12 @@ pub fn Journal.has_begun(self) -> Bool {
 }
 
 // Tonight's league, given the one that's saved, or none if it's the invented one.
-pub fn Journal.own_league(self, saved: League?) -> League? {
+pub fn Journal.own_league(self, saved: OwnLeague?) -> OwnLeague? {
   if @has_begun() { @league } else { saved }
 }
 
 // This comes before anything that would begin the night.
-pub fn Journal.settle_league(edit self, saved: League?) {
+pub fn Journal.settle_league(edit self, saved: OwnLeague?) {
   if not @has_begun() { @league = saved }
 }
 
@@ -102,7 +102,7 @@ pub fn Journal.set_speed(edit self, speed: Speed, now: Moment, has_said_yes: Boo
 // the device's time is too far from league time.
 pub fn Journal.start_clock(
   edit self,
-  saved: League?,
+  saved: OwnLeague?,
   device_time: DeviceTime,
   now: Moment,
 ) -> Bool {
@@ -142,11 +142,11 @@ pub fn Journal.clock_at(self, now: Moment, last_glance: Glance) -> HouseClock {
   @clock.going_on_from(reached, now)
 }
 
-fn first_night(league: League?) -> Night {
+fn first_night(league: OwnLeague?) -> Night {
   if league is some(own) { Night(own, []) } else { Night(invented_league, not_signed_in) }
 }
 
-pub fn replay(league: League?, entries: [Entry]) -> Night {
+pub fn replay(league: OwnLeague?, entries: [Entry]) -> Night {
   claim if entries.is_empty() { result == first_night(league) }
   claim never panics except [PairClock.read, PairClock.time_lost]
 
@@ -181,7 +181,7 @@ pub fn Journal.dismiss_damage(edit self) {
 }
 
 // The positions of the entries that a replay passes over.
-fn refusals(league: League?, entries: [Entry]) -> List<Int> {
+fn refusals(league: OwnLeague?, entries: [Entry]) -> List<Int> {
   claim every at: Int {
     result.has(at) == (0 <= at < entries.size and is_refused(league, entries, at))
   }
@@ -205,7 +205,7 @@ fn refusals(league: League?, entries: [Entry]) -> List<Int> {
   found
 }
 
-spec fn is_refused(league: League?, entries: [Entry], at: Int) -> Bool {
+spec fn is_refused(league: OwnLeague?, entries: [Entry], at: Int) -> Bool {
   not allows_entry(replay(league, entries[..at]), entries[at])
 }
 
@@ -221,6 +221,7 @@ fn play(edit night: Night, entry: Entry) {
 }
 
 spec fn allows_entry(night: Night, entry: Entry) -> Bool {
+  opaque
   match entry.act {
     :step(step) => allows_step(night, entry.number, step)
     :undo => allows_undo(night, entry.number)
@@ -229,17 +230,29 @@ spec fn allows_entry(night: Night, entry: Entry) -> Bool {
 }
 
 spec fn has_played(was: Night, entry: Entry, now: Night) -> Bool {
-  others_are_untouched(now, was, entry.number) and match entry.act {
-    :step(step) => has_taken(was, entry.number, step, entry.at, now)
-    :undo => has_undone(was, entry.number, now)
-    :walk_in(spot, bowler) =>
-      has_taken(was, entry.number, :fill(spot, :substitute(:other(bowler))), entry.at, now)
+  opaque
+  keeps_substitutes(was, entry.act, now)
+    and others_are_untouched(now, was, entry.number)
+    and match entry.act {
+      :step(step) => has_taken(was, entry.number, step, entry.at, now)
+      :undo => has_undone(was, entry.number, now)
+      :walk_in(spot, bowler) =>
+        has_taken(was, entry.number, :fill(spot, :substitute(:other(bowler))), entry.at, now)
+    }
+}
+
+// Only a walk-in adds a substitute, and nothing takes one away, not even an undo.
+spec fn keeps_substitutes(was: Night, act: Act, now: Night) -> Bool {
+  if act is :walk_in(_, bowler) {
+    now.substitutes == was.substitutes + [Substitute.other(bowler)]
+  } else {
+    now.substitutes == was.substitutes
   }
 }
 
 // Whatever a journal holds, even if it was written by hand, each entry is played by the rules or
 // else changes nothing.
-pub proof fn replay_keeps_the_rules(league: League?, entries: [Entry], at: Int) {
+pub proof fn replay_keeps_the_rules(league: OwnLeague?, entries: [Entry], at: Int) {
   require 0 <= at < entries.size
 
   spec was = replay(league, entries[..at])
@@ -251,4 +264,7 @@ pub proof fn replay_keeps_the_rules(league: League?, entries: [Entry], at: Int) 
     replay.given(league, entries[..at]).after(i).night
       == replay.given(league, entries[..at + 1]).after(i).night
   }
+
+  prove was == replay.given(league, entries[..at + 1]).after(at).night
+  prove now == replay.given(league, entries[..at + 1]).after(at + 1).night
 }

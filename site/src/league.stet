@@ -83,10 +83,16 @@ pub data League {
     and 1 <= matches.size <= most_matches
     and matches.all(it => 0 <= it.left < teams.size and 0 <= it.right < teams.size)
     and are_apart(matches)
-    and have_own_names(teams)
-    and are_different_people(teams, substitutes)
 
 pub League is Json
+
+// Hers has its names checked too. The invented one is a constant, whose names a test checks, since
+// the prover can't work out how they fold.
+pub type OwnLeague = League where it.names_differ()
+
+pub fn League.names_differ(self) -> Bool {
+  have_own_names(@teams) and are_different_people(@teams, @substitutes)
+}
 
 // In a paste, this stands where a substitute's team would.
 pub fn means_substitute(team: Str) -> Bool { name_key(team) == "sub" }

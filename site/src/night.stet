@@ -1,7 +1,7 @@
 // All the pairs, each with its own history to undo. The substitutes are all that they share.
 import ./league { Bowler, League, PairNumber, Substitute, name_key }
 import ./pair { Pair, Refusal, Spot, Step }
-import ./step_rules { allows, bowls_on, follows }
+import ./step_rules { allows, bowls_on, follows, is_drawn }
 
 // A step that has been taken, at a time on the house clock.
 pub data Change { step: Step, at: Int, before: Pair, after: Pair }
@@ -18,6 +18,13 @@ pub type Night {
   claim every number, pair in @pairs { pair.number == number }
   // The sentences are made from the history, so it has to end at the pair as it stands.
   claim every number, pair in @pairs { leads_to(@histories[number], pair) }
+  // Each pair is its match in the league, with none but tonight's substitutes, and always was.
+  claim every pair in @pairs { is_drawn(pair, @league) and borrows_from(pair, @substitutes) }
+  claim every history in @histories {
+    every change in history {
+      is_drawn(change.before, @league) and borrows_from(change.before, @substitutes)
+    }
+  }
   // No substitute is ever on two pairs at once.
   claim every substitute: Substitute {
     every i, one in @pairs {
@@ -48,7 +55,7 @@ pub fn Night.apply(edit self, number: PairNumber, step: Step, now: Int) {
   claim succeeds == allows_step(old self, number, step)
   claim if fails { identical(self, old self) }
   claim if succeeds { has_taken(old self, number, step, now, self) }
-  claim others_are_untouched(self, old self, number)
+  claim others_are_untouched(self, old self, number) and @substitutes == old @substitutes
   claim if step is :start | :missed_start and number < @pairs.size {
     succeeds == (old @pairs)[number].can_start()
   }
@@ -77,6 +84,16 @@ pub fn Night.has_name(self, name: Str) -> Bool {
 
 // Adds a substitute for tonight, and sends them in. An undo takes back only the sending in.
 pub fn Night.walk_in(edit self, number: PairNumber, spot: Spot, bowler: Bowler, now: Int) {
+  claim succeeds == allows_walk_in(old self, number, bowler)
+  claim if fails { identical(self, old self) }
+  claim if succeeds {
+    has_taken(old self, number, :fill(spot, :substitute(:other(bowler))), now, self)
+      and @substitutes == old @substitutes + [Substitute.other(bowler)]
+      and allows_undo(self, number)
+  }
+
+  claim others_are_untouched(self, old self, number)
+
   if number >= @pairs.size { fail Refusal.no_such_pair }
   if @pairs[number].has_started() { fail Refusal.lineups_closed }
   if @has_name(bowler.name) { fail Refusal.name_is_taken(bowler.name) }
@@ -90,7 +107,7 @@ pub fn Night.undo(edit self, number: PairNumber) {
   claim succeeds == allows_undo(old self, number)
   claim if fails { identical(self, old self) }
   claim if succeeds { has_undone(old self, number, self) }
-  claim others_are_untouched(self, old self, number)
+  claim others_are_untouched(self, old self, number) and @substitutes == old @substitutes
 
   if number >= @pairs.size { fail Refusal.no_such_pair }
   change = @histories[number].last() else fail Refusal.out_of_turn
@@ -104,6 +121,11 @@ pub fn Night.undo(edit self, number: PairNumber) {
 
 // Finds a substitute of `earlier` who is now on a pair other than `number`.
 fn Night.borrowed_from(self, earlier: Pair, number: PairNumber) -> Substitute? {
+  proved require borrows_from(earlier, @substitutes)
+  claim (result is none) == every substitute: Substitute {
+    not (bowls_on(earlier, substitute) and is_elsewhere(self, number, substitute))
+  }
+
   @substitutes.first_where(
     substitute => earlier.has_substitute(substitute) and (@find(substitute) else number) != number
   )
@@ -150,6 +172,12 @@ pub spec fn has_undone(was: Night, number: PairNumber, now: Night) -> Bool {
   now.pairs[number] == latest.before and now.histories[number] == history[..history.size - 1]
 }
 
+spec fn borrows_from(pair: Pair, substitutes: [Substitute]) -> Bool {
+  every substitute: Substitute {
+    not pair.has_substitute(substitute) or substitutes.has(substitute)
+  }
+}
+
 // Each change is this pair's, and ends where the next begins. The last ends at the pair itself.
 spec fn leads_to(history: [Change], pair: Pair) -> Bool {
   every i, change in history {
@@ -159,7 +187,7 @@ spec fn leads_to(history: [Change], pair: Pair) -> Bool {
 }
 
 pub spec fn others_are_untouched(now: Night, was: Night, number: PairNumber) -> Bool {
-  every other in 0..was.pairs.size {
+  now.league == was.league and every other in 0..was.pairs.size {
     other == number
       or (now.pairs[other] == was.pairs[other] and now.histories[other] == was.histories[other])
   }

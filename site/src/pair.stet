@@ -5,7 +5,7 @@ import ./league { Lanes, League, PairNumber, Position, Substitute }
 import ./lineup { Frame, Holder, Lineup, Place }
 import ./pair_clock { PairClock }
 import ./step_rules {
-  allows, bowls_on, follows, is_awaited, is_waiting, may_bowl, place_at, team_on,
+  allows, bowls_on, follows, is_awaited, is_drawn, is_waiting, may_bowl, place_at, team_on,
 }
 
 // One of a pair's eight places.
@@ -75,6 +75,7 @@ pub fn Pair.new(league: League, number: PairNumber, missing: [Text]) -> Pair {
   claim every substitute: Substitute { not result.has_substitute(substitute) }
   claim result.number == number and result.stage == :roll_call and result.clock == :running(0)
   claim not result.left.has_forfeited and not result.right.has_forfeited
+  claim is_drawn(result, league)
 
   drawn = league.matches[number]
   Pair {
@@ -157,7 +158,7 @@ pub fn Pair.apply(edit self, step: Step, now: Int) {
   claim succeeds == allows(old self, step)
   claim if fails { identical(self, old self) }
   claim if succeeds { follows(old self, step, now, self) }
-  claim @number == old @number
+  claim @number == old @number and @out_of == old @out_of and @lanes == old @lanes
   claim every substitute: Substitute {
     if @has_substitute(substitute) and not (old self).has_substitute(substitute) {
       step is :fill(_, holder) and holder == :substitute(substitute)

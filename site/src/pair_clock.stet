@@ -23,7 +23,19 @@ pub fn PairClock.held_at(self, now: Int) -> PairClock { :held(@read(max(now, 0))
 
 pub fn PairClock.resumed_at(self, now: Int) -> PairClock { :running(@time_lost(now)) }
 
+// Until practice begins, a clock is never behind, and a breakdown that's over by then costs
+// nothing.
+pub proof fn no_time_is_lost_before_practice(clock: PairClock, broken_at: Int, now: Int) {
+  require broken_at < 0, now < 0
+
+  claim clock.read(now) == now
+  claim clock.held_at(broken_at) == clock.held_at(0)
+  claim clock.resumed_at(now) == :running(0)
+}
+
 pub proof fn a_running_clock_keeps_time(clock: PairClock, now: Int, later: Int) {
+  require clock == :running(0) or (now >= 0 and later >= 0)
+
   claim clock.read(later) - clock.read(now) == if clock.is_held() { 0 } else { later - now }
 }
 
@@ -34,6 +46,8 @@ pub proof fn a_breakdown_costs_no_time(
   mended_at: Int,
   later: Int,
 ) {
+  require broken_at >= 0, mended_at >= 0, later >= 0
+
   claim clock.held_at(broken_at).read(later) == clock.read(broken_at)
   claim clock.held_at(broken_at).resumed_at(mended_at).read(later)
     == clock.read(broken_at) + (later - mended_at)

@@ -38,7 +38,15 @@ pub view Prompter() {
       if desk.may_rehearse {
         <button on.click={desk.rehearse()}>"Rehearse at 10×"</button>
       }
-      <button class="ghost" on.click={desk.catch_up(); @shows_league = true}>"League"</button>
+      <button
+        class="ghost"
+        on.click={
+          desk.catch_up()
+          @shows_league = true
+        }
+      >
+        "League"
+      </button>
       <button class="ghost" on.click={@shows_rules = true}>"House rules"</button>
       <button class="ghost" on.click={@shows_sheet = true}>"Start sheet"</button>
       if not desk.is_untouched {

@@ -1,9 +1,9 @@
 // Her league as it's saved in the browser, apart from the night.
 import json { Json }
-import ./league { League }
+import ./league { OwnLeague }
 
 pub data SavedLeague {
-  league: League? = none,
+  league: OwnLeague? = none,
   // Each save adds one, so that a tab can tell whether another has saved.
   saves: Int,
   // The one that was here couldn't be read, and she hasn't dismissed that news.
@@ -18,7 +18,7 @@ pub fn read_league(text: Str) -> SavedLeague? {
 }
 
 // `seen` is what was saved when she began editing. Returns false if another tab has saved since.
-pub fn SavedLeague.save(edit self, league: League, seen: SavedLeague) -> Bool {
+pub fn SavedLeague.save(edit self, league: OwnLeague, seen: SavedLeague) -> Bool {
   // One that has become unreadable meanwhile is no loss.
   if @league is not none and (@saves != seen.saves or @league != seen.league) { return false }
   self = SavedLeague { league, saves: @saves + 1 }

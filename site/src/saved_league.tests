@@ -3,7 +3,7 @@ import ./helpers {
   handicap_on, house_rule, lines, mark_absent, new_night, open_lanes, open_league, store_league,
   text, tuesday_fours, tuesday_lines, wall_clock,
 }
-import ./league { Lanes, Match }
+import ./league { Lanes, League, Match }
 
 with test_tabs
 

@@ -105,5 +105,7 @@ pub fn most_urgent(pairs: [Pair], now: Int) -> Int? {
 }
 
 pub proof fn a_held_pair_waits(pair: Pair, now: Int, later: Int) {
+  require now >= 0, later >= 0
+
   claim if pair.clock.is_held() { next_check(pair, now) == next_check(pair, later) }
 }

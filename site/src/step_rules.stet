@@ -2,7 +2,7 @@
 // words that claims are made in. It reads a pair's fields and calls none of Pair's methods, so that
 // one slip can't change both.
 import ./handicap { Side }
-import ./league { Substitute }
+import ./league { League, Position, Substitute, Team }
 import ./lineup { Lineup, Place }
 import ./pair { Pair, Spot, Stage, Step }
 
@@ -99,6 +99,20 @@ spec fn clock_follows(was: Pair, step: Step, now: Int, pair: Pair) -> Bool {
   }
 
   pair.clock.is_held() == is_held and pair.clock.read(now) == was.clock.read(now)
+}
+
+// The pair has the lanes, the teams and the bowlers of its match in the league.
+pub spec fn is_drawn(pair: Pair, league: League) -> Bool {
+  drawn = league.matches.get(pair.number) else return false
+  pair.out_of == league.matches.size
+    and pair.lanes == drawn.lanes
+    and is_of(pair.left, league.teams[drawn.left])
+    and is_of(pair.right, league.teams[drawn.right])
+}
+
+spec fn is_of(lineup: Lineup, team: Team) -> Bool {
+  lineup.team == team.name
+    and every position: Position { lineup.places[position].regular == team.bowlers[position] }
 }
 
 pub spec fn team_on(pair: Pair, side: Side) -> Lineup {
