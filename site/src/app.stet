@@ -32,6 +32,7 @@ claim before Journal.set_speed(_, _, _, has_said_yes) {
 }
 
 claim never uses HouseClock.set_speed except [Journal.set_speed]
+claim never uses HouseClock.by_device except [Journal.start_clock]
 
 view Page() {
   <div class="page" on.keydown.escape={desk.close_pair()}>

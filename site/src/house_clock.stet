@@ -47,9 +47,21 @@ pub fn HouseClock.new() -> HouseClock { HouseClock {} }
 
 // A clock that keeps the device's time of day, or none if that's too far from league time.
 pub fn HouseClock.by_device(league: League, device_time: DeviceTime, now: Moment) -> HouseClock? {
+  claim (result is not none) == is_near(league, device_time)
+  claim if result is some(clock) {
+    60 * (league.time - 10) + clock.read(now) == device_time / 1000
+      and clock.speed == :real
+      and was_set_by(clock, now)
+  }
+
   set_to = device_time - 1000 * begins_at(league)
   if not earliest_start <= set_to.floor_div(1000) <= latest_start { return none }
   HouseClock { speed: :real, set_at: now, set_to }
+}
+
+// It's no more than an hour from league time, to the second.
+pub spec fn is_near(league: League, device_time: DeviceTime) -> Bool {
+  -3600 <= device_time / 1000 - 60 * league.time <= 3600
 }
 
 pub fn HouseClock.read(self, now: Moment) -> Seconds {

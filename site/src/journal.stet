@@ -1,7 +1,9 @@
 // What's saved in the browser. It holds the steps and not their results, so that a night which is
 // read back has been through the same rules as one that was never closed.
 import json { Json }
-import ./house_clock { DeviceTime, Glance, HouseClock, Seconds, Speed, earliest_start, was_set_by }
+import ./house_clock {
+  DeviceTime, Glance, HouseClock, Seconds, Speed, earliest_start, is_near, was_set_by,
+}
 import ./invented { invented_league, not_signed_in }
 import ./league { Bowler, OwnLeague, PairNumber, Substitute }
 import ./night {
@@ -54,11 +56,17 @@ pub fn Journal.has_begun(self) -> Bool {
 
 // Tonight's league, given the one that's saved, or none if it's the invented one.
 pub fn Journal.own_league(self, saved: OwnLeague?) -> OwnLeague? {
+  // A night keeps its league once it has had a step or its clock has run.
+  spec has_moved = @entries.size > 0 or @clock.has_begun() or @is_for_real
+  claim result == if has_moved or @is_rehearsal or @league is not none { @league } else { saved }
+
   if @has_begun() { @league } else { saved }
 }
 
 // This comes before anything that would begin the night.
 pub fn Journal.settle_league(edit self, saved: OwnLeague?) {
+  claim identical(self, Journal { ..old self, league: (old self).own_league(saved) })
+
   if not @has_begun() { @league = saved }
 }
 
@@ -106,6 +114,31 @@ pub fn Journal.start_clock(
   device_time: DeviceTime,
   now: Moment,
 ) -> Bool {
+  spec tonight = (old self).own_league(saved)
+  spec is_first = not (old self).has_clock_run()
+  claim result != (is_first and tonight is some(own) and not is_near(own, device_time))
+  claim if is_first and result {
+    @is_for_real and @league == tonight
+  } else {
+    identical(self, old self)
+  }
+
+  // The invented league's clock and steps are left alone.
+  claim if tonight is none {
+    identical(self, Journal { ..old self, is_for_real: @is_for_real })
+  }
+
+  // Hers takes the device's time, and each earlier step counts as taken then.
+  claim if is_first and result and tonight is some(own) {
+    start = device_time / 1000 - 60 * (own.time - 10)
+    @clock.read(now) == start
+      and @clock.speed == :real
+      and @entries.size == old @entries.size
+      and every i, was in old @entries {
+        @entries[i].at == start and @entries[i].number == was.number and @entries[i].act == was.act
+      }
+  }
+
   if @has_clock_run() { return true }
   if @own_league(saved) is some(league) {
     @clock = HouseClock.by_device(league, device_time, now) else return false
@@ -148,6 +181,7 @@ fn first_night(league: OwnLeague?) -> Night {
 
 pub fn replay(league: OwnLeague?, entries: [Entry]) -> Night {
   claim if entries.is_empty() { result == first_night(league) }
+  claim result.league == (league else invented_league)
   claim never panics except [PairClock.read, PairClock.time_lost]
 
   var night = first_night(league)

@@ -19,6 +19,9 @@ pub fn read_league(text: Str) -> SavedLeague? {
 
 // `seen` is what was saved when she began editing. Returns false if another tab has saved since.
 pub fn SavedLeague.save(edit self, league: OwnLeague, seen: SavedLeague) -> Bool {
+  claim result == (old @league is none or (old @saves == seen.saves and old @league == seen.league))
+  claim if result { @league == league and @saves > old @saves } else { identical(self, old self) }
+
   // One that has become unreadable meanwhile is no loss.
   if @league is not none and (@saves != seen.saves or @league != seen.league) { return false }
   self = SavedLeague { league, saves: @saves + 1 }
