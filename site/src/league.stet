@@ -38,6 +38,8 @@ pub Bowler is Json
 pub data Team { name: Name, bowlers: [Bowler; team_size] }
 pub Team is Json
 
+pub fn Team.has_bowler(self, key: Str) -> Bool { @bowlers.any(it => name_key(it.name) == key) }
+
 // Any team may borrow a substitute. The first four are the invented league's, whom saved nights
 // know by these names.
 pub type Substitute = marv | priya | gus | june | other(Bowler)
@@ -114,17 +116,76 @@ fn are_apart(matches: [Match]) -> Bool {
 fn Match.has(self, team: Int) -> Bool { @left == team or @right == team }
 
 fn have_own_names(teams: [Team]) -> Bool {
-  all_differ(teams.map(team => Text(team.name)))
+  claim if result { teams_differ(teams) }
+
+  all_differ(teams.map(team => name_key(team.name)))
     and not teams.any(team => means_substitute(team.name))
 }
 
 fn are_different_people(teams: [Team], substitutes: [Substitute]) -> Bool {
-  regulars = teams.flat_map(team => team.bowlers.map(bowler => Text(bowler.name)))
-  all_differ(regulars + substitutes.map(substitute => Text(substitute.full_name())))
+  claim if result { regulars_differ(teams) and substitutes_differ(substitutes) }
+  claim if result {
+    every team in teams { has_none_of(team, substitutes) }
+  }
+
+  regulars = List.filled_by(
+    teams.size * team_size,
+    i => name_key(teams[i / team_size].bowlers[i % team_size].name),
+  )
+  prove every i, team in teams {
+    every place, bowler in team.bowlers { regulars[4 * i + place] == name_key(bowler.name) }
+  }
+
+  others = substitutes.map(substitute => name_key(substitute.full_name()))
+  all_differ(regulars) and all_differ(others) and not others.any(key => regulars.has(key))
 }
 
-fn all_differ(names: [Text]) -> Bool {
-  Set.of(names.map(name => name_key(name))).size == names.size
+fn all_differ(keys: [Text]) -> Bool {
+  claim result == every i, one in keys {
+    every j, other in keys { i == j or one != other }
+  }
+
+  for i, key in keys {
+    if keys[..i].has(key) { return false }
+  }
+
+  true
+}
+
+pub spec fn teams_differ(teams: [Team]) -> Bool {
+  opaque
+  every i, one in teams {
+    every j, other in teams { i == j or name_key(one.name) != name_key(other.name) }
+  }
+}
+
+pub spec fn regulars_differ(teams: [Team]) -> Bool {
+  opaque
+  every i, team in teams {
+    every j, other_team in teams {
+      every place, one in team.bowlers {
+        every other_place, other in other_team.bowlers {
+          (i == j and place == other_place) or name_key(one.name) != name_key(other.name)
+        }
+      }
+    }
+  }
+}
+
+pub spec fn substitutes_differ(substitutes: [Substitute]) -> Bool {
+  opaque
+  every i, one in substitutes {
+    every j, other in substitutes {
+      i == j or name_key(one.full_name()) != name_key(other.full_name())
+    }
+  }
+}
+
+pub spec fn has_none_of(team: Team, substitutes: [Substitute]) -> Bool {
+  opaque
+  every bowler in team.bowlers {
+    every substitute in substitutes { name_key(bowler.name) != name_key(substitute.full_name()) }
+  }
 }
 
 expect Lanes { odd: 1 }.label() == "1–2" and Lanes { odd: 99 }.label() == "99–100"

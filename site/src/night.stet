@@ -1,5 +1,7 @@
 // All the pairs, each with its own history to undo. The substitutes are all that they share.
-import ./league { Bowler, League, PairNumber, Substitute, name_key }
+import ./league {
+  Bowler, League, PairNumber, Substitute, has_none_of, name_key, substitutes_differ,
+}
 import ./pair { Pair, Refusal, Spot, Step }
 import ./step_rules { allows, bowls_on, follows, is_drawn }
 
@@ -25,6 +27,8 @@ pub type Night {
       is_drawn(change.before, @league) and borrows_from(change.before, @substitutes)
     }
   }
+  // No walk-in has brought in a name that was here already.
+  claim if @league.names_differ() { are_newcomers(@substitutes, @league) }
   // No substitute is ever on two pairs at once.
   claim every substitute: Substitute {
     every i, one in @pairs {
@@ -78,7 +82,8 @@ pub fn Night.apply(edit self, number: PairNumber, step: Step, now: Int) {
 // Whether someone of this name is in one of tonight's matches, or among tonight's substitutes.
 pub fn Night.has_name(self, name: Str) -> Bool {
   key = name_key(name)
-  @pairs.any(pair => pair.places().any(place => name_key(place.regular.name) == key))
+  teams = @league.teams
+  @league.matches.any(it => teams[it.left].has_bowler(key) or teams[it.right].has_bowler(key))
     or @substitutes.any(substitute => name_key(substitute.full_name()) == key)
 }
 
@@ -170,6 +175,15 @@ pub spec fn has_undone(was: Night, number: PairNumber, now: Night) -> Bool {
   history = was.histories[number]
   latest = history.last() else return false
   now.pairs[number] == latest.before and now.histories[number] == history[..history.size - 1]
+}
+
+// No two of them share a name, and none has the name of a bowler in one of the matches.
+pub spec fn are_newcomers(substitutes: [Substitute], league: League) -> Bool {
+  opaque
+  substitutes_differ(substitutes) and every drawn in league.matches {
+    has_none_of(league.teams[drawn.left], substitutes)
+      and has_none_of(league.teams[drawn.right], substitutes)
+  }
 }
 
 spec fn borrows_from(pair: Pair, substitutes: [Substitute]) -> Bool {
