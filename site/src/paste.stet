@@ -9,9 +9,29 @@ import ./typed { tidied }
 // all that's wrong.
 pub fn with_rows(draft: Draft, rows: Str) -> Draft {
   var pasted = Draft { ..draft, teams: [], substitutes: [] }, checker = Checker {}
+  var by_key = Map<Text, DraftTeam>()
   for i, row in rows.lines() {
-    add_row(edit pasted, edit checker, "Row {i + 1}", cells_of(row))
+    (at, cells) = ("Row {i + 1}", cells_of(row))
+    [team, name, average] = cells else {
+      if not cells.is_empty() {
+        checker.note(at, "it must have just a team, a bowler and an average")
+      }
+
+      continue
+    }
+
+    person = pasted.person(name, average)
+    _ = checker.name("{at}, team", team)
+    _ = checker.person(at, person)
+    if means_substitute(team) {
+      pasted.substitutes.push(person)
+    } else {
+      if_new = DraftTeam { id: pasted.new_id(), name: team, bowlers: [] }
+      by_key.get_or_insert(name_key(team), if_new).bowlers.push(person)
+    }
   }
+
+  pasted.teams = by_key.values()
 
   // A row that couldn't be read would make its team seem short too.
   checker.finish()
@@ -39,8 +59,8 @@ pub fn with_rows(draft: Draft, rows: Str) -> Draft {
   checker.finish()
   pasted.matches = draft.matches.filter_map(it => some(DraftMatch {
     ..it,
-    left: try namesake(it.left, draft, pasted),
-    right: try namesake(it.right, draft, pasted),
+    left: try namesake(it.left, draft, by_key),
+    right: try namesake(it.right, draft, by_key),
   }))
 
   pasted
@@ -53,29 +73,8 @@ fn cells_of(row: Str) -> List<Text> {
   cells
 }
 
-fn add_row(edit draft: Draft, edit checker: Checker, at: Str, cells: [Text]) {
-  if cells.is_empty() { return }
-  [team, name, average] =
-    cells else return checker.note(at, "it must have just a team, a bowler and an average")
-  person = draft.person(name, average)
-  _ = checker.name("{at}, team", team)
-  _ = checker.person(at, person)
-  if means_substitute(team) { return draft.substitutes.push(person) }
-  if position_of(team, draft) is some(position) {
-    return draft.teams[position].bowlers.push(person)
-  }
-
-  id = draft.new_id()
-  draft.teams.push(DraftTeam { id, name: team, bowlers: [person] })
-}
-
-fn position_of(team: Str, draft: Draft) -> Int? {
-  key = name_key(tidied(team))
-  draft.teams.find_where(it => name_key(it.name) == key)
-}
-
 // The id of the pasted team that has an earlier one's name.
-fn namesake(id: Int?, earlier: Draft, pasted: Draft) -> Int? {
+fn namesake(id: Int?, earlier: Draft, pasted: Map<Text, DraftTeam>) -> Int? {
   team = try earlier.teams.first_where(it => it.id == id)
-  pasted.teams[try position_of(team.name, pasted)].id
+  pasted.get(name_key(tidied(team.name)))?.id
 }

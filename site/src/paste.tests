@@ -50,3 +50,8 @@ test "a paste can't give too few teams, or too many teams or substitutes" {
     == "Teams: a league has 2 to 24, but the rows give 25. "
       + "Substitutes: a league has up to 20, but the rows give 21."
 }
+
+test "a whole spreadsheet that's pasted by mistake is refused" {
+  pasted = List.filled_by(20_000, i => "Team {i}, Bowler {i}, 100").join("\n")
+  expect refusal_of(pasted).ends_with("a league has 2 to 24, but the rows give 20000.")
+}

@@ -43,6 +43,7 @@ test "two tabs can't send in the same walk-in" {
   (door, floor) = (open_tab("/"), open_tab("/"))
   open_lanes(door, "3–4")
   substitute(door, "Dot Kowalski", "Someone else")
+  expect door.is_focused("Name")
   door.type("Name", "Will Young")
   door.type("Average", "150")
   open_lanes(floor, "7–8")
