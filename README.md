@@ -1,12 +1,13 @@
 # League Night Start-Up
 
 It's ten minutes to league time, and three teams are short. This page walks a bowling league's
-secretary through six pairs of lanes: roll call, legal lineup, practice, grace period, first ball.
+secretary through her pairs of lanes: roll call, legal lineup, practice, grace period, first ball.
 Each pair is one line, with its next check and the time left. The most urgent is the only thing in
 color.
 
 It's written in Stet, whose pages are experimental, and it has been tried only in Chromium. There's
-no server. The night is saved in the browser, and its clock runs on while the page is closed.
+no server. Her league and the night are saved in the browser, and the clock runs on while the page
+is closed.
 
     stet run --watch    # serves the page, and prints its address
     stet prove --thorough && stet test --thorough --scripts
@@ -73,20 +74,24 @@ no server. The night is saved in the browser, and its clock runs on while the pa
 
 ## Using it
 
-- **Start the clock** at ten to league time, or **Rehearse at 10×**, which adds a jammed pinsetter,
-  a flat tire and two latecomers. The clock can be paused or sped up at any time.
+- **League** is where you enter your own. Paste the week's rows and choose **Use these rows**, or
+  type the teams in. Then set the matches, and save.
+- **Start the clock** within an hour of league time, or **Rehearse at 10×**, which plays an invented
+  league with a jammed pinsetter, a flat tire and two latecomers. The clock can be paused or sped up
+  at any time.
 - **Tap a pair** to see what to do now. There you can mark a name here or absent, send in a
-  substitute, record a forfeit or a breakdown, and undo that pair's steps one at a time.
+  substitute or **Someone else**, record a forfeit or a breakdown, and undo that pair's steps one at
+  a time.
 - **When someone rushes in,** tap the name and the frame, and read out the sentence:
 
   > Dot Kowalski arrived in the second frame and catches up, so the handicap changes from 3 pins for
   > the Gutter Queens to 4 pins for the Pin Pushers.
-- **Start sheet** has every handicap to print, and **House rules** has the invented rules in words.
+- **Start sheet** has every handicap to print, and **House rules** has the rules in words.
 
 ## The rules that it keeps
 
 The page saves a journal of steps and undos, and shows the night that it replays to. The rules about
-steps are proved all the way from an entry in that journal to the replayed night.
+steps are proved for any league, all the way from an entry in that journal to the replayed night.
 site/src/step_rules.stet says when each step is allowed, and what it has to do.
 
 | What's proved | In site/src |
@@ -94,13 +99,17 @@ site/src/step_rules.stet says when each step is allowed, and what it has to do.
 | A pair that hasn't started can start exactly when both lineups are legal or a forfeit is recorded, and no game is ever under way otherwise. | step_rules, pair |
 | A lineup is legal exactly when at least three people bowl, at least two of them from its roster. | lineup |
 | A forfeit is accepted exactly when the team isn't legal and hasn't forfeited. It falls on that team and no other, and stands until the team is legal. A legal team never has one against it. | step_rules, pair |
-| Each place holds one bowler, substitute or absentee score (by its type). Until the first ball it can be changed to its bowler, an absentee score or any free substitute. No other place changes. | lineup, step_rules, night |
+| Each place holds one bowler, substitute or absentee score (by its type). Until the first ball it can be changed to its bowler, an absentee score or any of tonight's substitutes who is free. No other place changes. | lineup, step_rules, night |
 | No substitute holds two places, on one pair or across the house. | pair, night |
+| No team, person or pair of lanes is on the night's pairs twice, ignoring case, whatever steps, undos and walk-ins it has had. The pairs are the league's matches in lane order, each with its own teams and bowlers. | only_once, night |
+| A walk-in who is accepted fills the place and joins tonight's substitutes, and one who is refused changes nothing. No entry takes a substitute off that list, or changes the league. | night, journal |
+| A journal that has had a step, or whose clock has run, gives its own league whatever is saved. No step, undo, change of speed, start or dismissal changes that league. | journal |
+| A league that's saved and readable is replaced exactly when it's still the save that she began from. | saved_league |
 | A place counts for its holder's average, or an absentee's less 10 pins. The pair's lower total gets 80% of the difference, rounded down, which never makes it the favorite. | lineup, handicap, pair |
 | Game two's handicap goes by the same rule, with everyone who has come in back in their own places. Whoever is still away keeps the substitute or absentee score. | handicap, pair |
 | Exactly those who haven't come are listed as missing, and can arrive late once their pair has started. | step_rules, pair |
 | A late bowler catches up exactly when it's the third frame or earlier, no substitute has the place, and the team hasn't forfeited. No other place changes, and no step takes anyone out of a game that's under way. | step_rules, pair |
-| A breakdown is accepted exactly when the pair is neither held nor started, and a repair when it's held. It holds the pair's clock and its countdown, and the clock goes on from where it stopped. A clock that isn't held keeps pace with the house. | step_rules, pair_clock, schedule |
+| A breakdown is accepted exactly when the pair is neither held nor started and the clock reads ten to league time or later, and a repair when it's held. From that time on, it holds the pair's clock and its countdown, and the clock goes on from where it stopped. Before it, no pair is behind. A clock that isn't held keeps pace with the house. | journal, step_rules, pair_clock, schedule |
 | A step or an undo leaves every other pair and the house clock untouched, and one that's refused changes nothing. | night, journal |
 | An undo puts its pair back as it was before its latest step. It's refused only if there's no step, or it would bring back a substitute who is on another pair. Any step can be undone at once. | night, journal |
 | The history that the sentences are made from always ends at the pair as it stands. | night |
@@ -110,10 +119,11 @@ site/src/step_rules.stet says when each step is allowed, and what it has to do.
 | Each pair's next check and time left follow the timetable. It's never "Sub or forfeit" until the pair's own clock has run fifteen minutes. | schedule |
 | The check is never "First ball" while a team that hasn't forfeited isn't legal, nor in those fifteen minutes while it has an empty place. | schedule |
 | The most urgent pair has the least time left, of those that are neither held nor started. A tie goes to the lower lanes. | schedule |
-| The house clock runs at the chosen speed until 10 pm, by the device's clock. Changing its speed never makes it jump. | house_clock |
+| On her league, a clock that hasn't run starts exactly when the device's time is within an hour of league time. It then reads that time, and each earlier entry is kept and given that time. | house_clock, journal |
+| The house clock runs at the chosen speed until three and a half hours after league time, by the device's clock. Changing its speed never makes it jump. | house_clock |
 | If the device's clock is put back, the house clock is set to go on from the latest saved step or the time last seen on it, and is put no further ahead than that. | house_clock, journal |
 | A change of speed needs a yes exactly when it takes a night that's marked as begun by Start the clock from Pause or Real time to 10× or 60×. Without one, nothing changes. | journal |
-| No control sets the speed except by that rule, or gives it a yes that didn't come from a dialog. | app |
+| No control sets the speed except by that rule or by starting her clock at Real time, or gives it a yes that didn't come from a dialog. | app |
 | No control records a forfeit unless it has found that pair's grace period to be over, or got a yes in a dialog. New night clears nothing without a yes. | app |
 
 Where the proofs stop:
@@ -126,6 +136,9 @@ Where the proofs stop:
   tested.
 - That the arrival dialog sends only arrivals, which the last row relies on, is checked on every
   call. The ranges of the numbers in a saved journal are checked as it's read.
+- That her league is within its limits, and has no name, team or lanes twice, is checked whenever
+  it's made or read, and the proofs go on from there. That the invented league's names differ is
+  tested.
 
 These are only tested:
 
@@ -133,8 +146,12 @@ These are only tested:
   every pair and place.
 - Correcting a late arrival's name or frame, which takes several entries, and that a frame saves its
   first ball as a missed one.
-- That Start the clock marks the night, and that the mark lasts until New night.
-- That an unreadable save gives a fresh night and a notice, and how long either notice stays.
+- That Start the clock and Real time go by the device's time in its own zone, and that the mark of a
+  real night lasts until New night.
+- That a night takes its copy of the saved league as it begins, and that a rehearsal doesn't.
+- The League screen: reading a paste, naming what's wrong, suggesting a match and asking before she
+  leaves. Also that a sound league is accepted, and a walk-in whose name is free.
+- That an unreadable save gives a fresh night or no league, with a notice, and how long each stays.
 - All that the page shows. That includes showing both games' handicaps, which are worked out afresh
   from the lineups and never stored, and are read back for generated lineups.
 - The words of the sentences and the advice, with their deadlines and "by", and who is in each
@@ -150,7 +167,8 @@ A crash of the browser, and a device's clock that's put back while the page is o
 by hand. If two tabs save within a few milliseconds of each other, one step may be lost.
 
 Nights that earlier versions saved still open. An earlier version can't read a night that has had a
-missed first ball.
+missed first ball, a walk-in or an early start, and may take a night of her league for the invented
+one's.
 
 ## Where the brief left a choice
 
@@ -159,10 +177,19 @@ missed first ball.
 - A forfeit before the grace period ends needs the team to concede. A forfeit is lifted if the team
   becomes legal before the first ball.
 - Choosing a frame for a pair that could have started also records its first ball.
-- Roll calls fall due a minute apart, and each lineup check 45 seconds later. The first ball is due
-  a minute after there's nothing more to wait for.
-- Every new night begins with the same four bowlers missing. The teams are in site/src/league.stet
-  and the numbers in site/src/house_rules.stet, and can't be edited on the page.
+- Each lineup check falls due 45 seconds after its roll call. The first ball is due a minute after
+  there's nothing more to wait for.
+- The invented league, in site/src/invented.stet, always begins with the same four bowlers missing.
+- A clock that hasn't run stands at ten to league time, so a breakdown can be recorded on it. If she
+  then starts early, the breakdown stays, and costs the pair nothing until ten to league time.
+- Walk-ins don't count toward the 20 substitutes.
+- Removing a team removes its match, and renaming one keeps it. A saved league can be changed, but
+  not deleted.
+- A paste goes by teams' names, ignoring case, and a team's rows needn't be together. Blank rows
+  count in a row's number, and empty cells at the end of a row are ignored.
+- Save is refused while the paste box holds rows that haven't been used.
+- The notice of an unreadable league stays until she dismisses it or saves a league. New night
+  doesn't clear it, since that night is the invented league's.
 
 ## Stet's parts
 
@@ -171,7 +198,8 @@ It uses the look, icons, dialog, menus, toasts and extra/data_table. It leaves t
 - **extra/undo** can't show its earlier steps, which the transcript needs, or look at one before
   restoring it, which the substitutes need.
 - **extra/data_table** draws the start sheet, but not the board or the lineups, which are lists of
-  large buttons with no headings.
+  large buttons with no headings. Its grid checks each cell as it's edited, and the League screen
+  has to keep whatever she types until she saves.
 - **toasts** give a refusal's reason, but not the notice of a damaged save. That has to outlast a
   reload, go when another tab dismisses it, and cover no control.
 - **tabs** would hide the clocks, and **shortcuts** would add little for someone walking the lanes
