@@ -149,6 +149,7 @@ test "the largest league fits a phone, a laptop and the paper's width" {
   (first, second) = (long_name("A23"), long_name("B23"))
   for name in [first, second] { mark_absent(tab, "99–100", name) }
   send_to_practice(tab, "99–100")
+  pass_minutes(tab, 10)
   for opener in ["League", "House rules", "Start sheet", "Sub for {first}", "Record a forfeit"] {
     tab.click(opener)
     expect fits(tab)
@@ -163,6 +164,7 @@ test "the largest league fits a phone, a laptop and the paper's width" {
     expect fits(tab)
   }
 
+  expect text(tab, "#line-11 .time") == "by 10:00 start"
   tab.resize(700, 1000)
   tab.set_printing(true)
   cells = tab.bounding_boxes(css("tbody td"))
