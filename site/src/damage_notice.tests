@@ -58,6 +58,8 @@ test "each way of being unreadable is announced, whichever version saved the nig
     stray_repair.first_bytes(70),
     stray_repair.replace(`"number":1`, `"number":6`),
     stray_repair.replace(`"at":0`, `"at":-1`),
+    `{"entries":[{"number":0,"at":-1,"act":{"step":"hold"}}]}`,
+    `{"clock":{"set_to":-1}}`,
     stray_repair.replace("resume", "reboot"),
   )
   tab = open_tab("/")
@@ -75,7 +77,9 @@ test "exactly the lanes with a refused entry are named, and a sound save has no 
   generated: List<Entry>,
 ) {
   set_time_limit(120s)
-  entries = generated.map(entry => Entry { ..entry, number: entry.number % 6 })
+
+  // Any other pair or time makes an invented night unreadable, as the test above shows.
+  entries = generated.map(entry => Entry { ..entry, number: entry.number % 6, at: entry.at.abs() })
   var sound = Journal {}, is_damaged = [false; 6]
   for entry in entries {
     sound.record(entry) catch _ { is_damaged[entry.number] = true }

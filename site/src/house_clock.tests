@@ -90,6 +90,7 @@ test "after an early start, the pairs still count from ten to league time" with 
   expect tab.is_visible(too_far)
   wait(43m + 31s)
   tab.click("Start the clock")
+  tab.reload()
   expect wall_clock(tab) == "6:58:30" and lines(tab)[0] == "13–14 Roll call 7:30 left"
   send_to_practice(tab, "13–14")
   expect lines(tab)[0] == "13–14 Practice 16:30 left"

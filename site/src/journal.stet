@@ -37,15 +37,18 @@ pub data Journal {
 
 pub Journal is Json
 
-// Saved text that can't be read, or that names a pair which its night doesn't have, gives a fresh
-// night that says so.
+// Saved text that can't be read gives a fresh night, which says so.
 pub fn read_saved(text: Str) -> Journal? {
-  if json.try_decode<Journal>(text) is some(journal) {
-    pair_count = (journal.league else invented_league).matches.size
-    if journal.entries.all(entry => entry.number < pair_count) { return journal }
-  }
-
+  if json.try_decode<Journal>(text) is some(journal) and journal.is_in_range() { return journal }
   Journal { was_unreadable: true }
+}
+
+// It names only its own pairs, and has no time before ten to league time unless the league is hers.
+fn Journal.is_in_range(self) -> Bool {
+  pair_count = (@league else invented_league).matches.size
+  earliest = if @league is none { 0 } else { earliest_start }
+  @clock.read(Moment.epoch()) >= earliest
+    and @entries.all(entry => entry.number < pair_count and entry.at >= earliest)
 }
 
 pub fn Journal.has_clock_run(self) -> Bool { @clock.has_begun() or @is_for_real }
