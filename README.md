@@ -12,6 +12,15 @@ is closed.
     stet run --watch    # serves the page, and prints its address
     stet prove --thorough && stet test --thorough --scripts
 
+## A question for the owner
+
+**What should happen if a correction leaves a team without a legal lineup?** Say that the Misfits
+began with three bowlers, and one of those isn't here after all. No game may be under way without
+two legal lineups or a forfeit, so unless the pair has a forfeit, Not here is refused and the page
+says why. She can correct the name once a teammate has caught up, or undo the first ball and then
+fill a place or record the forfeit. The other choices are to let the team bowl on, or to have it
+forfeit there and then.
+
 ## The owner's rules and limits
 
 - **A pair stops waiting only for a team that has forfeited.** The other gets its usual grace while
@@ -36,6 +45,20 @@ is closed.
   that person is.
 - **Team size and the other house rules are fixed.** A team is always four bowlers, and the numbers
   in site/src/house_rules.stet can't be changed on the page.
+
+### A bowler who isn't here after all
+
+- **On a pair that has started, tapping a roster bowler who is shown as bowling asks whether they're
+  missing,** even one who was recorded as catching up. It isn't offered for a substitute, or for a
+  bowler who is sitting out.
+- **Not here gives the place its absentee score for the whole of game one,** and both games'
+  handicaps follow. The bowler is listed as missing, and can arrive late under the usual rules.
+- **A correction changes no other place and no other pair.** The first ball keeps its time, and
+  other bowlers' late rulings stand.
+- **It's one step,** listed at the time she made it. Undo correction puts the pair back exactly as
+  it was.
+- **It's the only step that takes anyone out of a game,** and no substitute can be sent in after the
+  first ball. A bowler who leaves partway through a game is outside this page's job.
 
 ### Her league
 
