@@ -28,6 +28,8 @@ pub type Step =
   | start
   | missed_start
   | arrive_late(spot: Spot, frame: Frame)
+  // A correction: this bowler was taken to be in game one, and isn't here after all.
+  | not_here(spot: Spot)
 
 pub Step is Json
 
@@ -37,6 +39,7 @@ pub type Refusal =
   | lineups_closed
   | lineup_is_legal
   | not_ready
+  | would_not_be_legal(team: Text)
   | too_early_to_hold
   | substitute_is_busy(Substitute)
   | no_such_substitute
@@ -171,11 +174,13 @@ pub fn Pair.apply(edit self, step: Step, now: Int) {
       and succeeds == (@stage is :started(ball) and ball.at == now)
   }
 
-  // Once a game is under way, nobody who is bowling in it is ever taken out.
+  // Once a game is under way, nobody who is bowling in it is ever taken out, except a roster bowler
+  // whom a correction names.
   claim if old @stage is :started(_) {
     every spot: Spot {
       place_at(old self, spot).holder == :absentee
         or place_at(self, spot).holder == place_at(old self, spot).holder
+        or (step == :not_here(spot) and place_at(old self, spot).holder == :bowler)
     }
   }
 
@@ -196,6 +201,7 @@ pub fn Pair.apply(edit self, step: Step, now: Int) {
     :start => @start(FirstBall { at: now, was_missed: false })
     :missed_start => @start(FirstBall { at: now, was_missed: true })
     :arrive_late(spot, frame) => @arrive_late(spot, frame)
+    :not_here(spot) => @correct(spot)
   }
 
   if was_short { @short_until = @clock.read(now) }
@@ -257,4 +263,16 @@ fn Pair.arrive_late(edit self, spot: Spot, frame: Frame) {
   } else {
     lineup.places[spot.position] = lineup.places[spot.position].after_late_arrival(frame)
   }
+}
+
+// This is refused if it would leave a game under way without two legal lineups or a forfeit.
+fn Pair.correct(edit self, spot: Spot) {
+  if not @has_started() or @place(spot).holder != :bowler { fail Refusal.out_of_turn }
+  var corrected = copy @lineup(spot.side)
+  corrected.places[spot.position] = Place { regular: @place(spot).regular, holder: :absentee }
+  if not corrected.is_legal() and not @has_forfeit() {
+    fail Refusal.would_not_be_legal(corrected.team)
+  }
+
+  if spot.side == :left { @left = corrected } else { @right = corrected }
 }

@@ -1,5 +1,8 @@
 import ./invented { invented_league, not_signed_in }
 
+const edie = Spot { side: :left, position: 0 }
+const omar = Spot { side: :left, position: 1 }
+const fran = Spot { side: :right, position: 0 }
 const ray = Spot { side: :right, position: 1 }
 const lena = Spot { side: :right, position: 2 }
 
@@ -84,4 +87,41 @@ test "nobody is late before the first ball, and nobody arrives twice" {
   expect after([:arrive_late(ray, 1)]) fails Refusal.out_of_turn
   twice: List<Step> = [:fill(ray, :bowler), :start, :arrive_late(lena, 7), :arrive_late(lena, 1)]
   expect after(twice) fails Refusal.out_of_turn
+}
+
+test "a correction leaves the pair as if the roll call had found the absence" {
+  corrected = after([:fill(ray, :bowler), :start, :arrive_late(lena, 4), :not_here(edie)])
+  expect corrected
+    == after([:fill(edie, :absentee), :fill(ray, :bowler), :start, :arrive_late(lena, 4)])
+  expect corrected.missing() == [edie]
+  expect corrected.handicap() == :given(:left, 38)
+  expect corrected.next_game_handicap() == :given(:left, 46)
+}
+
+test "only a roster bowler who is in a game can be corrected" {
+  expect after([:not_here(edie)]) fails Refusal.out_of_turn
+  started: List<Step> = [:fill(ray, :substitute(:gus)), :start]
+  expect after(started + [Step.not_here(ray)]) fails Refusal.out_of_turn
+  expect after(started + [Step.not_here(lena)]) fails Refusal.out_of_turn
+  expect after(started + [Step.arrive_late(lena, 4), :not_here(lena)]) fails Refusal.out_of_turn
+  expect after(started + [Step.not_here(edie), :not_here(edie)]) fails Refusal.out_of_turn
+  expect after(started + [Step.arrive_late(lena, 3), :not_here(lena)]) == after(started)
+}
+
+test "a correction can't leave a team bowling with two people, or with one regular" {
+  expect after([:fill(ray, :bowler), :start, :not_here(fran)]) fails Refusal.would_not_be_legal(
+    "Turkey Hunters"
+  )
+  expect after([
+    :fill(ray, :substitute(:gus)),
+    :fill(lena, :substitute(:june)),
+    :start,
+    :not_here(fran),
+  ]) fails Refusal.would_not_be_legal("Turkey Hunters")
+}
+
+test "once a team has forfeited, either team can be corrected, and the forfeit stays its own" {
+  pair = after([:forfeit(:right), :start, :not_here(fran), :not_here(edie), :not_here(omar)])
+  expect pair.missing() == [edie, omar, fran, ray, lena]
+  expect pair.right.has_forfeited and pair.left.is_unsettled()
 }

@@ -74,4 +74,5 @@ table step_name(step: Step) -> Str {
   :resume                  => "repair"
   :start or :missed_start  => "first ball"
   :arrive_late(_, _)       => "late arrival"
+  :not_here(_)             => "correction"
 }

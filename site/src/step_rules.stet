@@ -19,7 +19,18 @@ pub spec fn allows(pair: Pair, step: Step) -> Bool {
     :resume => pair.clock is :held(_)
     :start | :missed_start => not is_bowling and may_bowl(pair.left, pair.right)
     :arrive_late(spot, _) => is_bowling and is_awaited(place_at(pair, spot))
+    :not_here(spot) =>
+      is_bowling and place_at(pair, spot).holder == :bowler and can_spare_a_regular(pair, spot.side)
   }
+}
+
+// With one of its own bowlers fewer, the team is still legal, or else a forfeit lets the pair bowl.
+spec fn can_spare_a_regular(pair: Pair, side: Side) -> Bool {
+  places = team_on(pair, side).places
+  is_full = every place in places { place.holder != :absentee }
+  (is_full and places.count(place => place.holder is :bowler) >= 3)
+    or pair.left.has_forfeited
+    or pair.right.has_forfeited
 }
 
 pub spec fn may_bowl(left: Lineup, right: Lineup) -> Bool {
@@ -69,6 +80,7 @@ spec fn place_after(was: Pair, step: Step, spot: Spot) -> Place {
     :fill(named, holder) if named == spot => Place { ..place, holder }
     :arrive_late(named, 1..=3) if named == spot and is_open => Place { ..place, holder: :bowler }
     :arrive_late(named, _) if named == spot => Place { ..place, is_sitting_out: true }
+    :not_here(named) if named == spot => Place { ..place, holder: :absentee, is_sitting_out: false }
     else => place
   }
 }

@@ -21,6 +21,8 @@ pub fn sentence(change: Change) -> Text {
       "{filling(change, spot)}, so {handicap_news(change)}.{legality_news(change, spot.side)}"
     :arrive_late(spot, frame) =>
       "{late_ruling(pair, spot, frame)}, so {handicap_news(change)}{next_game_news(change)}."
+    :not_here(spot) => "{correction(pair.place(spot))}, so {handicap_news(change)}"
+      + "{next_game_news(change)}.{legality_news(change, spot.side)}"
     :finish_roll_call => "Roll call is done on {here}, and {roll_call_news(pair)}."
     :begin_practice =>
       "Lineups are checked on {here}, where the handicap is {describe(pair.handicap(), pair)}."
@@ -113,6 +115,10 @@ fn late_ruling(pair: Pair, spot: Spot, frame: Frame) -> Text {
       "{arrival} and sits out while {substitute.full_name()} finishes the game"
     :absentee => "{arrival}, too late to catch up, and takes an absentee score of {place.pins()}"
   }
+}
+
+fn correction(place: Place) -> Text {
+  "{place.regular.name} isn’t here after all and takes an absentee score of {place.pins()}"
 }
 
 fn legality_news(change: Change, side: Side) -> Text {

@@ -66,10 +66,18 @@ test "a latecomer who cancels out another's change to game two says so" {
     .ends_with("stays at 4 pins for the Pin Pushers, and is now the same in game two.")
 }
 
+test "a correction gives the absentee score, and says if the lineup is no longer legal" {
+  (edie, omar) = (Spot { side: :left, position: 0 }, Spot { side: :left, position: 1 })
+  expect last_sentence(3, [:forfeit(:right), :start, :not_here(edie), :not_here(omar)])
+    == "Omar Haddad isn’t here after all and takes an absentee score of 167, so the handicap rises "
+      + "from 30 to 38 pins for the Night Owls. The Night Owls no longer have a legal lineup."
+}
+
 test "a captain who hears every sentence always knows game two's handicap" (
   number: InventedPair,
   holders: [Holder; 8],
   arrivals: [(Spot, Frame); 12],
+  corrections: [Spot?; 12],
 ) {
   var steps = List<Step>()
   for i, holder in holders {
@@ -78,14 +86,19 @@ test "a captain who hears every sentence always knows game two's handicap" (
 
   // A forfeit by a legal team is refused and passed over, so the pair always starts.
   steps.extend([:forfeit(:left), :forfeit(:right), :start])
-  for (spot, frame) in arrivals { steps.push(:arrive_late(spot, frame)) }
+  for i, (spot, frame) in arrivals {
+    steps.push(:arrive_late(spot, frame))
+    if corrections[i] is some(corrected) { steps.push(:not_here(corrected)) }
+  }
 
   // While no figure has been given for game two, the captain takes it to be game one's.
   var night = Night(invented_league, not_signed_in), heard: Text? = none
   for step in steps {
     night.apply(number, step, 0) catch _ { continue }
     change = night.histories[number].last() else panic("the step wasn't kept")
-    (words, pair) = (sentence(change), change.after)
+
+    // A second sentence is only ever about whether a lineup is legal.
+    (words, pair) = ("{sentence(change).cut('.').0}.", change.after)
     if words.cut_text("in game two becomes ").1 is some(figure) { heard = figure }
     if words.ends_with("the same in game two.") { heard = none }
     expect (heard else "{describe(pair.handicap(), pair)}.")
