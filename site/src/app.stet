@@ -23,7 +23,10 @@ claim before desk.take_step(number, step) {
     or any schedule.is_grace_over(pair, _) returned true { pair.number == number }
 }
 
-// No handler goes around that rule by calling `Journal.record` itself.
+// Nobody is taken out of a game unless she has said yes.
+claim before desk.take_step(_, step) { step is not :not_here(_) or dialog.confirm returned true }
+
+// No handler goes around those rules by calling `Journal.record` itself.
 claim never uses Journal.record except [desk.take_step, desk.undo, desk.walk_in]
 
 // A journal is told that she agreed to a speed only if she did, and nothing else sets the speed.

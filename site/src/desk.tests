@@ -101,6 +101,8 @@ const ways_to_save: List<List<Text>> = [
   ["Mark Ray Ortiz here", "Lena Ortiz came in", "Frame 2", "Frame 5"],
   ["Mark Ray Ortiz here", "Lena Ortiz came in", "Frame 2", "They haven’t started"],
   ["Mark Ray Ortiz here", "Lena Ortiz came in", "Frame 2", "Wrong person"],
+  ["Mark Ray Ortiz here", "Roll the first ball", "Correct Sue Yoder", "Not here"],
+  ["Mark Ray Ortiz here", "Roll the first ball", "Correct Sue Yoder", "Not here", "Undo correction"],
 ]
 
 // Begins a fresh night, makes all but the last of the taps, and returns that one.

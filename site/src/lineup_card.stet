@@ -5,7 +5,7 @@ import ./desk
 import ./guidance
 import ./handicap { Side }
 import ./house_rules { grace_end }
-import ./lineup { Holder, Place }
+import ./lineup { Holder, Place, absentee_score }
 import ./pair { Pair, Spot }
 import ./pin { Pin }
 import ./schedule { is_grace_over }
@@ -44,6 +44,8 @@ view PlaceRow(pair: Pair, spot: Spot, place: Place) {
       >
         <Who place={place}/>
       </button>
+    } else if pair.has_started() and place.holder == :bowler {
+      <CorrectionButton key={place.regular.name} pair={pair} spot={spot} place={place}/>
     } else if pair.has_started() {
       <div class="who"><Who place={place}/></div>
     } else {
@@ -69,6 +71,32 @@ view RollCallButton(pair: Pair, spot: Spot, place: Place) {
     aria-label="Mark {place.regular.name} {word}"
     on.click={if event.click_count != 2 { desk.take_step(pair.number, :fill(spot, holder)) }}
   >
+    <Who place={place}/>
+  </button>
+}
+
+view CorrectionButton(pair: Pair, spot: Spot, place: Place) {
+  var is_asking = false
+
+  // A task stops with its view, so the question goes if another tab takes this bowler out of the
+  // game.
+  task ask {
+    run while @is_asking
+
+    if await dialog.confirm(
+      "Is {place.regular.name} missing?",
+      detail: "The place would take an absentee score of {absentee_score(place.regular)} "
+        + "for the whole of game one.",
+      accept: "Not here",
+      decline: "Cancel",
+    ) {
+      desk.take_step(pair.number, :not_here(spot))
+    }
+
+    @is_asking = false
+  }
+
+  <button class="plain who" aria-label="Correct {place.regular.name}" on.click={@is_asking = true}>
     <Who place={place}/>
   </button>
 }
