@@ -70,8 +70,9 @@ pub fn instruction(pair: Pair, now: Int, league: League) -> Text {
 fn after_first_ball(pair: Pair) -> Text {
   can_catch_up = pair.missing()
     .any(spot => pair.place(spot).holder is :absentee and not pair.lineup(spot.side).has_forfeited)
-  if not can_catch_up { return "Game one is under way, and its lineups are final." }
-  "Game one is under way. A late bowler can still replace an absentee score "
+  advice = "Game one is under way. If a roster bowler isn’t here after all, tap the name."
+  if not can_catch_up { return advice }
+  "{advice} A late bowler can still replace an absentee score "
     + "through the {ordinal(last_catch_up_frame)} frame."
 }
 

@@ -101,12 +101,14 @@ test "a held pair is never said to be ahead, even if the device's clock has been
   expect instruction(pair, 25, invented_league).contains("is 0:00 behind")
 }
 
-test "catching up is offered only while someone could" {
+test "a started pair is told of corrections, and of catching up only while someone could" {
+  advice = "Game one is under way. If a roster bowler isn’t here after all, tap the name."
   var pair = practicing(["Vic Tran"])
   pair.apply(:start, 900)
-  expect instruction(pair, 900, invented_league).ends_with("through the third frame.")
+  expect instruction(pair, 900, invented_league)
+    == "{advice} A late bowler can still replace an absentee score through the third frame."
   pair.apply(:arrive_late(Spot { side: :right, position: 3 }, 9), 990)
-  expect instruction(pair, 990, invented_league).ends_with("its lineups are final.")
+  expect instruction(pair, 990, invented_league) == advice
   expect lineup_note(pair) == "Absentee score for Vic Tran"
 }
 

@@ -50,6 +50,11 @@ pub view RuleBook(on.close) {
         "A bowler can catch up through the {ordinal(last_catch_up_frame)} frame, unless a "
         "substitute has the place or the team has forfeited. Otherwise they join in game two."
       </Rule>
+      <Rule title="Not here after all">
+        "After the first ball, a roster bowler who turns out to be missing takes an absentee score "
+        "for all of game one, and can still arrive late. The pair must be left with two legal "
+        "lineups or a forfeit."
+      </Rule>
       <Rule title="Forfeits">
         "A team with no legal lineup can be made to forfeit game one once grace is over, or "
         "may concede sooner. That’s lifted if it becomes legal before the first ball."

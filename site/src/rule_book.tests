@@ -11,6 +11,7 @@ test "the rule book gives the figures that the page goes by" with test_tabs {
     "ends at 6:30",
     "until 6:35",
     "through the third frame",
+    "turns out to be missing takes an absentee score for all of game one",
     "and June Abara (119)",
   ] {
     expect rules.contains(phrase)
