@@ -162,6 +162,7 @@ pub fn Pair.apply(edit self, step: Step, now: Int) {
   claim if fails { identical(self, old self) }
   claim if succeeds { follows(old self, step, now, self) }
   claim @number == old @number and @out_of == old @out_of and @lanes == old @lanes
+  claim every league: League { is_drawn(self, league) or not is_drawn(old self, league) }
   claim every substitute: Substitute {
     if @has_substitute(substitute) and not (old self).has_substitute(substitute) {
       step is :fill(_, holder) and holder == :substitute(substitute)
@@ -187,6 +188,14 @@ pub fn Pair.apply(edit self, step: Step, now: Int) {
   // Nobody who has come in is left out of game two, whatever the frame.
   claim if succeeds and step is :arrive_late(spot, _) {
     team_on(self, spot.side).for_next_game().places[spot.position].holder == :bowler
+  }
+
+  // A correction never moves the first ball or forfeits a game, and its bowler can still come.
+  claim if succeeds and step is :not_here(spot) {
+    @stage == old @stage
+      and @left.has_forfeited == old @left.has_forfeited
+      and @right.has_forfeited == old @right.has_forfeited
+      and allows(self, :arrive_late(spot, 1))
   }
 
   was_short = @is_short()
