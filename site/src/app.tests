@@ -158,8 +158,14 @@ test "the largest league fits a phone, a laptop and the paper's width" {
 
   for target in [
     "Sub for {first}", "{long_name("S19")}, 300", "4 earlier steps", "Back to the board",
-    "{second} came in", "Frame 5", "Done", "Start sheet",
+    "{second} came in", "Frame 5", "Done",
   ] {
+    tab.click(target)
+    expect fits(tab)
+  }
+
+  open_lanes(tab, "99–100")
+  for target in ["Correct {long_name("A22")}", "Not here", "Back to the board", "Start sheet"] {
     tab.click(target)
     expect fits(tab)
   }

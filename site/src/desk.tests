@@ -83,6 +83,21 @@ test "each of a team's controls saves a step for the place or the team that it n
   }
 }
 
+test "each bowler's Not here saves a correction for that place, with that pair and the time" {
+  set_time_limit(120s)
+  number = PairNumber(each(0..6))
+  tab = open_full_pair(number)
+  tab.click("Roll the first ball")
+  pass_minutes(tab, 1)
+  for side in Side.all {
+    for position, bowler in teams[2 * number + Int(side)].bowlers {
+      for target in ["Correct {bowler.name}", "Not here"] { tab.click(target) }
+      expect last_entry(tab) == entry(number, 1, :not_here(Spot { side, position }))
+      tab.click("Undo correction")
+    }
+  }
+}
+
 // The taps that lead from the panel of lanes 7–8 to each control that saves an entry.
 const ways_to_save: List<List<Text>> = [
   ["Roll call done"],
@@ -102,7 +117,13 @@ const ways_to_save: List<List<Text>> = [
   ["Mark Ray Ortiz here", "Lena Ortiz came in", "Frame 2", "They haven’t started"],
   ["Mark Ray Ortiz here", "Lena Ortiz came in", "Frame 2", "Wrong person"],
   ["Mark Ray Ortiz here", "Roll the first ball", "Correct Sue Yoder", "Not here"],
-  ["Mark Ray Ortiz here", "Roll the first ball", "Correct Sue Yoder", "Not here", "Undo correction"],
+  [
+    "Mark Ray Ortiz here",
+    "Roll the first ball",
+    "Correct Sue Yoder",
+    "Not here",
+    "Undo correction",
+  ],
 ]
 
 // Begins a fresh night, makes all but the last of the taps, and returns that one.
