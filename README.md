@@ -109,6 +109,10 @@ forfeit there and then.
 
   > Dot Kowalski arrived in the second frame and catches up, so the handicap changes from 3 pins for
   > the Gutter Queens to 4 pins for the Pin Pushers.
+- **When nobody steps up** for a name that's shown as bowling, tap it and choose **Not here**:
+
+  > Di Evans isn’t here after all and takes an absentee score of 170, so the handicap drops from 44
+  > to 36 pins for the Misfits.
 - **Start sheet** has every handicap to print, and **House rules** has the rules in words.
 
 ## The rules that it keeps
@@ -131,7 +135,8 @@ site/src/step_rules.stet says when each step is allowed, and what it has to do.
 | A place counts for its holder's average, or an absentee's less 10 pins. The pair's lower total gets 80% of the difference, rounded down, which never makes it the favorite. | lineup, handicap, pair |
 | Game two's handicap goes by the same rule, with everyone who has come in back in their own places. Whoever is still away keeps the substitute or absentee score. | handicap, pair |
 | Exactly those who haven't come are listed as missing, and can arrive late once their pair has started. | step_rules, pair |
-| A late bowler catches up exactly when it's the third frame or earlier, no substitute has the place, and the team hasn't forfeited. No other place changes, and no step takes anyone out of a game that's under way. | step_rules, pair |
+| A late bowler catches up exactly when it's the third frame or earlier, no substitute has the place, and the team hasn't forfeited. No other place changes. | step_rules, pair |
+| A correction is accepted exactly when the pair has started, the place holds its own bowler, and it leaves two legal lineups or a forfeit. The place takes its absentee score, and the bowler is missing and can arrive late. No other place, forfeit or first ball changes, and no other step takes anyone out of a game that's under way. | step_rules, pair |
 | A breakdown is accepted exactly when the pair is neither held nor started and the clock reads ten to league time or later, and a repair when it's held. From that time on, it holds the pair's clock and its countdown, and the clock goes on from where it stopped. Before it, no pair is behind. A clock that isn't held keeps pace with the house. | journal, step_rules, pair_clock, schedule |
 | A step or an undo leaves every other pair and the house clock untouched, and one that's refused changes nothing. | night, journal |
 | An undo puts its pair back as it was before its latest step. It's refused only if there's no step, or it would bring back a substitute who is on another pair. Any step can be undone at once. | night, journal |
@@ -147,7 +152,7 @@ site/src/step_rules.stet says when each step is allowed, and what it has to do.
 | If the device's clock is put back, the house clock is set to go on from the latest saved step or the time last seen on it, and is put no further ahead than that. | house_clock, journal |
 | A change of speed needs a yes exactly when it takes a night that's marked as begun by Start the clock from Pause or Real time to 10× or 60×. Without one, nothing changes. | journal |
 | No control sets the speed except by that rule or by starting her clock at Real time, or gives it a yes that didn't come from a dialog. | app |
-| No control records a forfeit unless it has found that pair's grace period to be over, or got a yes in a dialog. New night clears nothing without a yes. | app |
+| No control records a forfeit unless it has found that pair's grace period to be over, or got a yes in a dialog. None records a correction without a yes, and New night clears nothing without one. | app |
 
 Where the proofs stop:
 
@@ -167,8 +172,9 @@ These are only tested:
 
 - That each control saves the entry that it names, with the right pair and time. That's tried for
   every pair and place.
-- Correcting a late arrival's name or frame, which takes several entries, and that a frame saves its
+- Changing a late arrival's name or frame, which takes several entries, and that a frame saves its
   first ball as a missed one.
+- Which names offer a correction, and that its question goes when another tab has settled it.
 - That Start the clock and Real time go by the device's time in its own zone, and that the mark of a
   real night lasts until New night.
 - That a night takes its copy of the saved league as it begins, and that a rehearsal doesn't.
@@ -190,8 +196,8 @@ A crash of the browser, and a device's clock that's put back while the page is o
 by hand. If two tabs save within a few milliseconds of each other, one step may be lost.
 
 Nights that earlier versions saved still open. An earlier version can't read a night that has had a
-missed first ball, a walk-in or an early start, and may take a night of her league for the invented
-one's.
+missed first ball, a walk-in, an early start or a correction, and may take a night of her league for
+the invented one's.
 
 ## Where the brief left a choice
 
@@ -200,6 +206,11 @@ one's.
 - A forfeit before the grace period ends needs the team to concede. A forfeit is lifted if the team
   becomes legal before the first ball.
 - Choosing a frame for a pair that could have started also records its first ball.
+- Once either team has forfeited, a correction may leave the other without a legal lineup. The
+  sentence says so, and it's for her to record that forfeit.
+- The question about a missing bowler closes by itself if another tab corrects that bowler, undoes
+  the first ball or clears the night.
+- In a rehearsal, correcting one of its two latecomers brings back the cue for their arrival.
 - Each lineup check falls due 45 seconds after its roll call. The first ball is due a minute after
   there's nothing more to wait for.
 - The invented league, in site/src/invented.stet, always begins with the same four bowlers missing.
