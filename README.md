@@ -117,8 +117,9 @@ forfeit there and then.
 
 ## The rules that it keeps
 
-The page saves a journal of steps and undos, and shows the night that it replays to. The rules about
-steps are proved for any league, all the way from an entry in that journal to the replayed night.
+A step is one thing that she records for a pair, such as an absence or the first ball. The page
+saves each step and undo as an entry in a journal, and works out the night by replaying them. The
+rules about steps are proved for any league, from the entry to the night that results.
 site/src/step_rules.stet says when each step is allowed, and what it has to do.
 
 | What's proved | In site/src |
@@ -128,40 +129,42 @@ site/src/step_rules.stet says when each step is allowed, and what it has to do.
 | A forfeit is accepted exactly when the team isn't legal and hasn't forfeited. It falls on that team and no other, and stands until the team is legal. A legal team never has one against it. | step_rules, pair |
 | Each place holds one bowler, substitute or absentee score (by its type). Until the first ball it can be changed to its bowler, an absentee score or any of tonight's substitutes who is free. No other place changes. | lineup, step_rules, night |
 | No substitute holds two places, on one pair or across the house. | pair, night |
-| No team, person or pair of lanes is on the night's pairs twice, ignoring case, whatever steps, undos and walk-ins it has had. The pairs are the league's matches in lane order, each with its own teams and bowlers. | only_once, night |
+| No team's name, person's name or pair of lanes is in a night twice, whatever steps, undos and walk-ins it has had. The pairs are the league's matches in lane order, each with its own teams and bowlers. | only_once, night |
 | A walk-in who is accepted fills the place and joins tonight's substitutes, and one who is refused changes nothing. No entry takes a substitute off that list, or changes the league. | night, journal |
-| A journal that has had a step, or whose clock has run, gives its own league whatever is saved. No step, undo, change of speed, start or dismissal changes that league. | journal |
-| A league that's saved and readable is replaced exactly when it's still the save that she began from. | saved_league |
+| Once a night has had a step or its clock has run, it keeps its league, even if she saves another. No step, undo, change of speed, start of the clock or dismissed notice changes that league. | journal |
+| Her edits replace a readable saved league exactly when no other tab has saved it since she began them. | saved_league |
 | A place counts for its holder's average, or an absentee's less 10 pins. The pair's lower total gets 80% of the difference, rounded down, which never makes it the favorite. | lineup, handicap, pair |
 | Game two's handicap goes by the same rule, with everyone who has come in back in their own places. Whoever is still away keeps the substitute or absentee score. | handicap, pair |
 | Exactly those who haven't come are listed as missing, and can arrive late once their pair has started. | step_rules, pair |
 | A late bowler catches up exactly when it's the third frame or earlier, no substitute has the place, and the team hasn't forfeited. No other place changes. | step_rules, pair |
 | A correction is accepted exactly when the pair has started, the place holds its own bowler, and it leaves two legal lineups or a forfeit. The place takes its absentee score, and the bowler is missing and can arrive late. No other place, forfeit or first ball changes, and no other step takes anyone out of a game that's under way. | step_rules, pair |
-| A breakdown is accepted exactly when the pair is neither held nor started and the clock reads ten to league time or later, and a repair when it's held. From that time on, it holds the pair's clock and its countdown, and the clock goes on from where it stopped. Before it, no pair is behind. A clock that isn't held keeps pace with the house. | journal, step_rules, pair_clock, schedule |
+| A breakdown is accepted exactly when the pair is neither held nor started and the clock reads ten to league time or later, and a repair exactly when it's held. A breakdown stops the pair's clock and countdown, which go on from there after the repair. No time is lost before ten to league time. A clock that isn't held keeps pace with the house clock. | journal, step_rules, pair_clock, schedule |
 | A step or an undo leaves every other pair and the house clock untouched, and one that's refused changes nothing. | night, journal |
 | An undo puts its pair back as it was before its latest step. It's refused only if there's no step, or it would bring back a substitute who is on another pair. Any step can be undone at once. | night, journal |
-| The history that the sentences are made from always ends at the pair as it stands. | night |
+| A pair's list of steps, which the sentences are made from, always leads to the pair as it stands. | night |
 | Each entry of a saved journal, even one written by hand, is played by these rules or changes nothing. | journal |
-| The pairs to check are exactly those with an entry that the rules refuse and that she hasn't dismissed. Dismissing leaves none to check, and changes neither the entries nor the clock. | journal |
-| A first ball keeps the time of its step, and is marked as missed exactly when its step says so. | step_rules, pair |
-| Each pair's next check and time left follow the timetable. It's never "Sub or forfeit" until the pair's own clock has run fifteen minutes. | schedule |
-| The check is never "First ball" while a team that hasn't forfeited isn't legal, nor in those fifteen minutes while it has an empty place. | schedule |
+| After a damaged save, the pairs to check are exactly those with an entry that the rules refuse and whose notice she hasn't dismissed. Dismissing leaves none to check, and changes neither the entries nor the clock. | journal |
+| A first ball has the time of its step, and is marked as missed ("by 6:45") exactly when it was recorded that way. On her league, one recorded before Start the clock moves to the time that she starts it. | step_rules, pair |
+| Each pair's next check and time left go by its own clock, on which practice ends at ten minutes and grace at fifteen. The check is never "Sub or forfeit" until grace is over. | schedule |
+| The check is never "First ball" while a team that hasn't forfeited isn't legal, nor before grace is over while that team has an empty place. | schedule |
 | The most urgent pair has the least time left, of those that are neither held nor started. A tie goes to the lower lanes. | schedule |
 | On her league, a clock that hasn't run starts exactly when the device's time is within an hour of league time. It then reads that time, and each earlier entry is kept and given that time. | house_clock, journal |
 | The house clock runs at the chosen speed until three and a half hours after league time, by the device's clock. Changing its speed never makes it jump. | house_clock |
 | If the device's clock is put back, the house clock is set to go on from the latest saved step or the time last seen on it, and is put no further ahead than that. | house_clock, journal |
 | A change of speed needs a yes exactly when it takes a night that's marked as begun by Start the clock from Pause or Real time to 10× or 60×. Without one, nothing changes. | journal |
-| No control sets the speed except by that rule or by starting her clock at Real time, or gives it a yes that didn't come from a dialog. | app |
+| No control gets around that rule for changing speed, and the yes always comes from a dialog. | app |
 | No control records a forfeit unless it has found that pair's grace period to be over, or got a yes in a dialog. None records a correction without a yes, and New night clears nothing without one. | app |
 
 Where the proofs stop:
 
+- They take two things on trust: whether two names are the same, and whether the clock has run. So
+  it's only tested that case is ignored in names, and that the clock can't be started twice.
+  Names that differ by an inner space or a kind of apostrophe count as different people.
 - They leave out a pair's clock so far off that it would overflow. An entry moves it by less than
   four hours, so no journal that a browser can hold gets there. Nothing else can make recording or
   replaying panic.
-- The last two rows rest on Stet's experimental model of a page. They don't say which question was
-  asked, or that the grace period was judged by the right time and the newest journal. Those are
-  tested.
+- The last two rows rest on Stet's experimental model of a page. It's only tested that the yes was
+  to the right question, and that grace was judged by the right time and the newest save.
 - That the arrival dialog sends only arrivals, which the last row relies on, is checked on every
   call. The ranges of the numbers in a saved journal are checked as it's read.
 - That her league is within its limits, and has no name, team or lanes twice, is checked whenever
