@@ -53,3 +53,65 @@ are the ticket's Tuesday Fours.
    forfeit, roll the first ball, and correct Di Evans and Bo Chen. The sentence says that the Otters
    aren't legal, and their card offers a forfeit. But the advice doesn't say so, and the sheet gives
    only their absentee scores and "The Misfits forfeit." Should those two say it as well?
+
+## 2027-01-08, a second review, at b6f9ff6
+
+**One minor bug was found,** which takes two tabs. Five more cases for the owner follow it. The
+teams are the ticket's Tuesday Fours, with league time 7:15.
+
+### The bug
+
+**Wrong person leaves the first ball recorded, if another tab has started the clock meanwhile.**
+
+- **Input:** At 7:05, on a new night whose clock hasn't run, mark Ed Fox absent. Tap him under
+  "Someone just came in?", choose frame 2, and leave the dialog open. In a second tab, choose Start
+  the clock. In the first, choose Wrong person.
+- **The right answer:** Lanes 13–14 go back to Roll call, as they do if the second tab does nothing
+  or takes a step on 21–22. Only the mistaken frame recorded that first ball, the second tab took
+  no step on the pair, and the project's tests say that the wrong name "leaves no trace".
+- **What it did:** It took back the arrival alone, with no warning. The line reads "13–14 Bowling by
+  7:05 start", so the pair has no countdown and Ed's place has no Sub menu. "They haven’t started"
+  had also gone from the dialog. Undo first ball mends it, if she notices.
+
+### What was tried
+
+All of it was on the built page in Chromium, with the device's time set by script. No other browser,
+real touch screen or screen reader was tried.
+
+- Six kills of the browser, from 0.1 to 7 seconds after a step or New night. Nothing was lost, and
+  no cleared night came back. With storage blocked, the page works and says that it can't save.
+- Two tabs saving at once. At the same instant, one step was lost or refused each time, as README.md
+  warns. None was lost at 5, 20 or 100 ms apart.
+- About 1,100 random turns of waiting, checks, absences, breakdowns, repairs, first balls and undos
+  over 25 nights, with early and late starts, against a separate model of the clocks. Every check,
+  countdown, deadline and accent agreed.
+- 40 rounds of pastes, renames, removals and changed lanes on the League screen. The 33 saves each
+  gave the sheet that the screen showed, and the rest were rightly refused for having no match.
+- Enter and Escape on the panel and the dialogs, a held Enter on Undo, double taps in the Sub menu,
+  and quick taps on neighboring names.
+- Five time zones, odd names and averages for a walk-in, and a rehearsal with a reload.
+- Twelve pairs on a phone and a tablet, and printed over two pages from light and dark mode. With
+  1,000 steps in that night, a step took about 30 ms.
+
+### For the owner to decide
+
+Each was seen, and breaks no rule of README.md. The worst is first.
+
+1. **One tap on Pause makes a real night's times wrong.** Start the clock at 7:05, mark Ed Fox
+   absent, finish both checks, and pause for six minutes. Nothing is asked. At 7:21 the page reads
+   7:15 and says "Wait until 7:20", and a first ball goes on the sheet as 7:15. Nothing says that the
+   clock is behind, and only running it fast catches it up. Should Pause ask, as 10× does?
+2. **Start the clock wipes out a breakdown's time.** Record one on 13–14 at 7:05, remember to start
+   the clock at 7:13, and record the repair at 7:15. The sheet says "Held for 2:02", and practice
+   ends at 7:17:02, so the pair loses eight of its ten minutes. Should recording a breakdown offer
+   to start the clock?
+3. **Last week's absences can become tonight's.** Mark Ed Fox absent, never start the clock, and come
+   back a week later. A night whose clock ran would say that the house has closed, but this one
+   offers Start the clock. The advice then says "Everyone begins as here", while Ed is absent and
+   the handicap is 52 pins, not 44. Should steps from another day bring a notice?
+4. **Two undos can cost a pair its breakdown for good.** Hold 13–14 for six minutes, record the
+   repair, and undo both. Nothing is asked, the line goes from 0:59 left to 5:03 over, and there's
+   no Redo. Should undoing a long breakdown ask first?
+5. **A correction's sentence can be out of sight.** In a window of 1366 by 650 or 1024 by 700, choose
+   Not here. The sentence is below the window's edge, and the page doesn't scroll to it, whereas a
+   late arrival's is in the dialog. Should it be brought into view?
