@@ -1,4 +1,4 @@
-import test_tabs { css, open_tab }
+import test_tabs { BrowserTab, css, open_tab }
 import ./helpers {
   handicap_on, house_rule, mark_absent, new_night, open_lanes, open_league, substitute, text,
   tuesday_fours, walk_in,
@@ -84,4 +84,65 @@ test "on her league, a walk-in can move to another pair, and a bowler with a bye
   expect text(tab, ".handicap b") == "35 pins for the Misfits"
   new_night(tab)
   expect house_rule(tab, "Substitutes").starts_with("Zoe Park (172) can fill")
+}
+
+// The Tuesday Fours, with Uma Vale sent in for Ed Fox on 15 in place of 150.
+fn with_uma_mistyped() -> BrowserTab {
+  tab = open_league(tuesday_fours)
+  mark_absent(tab, "13–14", "Ed Fox")
+  walk_in(tab, "Ed Fox", "Uma Vale", "15")
+  expect text(tab, ".handicap b") == "144 pins for the Misfits"
+  tab
+}
+
+fn sub_menu(tab: BrowserTab, missing: Str) -> Text {
+  tab.click("Sub for {missing}")
+  choices = tab.texts(css("[role=menuitem]")).join(" | ")
+  tab.press("escape")
+  choices
+}
+
+test "a walk-in's mistyped average is mended by entering her again, after an undo or without one" {
+  set_time_limit(120s)
+  tab = with_uma_mistyped()
+  if each(true, false) { tab.click("Undo substitute") }
+  walk_in(tab, "Ed Fox", "Uma Vale", "150")
+  for _ in ["before a reload", "after it"] {
+    expect handicap_on(tab, "13–14") == "36 pins for the Misfits"
+    expect house_rule(tab, "Substitutes").starts_with("Zoe Park (172) and Uma Vale (150) can each")
+    expect sub_menu(tab, "Ed Fox")
+      == "Zoe Park, 172 | Uma Vale, 150 (on lanes 13–14) | Someone else | No substitute"
+    tab.reload()
+  }
+}
+
+test "an undo brings back a walk-in's old average, though she's listed as she was entered last" {
+  set_time_limit(120s)
+  tab = with_uma_mistyped()
+  walk_in(tab, "Ed Fox", "UMA VALE", "150")
+  tab.click("Undo substitute")
+  expect text(tab, ".handicap b") == "144 pins for the Misfits"
+  expect sub_menu(tab, "Ed Fox")
+    .starts_with("Zoe Park, 172 | UMA VALE, 150 (on lanes 13–14) | Some")
+  walk_in(tab, "Ed Fox", "Uma Vale", "15")
+  expect sub_menu(tab, "Ed Fox").starts_with("Zoe Park, 172 | Uma Vale, 15 (on lanes 13–14) | Some")
+}
+
+test "a walk-in who has moved to another pair on a new average can't be brought back" {
+  set_time_limit(120s)
+  tab = with_uma_mistyped()
+  substitute(tab, "Ed Fox", "No substitute")
+  mark_absent(tab, "21–22", "Mo Nash")
+  walk_in(tab, "Mo Nash", "Uma Vale", "150")
+  expect text(tab, ".handicap b") == "168 pins for the Badgers"
+  open_lanes(tab, "13–14")
+  tab.click("Undo absence")
+  expect tab.is_visible("Uma Vale is now on lanes 21–22, and can’t bowl in two places.")
+  for name in ["Uma Vale", "Zoe Park", "Ann Bell"] {
+    walk_in(tab, "Ed Fox", name, "160")
+    expect text(tab, ".problems").starts_with("{name} is already")
+    tab.click("Cancel")
+  }
+
+  expect text(tab, ".handicap b") == "52 pins for the Misfits"
 }
