@@ -1,5 +1,6 @@
 import ./helpers { tuesday_fours }
 import ./invented { invented_league, not_signed_in }
+import ./lineup { Holder }
 import ./pair { Spot }
 
 const dot = Spot { side: :left, position: 1 }
@@ -71,4 +72,85 @@ test "a walk-in needs a name of their own, and stays a substitute after an undo"
   night.walk_in(0, ray, quin, 0)
   expect night.substitutes.map(it => Text(it.full_name()))
     == ["Zoe Park", "Will Young", "Quin Sims"]
+}
+
+// There are few of each, so that the moves keep meeting. The first four names are two walk-ins'.
+const names: List<Text> = [
+  "Uma Vale", "UMA VALE", "Will Young", "will young", "Zoe Park", "Ann Bell",
+]
+
+type Who = Int where 0 <= it < 6
+type Move = enter(Who, is_mistyped: Bool) | choose(Who) | own_bowler | undo
+
+// A plain model, with two places on each of two pairs. A place that's none has its own bowler.
+data Model {
+  listed: List<Bowler> = [Bowler { name: "Zoe Park", average: 172 }],
+  places: List<List<Bowler?>> = [[none, none], [none, none]],
+  earlier: List<List<List<Bowler?>>> = [[], []],
+}
+
+fn person(bowler: Bowler) -> Text { bowler.name.lower_ascii() }
+
+fn typed(who: Who, is_mistyped: Bool) -> Bowler {
+  Bowler { name: names[who], average: if is_mistyped { 15 } else { 150 } }
+}
+
+fn Model.in_menu(self, who: Who) -> Bowler { @listed[who % @listed.size] }
+
+// Returns none if the move has to be refused.
+fn Model.after(self, number: Int, at: Int, move: Move) -> Model? {
+  var next = copy self
+  if move != :undo { next.earlier[number].push(@places[number]) }
+  held = @places[number][at].map(person)
+  match move {
+    :enter(who, _) if who >= 4 => return none
+    :enter(who, is_mistyped) => {
+      bowler = typed(who, is_mistyped)
+      next.places[number][at] = bowler
+      match @listed.find_where(it => person(it) == person(bowler)) {
+        some(i) => next.listed[i] = bowler
+        none => next.listed.push(bowler)
+      }
+    }
+    :choose(who) if held == person(@in_menu(who)) => return none
+    :choose(who) => next.places[number][at] = @in_menu(who)
+    :own_bowler if held is none => return none
+    :own_bowler => next.places[number][at] = none
+    :undo => next.places[number] = try next.earlier[number].pop()
+  }
+
+  people = (next.places[0] + next.places[1]).filter_map(it => it.map(person))
+  if Set.of(people).size == people.size { next } else { none }
+}
+
+test "a walk-in can always be sent in on the average that she types, and never holds two places" (
+  moves: List<(Bool, Bool, Move)>,
+) {
+  var night = Night(tuesday_fours, []), model = Model {}
+  for (is_second_pair, is_right, move) in moves {
+    (number, at) = (if is_second_pair { 1 } else { 0 }, if is_right { 1 } else { 0 })
+    spot = [dot, ray][at]
+    is_accepted = {
+      match move {
+        :enter(who, is_mistyped) => night.walk_in(number, spot, typed(who, is_mistyped), 0)
+        :choose(who) => night.apply(number, :fill(spot, :substitute(:other(model.in_menu(who)))), 0)
+        :own_bowler => night.apply(number, :fill(spot, :bowler), 0)
+        :undo => night.undo(number)
+      }
+
+      true
+    } catch _ {
+      false
+    }
+
+    expected = model.after(number, at, move)
+    expect is_accepted == (expected is not none)
+    model = expected else model
+    expect night.substitutes == model.listed.map(it => Substitute.other(it))
+    for pair in night.pairs {
+      expect [dot, ray].map(it => pair.place(it).holder) == model.places[pair.number].map(
+        held => held.map(it => Holder.substitute(:other(it))) else :bowler
+      )
+    }
+  }
 }
