@@ -79,8 +79,11 @@ forfeit there and then.
   saved league applies at once. Afterward it waits for New night, and the page says so.
 - **No team, person or pair of lanes is in a night twice,** and the rules of starting, places,
   handicap and undo hold for any league. On hers, everyone begins as here.
-- **A walk-in** can't have a name that's in tonight's matches or among tonight's substitutes. They
-  stay one of tonight's substitutes, even after an undo, and don't join the league.
+- **A walk-in** can't have a name that's in tonight's matches or among the league's substitutes.
+  They stay one of tonight's substitutes, even after an undo, and don't join the league.
+- **A walk-in who holds no other place can be entered again,** and is sent in on the new average.
+  They're listed once, as entered last. An undo puts the pair back exactly, old average included,
+  and leaves the list alone. It's refused if that person is on another pair, on any average.
 - **Until she saves a league, the night is an invented one's,** and a rehearsal always is. Its clock
   always begins at 6:20. On her league, a rehearsal is offered only before the night has begun.
 
@@ -128,9 +131,9 @@ site/src/step_rules.stet says when each step is allowed, and what it has to do.
 | A lineup is legal exactly when at least three people bowl, at least two of them from its roster. | lineup |
 | A forfeit is accepted exactly when the team isn't legal and hasn't forfeited. It falls on that team and no other, and stands until the team is legal. A legal team never has one against it. | step_rules, pair |
 | Each place holds one bowler, substitute or absentee score (by its type). Until the first ball it can be changed to its bowler, an absentee score or any of tonight's substitutes who is free. No other place changes. | lineup, step_rules, night |
-| No substitute holds two places, on one pair or across the house. | pair, night |
+| No substitute holds two places, on one pair or across the house, whatever averages they've been given. | pair, night |
 | No team's name, person's name or pair of lanes is in a night twice, whatever steps, undos and walk-ins it has had. The pairs are the league's matches in lane order, each with its own teams and bowlers. | only_once, night |
-| A walk-in who is accepted fills the place and joins tonight's substitutes, and one who is refused changes nothing. No entry takes a substitute off that list, or changes the league. | night, journal |
+| Until the first ball, a walk-in is accepted exactly when the name isn't the league's and holds no other place. They fill the place on the average entered and are listed that way, and one who is refused changes nothing. No entry takes anyone off that list, or changes the league. | night, journal |
 | Once a night has had a step or its clock has run, it keeps its league, even if she saves another. No step, undo, change of speed, start of the clock or dismissed notice changes that league. | journal |
 | Her edits replace a readable saved league exactly when no other tab has saved it since she began them. | saved_league |
 | A place counts for its holder's average, or an absentee's less 10 pins. The pair's lower total gets 80% of the difference, rounded down, which never makes it the favorite. | lineup, handicap, pair |
@@ -140,7 +143,7 @@ site/src/step_rules.stet says when each step is allowed, and what it has to do.
 | A correction is accepted exactly when the pair has started, the place holds its own bowler, and it leaves two legal lineups or a forfeit. The place takes its absentee score, and the bowler is missing and can arrive late. No other place, forfeit or first ball changes, and no other step takes anyone out of a game that's under way. | step_rules, pair |
 | A breakdown is accepted exactly when the pair is neither held nor started and the clock reads ten to league time or later, and a repair exactly when it's held. A breakdown stops the pair's clock and countdown, which go on from there after the repair. No time is lost before ten to league time. A clock that isn't held keeps pace with the house clock. | journal, step_rules, pair_clock, schedule |
 | A step or an undo leaves every other pair and the house clock untouched, and one that's refused changes nothing. | night, journal |
-| An undo puts its pair back as it was before its latest step. It's refused only if there's no step, or it would bring back a substitute who is on another pair. Any step can be undone at once. | night, journal |
+| An undo puts its pair back as it was before its latest step. It's refused only if there's no step, or it would bring back a substitute who is on another pair, on any average. Any step can be undone at once. | night, journal |
 | A pair's list of steps, which the sentences are made from, always leads to the pair as it stands. | night |
 | Each entry of a saved journal, even one written by hand, is played by these rules or changes nothing. | journal |
 | After a damaged save, the pairs to check are exactly those with an entry that the rules refuse and whose notice she hasn't dismissed. Dismissing leaves none to check, and changes neither the entries nor the clock. | journal |
@@ -157,9 +160,10 @@ site/src/step_rules.stet says when each step is allowed, and what it has to do.
 
 Where the proofs stop:
 
-- They take two things on trust: whether two names are the same, and whether the clock has run. So
-  it's only tested that case is ignored in names, and that the clock can't be started twice.
-  Names that differ by an inner space or a kind of apostrophe count as different people.
+- They take three things on trust: whether two names are the same, whether a name is the league's,
+  and whether the clock has run. So it's only tested that case is ignored in names, that a bowler
+  with a bye can walk in, and that the clock can't be started twice. Names that differ by an inner
+  space or a kind of apostrophe count as different people.
 - They leave out a pair's clock so far off that it would overflow. An entry moves it by less than
   four hours, so no journal that a browser can hold gets there. Nothing else can make recording or
   replaying panic.
@@ -182,7 +186,7 @@ These are only tested:
   real night lasts until New night.
 - That a night takes its copy of the saved league as it begins, and that a rehearsal doesn't.
 - The League screen: reading a paste, naming what's wrong, suggesting a match and asking before she
-  leaves. Also that a sound league is accepted, and a walk-in whose name is free.
+  leaves. Also that a sound league is accepted.
 - That an unreadable save gives a fresh night or no league, with a notice, and how long each stays.
 - All that the page shows. That includes showing both games' handicaps, which are worked out afresh
   from the lineups and never stored, and are read back for generated lineups.

@@ -5,9 +5,10 @@ import ./house_clock {
   DeviceTime, Glance, HouseClock, Seconds, Speed, earliest_start, is_near, was_set_by,
 }
 import ./invented { invented_league, not_signed_in }
-import ./league { Bowler, OwnLeague, PairNumber, Substitute }
+import ./league { Bowler, OwnLeague, PairNumber }
 import ./night {
-  Night, allows_step, allows_undo, allows_walk_in, has_taken, has_undone, others_are_untouched,
+  Night, allows_step, allows_undo, allows_walk_in, has_listed, has_taken, has_undone,
+  others_are_untouched,
 }
 import ./pair { Refusal, Spot, Step }
 import ./pair_clock { PairClock }
@@ -262,7 +263,7 @@ spec fn allows_entry(night: Night, entry: Entry) -> Bool {
   match entry.act {
     :step(step) => allows_step(night, entry.number, step)
     :undo => allows_undo(night, entry.number)
-    :walk_in(_, bowler) => allows_walk_in(night, entry.number, bowler)
+    :walk_in(spot, bowler) => allows_walk_in(night, entry.number, spot, bowler)
   }
 }
 
@@ -278,10 +279,11 @@ spec fn has_played(was: Night, entry: Entry, now: Night) -> Bool {
     }
 }
 
-// Only a walk-in adds a substitute, and nothing takes one away, not even an undo.
+// Only a walk-in changes the list of substitutes, and nothing takes anyone off it, not even an
+// undo.
 spec fn keeps_substitutes(was: Night, act: Act, now: Night) -> Bool {
   if act is :walk_in(_, bowler) {
-    now.substitutes == was.substitutes + [Substitute.other(bowler)]
+    has_listed(was.substitutes, :other(bowler), now.substitutes)
   } else {
     now.substitutes == was.substitutes
   }
@@ -304,4 +306,5 @@ pub proof fn replay_keeps_the_rules(league: OwnLeague?, entries: [Entry], at: In
 
   prove was == replay.given(league, entries[..at + 1]).after(at).night
   prove now == replay.given(league, entries[..at + 1]).after(at + 1).night
+  prove if allows_entry(was, entries[at]) { entries[at].number < now.histories.size }
 }

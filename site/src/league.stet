@@ -15,6 +15,10 @@ pub type Name = Text where 1 <= it.char_count() <= longest_name and unicode.trim
 // Names that differ only in case have the same key.
 pub fn name_key(name: Str) -> Text { unicode.fold_full(name) }
 
+// The same key, for claims that can't suppose that `name_key` returns. To a proof, it's none if
+// memory runs out (stet doc PROVE-MORE.grows).
+fn folded(name: Str) -> Text? { name_key(name) }
+
 pub type Average = Int where 0 <= it <= 300
 
 // In minutes since midnight.
@@ -38,7 +42,7 @@ pub Bowler is Json
 pub data Team { name: Name, bowlers: [Bowler; team_size] }
 pub Team is Json
 
-pub fn Team.has_bowler(self, key: Str) -> Bool { @bowlers.any(it => name_key(it.name) == key) }
+fn Team.has_bowler(self, key: Str) -> Bool { @bowlers.any(it => name_key(it.name) == key) }
 
 // Any team may borrow a substitute. The first four are the invented league's, whom saved nights
 // know by these names.
@@ -53,6 +57,18 @@ pub fn Substitute.full_name(self) -> Str {
     :june => "June Abara"
     :other(bowler) => bowler.name
   }
+}
+
+// A walk-in may have been entered on more than one average, so only the name counts.
+pub fn Substitute.is_same_person(self, other: Substitute) -> Bool {
+  claim result == (identity(self) == identity(other))
+
+  name_key(@full_name()) == name_key(other.full_name())
+}
+
+pub spec fn identity(substitute: Substitute) -> Text? {
+  opaque
+  folded(substitute.full_name())
 }
 
 pub fn Substitute.average(self) -> Average {
@@ -94,6 +110,13 @@ pub type OwnLeague = League where it.names_differ()
 
 pub fn League.names_differ(self) -> Bool {
   have_own_names(@teams) and are_different_people(@teams, @substitutes)
+}
+
+// Whether someone of this name is in one of its matches, or among its substitutes.
+pub fn League.has_name(self, name: Str) -> Bool {
+  key = name_key(name)
+  @matches.any(it => @teams[it.left].has_bowler(key) or @teams[it.right].has_bowler(key))
+    or @substitutes.any(substitute => name_key(substitute.full_name()) == key)
 }
 
 // In a paste, this stands where a substitute's team would.
@@ -184,7 +207,7 @@ pub spec fn substitutes_differ(substitutes: [Substitute]) -> Bool {
 pub spec fn has_none_of(team: Team, substitutes: [Substitute]) -> Bool {
   opaque
   every bowler in team.bowlers {
-    every substitute in substitutes { name_key(bowler.name) != name_key(substitute.full_name()) }
+    every substitute in substitutes { folded(bowler.name) != identity(substitute) }
   }
 }
 

@@ -29,6 +29,10 @@ pub fn Place.pins(self) -> Average {
 
 pub fn Place.is_missing(self) -> Bool { @holder != :bowler and not @is_sitting_out }
 
+pub fn Place.is_held_by(self, substitute: Substitute) -> Bool {
+  @holder is :substitute(held) and held.is_same_person(substitute)
+}
+
 pub fn Place.after_late_arrival(self, frame: Frame) -> Place {
   if @holder == :absentee and frame <= last_catch_up_frame {
     Place { ..self, holder: :bowler }
@@ -69,10 +73,6 @@ pub fn Lineup.is_short(self) -> Bool { @players() < team_size or not @is_legal()
 
 // Whether the team still has to make a legal lineup, or else forfeit.
 pub fn Lineup.is_unsettled(self) -> Bool { not @is_legal() and not @has_forfeited }
-
-pub fn Lineup.uses(self, substitute: Substitute) -> Int {
-  @places.count(place => place.holder == :substitute(substitute))
-}
 
 // The lineup for game two, when those who sat out have taken their places.
 pub fn Lineup.for_next_game(self) -> Lineup {

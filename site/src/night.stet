@@ -1,16 +1,17 @@
 // All the pairs, each with its own history to undo. The substitutes are all that they share.
 import ./league {
-  Bowler, League, PairNumber, Substitute, has_none_of, name_key, substitutes_differ,
+  Bowler, League, PairNumber, Substitute, has_none_of, identity, substitutes_differ,
 }
 import ./pair { Pair, Refusal, Spot, Step }
-import ./step_rules { allows, bowls_on, follows, is_drawn }
+import ./step_rules { allows, bowls_on, follows, holds_no_other_place, is_drawn }
 
 // A step that has been taken, at a time on the house clock.
 pub data Change { step: Step, at: Int, before: Pair, after: Pair }
 
 pub type Night {
   pub readonly league: League,
-  // The league's, and then tonight's walk-ins.
+  // The league's, and then tonight's walk-ins, each as entered last. A place keeps the average
+  // that its holder was sent in on.
   pub readonly substitutes: List<Substitute>,
   pub readonly pairs: List<Pair>,
   pub readonly histories: List<List<Change>>,
@@ -33,7 +34,7 @@ pub type Night {
   claim every substitute: Substitute {
     every i, one in @pairs {
       every j, other in @pairs {
-        i == j or not (one.has_substitute(substitute) and other.has_substitute(substitute))
+        i == j or not (bowls_on(one, substitute) and bowls_on(other, substitute))
       }
     }
   }
@@ -73,27 +74,49 @@ pub fn Night.apply(edit self, number: PairNumber, step: Step, now: Int) {
     if @find(substitute) is not none { fail Refusal.substitute_is_busy(substitute) }
   }
 
+  @carry_out(number, step, now)
+}
+
+fn Night.carry_out(edit self, number: PairNumber, step: Step, now: Int) {
+  proved require number < @pairs.size
+  proved require if step is :fill(_, :substitute(substitute)) {
+    is_listed(substitute, @substitutes) and not is_elsewhere(self, number, substitute)
+  }
+
+  claim succeeds == allows((old @pairs)[number], step)
+  claim if fails { identical(self, old self) }
+  claim if succeeds {
+    has_taken(old self, number, step, now, self) and allows_undo(self, number)
+  }
+
+  claim others_are_untouched(self, old self, number) and @substitutes == old @substitutes
+
   var after = @pairs[number]
   after.apply(step, now)
   @histories[number].push(Change { step, at: now, before: @pairs[number], after })
   @pairs[number] = after
 }
 
-// Whether someone of this name is in one of tonight's matches, or among tonight's substitutes.
-pub fn Night.has_name(self, name: Str) -> Bool {
-  key = name_key(name)
-  teams = @league.teams
-  @league.matches.any(it => teams[it.left].has_bowler(key) or teams[it.right].has_bowler(key))
-    or @substitutes.any(substitute => name_key(substitute.full_name()) == key)
+// Whether the bowler has the name of one of the league's own, or of a walk-in in another place.
+pub fn Night.is_taken(self, number: PairNumber, spot: Spot, bowler: Bowler) -> Bool {
+  require number < @pairs.size
+
+  claim result == not is_free(self, number, spot, bowler)
+
+  walk_in = Substitute.other(bowler)
+  @league.has_name(bowler.name)
+    or @pairs[number].has_in_other_place(spot, walk_in)
+    or (@find(walk_in) else number) != number
 }
 
-// Adds a substitute for tonight, and sends them in. An undo takes back only the sending in.
+// Lists a substitute for tonight, in place of any earlier entry of them, and sends them in. An undo
+// takes back only the sending in.
 pub fn Night.walk_in(edit self, number: PairNumber, spot: Spot, bowler: Bowler, now: Int) {
-  claim succeeds == allows_walk_in(old self, number, bowler)
+  claim succeeds == allows_walk_in(old self, number, spot, bowler)
   claim if fails { identical(self, old self) }
   claim if succeeds {
     has_taken(old self, number, :fill(spot, :substitute(:other(bowler))), now, self)
-      and @substitutes == old @substitutes + [Substitute.other(bowler)]
+      and has_listed(old @substitutes, :other(bowler), @substitutes)
       and allows_undo(self, number)
   }
 
@@ -101,9 +124,14 @@ pub fn Night.walk_in(edit self, number: PairNumber, spot: Spot, bowler: Bowler, 
 
   if number >= @pairs.size { fail Refusal.no_such_pair }
   if @pairs[number].has_started() { fail Refusal.lineups_closed }
-  if @has_name(bowler.name) { fail Refusal.name_is_taken(bowler.name) }
-  @substitutes.push(:other(bowler))
-  @apply(number, :fill(spot, :substitute(:other(bowler))), now)
+  if @is_taken(number, spot, bowler) { fail Refusal.name_is_taken(bowler.name) }
+  walk_in = Substitute.other(bowler)
+  match @substitutes.find_where(it => it.is_same_person(walk_in)) {
+    some(at) => @substitutes[at] = walk_in
+    none => @substitutes.push(walk_in)
+  }
+
+  @carry_out(number, :fill(spot, :substitute(walk_in)), now)
 }
 
 // Takes back a pair's latest step. If that freed a substitute whom another pair has since borrowed,
@@ -137,17 +165,36 @@ fn Night.borrowed_from(self, earlier: Pair, number: PairNumber) -> Substitute? {
 }
 
 // A step that its pair allows is refused only if it asks for a substitute who isn't one of
-// tonight's, or is bowling elsewhere.
+// tonight's, or already has a place.
 pub spec fn allows_step(night: Night, number: PairNumber, step: Step) -> Bool {
   is_unavailable = step is :fill(_, :substitute(substitute))
-    and (not night.substitutes.has(substitute) or is_elsewhere(night, number, substitute))
+    and (not night.substitutes.has(substitute)
+      or any pair in night.pairs { bowls_on(pair, substitute) })
   number < night.pairs.size and allows(night.pairs[number], step) and not is_unavailable
 }
 
-pub spec fn allows_walk_in(night: Night, number: PairNumber, bowler: Bowler) -> Bool {
+pub spec fn allows_walk_in(night: Night, number: PairNumber, spot: Spot, bowler: Bowler) -> Bool {
   number < night.pairs.size
     and night.pairs[number].stage is not :started(_)
-    and not night.has_name(bowler.name)
+    and is_free(night, number, spot, bowler)
+}
+
+spec fn is_free(night: Night, number: PairNumber, spot: Spot, bowler: Bowler) -> Bool {
+  not night.league.has_name(bowler.name)
+    and holds_no_other_place(night.pairs[number], spot, :other(bowler))
+    and not is_elsewhere(night, number, :other(bowler))
+}
+
+// The walk-in is listed just as entered. Everyone else keeps their entry, and nobody else is added.
+pub spec fn has_listed(was: [Substitute], walk_in: Substitute, now: [Substitute]) -> Bool {
+  if not is_listed(walk_in, was) { return now == was + [walk_in] }
+  now.size == was.size and now.has(walk_in) and every i, earlier in was {
+    now[i] == earlier or (now[i] == walk_in and identity(earlier) == identity(walk_in))
+  }
+}
+
+pub spec fn is_listed(substitute: Substitute, substitutes: [Substitute]) -> Bool {
+  any listed in substitutes { identity(listed) == identity(substitute) }
 }
 
 // Any step can be undone, unless that would bring back a substitute who is now bowling elsewhere.
@@ -188,7 +235,7 @@ pub spec fn are_newcomers(substitutes: [Substitute], league: League) -> Bool {
 
 spec fn borrows_from(pair: Pair, substitutes: [Substitute]) -> Bool {
   every substitute: Substitute {
-    not pair.has_substitute(substitute) or substitutes.has(substitute)
+    not bowls_on(pair, substitute) or is_listed(substitute, substitutes)
   }
 }
 

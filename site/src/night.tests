@@ -61,11 +61,11 @@ test "a walk-in needs a name of their own, and stays a substitute after an undo"
   expect night.apply(0, :fill(ray, :substitute(:marv)), 0) fails Refusal.no_such_substitute
   night.walk_in(0, ray, will, 0)
   night.undo(0)
+  night.apply(1, :fill(dot, :substitute(:other(will))), 0)
   for name in ["will young", "ZOE PARK", "Ann Bell", "Pat Roy"] {
     expect night.walk_in(0, ray, Bowler { name, average: 0 }, 0) fails Refusal.name_is_taken(_)
   }
 
-  night.apply(1, :fill(dot, :substitute(:other(will))), 0)
   night.apply(1, :start, 0)
   quin = Bowler { name: "Quin Sims", average: 151 }
   expect night.walk_in(1, ray, quin, 0) fails Refusal.lineups_closed

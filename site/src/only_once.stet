@@ -2,9 +2,9 @@
 // themselves, as the page shows them, and holds after any steps, undos and walk-ins.
 import ./handicap { Side }
 import ./league { League, PairNumber, has_none_of, name_key, regulars_differ, substitutes_differ }
-import ./night { Night, are_newcomers }
+import ./night { Night, are_newcomers, is_listed }
 import ./pair { Spot, no_substitute_holds_two_places }
-import ./step_rules { place_at, team_on }
+import ./step_rules { bowls_on, place_at, team_on }
 
 pub proof fn the_lanes_are_in_order(night: Night, lower: PairNumber, higher: PairNumber) {
   require lower < higher < night.pairs.size
@@ -74,14 +74,12 @@ pub proof fn no_substitute_is_in_twice(
     night.league.teams[team_at(night.league, other, other_spot.side)],
     night.substitutes,
   )
-  no_substitute_holds_two_places(night.pairs[one], spot, other_spot)
+  no_substitute_holds_two_places(night.pairs[one], spot)
   prove if here.holder is :substitute(substitute) {
-    night.pairs[one].has_substitute(substitute) and night.substitutes.has(substitute)
+    bowls_on(night.pairs[one], substitute) and is_listed(substitute, night.substitutes)
   }
 
-  prove if there.holder is :substitute(another) {
-    night.pairs[other].has_substitute(another) and night.substitutes.has(another)
-  }
+  prove if there.holder is :substitute(another) { bowls_on(night.pairs[other], another) }
 }
 
 // The position among the league's teams of the one on this side of a pair.

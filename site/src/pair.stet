@@ -1,11 +1,12 @@
 // One pair of lanes, and the steps that take it from roll call to the first ball.
 import json { Json }
 import ./handicap { Handicap, Side, four_places, four_places_in_game_two, makes_up_for }
-import ./league { Lanes, League, PairNumber, Position, Substitute }
+import ./league { Lanes, League, PairNumber, Position, Substitute, identity }
 import ./lineup { Frame, Holder, Lineup, Place }
 import ./pair_clock { PairClock }
 import ./step_rules {
-  allows, bowls_on, follows, is_awaited, is_drawn, is_waiting, may_bowl, place_at, team_on,
+  allows, bowls_on, follows, holds_no_other_place, is_awaited, is_drawn, is_waiting, may_bowl,
+  place_at, places_held, team_on,
 }
 
 // One of a pair's eight places.
@@ -63,19 +64,22 @@ pub type Pair {
   // A team with a legal lineup never has a forfeit against it.
   claim not (@left.has_forfeited and @left.is_legal())
   claim not (@right.has_forfeited and @right.is_legal())
-  // No substitute holds two places.
-  claim every substitute: Substitute { @left.uses(substitute) + @right.uses(substitute) <= 1 }
+  // No substitute holds two places, whatever averages they've been given.
+  claim every substitute: Substitute {
+    places_held(@left, substitute) + places_held(@right, substitute) <= 1
+  }
 
-// The last claim above counts by `uses`, as the code does. This one looks at the places themselves.
-pub proof fn no_substitute_holds_two_places(pair: Pair, one: Spot, other: Spot) {
-  spec holder = place_at(pair, one).holder
-  claim if holder is :substitute(_) and one != other { place_at(pair, other).holder != holder }
+// The last claim above counts places. This one looks at each of them.
+pub proof fn no_substitute_holds_two_places(pair: Pair, one: Spot) {
+  claim if place_at(pair, one).holder is :substitute(substitute) {
+    holds_no_other_place(pair, one, substitute)
+  }
 }
 
 pub fn Pair.new(league: League, number: PairNumber, missing: [Text]) -> Pair {
   require number < league.matches.size
 
-  claim every substitute: Substitute { not result.has_substitute(substitute) }
+  claim every substitute: Substitute { not bowls_on(result, substitute) }
   claim result.number == number and result.stage == :roll_call and result.clock == :running(0)
   claim not result.left.has_forfeited and not result.right.has_forfeited
   claim is_drawn(result, league)
@@ -146,7 +150,20 @@ pub fn Pair.is_short(self) -> Bool {
 pub fn Pair.has_substitute(self, substitute: Substitute) -> Bool {
   claim result == bowls_on(self, substitute)
 
-  @left.uses(substitute) + @right.uses(substitute) > 0
+  @left.places.any(it => it.is_held_by(substitute))
+    or @right.places.any(it => it.is_held_by(substitute))
+}
+
+pub fn Pair.has_in_other_place(self, spot: Spot, substitute: Substitute) -> Bool {
+  claim result != holds_no_other_place(self, spot, substitute)
+
+  for side in Side.all {
+    for position, place in @lineup(side).places {
+      if place.is_held_by(substitute) and spot != Spot { side, position } { return true }
+    }
+  }
+
+  false
 }
 
 pub fn Pair.can_start(self) -> Bool {
@@ -164,8 +181,8 @@ pub fn Pair.apply(edit self, step: Step, now: Int) {
   claim @number == old @number and @out_of == old @out_of and @lanes == old @lanes
   claim every league: League { is_drawn(self, league) or not is_drawn(old self, league) }
   claim every substitute: Substitute {
-    if @has_substitute(substitute) and not (old self).has_substitute(substitute) {
-      step is :fill(_, holder) and holder == :substitute(substitute)
+    if bowls_on(self, substitute) and not bowls_on(old self, substitute) {
+      step is :fill(_, :substitute(sent_in)) and identity(sent_in) == identity(substitute)
     }
   }
 
@@ -228,9 +245,10 @@ fn Pair.fill(edit self, spot: Spot, holder: Holder) {
   claim every other: Spot { other == spot or @place(other) == (old self).place(other) }
 
   if @has_started() { fail Refusal.lineups_closed }
-  if @place(spot).holder == holder { fail Refusal.out_of_turn }
-  if holder is :substitute(substitute) and @has_substitute(substitute) {
-    fail Refusal.substitute_is_busy(substitute)
+  if holder is :substitute(substitute) {
+    if @has_in_other_place(spot, substitute) { fail Refusal.substitute_is_busy(substitute) }
+  } else if @place(spot).holder == holder {
+    fail Refusal.out_of_turn
   }
 
   edit lineup = if spot.side == :left { @left } else { @right }

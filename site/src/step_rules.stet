@@ -2,7 +2,7 @@
 // words that claims are made in. It reads a pair's fields and calls none of Pair's methods, so that
 // one slip can't change both.
 import ./handicap { Side }
-import ./league { League, Position, Substitute, Team }
+import ./league { League, Position, Substitute, Team, identity }
 import ./lineup { Lineup, Place }
 import ./pair { Pair, Spot, Stage, Step }
 
@@ -10,7 +10,8 @@ import ./pair { Pair, Spot, Stage, Step }
 pub spec fn allows(pair: Pair, step: Step) -> Bool {
   is_bowling = pair.stage is :started(_)
   match step {
-    :fill(_, :substitute(substitute)) => not is_bowling and not bowls_on(pair, substitute)
+    :fill(spot, :substitute(substitute)) =>
+      not is_bowling and holds_no_other_place(pair, spot, substitute)
     :fill(spot, holder) => not is_bowling and place_at(pair, spot).holder != holder
     :finish_roll_call => pair.stage == :roll_call
     :begin_practice => pair.stage == :lineup_check
@@ -38,8 +39,24 @@ pub spec fn may_bowl(left: Lineup, right: Lineup) -> Bool {
 }
 
 pub spec fn bowls_on(pair: Pair, substitute: Substitute) -> Bool {
-  (any place in pair.left.places { place.holder == :substitute(substitute) })
-    or (any place in pair.right.places { place.holder == :substitute(substitute) })
+  (any place in pair.left.places { holds(place, substitute) })
+    or (any place in pair.right.places { holds(place, substitute) })
+}
+
+pub spec fn holds_no_other_place(pair: Pair, spot: Spot, substitute: Substitute) -> Bool {
+  opaque
+  every other: Spot {
+    other == spot or not holds(place_at(pair, other), substitute)
+  }
+}
+
+// Someone of the substitute's name is in the place, on whatever average.
+pub spec fn holds(place: Place, substitute: Substitute) -> Bool {
+  place.holder is :substitute(held) and identity(held) == identity(substitute)
+}
+
+pub spec fn places_held(lineup: Lineup, substitute: Substitute) -> Int {
+  lineup.places.count(place => holds(place, substitute))
 }
 
 pub spec fn is_awaited(place: Place) -> Bool {

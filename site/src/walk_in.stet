@@ -16,11 +16,12 @@ pub view WalkInDialog(pair: Pair, spot: Spot, on.close) {
   fn send_in() {
     name = read_name(@typed_name) else return refuse("The name {name_rule}.")
     average = read_average(@typed_average) else return refuse("The average {average_rule}.")
-    if desk.night.has_name(name) {
+    bowler = Bowler { name, average }
+    if desk.night.is_taken(pair.number, spot, bowler) {
       return refuse(guidance.explain(:name_is_taken(name), desk.night))
     }
 
-    if desk.walk_in(pair.number, spot, Bowler { name, average }) { on.close() }
+    if desk.walk_in(pair.number, spot, bowler) { on.close() }
   }
 
   title = "Someone else for {pair.place(spot).regular.name}"
