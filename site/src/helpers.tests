@@ -1,5 +1,7 @@
 import json
-import test_tabs { BrowserTab, css, open_tab, wait }
+import tasks
+import test_tabs { BrowserTab, css, open_blank_tab, open_tab, wait }
+import time
 import ./invented { team }
 import ./league { Bowler, Lanes, League, Match, Substitute }
 import ./saved_league { SavedLeague }
@@ -66,6 +68,16 @@ pub fn store_league(tab: BrowserTab, league: League, is_heard: Bool = true) {
 pub fn open_league(league: League) -> BrowserTab {
   tab = open_tab("/")
   store_league(tab, league)
+  tab
+}
+
+// Opens the Tuesday Fours when it's this time of day in UTC.
+pub fn open_at(utc: Str, zone: Str = "UTC") -> BrowserTab {
+  _ = tasks.sleep((time.parse("2027-03-02T{utc}Z") else panic("that isn't a time")) - Clock.now())
+  tab = open_blank_tab()
+  tab.set_time_zone(zone)
+  tab.visit("/")
+  store_league(tab, tuesday_fours)
   tab
 }
 
@@ -143,6 +155,14 @@ pub fn house_rule(tab: BrowserTab, title: Str) -> Text {
   words = tab.texts(css("dd"))[at]
   tab.click("Close")
   words
+}
+
+// A pair's first ball, handicap and notes, from the start sheet.
+pub fn sheet_row(tab: BrowserTab, number: Int) -> Text {
+  tab.click("Start sheet")
+  row = tab.texts(css("tbody td"))[5 * number + 2..5 * number + 5].join(" | ")
+  tab.click("Close")
+  row
 }
 
 pub fn new_night(tab: BrowserTab) {

@@ -1,9 +1,6 @@
-import tasks
-import test_tabs { BrowserTab, css, open_blank_tab, open_tab, wait }
-import time
+import test_tabs { css, wait }
 import ./helpers {
-  lines, mark_absent, new_night, open_lanes, open_league, send_to_practice, store_league, text,
-  tuesday_fours, tuesday_lines, wall_clock,
+  lines, mark_absent, new_night, open_at, open_lanes, send_to_practice, text, wall_clock,
 }
 import ./invented { invented_league }
 
@@ -44,16 +41,6 @@ test "the time of day goes by league time, through noon and midnight" {
   )
   league = League { ..invented_league, time: minutes }
   expect [0, 600, closing_time].map(seconds => time_of_day(seconds, league)).join(" ") == expected
-}
-
-// Opens the Tuesday Fours when it's this time of day in UTC.
-fn open_at(utc: Str, zone: Str = "UTC") -> BrowserTab {
-  _ = tasks.sleep((time.parse("2027-03-02T{utc}Z") else panic("that isn't a time")) - Clock.now())
-  tab = open_blank_tab()
-  tab.set_time_zone(zone)
-  tab.visit("/")
-  store_league(tab, tuesday_fours)
-  tab
 }
 
 const too_far =

@@ -1,6 +1,6 @@
 import test_tabs { BrowserTab, css, open_tab, wait }
 import ./helpers {
-  lines, mark_absent, new_night, open_lanes, open_league, pass_minutes, send_to_practice,
+  lines, mark_absent, new_night, open_lanes, open_league, pass_minutes, send_to_practice, sheet_row,
   substitute, text, tuesday_fours,
 }
 
@@ -130,14 +130,6 @@ fn arrive(tab: BrowserTab, name: Str, frame: Int) {
 }
 
 fn missing(tab: BrowserTab) -> List<Text> { tab.texts(css(".latecomer b")) }
-
-// A pair's first ball, handicap and notes, from the start sheet.
-fn sheet_row(tab: BrowserTab, number: Int) -> Text {
-  tab.click("Start sheet")
-  row = tab.texts(css("tbody td"))[5 * number + 2..5 * number + 5].join(" | ")
-  tab.click("Close")
-  row
-}
 
 test "Cancel changes nothing, and Not here gives a bowler's place its absentee score" {
   tab = bowling_without([])
