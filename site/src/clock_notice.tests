@@ -1,7 +1,9 @@
 import test_tabs { BrowserTab, css, open_tab, wait }
+import time
 import ./helpers {
   lines, mark_absent, open_at, open_lanes, send_to_practice, sheet_row, text, wall_clock,
 }
+import ./house_clock { stopwatch }
 
 with test_tabs
 
@@ -67,4 +69,40 @@ test "the notice goes once the device is more than an hour past league time" {
   expect said_behind(tab) == "1:07:00"
   wait(1s)
   expect said_behind(tab) is none and wall_clock(tab) == "7:08:00"
+}
+
+// In seconds since midnight. All of these tests are in the evening.
+fn time_shown(tab: BrowserTab) -> Int {
+  parts =
+    wall_clock(tab).split(':').list().map(part => part.to_int() else panic("that isn't a time"))
+  (12 + parts[0]) * 3600 + parts[1] * 60 + parts[2]
+}
+
+fn device_time() -> Int { time.time_of_day(Clock.now()).ms_since_midnight() / 1000 }
+
+test "however her clock was begun and handled, it's never a minute slow near league time unsaid" {
+  set_time_limit(5m)
+  (utc, beginning) = each(
+    ("18:15:00", "Start the clock"),
+    ("19:20:00", "Real time"),
+    ("20:11:00", "Start the clock"),
+    ("18:13:00", "10×"),
+    ("19:09:00", "10×"),
+    ("19:40:00", "60×"),
+  )
+  (tab, other) = (open_at(utc), open_tab("/"))
+  expect said_behind(tab) is none
+  tab.click(beginning)
+  for (target, seconds) in [
+    ("", 1), ("Pause", 59), ("", 1), ("", 30), ("Real time", 3), ("10×", 2), ("Put it right", 2),
+    ("Pause", 70), ("60×", 3), ("Put it right", 1), ("Pause", 180), ("Put it right", 1),
+  ] {
+    if not target.is_empty() and other.is_visible(target) { other.click(target) }
+    if other.is_visible("Yes, run at {target}") { other.click("Yes, run at {target}") }
+    wait(1s * seconds)
+    gap = device_time() - time_shown(tab)
+    is_near = (device_time() - (19 * 60 + 15) * 60).abs() <= 3600
+    expected: Text? = if is_near and gap >= 60 { stopwatch(gap) } else { none }
+    expect said_behind(tab) == expected and said_behind(other) == expected
+  }
 }
