@@ -37,9 +37,9 @@ forfeit there and then.
   dismisses it or chooses New night.
 - **A night begun by Start the clock never runs fast without her yes.** Going from Pause or Real
   time to 10× or 60× asks each time, and the clock keeps its speed while she decides. A night that
-  was begun any other way, or saved by an earlier version, doesn't ask.
+  was begun any other way, or saved by an earlier version, doesn't ask until it's put right.
 - **The frame that she taps is believed,** even if it's earlier than another arrival's on that pair.
-- **There's no Redo, and no way to set the clock by hand.** An undone breakdown or first ball loses
+- **There's no Redo, and no way to set the clock to a time of her choosing.** An undone breakdown or first ball loses
   its time for good.
 - **An undo that would take a substitute from another pair is refused,** and the page says where
   that person is.
@@ -93,6 +93,13 @@ forfeit there and then.
   run, and that counts as Start the clock. More than an hour from league time, both refuse, and say
   when she can start. Earlier steps count as taken at the start.
 - **On a clock that hasn't run, 10× and 60× give a dry run** from ten to league time.
+- **A clock that has run, and is a minute or more behind the device's, says how far,** even while
+  it's paused, and offers **Put it right**. That sets it to the device's time, in real time, and the
+  night then counts as begun by Start the clock. Steps keep their times, and a held pair loses
+  nothing.
+- **The notice and Put it right appear only while the device's time is within an hour of league
+  time,** and never on the invented league. The clock is never put back, so one that's ahead gets
+  no notice.
 - **Each pair's clock counts from ten to league time,** and a breakdown can't be recorded before
   then.
 - **Roll calls fall due a minute apart,** or 45 seconds with more than nine pairs. The house closes
@@ -104,7 +111,7 @@ forfeit there and then.
   type the teams in. Then set the matches, and save.
 - **Start the clock** within an hour of league time, or **Rehearse at 10×**, which plays an invented
   league with a jammed pinsetter, a flat tire and two latecomers. The clock can be paused or sped up
-  at any time.
+  at any time. If hers falls behind, **Put it right** catches it up.
 - **Tap a pair** to see what to do now. There you can mark a name here or absent, send in a
   substitute or **Someone else**, record a forfeit or a breakdown, and undo that pair's steps one at
   a time.
@@ -134,7 +141,7 @@ site/src/step_rules.stet says when each step is allowed, and what it has to do.
 | No substitute holds two places, on one pair or across the house, whatever averages they've been given. | pair, night |
 | No team's name, person's name or pair of lanes is in a night twice, whatever steps, undos and walk-ins it has had. The pairs are the league's matches in lane order, each with its own teams and bowlers. | only_once, night |
 | Until the first ball, a walk-in is accepted exactly when the name isn't the league's and holds no other place. They fill the place on the average entered and are listed that way, and one who is refused changes nothing. No entry takes anyone off that list, or changes the league. | night, journal |
-| Once a night has had a step or its clock has run, it keeps its league, even if she saves another. No step, undo, change of speed, start of the clock or dismissed notice changes that league. | journal |
+| Once a night has had a step or its clock has run, it keeps its league, even if she saves another. No step, undo, change of speed, setting of the clock or dismissed notice changes that league. | journal |
 | Her edits replace a readable saved league exactly when no other tab has saved it since she began them. | saved_league |
 | A place counts for its holder's average, or an absentee's less 10 pins. The pair's lower total gets 80% of the difference, rounded down, which never makes it the favorite. | lineup, handicap, pair |
 | Game two's handicap goes by the same rule, with everyone who has come in back in their own places. Whoever is still away keeps the substitute or absentee score. | handicap, pair |
@@ -152,6 +159,8 @@ site/src/step_rules.stet says when each step is allowed, and what it has to do.
 | The check is never "First ball" while a team that hasn't forfeited isn't legal, nor before grace is over while that team has an empty place. | schedule |
 | The most urgent pair has the least time left, of those that are neither held nor started. A tie goes to the lower lanes. | schedule |
 | On her league, a clock that hasn't run starts exactly when the device's time is within an hour of league time. It then reads that time, and each earlier entry is kept and given that time. | house_clock, journal |
+| Within an hour of league time, a clock is found to be behind if it reads more than a minute earlier than the device's, and never if it reads less than a minute earlier. The figure is right to within a second. At other times it's never found to be behind. | house_clock |
+| If the clock is found to be behind, Put it right sets it to the device's time, in real time, and marks the night as begun by Start the clock. Otherwise it does nothing. It changes no step, never puts the clock back, and takes no practice or grace from a pair that's held. | journal |
 | The house clock runs at the chosen speed until three and a half hours after league time, by the device's clock. Changing its speed never makes it jump. | house_clock |
 | If the device's clock is put back, the house clock is set to go on from the latest saved step or the time last seen on it, and is put no further ahead than that. | house_clock, journal |
 | A change of speed needs a yes exactly when it takes a night that's marked as begun by Start the clock from Pause or Real time to 10× or 60×. Without one, nothing changes. | journal |
@@ -184,6 +193,8 @@ These are only tested:
 - Which names offer a correction, and that its question goes when another tab has settled it.
 - That Start the clock and Real time go by the device's time in its own zone, and that the mark of a
   real night lasts until New night.
+- That the notice of a clock that's behind comes at exactly a minute, keeps up while the clock is
+  paused, and is given only for her league's clock, once it has run.
 - That a night takes its copy of the saved league as it begins, and that a rehearsal doesn't.
 - The League screen: reading a paste, naming what's wrong, suggesting a match and asking before she
   leaves. Also that a sound league is accepted.
@@ -193,8 +204,8 @@ These are only tested:
 - The words of the sentences and the advice, with their deadlines and "by", and who is in each
   lineup when the night begins.
 - That a double tap saves what a single one does.
-- That a tab which has missed another's saves refuses a step, an undo, Dismiss or Rehearse at 10×,
-  and catches up.
+- That a tab which has missed another's saves refuses a step, an undo, Dismiss, Put it right or
+  Rehearse at 10×, and catches up.
 - That the page notices a device's clock that was put back. If it was closed then, it may lose the
   time since the last step.
 - Saving, two tabs at once, the rehearsal, and the fit on phones, tablets and paper.
@@ -241,7 +252,7 @@ It uses the look, icons, dialog, menus, toasts and extra/data_table. It leaves t
 - **extra/data_table** draws the start sheet, but not the board or the lineups, which are lists of
   large buttons with no headings. Its grid checks each cell as it's edited, and the League screen
   has to keep whatever she types until she saves.
-- **toasts** give a refusal's reason, but not the notice of a damaged save. That has to outlast a
-  reload, go when another tab dismisses it, and cover no control.
+- **toasts** give a refusal's reason, but not the notices of a damaged save or a clock that's
+  behind. Those have to outlast a reload, go when another tab settles them, and cover no control.
 - **tabs** would hide the clocks, and **shortcuts** would add little for someone walking the lanes
   with a tablet. Every control works by keyboard, and Escape closes a pair.

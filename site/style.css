@@ -39,6 +39,22 @@ h2, h3, p, dd, blockquote, [role="menuitem"], .toast { overflow-wrap: anywhere }
   text-transform: uppercase;
 }
 
+/* News above the board, with the button that settles it. */
+.notice {
+  display: flex;
+  align-items: center;
+  justify-content: space-between;
+  gap: 1rem;
+  margin-bottom: 0.625rem;
+  padding: 0.5rem 0.875rem;
+  border: 2px solid var(--foreground);
+  border-radius: var(--radius);
+  background: var(--card);
+}
+
+.notice p { margin: 0; font-size: 1.125rem; font-weight: 700; line-height: 1.25 }
+.notice button { flex: none }
+
 /* What's wrong with something that she typed. */
 .problems {
   padding: 0.5rem 0.875rem;

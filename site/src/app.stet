@@ -1,6 +1,7 @@
 import widgets/dialog
 import widgets/toasts
 import ./board { Board }
+import ./clock_notice { ClockNotice }
 import ./damage_notice { DamageNotice }
 import ./desk
 import ./house_clock { HouseClock }
@@ -35,12 +36,13 @@ claim before Journal.set_speed(_, _, _, has_said_yes) {
 }
 
 claim never uses HouseClock.set_speed except [Journal.set_speed]
-claim never uses HouseClock.by_device except [Journal.start_clock]
+claim never uses HouseClock.by_device except [Journal.start_clock, Journal.put_clock_right]
 
 view Page() {
   <div class="page" on.keydown.escape={desk.close_pair()}>
     <Masthead/>
     <DamageNotice/>
+    <ClockNotice/>
     <Prompter/>
     <main class.has-panel={desk.opened is not none}>
       <div class="house">

@@ -56,6 +56,8 @@ test "a held pair loses nothing when the clock is put right" {
   set_time_limit(120s)
   tab = paused_in_a_breakdown()
   wait(4m)
+  expect text(tab, ".behind p")
+    == "This clock is 4:00 behind the device’s. See to that before you record a repair."
   for target in ["Put it right", "Lanes fixed"] { tab.click(target) }
   expect lines(tab) == ["13–14 Practice 8:00 left", "21–22 Roll call 5:00 over"]
   expect sheet_row(tab, 0) == "Not yet | 44 pins for the Misfits | Held for 5:00."
@@ -69,6 +71,54 @@ test "the notice goes once the device is more than an hour past league time" {
   expect said_behind(tab) == "1:07:00"
   wait(1s)
   expect said_behind(tab) is none and wall_clock(tab) == "7:08:00"
+}
+
+test "a dry run that's put right counts as begun by Start the clock" {
+  tab = open_at("19:12:00.700")
+  tab.click("10×")
+  wait(1s)
+  tab.click("Put it right")
+  tab.reload()
+  wait(2s)
+  expect wall_clock(tab) == "7:12:03"
+  tab.click("60×")
+  expect tab.is_visible("Yes, run at 60×")
+}
+
+test "the figure holds still in real time, though the two clocks' seconds don't turn together" {
+  tab = open_at("19:05:00")
+  for target in ["Start the clock", "Pause"] { tab.click(target) }
+  wait(60500ms)
+  tab.click("Real time")
+  always(() => tab.texts(css(".behind b")) == ["1:00"], () => wait(2s))
+}
+
+test "neither the invented league nor a rehearsal is ever said to be behind" {
+  set_time_limit(120s)
+  tab = open_at("19:05:00")
+  is_rehearsal = each(true, false)
+  if not is_rehearsal { tab.store(:unsent, "league", none) }
+  tab.click(if is_rehearsal { "Rehearse at 10×" } else { "Start the clock" })
+  wait(1s)
+  tab.click("Pause")
+  wait(5m)
+  tab.reload()
+  expect lines(tab).size == 6 and said_behind(tab) is none
+}
+
+test "a tab that missed a fast run doesn't put the clock back" {
+  set_time_limit(120s)
+  tab = paused_in_a_breakdown()
+  paused = tab.stored(:unsent, "league-night")
+  for target in ["60×", "Yes, run at 60×"] { tab.click(target) }
+  wait(10s)
+  tab.click("Pause")
+  ahead = tab.stored(:unsent, "league-night")
+  tab.store(:unsent, "league-night", paused)
+  wait(1m)
+  tab.store(:unsent, "league-night", ahead, is_heard: false)
+  tab.click("Put it right")
+  expect wall_clock(tab) == "7:18:00" and tab.stored(:unsent, "league-night") == ahead
 }
 
 // In seconds since midnight. All of these tests are in the evening.

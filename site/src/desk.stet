@@ -2,7 +2,7 @@
 import storage
 import time
 import widgets/toasts
-import ./house_clock { Glance, HouseClock, Speed }
+import ./house_clock { DeviceTime, Glance, HouseClock, Speed }
 import ./guidance
 import ./journal { Act, Entry, Journal, read_saved }
 import ./league { Bowler, OwnLeague, PairNumber }
@@ -23,6 +23,9 @@ live league_slot =
 
 var glance = Glance { clock: HouseClock(), at: Clock.now() }
 
+// The device's time of day at that glance.
+var device_time = device_time_at(Clock.now())
+
 // The pair whose panel is open.
 pub var opened: PairNumber? = none
 
@@ -42,6 +45,7 @@ pub live is_league_waiting =
   @saved_league.league is not none and @saved_league.league != @own_league
 
 pub live has_clock_run = @saved.value.has_clock_run()
+live may_fall_behind = @own_league is not none and @has_clock_run
 pub live may_rehearse = not @has_clock_run and @saved.value.league is none
 
 // Whether New night would change nothing that she could see.
@@ -51,14 +55,16 @@ pub live is_untouched = @may_rehearse
   and @night.substitutes == @league.substitutes
 
 pub live now = @clock.read(@glance.at)
+pub live time_behind = @saved.value.time_behind(@device_time, @glance.at)
 pub live night = journal.replay(@own_league, @saved.value.entries)
 pub live league = @night.league
 pub live most_urgent = schedule.most_urgent(@night.pairs, @now)
 
 task keep_time {
-  restart on @clock
+  restart on @clock, @may_fall_behind
 
-  while @clock.speed != :paused {
+  // Her clock is watched even while it's paused, since that's when it falls behind.
+  while @clock.speed != :paused or @may_fall_behind {
     look_at_the_clock()
     await sleep(tick)
   }
@@ -80,6 +86,11 @@ fn look_at_the_clock() {
   }
 
   @glance = Glance { clock: @clock, at }
+  @device_time = device_time_at(at)
+}
+
+fn device_time_at(moment: Moment) -> DeviceTime {
+  time.time_of_day(moment + 1m * Window.utc_offset_minutes()).ms_since_midnight()
 }
 
 // Returns false if she has to be asked first. The newest save decides, even if this tab missed it.
@@ -105,12 +116,19 @@ fn begin(speed: Speed) {
 
 pub fn start_clock() {
   (newest, at) = (newest_league().league, Clock.now())
-  device_time = time.time_of_day(at + 1m * Window.utc_offset_minutes()).ms_since_midnight()
-  if @saved.change(it => it.start_clock(newest, device_time, at)) {
+  time_of_day = device_time_at(at)
+  if @saved.change(it => it.start_clock(newest, time_of_day, at)) {
     begin(:real)
   } else {
     _ = refuse(guidance.when_to_start(@league))
   }
+}
+
+pub fn put_clock_right() {
+  if not is_up_to_date() { return }
+  look_at_the_clock()
+  (time_of_day, at) = (@device_time, @glance.at)
+  @saved.change(it => it.put_clock_right(time_of_day, at))
 }
 
 // Whether Real time counts as Start the clock. The newest save decides this too.

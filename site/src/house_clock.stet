@@ -54,9 +54,28 @@ pub fn HouseClock.by_device(league: League, device_time: DeviceTime, now: Moment
       and was_set_by(clock, now)
   }
 
-  set_to = device_time - 1000 * begins_at(league)
-  if not earliest_start <= set_to.floor_div(1000) <= latest_start { return none }
-  HouseClock { speed: :real, set_at: now, set_to }
+  HouseClock { speed: :real, set_at: now, set_to: try near_league_time(league, device_time) }
+}
+
+// How many seconds it's behind the device's. It's none if that's less than a minute, or if the
+// device's time is too far from league time.
+pub fn HouseClock.time_behind(self, league: League, device_time: DeviceTime, now: Moment) -> Size? {
+  // The two clocks' seconds needn't turn together, so the gap between their faces may be one more.
+  spec gap = device_time / 1000 - (60 * (league.time - 10) + @read(now))
+  claim if is_near(league, device_time) and gap > 60 { result is not none }
+  claim if result is some(behind) {
+    is_near(league, device_time) and behind >= 60 and gap - 1 <= behind <= gap
+  }
+
+  // Going by whole seconds would make the figure flicker.
+  behind = ((try near_league_time(league, device_time)) - @milliseconds(now)) / 1000
+  if behind < 60 { none } else { behind }
+}
+
+// The device's time as the house clock would have it, if that's within an hour of league time.
+fn near_league_time(league: League, device_time: DeviceTime) -> Milliseconds? {
+  time = device_time - 1000 * begins_at(league)
+  if earliest_start <= time.floor_div(1000) <= latest_start { time } else { none }
 }
 
 // It's no more than an hour from league time, to the second.

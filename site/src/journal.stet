@@ -28,7 +28,8 @@ pub data Journal {
   clock: HouseClock = HouseClock(),
   entries: List<Entry> = [],
   is_rehearsal: Bool = false,
-  // She began this night by Start the clock. One begun by a speed's own button is neither kind.
+  // She began this night by Start the clock, or has put its clock right. One that has only had a
+  // speed's own button is neither kind.
   is_for_real: Bool = false,
   // This night took the place of one that couldn't be read, and she hasn't dismissed that news.
   was_unreadable: Bool = false,
@@ -153,6 +154,39 @@ pub fn Journal.start_clock(
 
   @is_for_real = true
   true
+}
+
+// Only her own league's clock goes by the device's time, and only once it has run.
+pub fn Journal.time_behind(self, device_time: DeviceTime, now: Moment) -> Size? {
+  if @has_clock_run() { @clock.time_behind(try @league, device_time, now) } else { none }
+}
+
+// Sets a clock that's behind to the device's time, and leaves any other alone.
+pub fn Journal.put_clock_right(edit self, device_time: DeviceTime, now: Moment) {
+  claim if (old self).time_behind(device_time, now) is none {
+    identical(self, old self)
+  } else {
+    @league is some(own)
+      and 60 * (own.time - 10) + @clock.read(now) == device_time / 1000
+      and @clock.speed == :real
+      and @is_for_real
+  }
+
+  // The clock is never put back, and every step keeps its time.
+  claim @clock.read(now) >= (old @clock).read(now)
+  claim identical(self, Journal { ..old self, clock: @clock, is_for_real: @is_for_real })
+
+  // A held pair loses none of its practice or grace.
+  claim every pair: PairClock {
+    if pair is :held(_) and (old @clock).read(now) >= 0 {
+      pair.read(@clock.read(now)) == pair.read((old @clock).read(now))
+    }
+  }
+
+  if @time_behind(device_time, now) is none { return }
+  league = @league else panic("only her league's clock can be behind")
+  @clock = HouseClock.by_device(league, device_time, now) else panic("it's near league time")
+  @is_for_real = true
 }
 
 // Returns the clock to go by now. It's the saved one, unless the device's has been put back.
