@@ -1,6 +1,6 @@
 import test_tabs { css, wait }
 import ./helpers {
-  lines, mark_absent, new_night, open_at, open_lanes, send_to_practice, text, wall_clock,
+  lines, mark_absent, new_night, open_at, open_lanes, send_to_practice, sheet_row, text, wall_clock,
 }
 import ./invented { invented_league }
 
@@ -138,6 +138,25 @@ test "a breakdown from before the start stays, and costs only practice" with tes
   open_lanes(tab, "13–14")
   tab.click("Lanes fixed")
   expect lines(tab)[0] == line and tab.count(css(".notice")) == 0
+}
+
+const start_first = "Start the clock first, and then record the breakdown."
+
+test "on her league, a breakdown waits for the clock, and then costs no practice" with test_tabs {
+  set_time_limit(120s)
+  tab = open_at("19:05:00")
+  send_to_practice(tab, "13–14")
+  saved = tab.stored(:unsent, "league-night")
+  tab.click("Lane breakdown")
+  expect tab.is_visible(start_first) and tab.stored(:unsent, "league-night") == saved
+
+  tab.click("Start the clock")
+  open_lanes(tab, "13–14")
+  tab.click("Lane breakdown")
+  wait(10m)
+  tab.click("Lanes fixed")
+  expect sheet_row(tab, 0) == "Not yet | 44 pins for the Misfits | Held for 10:00."
+  expect text(tab, ".instruction").starts_with("Practice runs until 7:25")
 }
 
 test "a tab that missed the start doesn't start the clock again" with test_tabs {
