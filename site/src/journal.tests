@@ -1,3 +1,4 @@
+import ./helpers { tuesday_fours }
 import ./pair { Refusal, Spot }
 
 const dot = Spot { side: :left, position: 1 }
@@ -50,5 +51,43 @@ test "an open page loses no time when the device is put back, and a second tab a
   for _ in ["this tab", "another"] {
     journal.clock = journal.clock_at(hour_back, last_glance)
     expect journal.clock.read(hour_back + 1m) == 8 * 60
+  }
+}
+
+type Minutes = Int where 0 <= it <= 3
+type Move = start_clock | pause | real_time | put_right | breakdown | repair
+
+// The measure is the device's time, since that's what the bowlers live through.
+test "whatever she does with her clock, a pair is charged only for time on working lanes" (
+  moves: [(Minutes, Move); 12],
+) {
+  var journal = Journal { league: tuesday_fours }
+  var seconds = 0, working_seconds = 0, is_broken = false, was_paused = false
+  for (minutes, move) in moves {
+    seconds += 60 * minutes
+    if not is_broken { working_seconds += 60 * minutes }
+    now = Moment.from_seconds(1_800_000_000 + seconds)
+    device_time = 1000 * ((19 * 60 + 5) * 60 + seconds)
+
+    // She does as the notice says, and puts the clock right before a repair.
+    if move is :put_right | :repair { journal.put_clock_right(device_time, now) }
+    match move {
+      :start_clock | :real_time => {
+        expect journal.start_clock(none, device_time, now)
+        expect journal.set_speed(:real, now, false)
+      }
+      :pause => was_paused = journal.set_speed(:paused, now, false)
+      :put_right => {}
+      :breakdown | :repair => {
+        act = Act.step(if move == :breakdown { :hold } else { :resume })
+        journal.record(Entry { number: 0, at: journal.clock.read(now), act }) catch _ { continue }
+        is_broken = move == :breakdown
+      }
+    }
+
+    pair = replay(journal.league, journal.entries).pairs[0]
+    charged = pair.clock.read(journal.clock.read(now))
+    expect charged <= working_seconds
+    if journal.is_for_real and not was_paused { expect charged == working_seconds }
   }
 }
