@@ -102,6 +102,7 @@ forfeit there and then.
   no notice.
 - **Each pair's clock counts from ten to league time,** and a breakdown can't be recorded before
   then.
+- **On her league, a breakdown is refused until the clock has run,** and she's told to start it.
 - **Roll calls fall due a minute apart,** or 45 seconds with more than nine pairs. The house closes
   three and a half hours after league time.
 
@@ -148,7 +149,7 @@ site/src/step_rules.stet says when each step is allowed, and what it has to do.
 | Exactly those who haven't come are listed as missing, and can arrive late once their pair has started. | step_rules, pair |
 | A late bowler catches up exactly when it's the third frame or earlier, no substitute has the place, and the team hasn't forfeited. No other place changes. | step_rules, pair |
 | A correction is accepted exactly when the pair has started, the place holds its own bowler, and it leaves two legal lineups or a forfeit. The place takes its absentee score, and the bowler is missing and can arrive late. No other place, forfeit or first ball changes, and no other step takes anyone out of a game that's under way. | step_rules, pair |
-| A breakdown is accepted exactly when the pair is neither held nor started and the clock reads ten to league time or later, and a repair exactly when it's held. A breakdown stops the pair's clock and countdown, which go on from there after the repair. No time is lost before ten to league time. A clock that isn't held keeps pace with the house clock. | journal, step_rules, pair_clock, schedule |
+| A breakdown is accepted exactly when the pair is neither held nor started, the clock reads ten to league time or later, and, on her league, it has run. A repair is accepted exactly when the pair is held. A breakdown stops the pair's clock and countdown, which go on from there after the repair. No time is lost before ten to league time. A clock that isn't held keeps pace with the house clock. | journal, step_rules, pair_clock, schedule |
 | A step or an undo leaves every other pair and the house clock untouched, and one that's refused changes nothing. | night, journal |
 | An undo puts its pair back as it was before its latest step. It's refused only if there's no step, or it would bring back a substitute who is on another pair, on any average. Any step can be undone at once. | night, journal |
 | A pair's list of steps, which the sentences are made from, always leads to the pair as it stands. | night |
@@ -195,6 +196,8 @@ These are only tested:
   real night lasts until New night.
 - That the notice of a clock that's behind comes at exactly a minute, keeps up while the clock is
   paused, and is given only for her league's clock, once it has run.
+- That on her league a pair is charged only for the time that its lanes were working, by the
+  device's clock, so long as a clock that's behind is put right before the repair.
 - That a night takes its copy of the saved league as it begins, and that a rehearsal doesn't.
 - The League screen: reading a paste, naming what's wrong, suggesting a match and asking before she
   leaves. Also that a sound league is accepted.
@@ -232,8 +235,9 @@ the invented one's.
 - Each lineup check falls due 45 seconds after its roll call. The first ball is due a minute after
   there's nothing more to wait for.
 - The invented league, in site/src/invented.stet, always begins with the same four bowlers missing.
-- A clock that hasn't run stands at ten to league time, so a breakdown can be recorded on it. If she
-  then starts early, the breakdown stays, and costs the pair nothing until ten to league time.
+- A clock that hasn't run stands at ten to league time, and on the invented league a breakdown can
+  be recorded on it. One that an earlier version saved that way on her league stays. Its real time
+  wasn't saved, so it counts from the start, or from ten to league time if she starts early.
 - Walk-ins don't count toward the 20 substitutes.
 - Removing a team removes its match, and renaming one keeps it. A saved league can be changed, but
   not deleted.

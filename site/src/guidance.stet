@@ -99,6 +99,7 @@ pub fn explain(refusal: Refusal, night: Night) -> Text {
     :not_ready => "This pair needs two legal lineups, or a forfeit."
     :would_not_be_legal(team) => "That would leave the {after_the(team)} with no legal lineup. "
       + "Undo the first ball, then fill a place or record the forfeit."
+    :clock_has_not_run => "Start the clock first, and then record the breakdown."
     :too_early_to_hold => "A breakdown can’t be recorded until {time_of_day(0, night.league)}, "
       + "since it costs no practice before then."
     :no_such_substitute => "That isn’t one of tonight’s substitutes."

@@ -1,6 +1,8 @@
+import json
 import test_tabs { css, wait }
 import ./helpers {
-  lines, mark_absent, new_night, open_at, open_lanes, send_to_practice, sheet_row, text, wall_clock,
+  lines, mark_absent, new_night, open_at, open_lanes, send_to_practice, sheet_row, text,
+  tuesday_fours, wall_clock,
 }
 import ./invented { invented_league }
 
@@ -124,7 +126,7 @@ test "a dry run begins at ten to league time, and Real time only slows it" with 
   expect wall_clock(tab) == "7:06:11"
 }
 
-test "a breakdown from before the start stays, and costs only practice" with test_tabs {
+test "a breakdown that an earlier version saved before the start stays as it was" with test_tabs {
   set_time_limit(120s)
   (utc, line) = each(
     ("19:02:00", "13–14 Roll call 2:00 left"),
@@ -132,8 +134,15 @@ test "a breakdown from before the start stays, and costs only practice" with tes
     ("19:10:00", "13–14 Roll call 4:00 over"),
   )
   tab = open_at(utc)
-  open_lanes(tab, "13–14")
-  for target in ["Lane breakdown", "Start the clock"] { tab.click(target) }
+  hold = `{"number":0,"at":0,"act":{"step":"hold"}}`
+  tab.store(
+    :unsent,
+    "league-night",
+    `{"league":` + json.encode(tuesday_fours) + `,"entries":[` + hold + `]}`,
+  )
+  tab.reload()
+  expect lines(tab)[0] == "13–14 Roll call 1:00 left, held"
+  tab.click("Start the clock")
   wait(2m)
   open_lanes(tab, "13–14")
   tab.click("Lanes fixed")
@@ -157,6 +166,16 @@ test "on her league, a breakdown waits for the clock, and then costs no practice
   tab.click("Lanes fixed")
   expect sheet_row(tab, 0) == "Not yet | 44 pins for the Misfits | Held for 10:00."
   expect text(tab, ".instruction").starts_with("Practice runs until 7:25")
+}
+
+test "a breakdown that's refused doesn't begin the night, and a dry run takes one" with test_tabs {
+  tab = open_at("14:00:00")
+  open_lanes(tab, "13–14")
+  tab.click("Lane breakdown")
+  expect tab.is_visible(start_first) and tab.stored(:unsent, "league-night") is none
+  expect tab.is_visible("Rehearse at 10×")
+  for target in ["10×", "Lane breakdown"] { tab.click(target) }
+  expect tab.is_visible("Lanes fixed")
 }
 
 test "a tab that missed the start doesn't start the clock again" with test_tabs {

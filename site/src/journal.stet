@@ -78,7 +78,8 @@ pub fn Journal.settle_league(edit self, saved: OwnLeague?) {
 // The page shows the replay of its journal, so the claims compare the replays before and after.
 pub fn Journal.record(edit self, entry: Entry) {
   spec was = replay(old @league, old @entries)
-  claim succeeds == (allows_entry(was, entry) and (entry.act != :step(:hold) or entry.at >= 0))
+  spec may_hold = entry.at >= 0 and (old @league is none or (old self).has_clock_run())
+  claim succeeds == (allows_entry(was, entry) and (entry.act != :step(:hold) or may_hold))
   claim if fails { identical(self, old self) }
   claim if succeeds { has_played(was, entry, replay(@league, @entries)) }
   claim others_are_untouched(replay(@league, @entries), was, entry.number)
@@ -90,7 +91,12 @@ pub fn Journal.record(edit self, entry: Entry) {
   // The claims above say nothing of a call that panics. Only a clock's overflow is left.
   claim never panics except [PairClock.read, PairClock.time_lost]
 
-  if entry.act == :step(:hold) and entry.at < 0 { fail Refusal.too_early_to_hold }
+  // A replay doesn't ask these, since earlier versions saved breakdowns from before the start.
+  if entry.act == :step(:hold) {
+    if @league is not none and not @has_clock_run() { fail Refusal.clock_has_not_run }
+    if entry.at < 0 { fail Refusal.too_early_to_hold }
+  }
+
   var night = replay(@league, @entries)
   play(edit night, entry)
   @entries.push(entry)

@@ -41,6 +41,7 @@ pub type Refusal =
   | lineup_is_legal
   | not_ready
   | would_not_be_legal(team: Text)
+  | clock_has_not_run
   | too_early_to_hold
   | substitute_is_busy(Substitute)
   | no_such_substitute
