@@ -1,7 +1,7 @@
 import test_tabs { BrowserTab, css, open_tab, wait }
 import ./helpers {
-  lines, mark_absent, new_night, open_lanes, open_league, pass_minutes, send_to_practice, sheet_row,
-  substitute, text, tuesday_fours,
+  lines, mark_absent, new_night, open_at, open_lanes, open_league, pass_minutes, send_to_practice,
+  sheet_row, substitute, text, tuesday_fours,
 }
 
 with test_tabs
@@ -278,4 +278,61 @@ test "a correction that would leave no legal lineup is refused, until a teammate
   arrive(tab, "Ed Fox", 2)
   correct(tab, "Fay Gill")
   expect missing(tab) == ["Fay Gill"]
+}
+
+// Two are absent from each team on lanes 13–14, which break down at 7:06. It's now 7:09.
+fn held_with_neither_team_legal() -> BrowserTab {
+  tab = open_at("19:05:00")
+  tab.click("Start the clock")
+  for name in ["Bo Chen", "Di Evans", "Ed Fox", "Fay Gill"] { mark_absent(tab, "13–14", name) }
+  wait(1m)
+  tab.click("Lane breakdown")
+  wait(3m)
+  tab
+}
+
+test "during a breakdown, the question about conceding gives the time left and no time of day" {
+  set_time_limit(120s)
+  tab = held_with_neither_team_legal()
+  tab.click(css(".right footer button"))
+  expect tab.is_visible(
+    "Their clock is held, and they still have 14:00 left to make a legal lineup."
+  )
+  expect tab.is_visible("Keep waiting")
+}
+
+test "a team that isn't legal is named beside its opponents' forfeit, on any screen" {
+  set_time_limit(120s)
+  tab = held_with_neither_team_legal()
+  tab.resize(each(360, 768, 1024), 800)
+  tab.click(css(".right footer button"))
+  tab.click("They concede")
+  expect sheet_row(tab, 0).contains("| The Misfits forfeit. Otters aren’t legal. Absentee 150 for")
+  for _ in ["with its panel", "without"] {
+    expect tab.texts(css("#line-0 .note")) == ["The Misfits forfeit; Otters aren’t legal"]
+    expect not tab.overflows_horizontally(css("html, #line-0, #line-0 .check, #line-0 .note"))
+    tab.press("escape")
+  }
+}
+
+test "a team that corrections leave short is named until it concedes, and has no deadline" {
+  set_time_limit(120s)
+  tab = open_at("19:10:00")
+  tab.click("Start the clock")
+  for name in ["Ed Fox", "Fay Gill"] { mark_absent(tab, "13–14", name) }
+  for target in ["Record a forfeit", "They concede", "Roll the first ball"] { tab.click(target) }
+  for name in ["Di Evans", "Bo Chen"] { correct(tab, name) }
+  expect text(tab, ".instruction").starts_with("Game one is under way. The Otters aren’t legal.")
+  expect text(tab, "#line-0 .note") == "The Misfits forfeit; Otters aren’t legal"
+  expect sheet_row(tab, 0)
+    .starts_with("7:10 | 44 pins for the Misfits | The Misfits forfeit. Otters aren’t legal. Abs")
+
+  tab.click("Record a forfeit")
+  expect tab.is_visible("Game one is under way, and they have no legal lineup.")
+  expect not tab.is_visible("Keep waiting")
+  for target in ["Cancel", "Record a forfeit", "They concede"] { tab.click(target) }
+  expect sheet_row(tab, 0).contains("| Otters forfeit. The Misfits forfeit. Absentee 150 for")
+  expect not text(tab, ".instruction").contains("legal")
+  tab.press("escape")
+  expect text(tab, "#line-0 .note") == "Otters and The Misfits forfeit"
 }
