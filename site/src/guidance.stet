@@ -87,6 +87,9 @@ fn no_legal_lineup(pair: Pair) -> Text {
 
 // The time of day at which the pair's own clock will reach `reading`.
 pub fn on_the_wall(pair: Pair, reading: Int, now: Int, league: League) -> Text {
+  // Nobody knows when a held clock will get there, and a pair that's bowling has no deadlines left.
+  proved require pair.clock is :running(_) and pair.stage is not :started(_)
+
   exact_time_of_day(reading + pair.clock.time_lost(now), league)
 }
 

@@ -1,5 +1,4 @@
-import ./handicap { Side }
-import ./helpers { tuesday_fours }
+import ./helpers { Turnout, tuesday_fours, turn_out }
 import ./house_clock { closing_time }
 import ./invented { invented_league, teams }
 import ./pair { Spot, Step }
@@ -25,16 +24,6 @@ test "the advice in the grace period depends on whether the pair could start" {
     == "Wait until 6:35 for whoever’s missing, or start now with an absentee score."
   expect instruction(practicing(two_cats + ["Vic Tran", "Ned Foley"]), 700, invented_league)
     == "The Alley Cats and the Split Ends have no legal lineup. They have until 6:35 to make one."
-}
-
-type Turnout = full | one_short | illegal | forfeited
-
-fn turn_out(edit pair: Pair, side: Side, turnout: Turnout) {
-  if turnout == :full { return }
-  pair.apply(:fill(Spot { side, position: 0 }, :absentee), 0)
-  if turnout == :one_short { return }
-  pair.apply(:fill(Spot { side, position: 1 }, :absentee), 0)
-  if turnout == :forfeited { pair.apply(:forfeit(side), 0) }
 }
 
 test "the advice waits for each team that hasn't forfeited, and names just those that aren't legal" {

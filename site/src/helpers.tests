@@ -2,8 +2,10 @@ import json
 import tasks
 import test_tabs { BrowserTab, css, open_blank_tab, open_tab, wait }
 import time
+import ./handicap { Side }
 import ./invented { team }
 import ./league { Bowler, Lanes, League, Match, Substitute }
+import ./pair { Pair, Spot }
 import ./saved_league { SavedLeague }
 
 pub const tuesday_fours = League {
@@ -58,6 +60,16 @@ pub fn largest_league(match_count: Int) -> League {
       right: 2 * i + 1,
     }),
   }
+}
+
+pub type Turnout = full | one_short | illegal | forfeited
+
+pub fn turn_out(edit pair: Pair, side: Side, turnout: Turnout) {
+  if turnout == :full { return }
+  pair.apply(:fill(Spot { side, position: 0 }, :absentee), 0)
+  if turnout == :one_short { return }
+  pair.apply(:fill(Spot { side, position: 1 }, :absentee), 0)
+  if turnout == :forfeited { pair.apply(:forfeit(side), 0) }
 }
 
 // Saves a league, as another tab would.

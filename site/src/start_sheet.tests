@@ -1,6 +1,10 @@
 import json
 import test_tabs { css, open_tab }
-import ./helpers { InventedPair, invented_lanes, open_lanes, pass_minutes, substitute, text }
+import ./guidance
+import ./helpers {
+  InventedPair, Turnout, invented_lanes, open_lanes, pass_minutes, substitute, text, tuesday_fours,
+  turn_out,
+}
 import ./journal { Entry, Journal, replay }
 import ./lineup { Frame, Holder }
 import ./pair { Spot, Step }
@@ -43,6 +47,32 @@ test "on paper, the sheet has every column and no buttons" with test_tabs {
   expect cells.all(cell => cell.x + cell.width <= 700.0 and cell.y + cell.height <= 1000.0)
   expect not tab.overflows_horizontally(css("dialog, dialog div"))
   expect not tab.is_visible("Print")
+}
+
+// The teams that are named in a clause with this ending.
+fn named(words: Str, ending: Str) -> List<Text> {
+  clauses = words.replace(";", ".").split('.').list().filter(clause => clause.ends_with(ending))
+  teams: List<Text> = ["Comets", "Badgers"]
+  teams.filter(team => clauses.any(clause => clause.contains(team)))
+}
+
+test "the line, the sheet and a started pair's advice name just the teams that are amiss" {
+  (left, right) = (Turnout.all[each(0..4)], Turnout.all[each(0..4)])
+  var pair = Pair(tuesday_fours, 1, [])
+  turn_out(edit pair, :left, left)
+  turn_out(edit pair, :right, right)
+  teams: List<(Text, Turnout)> = [("Comets", left), ("Badgers", right)]
+  illegal = teams.filter(it => it.1 == :illegal).map(it => it.0)
+  forfeited = teams.filter(it => it.1 == :forfeited).map(it => it.0)
+  for step in [Step.finish_roll_call, :begin_practice, :hold, :start] {
+    if step == :start and not pair.can_start() { return }
+    pair.apply(step, 0)
+    for words in [guidance.lineup_note(pair), notes(pair, 0).join(" ")] {
+      expect named(words, "aren’t legal") == illegal and named(words, "forfeit") == forfeited
+    }
+  }
+
+  expect named(guidance.instruction(pair, 0, tuesday_fours), "aren’t legal") == illegal
 }
 
 // The handicap in words, worked out from the totals alone.
