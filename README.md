@@ -26,6 +26,11 @@ forfeit there and then.
 - **A pair stops waiting only for a team that has forfeited.** The other gets its usual grace while
   it has an empty place or isn't legal. If it isn't legal, the advice names it, except at roll call
   or in a breakdown, and once grace is over the check is "Sub or forfeit".
+- **The line and the start sheet name each team that's neither legal nor forfeited,** beside any
+  forfeit, and so does a started pair's advice. The line says so on a phone too.
+- **The question about conceding gives a time of day only while the pair's clock runs.** During a
+  breakdown it gives the time left on that clock. After the first ball it gives no deadline, and
+  offers Cancel in place of Keep waiting.
 - **"Exactly when" is literal.** A pair may start before its checks are done, and one forfeit lets
   her roll the first ball at any time, even if neither team is legal.
 - **A deadline that isn't on a whole minute gives its seconds,** as in "until 6:35:55".
@@ -158,6 +163,7 @@ site/src/step_rules.stet says when each step is allowed, and what it has to do.
 | A first ball has the time of its step, and is marked as missed ("by 6:45") exactly when it was recorded that way. On her league, one recorded before Start the clock moves to the time that she starts it. | step_rules, pair |
 | Each pair's next check and time left go by its own clock, on which practice ends at ten minutes and grace at fifteen. The check is never "Sub or forfeit" until grace is over. | schedule |
 | The check is never "First ball" while a team that hasn't forfeited isn't legal, nor before grace is over while that team has an empty place. | schedule |
+| A pair's deadline is never worked out as a time of day while it's held or once it has started. | guidance |
 | The most urgent pair has the least time left, of those that are neither held nor started. A tie goes to the lower lanes. | schedule |
 | On her league, a clock that hasn't run starts exactly when the device's time is within an hour of league time. It then reads that time, and each earlier entry is kept and given that time. | house_clock, journal |
 | Within an hour of league time, a clock is found to be behind if it reads more than a minute earlier than the device's, and never if it reads less than a minute earlier. The figure is right to within a second. At other times it's never found to be behind. | house_clock |

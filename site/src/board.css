@@ -45,6 +45,10 @@ li { margin: 0 }
 .about > * { overflow: hidden; line-height: 1.2; text-overflow: ellipsis }
 .teams { font-weight: 400 }
 
+/* A forfeit or a lineup that isn't legal is always given in full, beneath the check if need be. */
+.amiss .note { overflow-wrap: anywhere; white-space: normal }
+.line.amiss { align-content: center; row-gap: 0; padding-block: 0.375rem }
+
 .pins { display: flex; gap: 0.05em; font-size: 0.9em }
 .pins > :global(:nth-child(4)) { margin-inline-end: 0.3em }
 
@@ -82,7 +86,8 @@ li { margin: 0 }
 /* Beside a panel, the lines keep just their large type, and an arrowhead marks the open one. */
 @media (width >= 62rem) {
   .compact .line { grid-template-columns: 3.1em minmax(0, 1fr) auto; font-size: 6.5cqi }
-  .compact .about, .compact .pins { display: none }
+  .compact .about, .compact .teams, .compact .pins { display: none }
+  .compact .amiss .about { display: grid; grid-area: 2 / 2 / auto / -1 }
 
   .line[aria-expanded="true"]::after {
     content: "";
@@ -101,7 +106,8 @@ li { margin: 0 }
 
 @media (width < 58rem) {
   .line { grid-template-columns: 3em minmax(0, 1fr) auto 4.5em; font-size: 5cqi }
-  .about { display: none }
+  .about, .teams { display: none }
+  .amiss .about { display: grid; grid-area: 2 / 2 / auto / -1 }
 }
 
 @media (width < 34rem) {

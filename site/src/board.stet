@@ -24,6 +24,7 @@ view Line(pair: Pair) {
     class="plain line"
     class.urgent={@is_urgent}
     class.held={pair.clock.is_held()}
+    class.amiss={pair.has_forfeit() or pair.is_unsettled()}
     class.started={pair.has_started()}
     aria-expanded={desk.opened == pair.number}
     on.click={desk.open_pair(pair.number)}

@@ -70,7 +70,11 @@ pub fn instruction(pair: Pair, now: Int, league: League) -> Text {
 fn after_first_ball(pair: Pair) -> Text {
   can_catch_up = pair.missing()
     .any(spot => pair.place(spot).holder is :absentee and not pair.lineup(spot.side).has_forfeited)
-  advice = "Game one is under way. If a roster bowler isn’t here after all, tap the name."
+  illegal = pair
+    .teams_where(lineup => lineup.is_unsettled())
+    .map(team => " The {after_the(team)} aren’t legal.")
+  advice = "Game one is under way.{illegal.join("")} "
+    + "If a roster bowler isn’t here after all, tap the name."
   if not can_catch_up { return advice }
   "{advice} A late bowler can still replace an absentee score "
     + "through the {ordinal(last_catch_up_frame)} frame."
@@ -85,8 +89,24 @@ fn no_legal_lineup(pair: Pair) -> Text {
   "The {teams.join(" and the ")} have no legal lineup."
 }
 
+// What a team gives up by conceding before its grace is over.
+pub fn before_conceding(pair: Pair, now: Int, league: League) -> Text {
+  require not is_grace_over(pair, now)
+
+  if pair.has_started() {
+    return "Game one is under way, and they have no legal lineup."
+  }
+
+  if pair.clock.is_held() {
+    left = stopwatch(grace_end - pair.clock.read(now))
+    return "Their clock is held, and they still have {left} left to make a legal lineup."
+  }
+
+  "They still have until {on_the_wall(pair, grace_end, now, league)} to make a legal lineup."
+}
+
 // The time of day at which the pair's own clock will reach `reading`.
-pub fn on_the_wall(pair: Pair, reading: Int, now: Int, league: League) -> Text {
+fn on_the_wall(pair: Pair, reading: Int, now: Int, league: League) -> Text {
   // Nobody knows when a held clock will get there, and a pair that's bowling has no deadlines left.
   proved require pair.clock is :running(_) and pair.stage is not :started(_)
 
@@ -134,10 +154,11 @@ pub fn standing(lineup: Lineup) -> Text {
 // The few words on a pair's line about what's most amiss with its lineups.
 pub fn lineup_note(pair: Pair) -> Text {
   forfeiters = pair.teams_where(lineup => lineup.has_forfeited)
-  if not forfeiters.is_empty() { return "{listed(forfeiters)} forfeit" }
-
-  illegal = pair.teams_where(lineup => not lineup.is_legal())
-  if not illegal.is_empty() { return "{listed(illegal)} aren’t legal" }
+  illegal = pair.teams_where(lineup => lineup.is_unsettled())
+  var amiss = List<Text>()
+  if not forfeiters.is_empty() { amiss.push("{listed(forfeiters)} forfeit") }
+  if not illegal.is_empty() { amiss.push("{listed(illegal)} aren’t legal") }
+  if not amiss.is_empty() { return amiss.join("; ") }
 
   places = pair.places()
   absent = places.filter(place => place.holder is :absentee).map(place => place.regular.name)

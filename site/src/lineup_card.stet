@@ -4,7 +4,6 @@ import widgets/menus
 import ./desk
 import ./guidance
 import ./handicap { Side }
-import ./house_rules { grace_end }
 import ./lineup { Holder, Place, absentee_score }
 import ./pair { Pair, Spot }
 import ./pin { Pin }
@@ -154,14 +153,13 @@ view ForfeitButton(pair: Pair, side: Side) {
     skip if running
 
     if not is_grace_over(pair, desk.now) {
-      deadline = guidance.on_the_wall(pair, grace_end, desk.now, desk.league)
       question = "Do the {after_the(pair.lineup(side).team)} concede?"
-      detail = "They still have until {deadline} to make a legal lineup."
+      detail = guidance.before_conceding(pair, desk.now, desk.league)
       if not await dialog.confirm(
         question,
         detail: detail,
         accept: "They concede",
-        decline: "Keep waiting",
+        decline: if pair.has_started() { "Cancel" } else { "Keep waiting" },
       ) {
         return
       }

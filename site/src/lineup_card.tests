@@ -310,7 +310,7 @@ test "a team that isn't legal is named beside its opponents' forfeit, on any scr
   expect sheet_row(tab, 0).contains("| The Misfits forfeit. Otters aren’t legal. Absentee 150 for")
   for _ in ["with its panel", "without"] {
     expect tab.texts(css("#line-0 .note")) == ["The Misfits forfeit; Otters aren’t legal"]
-    expect not tab.overflows_horizontally(css("html, #line-0, #line-0 .check, #line-0 .note"))
+    expect not tab.overflows_horizontally(css("html, .check, .about, .note"))
     tab.press("escape")
   }
 }
