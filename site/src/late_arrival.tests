@@ -1,5 +1,5 @@
 import test_tabs { BrowserTab, css, open_tab, wait }
-import ./helpers { lines, open_lanes, pass_minutes, text }
+import ./helpers { lines, mark_absent, open_at, open_lanes, pass_minutes, text }
 import ./league { PairNumber }
 
 with test_tabs
@@ -116,6 +116,27 @@ test "another tab's first ball is kept even if that tab has recorded the arrival
   for target in ["Dot Kowalski came in", "Frame 1", "Done"] { floor.click(target) }
   door.click("Wrong person")
   expect lines(floor)[1] == "3–4 Bowling 6:20 start"
+}
+
+// At 7:05, before the clock has run, a frame for Ed Fox has recorded the first ball on lanes 13–14.
+fn with_a_frame_for_ed() -> BrowserTab {
+  tab = open_at("19:05:00")
+  mark_absent(tab, "13–14", "Ed Fox")
+  for target in ["Ed Fox came in", "Frame 2"] { tab.click(target) }
+  tab
+}
+
+test "the wrong name leaves no first ball, even if another tab has started the clock meanwhile" {
+  door = with_a_frame_for_ed()
+  wait(1m)
+  floor = open_tab("/")
+  floor.click("Start the clock")
+  expect door.is_visible("They haven’t started")
+  door.click("Wrong person")
+  for tab in [door, floor] { expect lines(tab)[0] == "13–14 Roll call 0:00 left" }
+  expect door.is_visible("Ed Fox came in") and door.is_visible("Sub for Ed Fox")
+  wait(1s)
+  expect lines(door)[0] == "13–14 Roll call 0:01 over"
 }
 
 test "correcting the frame doesn't move the time of the first ball" {
