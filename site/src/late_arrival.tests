@@ -139,6 +139,32 @@ test "the wrong name leaves no first ball, even if another tab has started the c
   expect lines(door)[0] == "13–14 Roll call 0:01 over"
 }
 
+// Each kind of thing that another tab can do without taking a step on lanes 13–14.
+const other_business: List<List<Text>> = [
+  [],
+  ["Start the clock"],
+  ["Real time", "Pause"],
+  ["10×"],
+  ["10×", "Put it right"],
+  ["21–22", "Roll the first ball", "Undo first ball"],
+]
+
+test "the dialog can take back its first ball, whatever another tab does apart from that pair" {
+  set_time_limit(5m)
+  door = with_a_frame_for_ed()
+  wait(2m)
+  floor = open_tab("/")
+  for target in other_business[each(0..other_business.size)] {
+    if target == "21–22" { open_lanes(floor, target) } else { floor.click(target) }
+  }
+
+  if each(false, true) { door.click("Frame 5") }
+  is_here = each(false, true)
+  door.click(if is_here { "They haven’t started" } else { "Wrong person" })
+  expect text(floor, "#line-0 .check") == "Roll call"
+  expect floor.is_visible("Ed Fox came in") != is_here
+}
+
 test "correcting the frame doesn't move the time of the first ball" {
   tab = open_tab("/")
   tab.click("60×")
