@@ -232,7 +232,8 @@ the invented one's.
 - The substitutes are shared by the whole house.
 - A forfeit before the grace period ends needs the team to concede. A forfeit is lifted if the team
   becomes legal before the first ball.
-- Choosing a frame for a pair that could have started also records its first ball.
+- Choosing a frame for a pair that could have started also records its first ball. Wrong person and
+  They haven't started take that back, unless another tab has taken a step on the pair meanwhile.
 - Once either team has forfeited, a correction may leave the other without a legal lineup. The
   sentence says so, and it's for her to record that forfeit.
 - The question about a missing bowler closes by itself if another tab corrects that bowler, undoes

@@ -178,8 +178,9 @@ pub fn finish_greeting() { @latecomer = none }
 
 pub fn lanes(number: Int) -> Text { @night.pairs[number].lanes.label() }
 
-pub fn entries_for(number: PairNumber) -> List<Entry> {
-  @saved.value.entries.filter(entry => entry.number == number)
+// All that has been done on a pair. It leaves out the times, which Start the clock may change.
+pub fn acts_on(number: PairNumber) -> List<Act> {
+  @saved.value.entries.filter(entry => entry.number == number).map(entry => entry.act)
 }
 
 // These three return false, and tell her why, if nothing was recorded.

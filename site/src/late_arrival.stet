@@ -1,7 +1,7 @@
 // Someone rushes in: she taps the name, then the frame reached, and gets a sentence to read aloud.
 import widgets/dialog
 import ./desk
-import ./journal { Entry }
+import ./journal { Act }
 import ./lineup { Frame }
 import ./pair { Pair, Spot, Step }
 import ./pin { Pin }
@@ -39,11 +39,11 @@ view Name(pair: Pair, spot: Spot) {
 
 pub view ArrivalDialog(pair: Pair, spot: Spot) {
   // Teams don't always wait for the secretary, so a frame may be her first news that they've begun.
-  // The dialog then records the first ball, and may take that back for as long as the pair's
-  // entries are as it left them.
-  var entries_left: List<Entry>? = none
+  // The dialog then records the first ball, and may take that back for as long as nothing else
+  // has been done on the pair.
+  var acts_left: List<Act>? = none
 
-  live has_recorded_start = @entries_left == desk.entries_for(pair.number)
+  live has_recorded_start = @acts_left == desk.acts_on(pair.number)
   live latest = desk.night.histories[pair.number].last()
   live ruling = if @latest is some(change) and is_arrival(change.step, spot) {
     @latest
@@ -72,7 +72,7 @@ pub view ArrivalDialog(pair: Pair, spot: Spot) {
     needs_start = is_late and not current.has_started() and current.place(spot).is_missing()
     if needs_start and not desk.take_step(pair.number, :missed_start) { return }
     desk.take_step(pair.number, arrival)
-    @entries_left = if keeps_start or needs_start { desk.entries_for(pair.number) } else { none }
+    @acts_left = if keeps_start or needs_start { desk.acts_on(pair.number) } else { none }
   }
 
   name = pair.place(spot).regular.name
