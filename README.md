@@ -14,12 +14,11 @@ is closed.
 
 ## A question for the owner
 
-**What should happen if a correction leaves a team without a legal lineup?** Say that the Misfits
-began with three bowlers, and one of those isn't here after all. No game may be under way without
-two legal lineups or a forfeit, so unless the pair has a forfeit, Not here is refused and the page
-says why. She can correct the name once a teammate has caught up, or undo the first ball and then
-fill a place or record the forfeit. The other choices are to let the team bowl on, or to have it
-forfeit there and then.
+**Should a repair that's recorded while the clock is behind be refused?** Say that lanes break down
+at 7:07, she pauses at 7:08, and at 7:12 she chooses Lanes fixed and only then Put it right. Steps
+keep their times, so the repair stays at 7:08, and the pair loses four minutes of practice. For now
+the notice tells her to see to the clock first whenever a pair is held. If she doesn't, undoing the
+repair and recording it again gives the time back.
 
 ## The owner's rules and limits
 
@@ -60,10 +59,18 @@ forfeit there and then.
   handicaps follow. The bowler is listed as missing, and can arrive late under the usual rules.
 - **A correction changes no other place and no other pair.** The first ball keeps its time, and
   other bowlers' late rulings stand.
+- **A correction that would leave no legal lineup and no forfeit is refused,** and the page says
+  why. She can correct the name once a teammate has caught up, or undo the first ball and then fill
+  a place or record the forfeit.
 - **It's one step,** listed at the time she made it. Undo correction puts the pair back exactly as
   it was.
 - **It's the only step that takes anyone out of a game,** and no substitute can be sent in after the
   first ball. A bowler who leaves partway through a game is outside this page's job.
+- Once either team has forfeited, a correction may leave the other without a legal lineup. The
+  sentence says so, and it's for her to record that forfeit.
+- The question about a missing bowler closes by itself if another tab corrects that bowler, undoes
+  the first ball or clears the night.
+- In a rehearsal, correcting one of its two latecomers brings back the cue for their arrival.
 
 ### Her league
 
@@ -224,7 +231,7 @@ by hand. If two tabs save within a few milliseconds of each other, one step may 
 
 Nights that earlier versions saved still open. An earlier version can't read a night that has had a
 missed first ball, a walk-in, an early start or a correction, and may take a night of her league for
-the invented one's.
+the invented one's. It passes over a walk-in who was entered again.
 
 ## Where the brief left a choice
 
@@ -234,11 +241,6 @@ the invented one's.
   becomes legal before the first ball.
 - Choosing a frame for a pair that could have started also records its first ball. Wrong person and
   They haven't started take that back, unless another tab has taken a step on the pair meanwhile.
-- Once either team has forfeited, a correction may leave the other without a legal lineup. The
-  sentence says so, and it's for her to record that forfeit.
-- The question about a missing bowler closes by itself if another tab corrects that bowler, undoes
-  the first ball or clears the night.
-- In a rehearsal, correcting one of its two latecomers brings back the cue for their arrival.
 - Each lineup check falls due 45 seconds after its roll call. The first ball is due a minute after
   there's nothing more to wait for.
 - The invented league, in site/src/invented.stet, always begins with the same four bowlers missing.
