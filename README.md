@@ -43,8 +43,8 @@ repair and recording it again gives the time back.
   time to 10× or 60× asks each time, and the clock keeps its speed while she decides. A night that
   was begun any other way, or saved by an earlier version, doesn't ask until it's put right.
 - **The frame that she taps is believed,** even if it's earlier than another arrival's on that pair.
-- **There's no Redo, and no way to set the clock to a time of her choosing.** An undone breakdown or first ball loses
-  its time for good.
+- **There's no Redo, and no way to set the clock to a time of her choosing.** An undone breakdown
+  or first ball loses its time for good.
 - **An undo that would take a substitute from another pair is refused,** and the page says where
   that person is.
 - **Team size and the other house rules are fixed.** A team is always four bowlers, and the numbers
@@ -66,11 +66,11 @@ repair and recording it again gives the time back.
   it was.
 - **It's the only step that takes anyone out of a game,** and no substitute can be sent in after the
   first ball. A bowler who leaves partway through a game is outside this page's job.
-- Once either team has forfeited, a correction may leave the other without a legal lineup. The
+- **Once either team has forfeited, a correction may leave the other without a legal lineup.** The
   sentence says so, and it's for her to record that forfeit.
-- The question about a missing bowler closes by itself if another tab corrects that bowler, undoes
-  the first ball or clears the night.
-- In a rehearsal, correcting one of its two latecomers brings back the cue for their arrival.
+- **The question about a missing bowler closes by itself** if another tab corrects that bowler,
+  undoes the first ball or clears the night.
+- **In a rehearsal,** correcting one of its two latecomers brings back the cue for their arrival.
 
 ### Her league
 

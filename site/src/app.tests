@@ -1,7 +1,7 @@
 import test_tabs { BrowserTab, css, open_blank_tab, open_tab, wait }
 import ./helpers {
-  largest_league, lines, long_name, mark_absent, open_lanes, open_league, pass_minutes,
-  send_to_practice, store_league, text, tuesday_fours, urgent_lanes, wall_clock,
+  largest_league, lines, long_name, mark_absent, open_at, open_lanes, open_league, pass_minutes,
+  send_to_practice, store_league, text, tuesday_fours, urgent_lanes, walk_in, wall_clock,
 }
 
 with test_tabs
@@ -176,4 +176,26 @@ test "the largest league fits a phone, a laptop and the paper's width" {
   cells = tab.bounding_boxes(css("tbody td"))
   expect cells.size == 12 * 5 and cells.all(cell => cell.x + cell.width <= 700.0)
   expect not tab.overflows_horizontally(css("dialog, dialog div, td"))
+}
+
+test "the largest league's longest note and the clock's notice fit a phone and a laptop" {
+  set_time_limit(5m)
+  tab = open_at("21:50:00")
+  store_league(tab, largest_league(12))
+  tab.resize(each(360, 1024), 800)
+  for target in ["Start the clock", "Pause", "Back to the board"] { tab.click(target) }
+  open_lanes(tab, "99–100")
+  for name in ["A22", "B22", "C22", "A23", "B23"] { tab.click("Mark {long_name(name)} absent") }
+  for average in ["0", "300"] { walk_in(tab, long_name("A22"), long_name("Uma"), average) }
+  tab.click(css(".right footer button"))
+  for target in ["They concede", "Lane breakdown"] { tab.click(target) }
+  wait(1m)
+  expect text(tab, "#line-11 .note")
+    == "{long_name("Team23")} forfeit; {long_name("Team22")} aren’t legal"
+  for target in ["Back to the board", "Put it right"] {
+    expect fits(tab) and not tab.overflows_horizontally(css(".notice, #line-11 .note"))
+    tab.click(target)
+  }
+
+  expect wall_clock(tab) == "9:51:00"
 }
