@@ -170,7 +170,7 @@ site/src/step_rules.stet says when each step is allowed, and what it has to do.
 | A first ball has the time of its step, and is marked as missed ("by 6:45") exactly when it was recorded that way. On her league, one recorded before Start the clock moves to the time that she starts it. | step_rules, pair |
 | Each pair's next check and time left go by its own clock, on which practice ends at ten minutes and grace at fifteen. The check is never "Sub or forfeit" until grace is over. | schedule |
 | The check is never "First ball" while a team that hasn't forfeited isn't legal, nor before grace is over while that team has an empty place. | schedule |
-| A pair's deadline is never worked out as a time of day while it's held or once it has started. | guidance |
+| The one function that turns a pair's deadline into a time of day is never called for a pair that's held or has started. | guidance |
 | The most urgent pair has the least time left, of those that are neither held nor started. A tie goes to the lower lanes. | schedule |
 | On her league, a clock that hasn't run starts exactly when the device's time is within an hour of league time. It then reads that time, and each earlier entry is kept and given that time. | house_clock, journal |
 | Within an hour of league time, a clock is found to be behind if it reads more than a minute earlier than the device's, and never if it reads less than a minute earlier. The figure is right to within a second. At other times it's never found to be behind. | house_clock |
