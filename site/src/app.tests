@@ -1,7 +1,8 @@
 import test_tabs { BrowserTab, css, open_blank_tab, open_tab, wait }
 import ./helpers {
   largest_league, lines, long_name, mark_absent, open_at, open_lanes, open_league, pass_minutes,
-  send_to_practice, store_league, text, tuesday_fours, urgent_lanes, walk_in, wall_clock,
+  saved_text, send_to_practice, store_earlier_night, store_league, text, tuesday_fours,
+  urgent_lanes, walk_in, wall_clock,
 }
 
 with test_tabs
@@ -83,12 +84,12 @@ test "each ball shows its own pair's clock" {
 test "the night is saved where a crash can't take it" {
   tab = open_tab("/")
   send_to_practice(tab, "1–2")
-  expect tab.stored(:unsent, "league-night") is some(saved) and saved.contains("begin_practice")
+  expect saved_text(tab).contains("begin_practice")
 }
 
 test "a night that an earlier version saved goes on, and stays cleared once she clears it" {
   tab = open_blank_tab()
-  tab.store(:local, "league-night", `{"entries":[{"number":0,"at":0,"act":{"step":"start"}}]}`)
+  store_earlier_night(tab, `{"entries":[{"number":0,"at":0,"act":{"step":"start"}}]}`)
   tab.visit("/")
   send_to_practice(tab, "3–4")
   tab.reload()
@@ -96,14 +97,6 @@ test "a night that an earlier version saved goes on, and stays cleared once she 
   for target in ["New night", "Clear this night"] { tab.click(target) }
   tab.reload()
   expect lines(tab)[0] == "1–2 Roll call 1:00 left"
-}
-
-test "a damaged save gives a fresh night that works" {
-  tab = open_tab("/")
-  tab.store(:unsent, "league-night", `{"entries":[{"number":9,"at":0,"act":"undo"}]}`)
-  tab.reload()
-  send_to_practice(tab, "1–2")
-  expect lines(tab)[0] == "1–2 Practice 10:00 left"
 }
 
 test "tapping at random never breaks the page, or gives two lines the accent" {

@@ -1,7 +1,8 @@
 import test_tabs { BrowserTab, css, open_tab, wait }
 import time
 import ./helpers {
-  lines, mark_absent, open_at, open_lanes, send_to_practice, sheet_row, text, wall_clock,
+  lines, mark_absent, open_at, send_to_practice, sheet_row, store_night, stored_night, text,
+  wall_clock,
 }
 import ./house_clock { stopwatch }
 
@@ -109,16 +110,16 @@ test "neither the invented league nor a rehearsal is ever said to be behind" {
 test "a tab that missed a fast run doesn't put the clock back" {
   set_time_limit(120s)
   tab = paused_in_a_breakdown()
-  paused = tab.stored(:unsent, "league-night")
+  paused = stored_night(tab)
   for target in ["60×", "Yes, run at 60×"] { tab.click(target) }
   wait(10s)
   tab.click("Pause")
-  ahead = tab.stored(:unsent, "league-night")
-  tab.store(:unsent, "league-night", paused)
+  ahead = stored_night(tab)
+  store_night(tab, paused)
   wait(1m)
-  tab.store(:unsent, "league-night", ahead, is_heard: false)
+  store_night(tab, ahead, is_heard: false)
   tab.click("Put it right")
-  expect wall_clock(tab) == "7:18:00" and tab.stored(:unsent, "league-night") == ahead
+  expect wall_clock(tab) == "7:18:00" and stored_night(tab) == ahead
 }
 
 // In seconds since midnight. All of these tests are in the evening.

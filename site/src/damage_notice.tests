@@ -1,6 +1,8 @@
 import json
 import test_tabs { BrowserTab, css, open_tab }
-import ./helpers { invented_lanes, lines, open_lanes }
+import ./helpers {
+  invented_lanes, lines, open_lanes, open_saved, saved_journal, store_earlier_night, store_night,
+}
 import ./journal { Entry, Journal }
 import ./wording { listed }
 
@@ -17,13 +19,6 @@ fn check_lanes(named: Str) -> Text {
 }
 
 fn notices(tab: BrowserTab) -> List<Text> { tab.texts(css(".notice p")) }
-
-fn open_saved(saved: Str) -> BrowserTab {
-  tab = open_tab("/")
-  tab.store(:unsent, "league-night", saved, is_heard: false)
-  tab.reload()
-  tab
-}
 
 test "an unreadable save gives a fresh night, and says so until she dismisses that" {
   tab = open_saved("garbage")
@@ -45,7 +40,7 @@ test "a saved entry that the rules refuse is passed over, and its lanes are name
 
 test "an unreadable save doesn't bring back a night that an earlier version left behind" {
   tab = open_saved("garbage")
-  tab.store(:local, "league-night", `{"entries":[{"number":0,"at":0,"act":{"step":"start"}}]}`)
+  store_earlier_night(tab, `{"entries":[{"number":0,"at":0,"act":{"step":"start"}}]}`)
   tab.reload()
   expect lines(tab)[0] == "1–2 Roll call 1:00 left" and notices(tab) == [unreadable]
 }
@@ -59,13 +54,19 @@ test "each way of being unreadable is announced, whichever version saved the nig
     stray_repair.replace(`"number":1`, `"number":6`),
     stray_repair.replace(`"at":0`, `"at":-1`),
     `{"entries":[{"number":0,"at":-1,"act":{"step":"hold"}}]}`,
+    `{"entries":[{"number":9,"at":0,"act":"undo"}]}`,
     `{"clock":{"set_to":-1}}`,
     stray_repair.replace("resume", "reboot"),
   )
   tab = open_tab("/")
   fresh = lines(tab)
   expect notices(tab).is_empty()
-  tab.store(each(:unsent, :local), "league-night", damaged, is_heard: false)
+  if each(false, true) {
+    store_earlier_night(tab, damaged, is_heard: false)
+  } else {
+    store_night(tab, damaged, is_heard: false)
+  }
+
   tab.reload()
   expect lines(tab) == fresh and notices(tab) == [unreadable]
   tab.click("Dismiss")
@@ -94,7 +95,7 @@ test "exactly the lanes with a refused entry are named, and a sound save has no 
   board = lines(tab)
   expect notices(tab).is_empty()
   if named.is_empty() { return }
-  tab.store(:unsent, "league-night", json.encode(Journal { entries }))
+  store_night(tab, json.encode(Journal { entries }))
   expect lines(tab) == board and notices(tab) == [check_lanes(listed(named))]
 }
 
@@ -119,13 +120,12 @@ test "a notice stays in every tab and after a reload, until it's dismissed or th
 test "dismissing a notice doesn't hide damage that comes later, or that it didn't show" {
   tab = open_saved(stray_repair)
   tab.click("Dismiss")
-  saved = tab.stored(:unsent, "league-night") else panic("nothing is saved")
-  var newer = json.decode<Journal>(saved)
+  var newer = saved_journal(tab)
   newer.entries.push(Entry { number: 2, at: 0, act: :undo })
-  tab.store(:unsent, "league-night", json.encode(newer))
+  store_night(tab, json.encode(newer))
   expect notices(tab) == [check_lanes("5–6")]
 
-  tab.store(:unsent, "league-night", "garbage", is_heard: false)
+  store_night(tab, "garbage", is_heard: false)
   tab.click("Dismiss")
   expect notices(tab) == [unreadable]
 }

@@ -4,14 +4,12 @@ import json
 import test_tabs { BrowserTab, css, open_tab, wait }
 import time
 import ./handicap { Side }
-import ./helpers { invented_lanes, open_lanes, pass_minutes, substitute, text }
+import ./helpers {
+  invented_lanes, open_lanes, pass_minutes, saved_journal, store_night, substitute, text,
+}
 import ./invented { invented_league, teams }
 
 with test_tabs
-
-fn saved_journal(tab: BrowserTab) -> Journal {
-  json.decode<Journal>(tab.stored(:unsent, "league-night") else panic("nothing is saved"))
-}
 
 fn saved_entries(tab: BrowserTab) -> List<Entry> { saved_journal(tab).entries }
 
@@ -128,7 +126,7 @@ const ways_to_save: List<List<Text>> = [
 
 // Begins a fresh night, makes all but the last of the taps, and returns that one.
 fn lead_up_to(tab: BrowserTab, taps: [Text]) -> Text {
-  tab.store(:unsent, "league-night", json.encode(Journal {}))
+  store_night(tab, json.encode(Journal {}))
   tab.reload()
   open_lanes(tab, "7–8")
   for target in taps[..taps.size - 1] { tab.click(target) }
@@ -177,7 +175,7 @@ test "an undo on any pair puts that one back, and shows the other five as they w
 fn save_unheard(tab: BrowserTab, unheard: Entry) {
   var newer = saved_journal(tab)
   newer.record(unheard)
-  tab.store(:unsent, "league-night", json.encode(newer), is_heard: false)
+  store_night(tab, json.encode(newer), is_heard: false)
 }
 
 test "Undo in a tab that has fallen behind doesn't take back a step that it never showed" {
@@ -233,7 +231,7 @@ fn reopen_with_the_device_put_back(tab: BrowserTab, amount: Duration) {
   stored = json.encode(saved_journal(tab))
   set_at = (stored.cut_text(`"set_at":"`).1 else panic("no moment is saved")).cut('"').0
   moved = (time.parse(set_at) else panic("that isn't a moment")) + amount
-  tab.store(:unsent, "league-night", stored.replace(set_at, "{moved}"), is_heard: false)
+  store_night(tab, stored.replace(set_at, "{moved}"), is_heard: false)
   tab.reload()
 }
 

@@ -4,6 +4,7 @@ import test_tabs { BrowserTab, css, open_blank_tab, open_tab, wait }
 import time
 import ./handicap { Side }
 import ./invented { team }
+import ./journal { Journal }
 import ./league { Bowler, Lanes, League, Match, Substitute }
 import ./pair { Pair, Spot }
 import ./saved_league { SavedLeague }
@@ -70,6 +71,32 @@ pub fn turn_out(edit pair: Pair, side: Side, turnout: Turnout) {
   if turnout == :one_short { return }
   pair.apply(:fill(Spot { side, position: 1 }, :absentee), 0)
   if turnout == :forfeited { pair.apply(:forfeit(side), 0) }
+}
+
+// This is spelled out apart from the page's own, so that a change there is noticed.
+const night_key = "league-night"
+
+pub fn stored_night(tab: BrowserTab) -> Text? { tab.stored(:unsent, night_key) }
+
+pub fn saved_text(tab: BrowserTab) -> Text { stored_night(tab) else panic("nothing is saved") }
+
+pub fn saved_journal(tab: BrowserTab) -> Journal { json.decode<Journal>(saved_text(tab)) }
+
+// Saves a night, as another tab would. A tab that's frozen doesn't hear of that.
+pub fn store_night(tab: BrowserTab, saved: Str?, is_heard: Bool = true) {
+  tab.store(:unsent, night_key, saved, is_heard: is_heard)
+}
+
+// Saves a night where the page's earlier versions did.
+pub fn store_earlier_night(tab: BrowserTab, saved: Str, is_heard: Bool = true) {
+  tab.store(:local, night_key, saved, is_heard: is_heard)
+}
+
+pub fn open_saved(saved: Str) -> BrowserTab {
+  tab = open_tab("/")
+  store_night(tab, saved, is_heard: false)
+  tab.reload()
+  tab
 }
 
 // Saves a league, as another tab would.

@@ -1,8 +1,8 @@
 import json
 import test_tabs { css, wait }
 import ./helpers {
-  lines, mark_absent, new_night, open_at, open_lanes, send_to_practice, sheet_row, text,
-  tuesday_fours, wall_clock,
+  lines, mark_absent, new_night, open_at, open_lanes, send_to_practice, sheet_row, store_night,
+  stored_night, text, tuesday_fours, wall_clock,
 }
 import ./invented { invented_league }
 
@@ -135,11 +135,7 @@ test "a breakdown that an earlier version saved before the start stays as it was
   )
   tab = open_at(utc)
   hold = `{"number":0,"at":0,"act":{"step":"hold"}}`
-  tab.store(
-    :unsent,
-    "league-night",
-    `{"league":` + json.encode(tuesday_fours) + `,"entries":[` + hold + `]}`,
-  )
+  store_night(tab, `{"league":` + json.encode(tuesday_fours) + `,"entries":[` + hold + `]}`)
   tab.reload()
   expect lines(tab)[0] == "13–14 Roll call 1:00 left, held"
   tab.click("Start the clock")
@@ -155,9 +151,9 @@ test "on her league, a breakdown waits for the clock, and then costs no practice
   set_time_limit(120s)
   tab = open_at("19:05:00")
   send_to_practice(tab, "13–14")
-  saved = tab.stored(:unsent, "league-night")
+  saved = stored_night(tab)
   tab.click("Lane breakdown")
-  expect tab.is_visible(start_first) and tab.stored(:unsent, "league-night") == saved
+  expect tab.is_visible(start_first) and stored_night(tab) == saved
 
   tab.click("Start the clock")
   open_lanes(tab, "13–14")
@@ -172,7 +168,7 @@ test "a breakdown that's refused doesn't begin the night, and a dry run takes on
   tab = open_at("14:00:00")
   open_lanes(tab, "13–14")
   tab.click("Lane breakdown")
-  expect tab.is_visible(start_first) and tab.stored(:unsent, "league-night") is none
+  expect tab.is_visible(start_first) and stored_night(tab) is none
   expect tab.is_visible("Rehearse at 10×")
   for target in ["10×", "Lane breakdown"] { tab.click(target) }
   expect tab.is_visible("Lanes fixed")
@@ -181,10 +177,10 @@ test "a breakdown that's refused doesn't begin the night, and a dry run takes on
 test "a tab that missed the start doesn't start the clock again" with test_tabs {
   tab = open_at("19:00:00")
   for target in ["Start the clock", "Roll call done", "Pause"] { tab.click(target) }
-  started = tab.stored(:unsent, "league-night")
+  started = stored_night(tab)
   new_night(tab)
   wait(10m)
-  tab.store(:unsent, "league-night", started, is_heard: false)
+  store_night(tab, started, is_heard: false)
   tab.click(each("Start the clock", "Real time"))
   expect wall_clock(tab) == "7:00:00"
 }

@@ -1,5 +1,5 @@
 import test_tabs { BrowserTab, css, open_tab, wait }
-import ./helpers { lines, mark_absent, open_at, open_lanes, pass_minutes, text }
+import ./helpers { lines, mark_absent, open_at, open_lanes, open_saved, pass_minutes, text }
 import ./league { PairNumber }
 
 with test_tabs
@@ -207,9 +207,7 @@ test "a first ball that she missed was by a time, and one that she rolled was at
 test "a first ball that an earlier version saved keeps its plain time, even if a frame recorded it" {
   start = `{"number":1,"at":1500,"act":{"step":"start"}}`
   arrival = `{"number":1,"at":1500,"act":{"step":{"arrive_late":[{"side":"left","position":1},9]}}}`
-  tab = open_tab("/")
-  tab.store(:unsent, "league-night", `{"entries":[` + "{start},{arrival}" + `]}`)
-  tab.reload()
+  tab = open_saved(`{"entries":[` + "{start},{arrival}" + `]}`)
   expect first_ball_shown(tab, 1) == ["6:45 start", "Started at 6:45", "6:45"]
 }
 

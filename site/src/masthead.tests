@@ -1,6 +1,6 @@
 import json
 import test_tabs { BrowserTab, css, open_tab, wait }
-import ./helpers { text }
+import ./helpers { open_saved, saved_text, store_night, stored_night, text }
 import ./journal { Journal }
 
 with test_tabs
@@ -48,9 +48,9 @@ test "a second tab asks just when a night begun by Start the clock goes from slo
     asks = beginning == "Start the clock" and not from.ends_with("×") and to.ends_with("×")
     expect is_asking(second) == asks
     if asks {
-      saved = first.stored(:unsent, "league-night")
+      saved = stored_night(first)
       second.press("escape")
-      expect speed_shown(first) == from and first.stored(:unsent, "league-night") == saved
+      expect speed_shown(first) == from and stored_night(first) == saved
       for target in ["{to}", "Yes, run at {to}"] { second.click(target) }
     }
 
@@ -61,14 +61,14 @@ test "a second tab asks just when a night begun by Start the clock goes from slo
 test "a tab that missed Start the clock can't run the night fast either" {
   tab = open_tab("/")
   tab.click("Start the clock")
-  real_night = tab.stored(:unsent, "league-night") else panic("nothing is saved")
-  tab.store(:unsent, "league-night", json.encode(Journal {}))
+  real_night = saved_text(tab)
+  store_night(tab, json.encode(Journal {}))
   (last_seen, tapped) = each(("Pause", "60×"), ("10×", "60×"), ("Pause", "Rehearse at 10×"))
   tab.click(last_seen)
-  tab.store(:unsent, "league-night", real_night, is_heard: false)
+  store_night(tab, real_night, is_heard: false)
   tab.click(tapped)
   expect speed_shown(tab) == "Real time" and is_asking(tab) == (tapped == "60×")
-  expect tab.stored(:unsent, "league-night") == real_night
+  expect stored_night(tab) == real_night
 }
 
 test "a night that's paused as it begins can't be turned into a rehearsal" {
@@ -91,10 +91,8 @@ test "neither a double tap nor a second Enter counts as her yes" {
 }
 
 test "a night that an earlier version saved doesn't ask" {
-  tab = open_tab("/")
   clock = `{"speed":"paused","set_at":"2027-01-01T18:20:00Z","set_to":5000}`
-  tab.store(:unsent, "league-night", `{"clock":` + clock + `,"entries":[],"is_rehearsal":false}`)
-  tab.reload()
+  tab = open_saved(`{"clock":` + clock + `,"entries":[],"is_rehearsal":false}`)
   expect text(tab, ".wall-clock strong") == "6:20:05" and tab.count(css(".notice")) == 0
   for target in ["Real time", "60×"] { tab.click(target) }
   expect not is_asking(tab) and speed_shown(tab) == "60×"

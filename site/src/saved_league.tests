@@ -1,7 +1,7 @@
 import test_tabs { css, open_tab, wait }
 import ./helpers {
-  handicap_on, house_rule, lines, mark_absent, new_night, open_lanes, open_league, store_league,
-  text, tuesday_fours, tuesday_lines, wall_clock,
+  handicap_on, house_rule, lines, mark_absent, new_night, open_lanes, open_league, saved_text,
+  store_league, store_night, stored_night, text, tuesday_fours, tuesday_lines, wall_clock,
 }
 import ./league { Lanes, League, Match }
 
@@ -78,7 +78,7 @@ test "a tab that missed a saved league takes no step on the old one, unless the 
   open_lanes(tab, "13–14")
   store_league(tab, next_week, is_heard: false)
   tab.click("Mark Di Evans absent")
-  expect lines(tab) == ["1–2 Roll call 1:00 left"] and tab.stored(:unsent, "league-night") is none
+  expect lines(tab) == ["1–2 Roll call 1:00 left"] and stored_night(tab) is none
 
   wait(1s)
   tab.click("Mark Di Evans absent")
@@ -113,8 +113,8 @@ test "an unreadable league is announced until she dismisses that, and leaves ton
 test "an unreadable night gives a fresh one of her own league" {
   tab = open_league(tuesday_fours)
   mark_absent(tab, "13–14", "Di Evans")
-  sound = tab.stored(:unsent, "league-night") else panic("nothing is saved")
-  tab.store(:unsent, "league-night", each("garbage", sound.replace(`"number":0`, `"number":2`)))
+  sound = saved_text(tab)
+  store_night(tab, each("garbage", sound.replace(`"number":0`, `"number":2`)))
   tab.reload()
   expect text(tab, ".notice p").starts_with("The saved night couldn’t be read")
   expect lines(tab) == tuesday_lines and handicap_on(tab, "13–14") == "44 pins for the Misfits"
@@ -123,11 +123,7 @@ test "an unreadable night gives a fresh one of her own league" {
 test "a night that was saved before there were leagues stays the invented one's" {
   marv_for_ray = `{"fill":[{"side":"right","position":1},{"substitute":"marv"}]}`
   tab = open_tab("/")
-  tab.store(
-    :unsent,
-    "league-night",
-    `{"entries":[{"number":3,"at":0,"act":{"step":` + marv_for_ray + `}}]}`,
-  )
+  store_night(tab, `{"entries":[{"number":3,"at":0,"act":{"step":` + marv_for_ray + `}}]}`)
   expect handicap_on(tab, "7–8") == "32 pins for the Night Owls"
   store_league(tab, tuesday_fours)
   tab.click("Roll call done")

@@ -2,8 +2,8 @@ import json
 import test_tabs { css, open_tab }
 import ./guidance
 import ./helpers {
-  InventedPair, Turnout, invented_lanes, open_lanes, pass_minutes, substitute, text, tuesday_fours,
-  turn_out,
+  InventedPair, Turnout, invented_lanes, open_lanes, pass_minutes, store_night, substitute, text,
+  tuesday_fours, turn_out,
 }
 import ./journal { Entry, Journal, replay }
 import ./lineup { Frame, Holder }
@@ -109,7 +109,7 @@ test "the sheet and the panel give the handicaps for whoever holds the places" (
   game_two = handicap_for(pair, second[..4].sum(), second[4..].sum())
 
   tab = open_tab("/")
-  tab.store(:unsent, "league-night", json.encode(Journal { entries }))
+  store_night(tab, json.encode(Journal { entries }))
   open_lanes(tab, invented_lanes(number))
   expect tab.texts(css(".counts-for")) == first.map(pins => "{pins}")
   expect tab.texts(css(".total b")) == ["{first[..4].sum()}", "{first[4..].sum()}"]

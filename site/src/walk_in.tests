@@ -1,7 +1,7 @@
 import test_tabs { BrowserTab, css, open_tab }
 import ./helpers {
-  handicap_on, house_rule, mark_absent, new_night, open_lanes, open_league, substitute, text,
-  tuesday_fours, walk_in,
+  handicap_on, house_rule, mark_absent, new_night, open_lanes, open_league, stored_night,
+  substitute, text, tuesday_fours, walk_in,
 }
 
 with test_tabs
@@ -36,7 +36,7 @@ test "a walk-in who is refused changes nothing, and keeps her typing" {
   walk_in(tab, "Lena Ortiz", name, average)
   expect text(tab, ".problems") == problem
   expect tab.value("Name") == name and tab.value("Average") == average
-  expect tab.stored(:unsent, "league-night") is none
+  expect stored_night(tab) is none
 }
 
 test "two tabs can't send in the same walk-in" {
