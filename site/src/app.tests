@@ -1,8 +1,8 @@
 import test_tabs { BrowserTab, css, open_blank_tab, open_tab, wait }
 import ./helpers {
-  largest_league, lines, long_name, mark_absent, open_at, open_lanes, open_league, pass_minutes,
-  saved_text, send_to_practice, store_earlier_night, store_league, text, tuesday_fours,
-  urgent_lanes, walk_in, wall_clock,
+  largest_league, lines, long_name, mark_absent, new_night, open_at, open_lanes, open_league,
+  pass_minutes, saved_text, send_to_practice, store_earlier_night, store_league, text,
+  tuesday_fours, urgent_lanes, walk_in, wall_clock,
 }
 
 with test_tabs
@@ -33,7 +33,7 @@ test "the clock runs at the speed that's chosen, and a missed check counts up" {
     wait(2s)
   }
 
-  expect text(tab, ".wall-clock strong") == "6:22:22"
+  expect wall_clock(tab) == "6:22:22"
   expect lines(tab)[1..3] == ["3–4 Roll call 0:22 over", "5–6 Roll call 0:38 left"]
 }
 
@@ -43,7 +43,7 @@ test "the clock keeps running while the page is closed" {
   tab.close()
   wait(11m)
   later = open_tab("/")
-  expect text(later, ".wall-clock strong") == "6:31:00"
+  expect wall_clock(later) == "6:31:00"
   expect text(later, ".wall-clock span") == "League time was 6:30"
 }
 
@@ -94,7 +94,7 @@ test "a night that an earlier version saved goes on, and stays cleared once she 
   send_to_practice(tab, "3–4")
   tab.reload()
   expect lines(tab)[..2] == ["1–2 Bowling 6:20 start", "3–4 Practice 10:00 left"]
-  for target in ["New night", "Clear this night"] { tab.click(target) }
+  new_night(tab)
   tab.reload()
   expect lines(tab)[0] == "1–2 Roll call 1:00 left"
 }

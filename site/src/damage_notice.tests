@@ -1,7 +1,8 @@
 import json
 import test_tabs { BrowserTab, css, open_tab }
 import ./helpers {
-  invented_lanes, lines, open_lanes, open_saved, saved_journal, store_earlier_night, store_night,
+  invented_lanes, lines, new_night, open_lanes, open_saved, saved_journal, store_earlier_night,
+  store_night,
 }
 import ./journal { Entry, Journal }
 import ./wording { listed }
@@ -107,11 +108,7 @@ test "a notice stays in every tab and after a reload, until it's dismissed or th
   other = open_tab("/")
   expect notices(tab) == [notice] and notices(other) == [notice]
 
-  if each(true, false) {
-    other.click("Dismiss")
-  } else {
-    for target in ["New night", "Clear this night"] { other.click(target) }
-  }
+  if each(true, false) { other.click("Dismiss") } else { new_night(other) }
 
   other.reload()
   expect notices(tab).is_empty() and notices(other).is_empty()

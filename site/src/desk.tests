@@ -5,7 +5,8 @@ import test_tabs { BrowserTab, css, open_tab, wait }
 import time
 import ./handicap { Side }
 import ./helpers {
-  invented_lanes, open_lanes, pass_minutes, saved_journal, store_night, substitute, text,
+  arrive, invented_lanes, open_lanes, pass_minutes, saved_journal, store_night, substitute, text,
+  wall_clock,
 }
 import ./invented { invented_league, teams }
 
@@ -76,7 +77,7 @@ test "each of a team's controls saves a step for the place or the team that it n
 
   for position, bowler in bowlers {
     frame = (4 * number + position) % 10 + 1
-    for target in ["{bowler.name} came in", "Frame {frame}", "Done"] { tab.click(target) }
+    arrive(tab, bowler.name, frame)
     expect last_entry(tab) == entry(number, 0, :arrive_late(Spot { side, position }, frame))
   }
 }
@@ -243,7 +244,7 @@ test "the night goes on after the device's clock is put back an hour" {
   reopen_with_the_device_put_back(tab, 1h)
   wait(6s)
   tab.click("Pause")
-  expect text(tab, ".wall-clock strong") == "6:26:00"
+  expect wall_clock(tab) == "6:26:00"
 }
 
 test "however far the device is put back, the clock goes on from the last step at its speed" {

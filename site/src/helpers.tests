@@ -188,6 +188,10 @@ pub fn walk_in(tab: BrowserTab, missing: Str, name: Str, average: Str) {
   tab.click("Send in")
 }
 
+pub fn arrive(tab: BrowserTab, name: Str, frame: Int) {
+  for target in ["{name} came in", "Frame {frame}", "Done"] { tab.click(target) }
+}
+
 pub fn house_rule(tab: BrowserTab, title: Str) -> Text {
   tab.click("House rules")
   at = tab.texts(css("dt")).find(title) else panic("there's no rule called {title}")
@@ -196,13 +200,17 @@ pub fn house_rule(tab: BrowserTab, title: Str) -> Text {
   words
 }
 
-// A pair's first ball, handicap and notes, from the start sheet.
-pub fn sheet_row(tab: BrowserTab, number: Int) -> Text {
+// The cells of each row of the start sheet. A phone leaves out those that are empty.
+pub fn sheet_cells(tab: BrowserTab) -> List<List<Text>> {
   tab.click("Start sheet")
-  row = tab.texts(css("tbody td"))[5 * number + 2..5 * number + 5].join(" | ")
+  row_count = tab.count(css("tbody tr"))
+  rows = List.filled_by(row_count, i => tab.texts(css("tbody tr:nth-child({i + 1}) td")))
   tab.click("Close")
-  row
+  rows
 }
+
+// A pair's first ball, handicap and notes, from the start sheet.
+pub fn sheet_row(tab: BrowserTab, number: Int) -> Text { sheet_cells(tab)[number][2..].join(" | ") }
 
 pub fn new_night(tab: BrowserTab) {
   for target in ["New night", "Clear this night"] { tab.click(target) }

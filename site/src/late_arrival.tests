@@ -1,5 +1,7 @@
 import test_tabs { BrowserTab, css, open_tab, wait }
-import ./helpers { lines, mark_absent, open_at, open_lanes, open_saved, pass_minutes, text }
+import ./helpers {
+  arrive, lines, mark_absent, open_at, open_lanes, open_saved, pass_minutes, sheet_cells, text,
+}
 import ./league { PairNumber }
 
 with test_tabs
@@ -113,7 +115,7 @@ test "another tab's first ball is kept even if that tab has recorded the arrival
     floor.click(target)
   }
 
-  for target in ["Dot Kowalski came in", "Frame 1", "Done"] { floor.click(target) }
+  arrive(floor, "Dot Kowalski", 1)
   door.click("Wrong person")
   expect lines(floor)[1] == "3–4 Bowling 6:20 start"
 }
@@ -178,9 +180,7 @@ test "correcting the frame doesn't move the time of the first ball" {
 // A pair's first ball, as it's given on the board, in the panel and on the start sheet.
 fn first_ball_shown(tab: BrowserTab, number: PairNumber) -> List<Text> {
   tab.click(css("#line-{number}"))
-  tab.click("Start sheet")
-  cell = tab.texts(css("tbody td"))[5 * number + 2]
-  tab.click("Close")
+  cell = sheet_cells(tab)[number][2]
   [text(tab, "#line-{number} .time"), text(tab, ".first-ball"), cell]
 }
 
@@ -189,9 +189,8 @@ test "a first ball that she missed was by a time, and one that she rolled was at
   pass_minutes(tab, 25)
   for target in ["Dot Kowalski came in", "Frame 9", "Frame 2", "Done"] { tab.click(target) }
   open_lanes(tab, "11–12")
-  for target in ["Roll the first ball", "Walt Nakamura came in", "Frame 1", "Done"] {
-    tab.click(target)
-  }
+  tab.click("Roll the first ball")
+  arrive(tab, "Walt Nakamura", 1)
 
   for _ in ["before a reload", "after it"] {
     expect first_ball_shown(tab, 1) == ["by 6:45 start", "Started by 6:45", "by 6:45"]
@@ -236,9 +235,7 @@ test "a first ball keeps its true time, and the dialog takes back none but its o
           floor.click(target)
         }
 
-        if move == :restart_and_arrive {
-          for target in ["Dot Kowalski came in", "Frame 1", "Done"] { floor.click(target) }
-        }
+        if move == :restart_and_arrive { arrive(floor, "Dot Kowalski", 1) }
 
         (first_ball, is_from_dialog) = (minute, false)
       }

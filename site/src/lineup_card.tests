@@ -1,7 +1,7 @@
 import test_tabs { BrowserTab, css, open_tab, wait }
 import ./helpers {
-  lines, mark_absent, new_night, open_at, open_lanes, open_league, pass_minutes, send_to_practice,
-  sheet_row, substitute, text, tuesday_fours,
+  arrive, lines, mark_absent, new_night, open_at, open_lanes, open_league, pass_minutes,
+  send_to_practice, sheet_row, substitute, text, tuesday_fours,
 }
 
 with test_tabs
@@ -123,10 +123,6 @@ fn bowling_without(absent: [Str]) -> BrowserTab {
 
 fn correct(tab: BrowserTab, name: Str) {
   for target in ["Correct {name}", "Not here"] { tab.click(target) }
-}
-
-fn arrive(tab: BrowserTab, name: Str, frame: Int) {
-  for target in ["{name} came in", "Frame {frame}", "Done"] { tab.click(target) }
 }
 
 fn missing(tab: BrowserTab) -> List<Text> { tab.texts(css(".latecomer b")) }

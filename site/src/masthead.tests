@@ -1,6 +1,6 @@
 import json
 import test_tabs { BrowserTab, css, open_tab, wait }
-import ./helpers { open_saved, saved_text, store_night, stored_night, text }
+import ./helpers { new_night, open_saved, saved_text, store_night, stored_night, text, wall_clock }
 import ./journal { Journal }
 
 with test_tabs
@@ -17,7 +17,7 @@ test "a night begun by Start the clock asks before it runs fast, and a rehearsal
   expect is_asking(tab)
   wait(5s)
   tab.click("No, leave it")
-  expect text(tab, ".wall-clock strong") == "6:20:05" and speed_shown(tab) == "Real time"
+  expect wall_clock(tab) == "6:20:05" and speed_shown(tab) == "Real time"
 
   tab.reload()
   tab.click("10×")
@@ -25,13 +25,11 @@ test "a night begun by Start the clock asks before it runs fast, and a rehearsal
   tab.click("Yes, run at 10×")
   wait(3s)
   tab.click("60×")
-  expect text(tab, ".wall-clock strong") == "6:20:37"
+  expect wall_clock(tab) == "6:20:37"
   expect not is_asking(tab) and speed_shown(tab) == "60×"
 
-  for target in ["New night", "Clear this night", "Rehearse at 10×", "Pause", "60×"] {
-    tab.click(target)
-  }
-
+  new_night(tab)
+  for target in ["Rehearse at 10×", "Pause", "60×"] { tab.click(target) }
   expect not is_asking(tab) and speed_shown(tab) == "60×"
 }
 
@@ -93,7 +91,7 @@ test "neither a double tap nor a second Enter counts as her yes" {
 test "a night that an earlier version saved doesn't ask" {
   clock = `{"speed":"paused","set_at":"2027-01-01T18:20:00Z","set_to":5000}`
   tab = open_saved(`{"clock":` + clock + `,"entries":[],"is_rehearsal":false}`)
-  expect text(tab, ".wall-clock strong") == "6:20:05" and tab.count(css(".notice")) == 0
+  expect wall_clock(tab) == "6:20:05" and tab.count(css(".notice")) == 0
   for target in ["Real time", "60×"] { tab.click(target) }
   expect not is_asking(tab) and speed_shown(tab) == "60×"
 }

@@ -1,6 +1,7 @@
 import test_tabs { BrowserTab, css, open_tab, wait }
 import ./helpers {
   lines, open_lanes, pass_minutes, pass_seconds, send_to_practice, substitute, text, urgent_lanes,
+  wall_clock,
 }
 
 with test_tabs
@@ -35,7 +36,7 @@ test "after a breakdown of 55 seconds, each deadline gives its seconds" {
     == "Practice runs until 6:30:55. Anyone who’s missing then has until 6:35:55."
   pass_minutes(tab, 14)
   pass_seconds(tab, 10)
-  expect text(tab, ".wall-clock strong") == "6:35:05"
+  expect wall_clock(tab) == "6:35:05"
   expect lines(tab)[3] == "7–8 Grace period 0:50 left"
   expect text(tab, ".instruction")
     == "The Turkey Hunters have no legal lineup. They have until 6:35:55 to make one."

@@ -1,6 +1,7 @@
 import test_tabs { BrowserTab, css, open_tab, wait }
 import ./helpers {
-  lines, open_lanes, pass_minutes, send_to_practice, substitute, text, urgent_lanes,
+  arrive, lines, new_night, open_lanes, pass_minutes, send_to_practice, substitute, text,
+  urgent_lanes,
 }
 
 with test_tabs
@@ -48,11 +49,11 @@ test "a whole rehearsal, from roll call to the last late bowler" {
   pass_minutes(tab, 2)
   expect text(tab, ".words")
     == "Dot Kowalski runs in, shoes in hand. Lanes 3–4 are in the second frame."
-  for target in ["Dot Kowalski came in", "Frame 2", "Done"] { tab.click(target) }
+  arrive(tab, "Dot Kowalski", 2)
   pass_minutes(tab, 6)
   expect text(tab, ".words")
     == "Walt Nakamura runs in, shoes in hand. Lanes 11–12 are in the fifth frame."
-  for target in ["Walt Nakamura came in", "Frame 5", "Done"] { tab.click(target) }
+  arrive(tab, "Walt Nakamura", 5)
   expect text(tab, ".words") == "Every pair is bowling. Watch the door for 2 bowlers."
 }
 
@@ -72,7 +73,7 @@ test "a new night clears everything, but only once she confirms" {
 
   expect lines(tab)[0] == "1–2 Bowling 6:20 start"
   wait(5s)
-  for target in ["New night", "Clear this night"] { tab.click(target) }
+  new_night(tab)
   wait(5s)
   expect tab.screen() == fresh
 }

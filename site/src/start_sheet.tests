@@ -2,8 +2,8 @@ import json
 import test_tabs { css, open_tab }
 import ./guidance
 import ./helpers {
-  InventedPair, Turnout, invented_lanes, open_lanes, pass_minutes, store_night, substitute, text,
-  tuesday_fours, turn_out,
+  InventedPair, Turnout, arrive, invented_lanes, open_lanes, pass_minutes, sheet_cells, store_night,
+  substitute, text, tuesday_fours, turn_out,
 }
 import ./journal { Entry, Journal, replay }
 import ./lineup { Frame, Holder }
@@ -18,11 +18,10 @@ test "the start sheet has each pair's totals, time, handicap and exceptions" wit
   tab.click("Roll the first ball")
   pass_minutes(tab, 1)
   open_lanes(tab, "7–8")
-  for target in ["Record a forfeit", "Walt Nakamura came in", "Frame 8", "Done", "Start sheet"] {
-    tab.click(target)
-  }
+  tab.click("Record a forfeit")
+  arrive(tab, "Walt Nakamura", 8)
 
-  expect tab.texts(css("tbody td")).chunks(5).map(cells => cells.join(" | ")) == [
+  expect sheet_cells(tab).map(cells => cells.join(" | ")) == [
     "1–2 | Alley Cats 656 v Split Ends 623 | Not yet | 26 pins for the Split Ends | ",
     "3–4 | Gutter Queens 600 v Pin Pushers 642 | 6:36 | 33 pins for the Gutter Queens | June Abara (119) for Dot Kowalski. Held for 16:00.",
     "5–6 | Spare Parts 632 v Holy Rollers 689 | Not yet | 45 pins for the Spare Parts | ",
@@ -30,13 +29,13 @@ test "the start sheet has each pair's totals, time, handicap and exceptions" wit
     "9–10 | Lane Rangers 649 v Lucky Strikes 649 | Not yet | zero | ",
     "11–12 | King Pins 725 v Slow Hooks 608 | by 6:37 | 93 pins for the Slow Hooks | Absentee 172 for Walt Nakamura. Game two: 85 pins for the Slow Hooks.",
   ]
-  tab.click("Close")
   expect tab.count(css("dialog")) == 0
 }
 
 test "on paper, the sheet has every column and no buttons" with test_tabs {
   tab = open_tab("/")
-  for target in ["Walt Nakamura came in", "Frame 8", "Done", "Start sheet"] { tab.click(target) }
+  arrive(tab, "Walt Nakamura", 8)
+  tab.click("Start sheet")
   expect tab.is_visible("Print")
 
   // This is about what the margins leave of an A4 sheet.
@@ -118,8 +117,7 @@ test "the sheet and the panel give the handicaps for whoever holds the places" (
     expect text(tab, "blockquote").ends_with("{game_one}, and in game two becomes {game_two}.")
   }
 
-  tab.click("Start sheet")
-  cells = tab.texts(css("tbody td"))
-  expect cells[5 * number + 3] == game_one
-  expect cells[5 * number + 4].contains("Game two: {game_two}.") == (game_two != game_one)
+  cells = sheet_cells(tab)[number]
+  expect cells[3] == game_one
+  expect cells[4].contains("Game two: {game_two}.") == (game_two != game_one)
 }
