@@ -5,8 +5,8 @@ import test_tabs { BrowserTab, css, open_tab, wait }
 import time
 import ./handicap { Side }
 import ./helpers {
-  arrive, invented_lanes, open_lanes, pass_minutes, saved_journal, store_night, substitute, text,
-  wall_clock,
+  arrive, invented_lanes, open_lanes, pass_minutes, saved_journal, step_entry, store_night,
+  substitute, text, wall_clock,
 }
 import ./invented { invented_league, teams }
 
@@ -15,10 +15,6 @@ with test_tabs
 fn saved_entries(tab: BrowserTab) -> List<Entry> { saved_journal(tab).entries }
 
 fn last_entry(tab: BrowserTab) -> Entry? { saved_entries(tab).last() }
-
-fn entry(number: PairNumber, minute: Int, step: Step) -> Entry {
-  Entry { number, at: 60 * minute, act: :step(step) }
-}
 
 // Opens a pair's panel, with all eight of its bowlers marked here.
 fn open_full_pair(number: PairNumber) -> BrowserTab {
@@ -44,11 +40,11 @@ test "each of a pair's buttons saves the step that it names, with that pair and 
   }
 
   expect saved_entries(tab).filter(it => it.at > 0) == [
-    entry(number, 1, :finish_roll_call),
-    entry(number, 2, :begin_practice),
-    entry(number, 3, :hold),
-    entry(number, 4, :resume),
-    entry(number, 5, :start),
+    step_entry(number, :finish_roll_call, minute: 1),
+    step_entry(number, :begin_practice, minute: 2),
+    step_entry(number, :hold, minute: 3),
+    step_entry(number, :resume, minute: 4),
+    step_entry(number, :start, minute: 5),
     Entry { number, at: 360, act: :undo },
   ]
 }
@@ -61,24 +57,24 @@ test "each of a team's controls saves a step for the place or the team that it n
   for position, bowler in bowlers {
     (spot, sub) = (Spot { side, position }, invented_league.substitutes[(number + position) % 4])
     tab.click("Mark {bowler.name} absent")
-    expect last_entry(tab) == entry(number, 0, :fill(spot, :absentee))
+    expect last_entry(tab) == step_entry(number, :fill(spot, :absentee))
     substitute(tab, bowler.name, "{sub.full_name()}, {sub.average()}")
-    expect last_entry(tab) == entry(number, 0, :fill(spot, :substitute(sub)))
+    expect last_entry(tab) == step_entry(number, :fill(spot, :substitute(sub)))
     substitute(tab, bowler.name, "No substitute")
-    expect last_entry(tab) == entry(number, 0, :fill(spot, :absentee))
+    expect last_entry(tab) == step_entry(number, :fill(spot, :absentee))
     tab.click("Mark {bowler.name} here")
-    expect last_entry(tab) == entry(number, 0, :fill(spot, :bowler))
+    expect last_entry(tab) == step_entry(number, :fill(spot, :bowler))
     tab.click("Mark {bowler.name} absent")
   }
 
   tab.click("Record a forfeit")
   tab.click("They concede")
-  expect last_entry(tab) == entry(number, 0, :forfeit(side))
+  expect last_entry(tab) == step_entry(number, :forfeit(side))
 
   for position, bowler in bowlers {
     frame = (4 * number + position) % 10 + 1
     arrive(tab, bowler.name, frame)
-    expect last_entry(tab) == entry(number, 0, :arrive_late(Spot { side, position }, frame))
+    expect last_entry(tab) == step_entry(number, :arrive_late(Spot { side, position }, frame))
   }
 }
 
@@ -91,7 +87,7 @@ test "each bowler's Not here saves a correction for that place, with that pair a
   for side in Side.all {
     for position, bowler in teams[2 * number + Int(side)].bowlers {
       for target in ["Correct {bowler.name}", "Not here"] { tab.click(target) }
-      expect last_entry(tab) == entry(number, 1, :not_here(Spot { side, position }))
+      expect last_entry(tab) == step_entry(number, :not_here(Spot { side, position }), minute: 1)
       tab.click("Undo correction")
     }
   }
@@ -182,7 +178,7 @@ fn save_unheard(tab: BrowserTab, unheard: Entry) {
 test "Undo in a tab that has fallen behind doesn't take back a step that it never showed" {
   tab = open_full_pair(0)
   tab.click("Roll call done")
-  save_unheard(tab, entry(0, 0, :start))
+  save_unheard(tab, step_entry(0, :start))
   tab.click("Undo roll call")
   expect tab.is_visible("Undo first ball")
 }
@@ -191,9 +187,9 @@ test "a tab that missed a breakdown doesn't forfeit a team that still has time" 
   tab = open_tab("/")
   open_lanes(tab, "7–8")
   pass_minutes(tab, 15)
-  save_unheard(tab, entry(3, 5, :hold))
+  save_unheard(tab, step_entry(3, :hold, minute: 5))
   tab.click("Record a forfeit")
-  expect last_entry(tab) == entry(3, 5, :hold)
+  expect last_entry(tab) == step_entry(3, :hold, minute: 5)
   tab.click("Record a forfeit")
   expect tab.is_visible("Do the Turkey Hunters concede?")
 }
@@ -203,7 +199,7 @@ test "in a tab that has fallen behind, any control catches up, says so and saves
   tab = open_tab("/")
   for taps in ways_to_save {
     control = lead_up_to(tab, taps)
-    save_unheard(tab, entry(0, 0, :start))
+    save_unheard(tab, step_entry(0, :start))
     expected = saved_entries(tab)
     tab.click(control)
     expect saved_entries(tab) == expected
@@ -224,7 +220,7 @@ test "steps that a full device couldn't save are kept, and saved once there's ro
   tab.set_storage_full(false)
   tab.click("Lanes fixed")
   steps: List<Step> = [:finish_roll_call, :begin_practice, :hold, :resume]
-  expect saved_entries(tab) == steps.map(step => entry(0, 0, step))
+  expect saved_entries(tab) == steps.map(step => step_entry(0, step))
 }
 
 // A test can't set the page's clock, but moving the moment that was saved comes to the same.

@@ -1,16 +1,9 @@
-import ./helpers { Turnout, tuesday_fours, turn_out }
+import ./helpers { Turnout, practicing, tuesday_fours, turn_out }
 import ./house_clock { closing_time }
 import ./invented { invented_league, teams }
 import ./pair { Spot, Step }
 
 const two_cats: List<Text> = ["Bea Novak", "Hal Brandt"]
-
-fn practicing(missing: [Text]) -> Pair {
-  var pair = Pair(invented_league, 0, missing)
-  pair.apply(:finish_roll_call, 0)
-  pair.apply(:begin_practice, 0)
-  pair
-}
 
 test "a team is told how many it needs, and when a substitute won't do" {
   var lineup = Lineup(teams[0], two_cats + ["Mina Cho"])
@@ -20,10 +13,13 @@ test "a team is told how many it needs, and when a substitute won't do" {
 }
 
 test "the advice in the grace period depends on whether the pair could start" {
-  expect instruction(practicing(["Vic Tran"]), 700, invented_league)
+  expect instruction(practicing(0, missing: ["Vic Tran"]), 700, invented_league)
     == "Wait until 6:35 for whoever’s missing, or start now with an absentee score."
-  expect instruction(practicing(two_cats + ["Vic Tran", "Ned Foley"]), 700, invented_league)
-    == "The Alley Cats and the Split Ends have no legal lineup. They have until 6:35 to make one."
+  expect instruction(
+    practicing(0, missing: two_cats + ["Vic Tran", "Ned Foley"]),
+    700,
+    invented_league,
+  ) == "The Alley Cats and the Split Ends have no legal lineup. They have until 6:35 to make one."
 }
 
 test "the advice waits for each team that hasn't forfeited, and names just those that aren't legal" {
@@ -79,20 +75,20 @@ test "however long a breakdown lasts, each deadline is the second when its count
 }
 
 test "a held pair is told how far behind it is" {
-  var pair = practicing([])
+  var pair = practicing(0, missing: [])
   pair.apply(:hold, 100)
   expect instruction(pair, 175, invented_league).contains("is 1:15 behind")
 }
 
 test "a held pair is never said to be ahead, even if the device's clock has been put back" {
-  var pair = practicing([])
+  var pair = practicing(0, missing: [])
   pair.apply(:hold, 100)
   expect instruction(pair, 25, invented_league).contains("is 0:00 behind")
 }
 
 test "a started pair is told of corrections, and of catching up only while someone could" {
   advice = "Game one is under way. If a roster bowler isn’t here after all, tap the name."
-  var pair = practicing(["Vic Tran"])
+  var pair = practicing(0, missing: ["Vic Tran"])
   pair.apply(:start, 900)
   expect instruction(pair, 900, invented_league)
     == "{advice} A late bowler can still replace an absentee score through the third frame."

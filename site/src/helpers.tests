@@ -3,10 +3,11 @@ import tasks
 import test_tabs { BrowserTab, css, open_blank_tab, open_tab, wait }
 import time
 import ./handicap { Side }
-import ./invented { team }
-import ./journal { Journal }
-import ./league { Bowler, Lanes, League, Match, Substitute }
-import ./pair { Pair, Spot }
+import ./invented { invented_league, not_signed_in, team }
+import ./journal { Entry, Journal }
+import ./league { Bowler, Lanes, League, Match, PairNumber, Substitute }
+import ./lineup { Holder }
+import ./pair { Pair, Spot, Step }
 import ./saved_league { SavedLeague }
 
 pub const tuesday_fours = League {
@@ -61,6 +62,45 @@ pub fn largest_league(match_count: Int) -> League {
       right: 2 * i + 1,
     }),
   }
+}
+
+// The places of some of the invented league's bowlers, on pair 1,
+pub const dot = Spot { side: :left, position: 1 }
+pub const abe = Spot { side: :right, position: 0 }
+
+// on pair 3,
+pub const edie = Spot { side: :left, position: 0 }
+pub const omar = Spot { side: :left, position: 1 }
+pub const fran = Spot { side: :right, position: 0 }
+pub const ray = Spot { side: :right, position: 1 }
+pub const lena = Spot { side: :right, position: 2 }
+
+// and on pair 5.
+pub const walt = Spot { side: :right, position: 3 }
+
+// One of the invented league's pairs, with both checks done. Unless others are named as missing,
+// pair 0 is at full strength, pair 1 lacks Dot, and pair 3 has no legal lineup.
+pub fn practicing(number: PairNumber, missing: [Text] = not_signed_in) -> Pair {
+  var pair = Pair(invented_league, number, missing)
+  pair.apply(:finish_roll_call, 0)
+  pair.apply(:begin_practice, 0)
+  pair
+}
+
+// Steps that fill all eight places and start the pair, so long as any that's refused is passed
+// over, as a forfeit by a legal team is.
+pub fn fill_and_start(holders: [Holder; 8]) -> List<Step> {
+  var steps = List<Step>()
+  for i, holder in holders {
+    steps.push(:fill(Spot { side: if i < 4 { :left } else { :right }, position: i % 4 }, holder))
+  }
+
+  steps.extend([:forfeit(:left), :forfeit(:right), :start])
+  steps
+}
+
+pub fn step_entry(number: PairNumber, step: Step, minute: Int = 0) -> Entry {
+  Entry { number, at: 60 * minute, act: :step(step) }
 }
 
 pub type Turnout = full | one_short | illegal | forfeited

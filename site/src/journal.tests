@@ -1,28 +1,23 @@
-import ./helpers { tuesday_fours }
-import ./pair { Refusal, Spot }
-
-const dot = Spot { side: :left, position: 1 }
-const ray = Spot { side: :right, position: 1 }
-
-fn step(number: PairNumber, taken: Step) -> Entry { Entry { number, at: 0, act: :step(taken) } }
+import ./helpers { dot, ray, step_entry, tuesday_fours }
+import ./pair { Refusal }
 
 test "a step that's refused isn't recorded" {
   var journal = Journal {}
-  expect journal.record(step(3, :start)) fails Refusal.not_ready
+  expect journal.record(step_entry(3, :start)) fails Refusal.not_ready
   expect journal.entries.is_empty()
 }
 
 test "a forged entry can't start a pair that has no legal lineup" {
-  night = replay(none, [step(3, :start), step(0, :start)])
+  night = replay(none, [step_entry(3, :start), step_entry(0, :start)])
   expect not night.pairs[3].has_started() and night.pairs[0].has_started()
 }
 
 test "an undo leaves the history of a pair that borrowed the substitute meanwhile" {
   var journal = Journal {}
-  journal.record(step(1, :fill(dot, :substitute(:marv))))
-  journal.record(step(1, :fill(dot, :absentee)))
-  journal.record(step(3, :fill(ray, :substitute(:marv))))
-  journal.record(step(3, :fill(ray, :bowler)))
+  journal.record(step_entry(1, :fill(dot, :substitute(:marv))))
+  journal.record(step_entry(1, :fill(dot, :absentee)))
+  journal.record(step_entry(3, :fill(ray, :substitute(:marv))))
+  journal.record(step_entry(3, :fill(ray, :bowler)))
   journal.record(Entry { number: 1, at: 0, act: :undo })
   night = replay(none, journal.entries)
   expect night.find(:marv) == 1 and night.histories[3].size == 2

@@ -1,10 +1,7 @@
-import ./helpers { tuesday_fours }
+import ./helpers { dot, ray, tuesday_fours }
 import ./invented { invented_league, not_signed_in }
 import ./lineup { Holder }
 import ./pair { Spot }
-
-const dot = Spot { side: :left, position: 1 }
-const ray = Spot { side: :right, position: 1 }
 
 test "undo takes back one pair's step, and keeps what other pairs did after it" {
   var night = Night(invented_league, not_signed_in)
@@ -54,22 +51,30 @@ test "a night has a pair for each of its league's matches, and no other" {
   expect night.undo(2) fails Refusal.no_such_pair
 }
 
+// A place on each side of either of the Tuesday Fours' pairs.
+const on_left = Spot { side: :left, position: 1 }
+const on_right = Spot { side: :right, position: 1 }
+
 test "a walk-in needs a name of their own, and stays a substitute after an undo" {
   var night = Night(tuesday_fours, [])
   will = Bowler { name: "Will Young", average: 201 }
-  expect night.apply(0, :fill(ray, :substitute(:other(will))), 0) fails Refusal.no_such_substitute
-  expect night.apply(0, :fill(ray, :substitute(:marv)), 0) fails Refusal.no_such_substitute
-  night.walk_in(0, ray, will, 0)
+  expect night.apply(
+    0,
+    :fill(on_right, :substitute(:other(will))),
+    0,
+  ) fails Refusal.no_such_substitute
+  expect night.apply(0, :fill(on_right, :substitute(:marv)), 0) fails Refusal.no_such_substitute
+  night.walk_in(0, on_right, will, 0)
   night.undo(0)
-  night.apply(1, :fill(dot, :substitute(:other(will))), 0)
+  night.apply(1, :fill(on_left, :substitute(:other(will))), 0)
   for name in ["will young", "ZOE PARK", "Ann Bell", "Pat Roy"] {
-    expect night.walk_in(0, ray, Bowler { name, average: 0 }, 0) fails Refusal.name_is_taken(_)
+    expect night.walk_in(0, on_right, Bowler { name, average: 0 }, 0) fails Refusal.name_is_taken(_)
   }
 
   night.apply(1, :start, 0)
   quin = Bowler { name: "Quin Sims", average: 151 }
-  expect night.walk_in(1, ray, quin, 0) fails Refusal.lineups_closed
-  night.walk_in(0, ray, quin, 0)
+  expect night.walk_in(1, on_right, quin, 0) fails Refusal.lineups_closed
+  night.walk_in(0, on_right, quin, 0)
   expect night.substitutes.map(it => Text(it.full_name()))
     == ["Zoe Park", "Will Young", "Quin Sims"]
 }
@@ -129,7 +134,7 @@ test "a walk-in can always be sent in on the average that she types, and never h
   var night = Night(tuesday_fours, []), model = Model {}
   for (is_second_pair, is_right, move) in moves {
     (number, at) = (if is_second_pair { 1 } else { 0 }, if is_right { 1 } else { 0 })
-    spot = [dot, ray][at]
+    spot = [on_left, on_right][at]
     is_accepted = {
       match move {
         :enter(who, is_mistyped) => night.walk_in(number, spot, typed(who, is_mistyped), 0)
@@ -148,7 +153,7 @@ test "a walk-in can always be sent in on the average that she types, and never h
     model = expected else model
     expect night.substitutes == model.listed.map(it => Substitute.other(it))
     for pair in night.pairs {
-      expect [dot, ray].map(it => pair.place(it).holder) == model.places[pair.number].map(
+      expect [on_left, on_right].map(it => pair.place(it).holder) == model.places[pair.number].map(
         held => held.map(it => Holder.substitute(:other(it))) else :bowler
       )
     }

@@ -1,10 +1,5 @@
+import ./helpers { edie, fran, lena, omar, ray }
 import ./invented { invented_league, not_signed_in }
-
-const edie = Spot { side: :left, position: 0 }
-const omar = Spot { side: :left, position: 1 }
-const fran = Spot { side: :right, position: 0 }
-const ray = Spot { side: :right, position: 1 }
-const lena = Spot { side: :right, position: 2 }
 
 // On lanes 7 and 8, the Night Owls total 630. The Turkey Hunters total 658 without Ray and Lena.
 fn after(steps: [Step]) -> Pair {
@@ -37,11 +32,7 @@ test "a legal team can't forfeit, and a forfeit is lifted if the team becomes le
 
 test "when neither team is legal, a forfeit falls on the one that's named" {
   side = each(Side.left, :right)
-  pair = after([
-    :fill(Spot { side: :left, position: 0 }, :absentee),
-    :fill(Spot { side: :left, position: 1 }, :absentee),
-    :forfeit(side),
-  ])
+  pair = after([:fill(edie, :absentee), :fill(omar, :absentee), :forfeit(side)])
   expect (pair.left.has_forfeited, pair.right.has_forfeited) == (side == :left, side == :right)
 }
 

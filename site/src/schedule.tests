@@ -1,17 +1,6 @@
-import ./helpers { largest_league }
-import ./invented { invented_league, not_signed_in }
-import ./league { PairNumber }
+import ./helpers { dot, largest_league, practicing }
+import ./invented { invented_league }
 import ./pair { Spot }
-
-const dot = Spot { side: :left, position: 1 }
-
-// Pair 0 is at full strength, pair 1 lacks Dot, and pair 3 has no legal lineup.
-fn practicing(number: PairNumber) -> Pair {
-  var pair = Pair(invented_league, number, not_signed_in)
-  pair.apply(:finish_roll_call, 0)
-  pair.apply(:begin_practice, 0)
-  pair
-}
 
 fn due(check: Check, remaining: Int) -> Due { Due { check, remaining } }
 

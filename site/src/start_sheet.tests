@@ -2,10 +2,10 @@ import json
 import test_tabs { css, open_tab }
 import ./guidance
 import ./helpers {
-  InventedPair, Turnout, arrive, invented_lanes, open_lanes, pass_minutes, sheet_cells, store_night,
-  substitute, text, tuesday_fours, turn_out,
+  InventedPair, Turnout, arrive, fill_and_start, invented_lanes, open_lanes, pass_minutes,
+  sheet_cells, step_entry, store_night, substitute, text, tuesday_fours, turn_out,
 }
-import ./journal { Entry, Journal, replay }
+import ./journal { Journal, replay }
 import ./lineup { Frame, Holder }
 import ./pair { Spot, Step }
 
@@ -91,15 +91,9 @@ test "the sheet and the panel give the handicaps for whoever holds the places" (
   arrivals: List<(Spot, Frame)>,
 ) with test_tabs {
   set_time_limit(120s)
-  var steps = List<Step>()
-  for i, holder in holders {
-    steps.push(:fill(Spot { side: if i < 4 { :left } else { :right }, position: i % 4 }, holder))
-  }
-
-  // The replay passes over a forfeit by a legal team, so the pair always starts.
-  steps.extend([:forfeit(:left), :forfeit(:right), :start])
+  var steps = fill_and_start(holders)
   for (spot, frame) in arrivals { steps.push(:arrive_late(spot, frame)) }
-  entries = steps.map(step => Entry { number, at: 0, act: :step(step) })
+  entries = steps.map(step => step_entry(number, step))
   pair = replay(none, entries).pairs[number]
   first = pair.places().map(place => Int(place.pins()))
   second = pair.places()

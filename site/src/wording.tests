@@ -1,13 +1,9 @@
-import ./helpers { InventedPair, tuesday_fours }
+import ./helpers { InventedPair, abe, dot, edie, fill_and_start, omar, ray, tuesday_fours, walt }
 import ./invented { invented_league, not_signed_in }
 import ./league { PairNumber }
 import ./lineup { Holder }
 import ./night { Night }
 import ./pair { Step }
-
-const dot = Spot { side: :left, position: 1 }
-const ray = Spot { side: :right, position: 1 }
-const walt = Spot { side: :right, position: 3 }
 
 fn last_sentence(number: PairNumber, steps: [Step]) -> Text {
   var night = Night(invented_league, not_signed_in)
@@ -43,7 +39,6 @@ test "a bowler who is early enough, but can't bowl, hears why" {
 }
 
 test "game two's handicap counts latecomers on both teams, and whoever is still away" {
-  edie = Spot { side: :left, position: 0 }
   steps: List<Step> = [
     :fill(edie, :substitute(:marv)),
     :fill(ray, :substitute(:gus)),
@@ -59,7 +54,6 @@ test "game two's handicap counts latecomers on both teams, and whoever is still 
 }
 
 test "a latecomer who cancels out another's change to game two says so" {
-  abe = Spot { side: :right, position: 0 }
   steps: List<Step> = [:fill(abe, :absentee), :start, :arrive_late(dot, 5), :arrive_late(abe, 6)]
   expect last_sentence(1, steps[..3]).ends_with("in game two becomes 12 pins for the Pin Pushers.")
   expect last_sentence(1, steps)
@@ -67,7 +61,6 @@ test "a latecomer who cancels out another's change to game two says so" {
 }
 
 test "a correction gives the absentee score, and says if the lineup is no longer legal" {
-  (edie, omar) = (Spot { side: :left, position: 0 }, Spot { side: :left, position: 1 })
   expect last_sentence(3, [:forfeit(:right), :start, :not_here(edie), :not_here(omar)])
     == "Omar Haddad isn’t here after all and takes an absentee score of 167, so the handicap rises "
       + "from 30 to 38 pins for the Night Owls. The Night Owls no longer have a legal lineup."
@@ -79,13 +72,7 @@ test "a captain who hears every sentence always knows game two's handicap" (
   arrivals: [(Spot, Frame); 12],
   corrections: [Spot?; 12],
 ) {
-  var steps = List<Step>()
-  for i, holder in holders {
-    steps.push(:fill(Spot { side: if i < 4 { :left } else { :right }, position: i % 4 }, holder))
-  }
-
-  // A forfeit by a legal team is refused and passed over, so the pair always starts.
-  steps.extend([:forfeit(:left), :forfeit(:right), :start])
+  var steps = fill_and_start(holders)
   for i, (spot, frame) in arrivals {
     steps.push(:arrive_late(spot, frame))
     if corrections[i] is some(corrected) { steps.push(:not_here(corrected)) }
