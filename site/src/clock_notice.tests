@@ -64,6 +64,19 @@ test "a held pair loses nothing when the clock is put right" {
   expect sheet_row(tab, 0) == "Not yet | 44 pins for the Misfits | Held for 5:00."
 }
 
+test "a repair on a clock that's behind costs the paused minutes, until it's recorded again" {
+  set_time_limit(120s)
+  tab = paused_in_a_breakdown()
+  wait(4m)
+  for target in ["Lanes fixed", "Put it right"] { tab.click(target) }
+  expect lines(tab)[0] == "13–14 Practice 4:00 left"
+  expect sheet_row(tab, 0) == "Not yet | 44 pins for the Misfits | Held for 1:00."
+
+  for target in ["Undo repair", "Lanes fixed"] { tab.click(target) }
+  expect lines(tab)[0] == "13–14 Practice 8:00 left"
+  expect sheet_row(tab, 0) == "Not yet | 44 pins for the Misfits | Held for 5:00."
+}
+
 test "the notice goes once the device is more than an hour past league time" {
   set_time_limit(120s)
   paused_in_a_breakdown().close()

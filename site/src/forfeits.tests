@@ -96,3 +96,20 @@ test "a team that isn't legal is named beside its opponents' forfeit, on any scr
     tab.press("escape")
   }
 }
+
+test "a full pair waits for nobody, a forfeit lets a pair start, and both teams may forfeit" {
+  set_time_limit(120s)
+  tab = open_at("19:05:00")
+  tab.click("Start the clock")
+  send_to_practice(tab, "21–22")
+  expect text(tab, ".instruction") == "Practice runs until 7:15, and there’s nobody to wait for."
+
+  for name in ["Ed Fox", "Fay Gill"] { mark_absent(tab, "13–14", name) }
+  for target in ["Roll call done", "Record a forfeit", "They concede"] { tab.click(target) }
+  expect text(tab, ".instruction") == "A forfeit is recorded, so this pair can start."
+
+  for name in ["Bo Chen", "Di Evans"] { mark_absent(tab, "13–14", name) }
+  for target in ["Record a forfeit", "They concede", "Roll the first ball"] { tab.click(target) }
+  expect text(tab, "blockquote")
+    == "First ball on lanes 13–14, where the Otters and the Misfits have forfeited game one."
+}

@@ -1,8 +1,8 @@
 import json
 import test_tabs { css, wait }
 import ./helpers {
-  lines, mark_absent, new_night, open_at, open_lanes, send_to_practice, sheet_row, store_night,
-  stored_night, text, tuesday_fours, wall_clock,
+  lines, mark_absent, new_night, open_at, open_lanes, send_to_practice, sheet_row, store_league,
+  store_night, stored_night, text, tuesday_fours, wall_clock,
 }
 import ./invented { invented_league }
 
@@ -62,6 +62,21 @@ test "her clock starts at the device's time, within an hour of league time" with
   is_refused = reading.is_empty()
   expect tab.is_visible(too_far) == is_refused and tab.is_visible("Rehearse at 10×") == is_refused
   expect wall_clock(tab) == if is_refused { "7:05:00" } else { reading }
+}
+
+test "a morning league's clock can be started from an hour before league time" with test_tabs {
+  set_time_limit(120s)
+  tab = open_at("07:59:00")
+  store_league(tab, League { ..tuesday_fours, time: 9 * 60 })
+  tab.click("Start the clock")
+  expect tab.is_visible(
+    "You can start the clock from 8:00 to 10:00, within an hour of league time. That’s 9:00 am."
+  )
+
+  wait(1m)
+  tab.click("Real time")
+  expect text(tab, ".wall-clock span") == "1:00:00 to league time"
+  expect lines(tab)[0] == "13–14 Roll call 51:00 left"
 }
 
 test "the device's time of day is in its own zone" with test_tabs {
