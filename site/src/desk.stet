@@ -21,7 +21,7 @@ live saved =
 live league_slot =
   storage.slot("league", SavedLeague { saves: 0 }, from_text: read_league, area: :unsent)
 
-var glance = Glance { clock: HouseClock(), at: Clock.now() }
+var glance = Glance { clock: HouseClock(), moment: Clock.now() }
 
 // The device's time of day at that glance.
 var device_time = device_time_at(Clock.now())
@@ -54,8 +54,8 @@ pub live is_untouched = @may_rehearse
   and @night.histories.all(history => history.is_empty())
   and @night.substitutes == @league.substitutes
 
-pub live now = @clock.read(@glance.at)
-pub live time_behind = @saved.value.time_behind(@device_time, @glance.at)
+pub live now = @clock.read(@glance.moment)
+pub live time_behind = @saved.value.time_behind(@device_time, @glance.moment)
 pub live night = journal.replay(@own_league, @saved.value.entries)
 pub live league = @night.league
 pub live most_urgent = schedule.most_urgent(@night.pairs, @now)
@@ -80,13 +80,13 @@ task follow_the_league {
 
 // This saves only if the device's clock has been put back, since a save could cross another tab's.
 fn look_at_the_clock() {
-  (last_glance, at) = (@glance, Clock.now())
-  if @saved.value.clock_at(at, last_glance) != @clock {
-    @saved.change(it => it.clock = it.clock_at(at, last_glance))
+  (last_glance, moment) = (@glance, Clock.now())
+  if @saved.value.clock_at(moment, last_glance) != @clock {
+    @saved.change(it => it.clock = it.clock_at(moment, last_glance))
   }
 
-  @glance = Glance { clock: @clock, at }
-  @device_time = device_time_at(at)
+  @glance = Glance { clock: @clock, moment }
+  @device_time = device_time_at(moment)
 }
 
 fn device_time_at(moment: Moment) -> DeviceTime {
@@ -96,7 +96,7 @@ fn device_time_at(moment: Moment) -> DeviceTime {
 // Returns false if she has to be asked first. The newest save decides, even if this tab missed it.
 pub fn set_speed(speed: Speed, has_said_yes: Bool = false) -> ignorable Bool {
   look_at_the_clock()
-  changed_at = @glance.at
+  changed_at = @glance.moment
   newest = newest_league().league
   @saved.change(it => {
     if speed != :paused { it.settle_league(newest) }
@@ -115,9 +115,9 @@ fn begin(speed: Speed) {
 }
 
 pub fn start_clock() {
-  (newest, at) = (newest_league().league, Clock.now())
-  time_of_day = device_time_at(at)
-  if @saved.change(it => it.start_clock(newest, time_of_day, at)) {
+  (newest, moment) = (newest_league().league, Clock.now())
+  time_of_day = device_time_at(moment)
+  if @saved.change(it => it.start_clock(newest, time_of_day, moment)) {
     begin(:real)
   } else {
     _ = refuse(guidance.when_to_start(@league))
@@ -127,8 +127,8 @@ pub fn start_clock() {
 pub fn put_clock_right() {
   if not is_up_to_date() { return }
   look_at_the_clock()
-  (time_of_day, at) = (@device_time, @glance.at)
-  @saved.change(it => it.put_clock_right(time_of_day, at))
+  (time_of_day, moment) = (@device_time, @glance.moment)
+  @saved.change(it => it.put_clock_right(time_of_day, moment))
 }
 
 // Whether Real time counts as Start the clock. The newest save decides this too.

@@ -1,6 +1,8 @@
 // The clock on the wall, which can be paused, or run fast for a rehearsal. It keeps when it was
 // last set and doesn't count ticks, so it stays right while the screen is asleep or the page is
 // closed.
+//
+// Throughout the program, `moment` is a Moment on the device, and `now` is a time on this clock.
 import json { Json }
 import ./house_rules { league_time }
 import ./league { League }
@@ -41,34 +43,43 @@ pub type HouseClock {
 pub HouseClock is Json
 
 // A look at the clock, at a moment on the device.
-pub data Glance { clock: HouseClock, at: Moment }
+pub data Glance { clock: HouseClock, moment: Moment }
 
 pub fn HouseClock.new() -> HouseClock { HouseClock {} }
 
 // A clock that keeps the device's time of day, or none if that's too far from league time.
-pub fn HouseClock.by_device(league: League, device_time: DeviceTime, now: Moment) -> HouseClock? {
+pub fn HouseClock.by_device(
+  league: League,
+  device_time: DeviceTime,
+  moment: Moment,
+) -> HouseClock? {
   claim (result is not none) == is_near(league, device_time)
   claim if result is some(clock) {
-    60 * (league.time - 10) + clock.read(now) == device_time / 1000
+    60 * (league.time - 10) + clock.read(moment) == device_time / 1000
       and clock.speed == :real
-      and was_set_by(clock, now)
+      and was_set_by(clock, moment)
   }
 
-  HouseClock { speed: :real, set_at: now, set_to: try near_league_time(league, device_time) }
+  HouseClock { speed: :real, set_at: moment, set_to: try near_league_time(league, device_time) }
 }
 
 // How many seconds it's behind the device's. It's none if that's less than a minute, or if the
 // device's time is too far from league time.
-pub fn HouseClock.time_behind(self, league: League, device_time: DeviceTime, now: Moment) -> Size? {
+pub fn HouseClock.time_behind(
+  self,
+  league: League,
+  device_time: DeviceTime,
+  moment: Moment,
+) -> Size? {
   // The two clocks' seconds needn't turn together, so the gap between their faces may be one more.
-  spec gap = device_time / 1000 - (60 * (league.time - 10) + @read(now))
+  spec gap = device_time / 1000 - (60 * (league.time - 10) + @read(moment))
   claim if is_near(league, device_time) and gap > 60 { result is not none }
   claim if result is some(behind) {
     is_near(league, device_time) and behind >= 60 and gap - 1 <= behind <= gap
   }
 
   // Going by whole seconds would make the figure flicker.
-  behind = ((try near_league_time(league, device_time)) - @milliseconds(now)) / 1000
+  behind = ((try near_league_time(league, device_time)) - @milliseconds(moment)) / 1000
   if behind < 60 { none } else { behind }
 }
 
@@ -83,22 +94,24 @@ pub spec fn is_near(league: League, device_time: DeviceTime) -> Bool {
   -3600 <= device_time / 1000 - 60 * league.time <= 3600
 }
 
-pub fn HouseClock.read(self, now: Moment) -> Seconds {
+pub fn HouseClock.read(self, moment: Moment) -> Seconds {
   claim never panics
 
-  @milliseconds(now).floor_div(1000)
+  @milliseconds(moment).floor_div(1000)
 }
 
-pub spec fn was_set_by(clock: HouseClock, now: Moment) -> Bool { clock.set_at.ms() <= now.ms() }
+pub spec fn was_set_by(clock: HouseClock, moment: Moment) -> Bool {
+  clock.set_at.ms() <= moment.ms()
+}
 
 // Until closing time, each second on the device moves the clock on by what its speed says.
 pub proof fn the_clock_keeps_its_speed(
   clock: HouseClock,
-  now: Moment,
+  moment: Moment,
   later: Moment,
   seconds: Int,
 ) {
-  require was_set_by(clock, now), seconds >= 0, later.ms() == now.ms() + 1000 * seconds
+  require was_set_by(clock, moment), seconds >= 0, later.ms() == moment.ms() + 1000 * seconds
 
   spec rate = match clock.speed {
     :paused => 0
@@ -107,32 +120,32 @@ pub proof fn the_clock_keeps_its_speed(
     :fastest => 60
   }
 
-  claim clock.read(later) == min(clock.read(now) + rate * seconds, 220 * 60)
+  claim clock.read(later) == min(clock.read(moment) + rate * seconds, 220 * 60)
 }
 
 pub fn HouseClock.has_begun(self) -> Bool { @speed != :paused or @set_to != 0 }
 
-pub fn HouseClock.set_speed(edit self, speed: Speed, now: Moment) {
+pub fn HouseClock.set_speed(edit self, speed: Speed, moment: Moment) {
   // A change of speed never makes the clock jump, and takes effect at once.
-  claim @read(now) == (old self).read(now) and @speed == speed and was_set_by(self, now)
+  claim @read(moment) == (old self).read(moment) and @speed == speed and was_set_by(self, moment)
 
-  self = HouseClock { speed, set_at: now, set_to: @milliseconds(now) }
+  self = HouseClock { speed, set_at: moment, set_to: @milliseconds(moment) }
 }
 
 // If the device's clock has been put back, this sets the clock afresh at the time that it's known
 // to have reached. Otherwise it would lose that time, and might stand still.
-pub fn HouseClock.going_on_from(self, reached: Seconds, now: Moment) -> HouseClock {
-  claim result.read(now) == max(@read(now), reached)
-  claim result.speed == @speed and was_set_by(result, now)
-  claim if was_set_by(self, now) and @read(now) >= reached { result == self }
+pub fn HouseClock.going_on_from(self, reached: Seconds, moment: Moment) -> HouseClock {
+  claim result.read(moment) == max(@read(moment), reached)
+  claim result.speed == @speed and was_set_by(result, moment)
+  claim if was_set_by(self, moment) and @read(moment) >= reached { result == self }
 
-  if @set_at.ms() <= now.ms() and @read(now) >= reached { return self }
-  HouseClock { ..self, set_at: now, set_to: max(@milliseconds(now), reached * 1000) }
+  if @set_at.ms() <= moment.ms() and @read(moment) >= reached { return self }
+  HouseClock { ..self, set_at: moment, set_to: max(@milliseconds(moment), reached * 1000) }
 }
 
-fn HouseClock.milliseconds(self, now: Moment) -> Milliseconds {
+fn HouseClock.milliseconds(self, moment: Moment) -> Milliseconds {
   // The device's own clock may have been put back.
-  passed = max(now.ms() - @set_at.ms(), 0)
+  passed = max(moment.ms() - @set_at.ms(), 0)
   min(@set_to + passed * Int(@speed.rate), closing_time * 1000)
 }
 

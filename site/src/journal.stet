@@ -77,12 +77,12 @@ pub fn Journal.settle_league(edit self, saved: OwnLeague?) {
 
 // The page shows the replay of its journal, so the claims compare the replays before and after.
 pub fn Journal.record(edit self, entry: Entry) {
-  spec was = replay(old @league, old @entries)
+  spec before = replay(old @league, old @entries)
   spec may_hold = entry.at >= 0 and (old @league is none or (old self).has_clock_run())
-  claim succeeds == (allows_entry(was, entry) and (entry.act != :step(:hold) or may_hold))
+  claim succeeds == (allows_entry(before, entry) and (entry.act != :step(:hold) or may_hold))
   claim if fails { identical(self, old self) }
-  claim if succeeds { has_played(was, entry, replay(@league, @entries)) }
-  claim others_are_untouched(replay(@league, @entries), was, entry.number)
+  claim if succeeds { has_played(before, entry, replay(@league, @entries)) }
+  claim others_are_untouched(before, entry.number, replay(@league, @entries))
 
   // Nothing that was saved is lost, and the house clock, which all pairs go by, is left alone.
   claim if succeeds { @entries == old @entries + [entry] }
@@ -104,16 +104,16 @@ pub fn Journal.record(edit self, entry: Entry) {
 }
 
 // Returns false if she has to be asked first.
-pub fn Journal.set_speed(edit self, speed: Speed, now: Moment, has_said_yes: Bool) -> Bool {
+pub fn Journal.set_speed(edit self, speed: Speed, moment: Moment, has_said_yes: Bool) -> Bool {
   spec speeds_up = old @clock.speed is :paused | :real and speed is :fast | :fastest
   claim result == (has_said_yes or not (old @is_for_real and speeds_up))
   claim if result { @clock.speed == speed } else { identical(self, old self) }
-  claim @clock.read(now) == (old @clock).read(now)
+  claim @clock.read(moment) == (old @clock).read(moment)
   claim identical(self, Journal { ..old self, clock: @clock })
 
   needs_yes = @is_for_real and speed.is_fast() and not @clock.speed.is_fast()
   if needs_yes and not has_said_yes { return false }
-  @clock.set_speed(speed, now)
+  @clock.set_speed(speed, moment)
   true
 }
 
@@ -123,7 +123,7 @@ pub fn Journal.start_clock(
   edit self,
   saved: OwnLeague?,
   device_time: DeviceTime,
-  now: Moment,
+  moment: Moment,
 ) -> Bool {
   spec tonight = (old self).own_league(saved)
   spec is_first = not (old self).has_clock_run()
@@ -142,7 +142,7 @@ pub fn Journal.start_clock(
   // Hers takes the device's time, and each earlier step counts as taken then.
   claim if is_first and result and tonight is some(own) {
     start = device_time / 1000 - 60 * (own.time - 10)
-    @clock.read(now) == start
+    @clock.read(moment) == start
       and @clock.speed == :real
       and @entries.size == old @entries.size
       and every i, was in old @entries {
@@ -152,9 +152,9 @@ pub fn Journal.start_clock(
 
   if @has_clock_run() { return true }
   if @own_league(saved) is some(league) {
-    @clock = HouseClock.by_device(league, device_time, now) else return false
+    @clock = HouseClock.by_device(league, device_time, moment) else return false
     @league = league
-    start = @clock.read(now)
+    start = @clock.read(moment)
     @entries = @entries.map(entry => Entry { ..entry, at: start })
   }
 
@@ -163,60 +163,62 @@ pub fn Journal.start_clock(
 }
 
 // Only her own league's clock goes by the device's time, and only once it has run.
-pub fn Journal.time_behind(self, device_time: DeviceTime, now: Moment) -> Size? {
-  if @has_clock_run() { @clock.time_behind(try @league, device_time, now) } else { none }
+pub fn Journal.time_behind(self, device_time: DeviceTime, moment: Moment) -> Size? {
+  if @has_clock_run() { @clock.time_behind(try @league, device_time, moment) } else { none }
 }
 
 // Sets a clock that's behind to the device's time, and leaves any other alone.
-pub fn Journal.put_clock_right(edit self, device_time: DeviceTime, now: Moment) {
-  claim if (old self).time_behind(device_time, now) is none {
+pub fn Journal.put_clock_right(edit self, device_time: DeviceTime, moment: Moment) {
+  claim if (old self).time_behind(device_time, moment) is none {
     identical(self, old self)
   } else {
     @league is some(own)
-      and 60 * (own.time - 10) + @clock.read(now) == device_time / 1000
+      and 60 * (own.time - 10) + @clock.read(moment) == device_time / 1000
       and @clock.speed == :real
       and @is_for_real
   }
 
   // The clock is never put back, and every step keeps its time.
-  claim @clock.read(now) >= (old @clock).read(now)
+  claim @clock.read(moment) >= (old @clock).read(moment)
   claim identical(self, Journal { ..old self, clock: @clock, is_for_real: @is_for_real })
 
   // A held pair loses none of its practice or grace.
   claim every pair: PairClock {
-    if pair is :held(_) and (old @clock).read(now) >= 0 {
-      pair.read(@clock.read(now)) == pair.read((old @clock).read(now))
+    if pair is :held(_) and (old @clock).read(moment) >= 0 {
+      pair.read(@clock.read(moment)) == pair.read((old @clock).read(moment))
     }
   }
 
-  if @time_behind(device_time, now) is none { return }
+  if @time_behind(device_time, moment) is none { return }
   league = @league else panic("only her league's clock can be behind")
-  @clock = HouseClock.by_device(league, device_time, now) else panic("it's near league time")
+  @clock = HouseClock.by_device(league, device_time, moment) else panic("it's near league time")
   @is_for_real = true
 }
 
-// Returns the clock to go by now. It's the saved one, unless the device's has been put back.
-pub fn Journal.clock_at(self, now: Moment, last_glance: Glance) -> HouseClock {
-  spec time = result.read(now)
+// Returns the clock to go by. It's the saved one, unless the device's has been put back.
+pub fn Journal.clock_at(self, moment: Moment, last_glance: Glance) -> HouseClock {
+  spec time = result.read(moment)
   spec time_seen = if last_glance.clock == @clock {
-    @clock.read(last_glance.at)
+    @clock.read(last_glance.moment)
   } else {
     earliest_start
   }
 
   // It keeps going, and is never behind a step that was saved or a time that was seen on it.
-  claim result.speed == @clock.speed and was_set_by(result, now)
-  claim time >= @clock.read(now) and time >= time_seen
+  claim result.speed == @clock.speed and was_set_by(result, moment)
+  claim time >= @clock.read(moment) and time >= time_seen
   claim every entry in @entries { time >= entry.at }
 
   // It doesn't cost any team its grace by jumping further than that.
-  claim time == @clock.read(now) or time == time_seen or any entry in @entries { time == entry.at }
+  claim time == @clock.read(moment)
+    or time == time_seen
+    or any entry in @entries { time == entry.at }
 
   var reached: Seconds = @entries.map(entry => entry.at).max() else earliest_start
 
   // If another tab has set the clock since, perhaps for a new night, that glance says nothing.
-  if last_glance.clock == @clock { reached = max(reached, @clock.read(last_glance.at)) }
-  @clock.going_on_from(reached, now)
+  if last_glance.clock == @clock { reached = max(reached, @clock.read(last_glance.moment)) }
+  @clock.going_on_from(reached, moment)
 }
 
 fn first_night(league: OwnLeague?) -> Night {
@@ -307,25 +309,25 @@ spec fn allows_entry(night: Night, entry: Entry) -> Bool {
   }
 }
 
-spec fn has_played(was: Night, entry: Entry, now: Night) -> Bool {
+spec fn has_played(before: Night, entry: Entry, after: Night) -> Bool {
   opaque
-  keeps_substitutes(was, entry.act, now)
-    and others_are_untouched(now, was, entry.number)
+  keeps_substitutes(before, entry.act, after)
+    and others_are_untouched(before, entry.number, after)
     and match entry.act {
-      :step(step) => has_taken(was, entry.number, step, entry.at, now)
-      :undo => has_undone(was, entry.number, now)
+      :step(step) => has_taken(before, entry.number, step, entry.at, after)
+      :undo => has_undone(before, entry.number, after)
       :walk_in(spot, bowler) =>
-        has_taken(was, entry.number, :fill(spot, :substitute(:other(bowler))), entry.at, now)
+        has_taken(before, entry.number, :fill(spot, :substitute(:other(bowler))), entry.at, after)
     }
 }
 
 // Only a walk-in changes the list of substitutes, and nothing takes anyone off it, not even an
 // undo.
-spec fn keeps_substitutes(was: Night, act: Act, now: Night) -> Bool {
+spec fn keeps_substitutes(before: Night, act: Act, after: Night) -> Bool {
   if act is :walk_in(_, bowler) {
-    has_listed(was.substitutes, :other(bowler), now.substitutes)
+    has_listed(before.substitutes, :other(bowler), after.substitutes)
   } else {
-    now.substitutes == was.substitutes
+    after.substitutes == before.substitutes
   }
 }
 
@@ -334,9 +336,13 @@ spec fn keeps_substitutes(was: Night, act: Act, now: Night) -> Bool {
 pub proof fn replay_keeps_the_rules(league: OwnLeague?, entries: [Entry], at: Int) {
   require 0 <= at < entries.size
 
-  spec was = replay(league, entries[..at])
-  spec now = replay(league, entries[..at + 1])
-  claim if allows_entry(was, entries[at]) { has_played(was, entries[at], now) } else { now == was }
+  spec before = replay(league, entries[..at])
+  spec after = replay(league, entries[..at + 1])
+  claim if allows_entry(before, entries[at]) {
+    has_played(before, entries[at], after)
+  } else {
+    after == before
+  }
 
   // The two replays go the same way until the shorter one ends.
   prove every i in 0..at + 1 {
@@ -344,7 +350,7 @@ pub proof fn replay_keeps_the_rules(league: OwnLeague?, entries: [Entry], at: In
       == replay.given(league, entries[..at + 1]).after(i).night
   }
 
-  prove was == replay.given(league, entries[..at + 1]).after(at).night
-  prove now == replay.given(league, entries[..at + 1]).after(at + 1).night
-  prove if allows_entry(was, entries[at]) { entries[at].number < now.histories.size }
+  prove before == replay.given(league, entries[..at + 1]).after(at).night
+  prove after == replay.given(league, entries[..at + 1]).after(at + 1).night
+  prove if allows_entry(before, entries[at]) { entries[at].number < after.histories.size }
 }

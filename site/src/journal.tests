@@ -42,7 +42,7 @@ test "an open page loses no time when the device is put back, and a second tab a
   (began, hour_back) = (Moment.from_seconds(1_800_000_000), Moment.from_seconds(1_799_996_400))
   var journal = Journal {}
   journal.clock.set_speed(:real, began)
-  last_glance = Glance { clock: journal.clock, at: began + 7m }
+  last_glance = Glance { clock: journal.clock, moment: began + 7m }
   for _ in ["this tab", "another"] {
     journal.clock = journal.clock_at(hour_back, last_glance)
     expect journal.clock.read(hour_back + 1m) == 8 * 60
@@ -61,27 +61,30 @@ test "whatever she does with her clock, a pair is charged only for time on worki
   for (minutes, move) in moves {
     seconds += 60 * minutes
     if not is_broken { working_seconds += 60 * minutes }
-    now = Moment.from_seconds(1_800_000_000 + seconds)
+    moment = Moment.from_seconds(1_800_000_000 + seconds)
     device_time = 1000 * ((19 * 60 + 5) * 60 + seconds)
 
     // She does as the notice says, and puts the clock right before a repair.
-    if move is :put_right | :repair { journal.put_clock_right(device_time, now) }
+    if move is :put_right | :repair { journal.put_clock_right(device_time, moment) }
     match move {
       :start_clock | :real_time => {
-        expect journal.start_clock(none, device_time, now)
-        expect journal.set_speed(:real, now, false)
+        expect journal.start_clock(none, device_time, moment)
+        expect journal.set_speed(:real, moment, false)
       }
-      :pause => was_paused = journal.set_speed(:paused, now, false)
+      :pause => was_paused = journal.set_speed(:paused, moment, false)
       :put_right => {}
       :breakdown | :repair => {
         act = Act.step(if move == :breakdown { :hold } else { :resume })
-        journal.record(Entry { number: 0, at: journal.clock.read(now), act }) catch _ { continue }
+        journal.record(Entry { number: 0, at: journal.clock.read(moment), act }) catch _ {
+          continue
+        }
+
         is_broken = move == :breakdown
       }
     }
 
     pair = replay(journal.league, journal.entries).pairs[0]
-    charged = pair.clock.read(journal.clock.read(now))
+    charged = pair.clock.read(journal.clock.read(moment))
     expect charged <= working_seconds
     if journal.is_for_real and not was_paused { expect charged == working_seconds }
   }

@@ -60,7 +60,7 @@ pub fn Night.apply(edit self, number: PairNumber, step: Step, now: Int) {
   claim succeeds == allows_step(old self, number, step)
   claim if fails { identical(self, old self) }
   claim if succeeds { has_taken(old self, number, step, now, self) }
-  claim others_are_untouched(self, old self, number) and @substitutes == old @substitutes
+  claim others_are_untouched(old self, number, self) and @substitutes == old @substitutes
   claim if step is :start | :missed_start and number < @pairs.size {
     succeeds == (old @pairs)[number].can_start()
   }
@@ -89,7 +89,7 @@ fn Night.carry_out(edit self, number: PairNumber, step: Step, now: Int) {
     has_taken(old self, number, step, now, self) and allows_undo(self, number)
   }
 
-  claim others_are_untouched(self, old self, number) and @substitutes == old @substitutes
+  claim others_are_untouched(old self, number, self) and @substitutes == old @substitutes
 
   var after = @pairs[number]
   after.apply(step, now)
@@ -120,7 +120,7 @@ pub fn Night.walk_in(edit self, number: PairNumber, spot: Spot, bowler: Bowler, 
       and allows_undo(self, number)
   }
 
-  claim others_are_untouched(self, old self, number)
+  claim others_are_untouched(old self, number, self)
 
   if number >= @pairs.size { fail Refusal.no_such_pair }
   if @pairs[number].has_started() { fail Refusal.lineups_closed }
@@ -140,7 +140,7 @@ pub fn Night.undo(edit self, number: PairNumber) {
   claim succeeds == allows_undo(old self, number)
   claim if fails { identical(self, old self) }
   claim if succeeds { has_undone(old self, number, self) }
-  claim others_are_untouched(self, old self, number) and @substitutes == old @substitutes
+  claim others_are_untouched(old self, number, self) and @substitutes == old @substitutes
 
   if number >= @pairs.size { fail Refusal.no_such_pair }
   change = @histories[number].last() else fail Refusal.out_of_turn
@@ -186,10 +186,10 @@ spec fn is_free(night: Night, number: PairNumber, spot: Spot, bowler: Bowler) ->
 }
 
 // The walk-in is listed just as entered. Everyone else keeps their entry, and nobody else is added.
-pub spec fn has_listed(was: [Substitute], walk_in: Substitute, now: [Substitute]) -> Bool {
-  if not is_listed(walk_in, was) { return now == was + [walk_in] }
-  now.size == was.size and now.has(walk_in) and every i, earlier in was {
-    now[i] == earlier or (now[i] == walk_in and identity(earlier) == identity(walk_in))
+pub spec fn has_listed(before: [Substitute], walk_in: Substitute, after: [Substitute]) -> Bool {
+  if not is_listed(walk_in, before) { return after == before + [walk_in] }
+  after.size == before.size and after.has(walk_in) and every i, earlier in before {
+    after[i] == earlier or (after[i] == walk_in and identity(earlier) == identity(walk_in))
   }
 }
 
@@ -211,17 +211,23 @@ spec fn is_elsewhere(night: Night, number: PairNumber, substitute: Substitute) -
 }
 
 // The pair has done what the step asks, and its history has gained a true record of that.
-pub spec fn has_taken(was: Night, number: PairNumber, step: Step, at: Int, now: Night) -> Bool {
-  (before, after) = (was.pairs[number], now.pairs[number])
-  follows(before, step, at, after)
-    and now.histories[number] == was.histories[number] + [Change { step, at, before, after }]
+pub spec fn has_taken(
+  before: Night,
+  number: PairNumber,
+  step: Step,
+  at: Int,
+  after: Night,
+) -> Bool {
+  change = Change { step, at, before: before.pairs[number], after: after.pairs[number] }
+  follows(change.before, step, at, change.after)
+    and after.histories[number] == before.histories[number] + [change]
 }
 
 // The pair is as it was before its latest step, which has left its history.
-pub spec fn has_undone(was: Night, number: PairNumber, now: Night) -> Bool {
-  history = was.histories[number]
+pub spec fn has_undone(before: Night, number: PairNumber, after: Night) -> Bool {
+  history = before.histories[number]
   latest = history.last() else return false
-  now.pairs[number] == latest.before and now.histories[number] == history[..history.size - 1]
+  after.pairs[number] == latest.before and after.histories[number] == history[..history.size - 1]
 }
 
 // No two of them share a name, and none has the name of a bowler in one of the matches.
@@ -247,9 +253,10 @@ spec fn leads_to(history: [Change], pair: Pair) -> Bool {
   }
 }
 
-pub spec fn others_are_untouched(now: Night, was: Night, number: PairNumber) -> Bool {
-  now.league == was.league and every other in 0..was.pairs.size {
+pub spec fn others_are_untouched(before: Night, number: PairNumber, after: Night) -> Bool {
+  after.league == before.league and every other in 0..before.pairs.size {
     other == number
-      or (now.pairs[other] == was.pairs[other] and now.histories[other] == was.histories[other])
+      or (after.pairs[other] == before.pairs[other]
+        and after.histories[other] == before.histories[other])
   }
 }

@@ -70,14 +70,14 @@ pub fn listed(names: [Text]) -> Text {
 
 fn handicap_news(change: Change) -> Text {
   pair = change.after
-  (was, now) = (change.before.handicap(), pair.handicap())
-  if was == now { return "the handicap stays at {describe(now, pair)}" }
-  if was is :given(old_side, old_pins) and now is :given(side, pins) and side == old_side {
+  (before, after) = (change.before.handicap(), pair.handicap())
+  if before == after { return "the handicap stays at {describe(after, pair)}" }
+  if before is :given(old_side, old_pins) and after is :given(side, pins) and side == old_side {
     verb = if pins > old_pins { "rises" } else { "drops" }
-    return "the handicap {verb} from {old_pins} to {describe(now, pair)}"
+    return "the handicap {verb} from {old_pins} to {describe(after, pair)}"
   }
 
-  "the handicap changes from {describe(was, pair)} to {describe(now, pair)}"
+  "the handicap changes from {describe(before, pair)} to {describe(after, pair)}"
 }
 
 fn next_game_news(change: Change) -> Text {
@@ -122,15 +122,15 @@ fn correction(place: Place) -> Text {
 }
 
 fn legality_news(change: Change, side: Side) -> Text {
-  was = change.before.lineup(side)
-  now = change.after.lineup(side)
-  if was.is_legal() == now.is_legal() { return "" }
-  if was.is_legal() {
-    return " The {after_the(now.team)} no longer have a legal lineup."
+  before = change.before.lineup(side)
+  after = change.after.lineup(side)
+  if before.is_legal() == after.is_legal() { return "" }
+  if before.is_legal() {
+    return " The {after_the(after.team)} no longer have a legal lineup."
   }
 
-  lifted = if was.has_forfeited { ", and their forfeit is lifted" } else { "" }
-  " The {after_the(now.team)} now have a legal lineup{lifted}."
+  lifted = if before.has_forfeited { ", and their forfeit is lifted" } else { "" }
+  " The {after_the(after.team)} now have a legal lineup{lifted}."
 }
 
 fn roll_call_news(pair: Pair) -> Text {
