@@ -1,13 +1,14 @@
 // What the page tells the secretary about where things stand.
 import ./house_clock { earliest_start, exact_time_of_day, latest_start, stopwatch, time_of_day }
 import ./house_rules {
-  fewest_players, fewest_regulars, grace_end, last_catch_up_frame, league_time,
+  fewest_players, fewest_regulars, grace_end, last_catch_up_frame, lead_in_seconds, practice_end,
 }
 import ./invented { invented_league }
 import ./league { League }
 import ./lineup { Lineup }
 import ./night { Night }
-import ./pair { Pair, Refusal }
+import ./pair { Pair }
+import ./refusal { Refusal }
 import ./schedule { is_grace_over }
 import ./wording { after_the, describe, listed, ordinal }
 
@@ -41,7 +42,7 @@ pub fn instruction(pair: Pair, now: Int, league: League) -> Text {
     return "This pair’s clock is held for a breakdown, and is {lost} behind. The others run on."
   }
 
-  practice_ends = on_the_wall(pair, league_time, now, league)
+  practice_ends = on_the_wall(pair, practice_end, now, league)
   grace_ends = on_the_wall(pair, grace_end, now, league)
   match due.check {
     :roll_call if league == invented_league =>
@@ -139,7 +140,7 @@ pub fn explain(refusal: Refusal, night: Night) -> Text {
 pub fn when_to_start(league: League) -> Text {
   "You can start the clock from {time_of_day(earliest_start, league)} to "
     + "{time_of_day(latest_start, league)}, within an hour of league time. That’s "
-    + "{time_of_day(league_time, league)} {if league.time < 12 * 60 { "am" } else { "pm" }}."
+    + "{time_of_day(lead_in_seconds, league)} {if league.time < 12 * 60 { "am" } else { "pm" }}."
 }
 
 pub fn standing(lineup: Lineup) -> Text {

@@ -4,16 +4,16 @@
 //
 // Throughout the program, `moment` is a Moment on the device, and `now` is a time on this clock.
 import json { Json }
-import ./house_rules { league_time }
+import ./house_rules { lead_in_seconds }
 import ./league { League }
 
 // The clock stops three and a half hours after league time.
-pub const closing_time = league_time + 210 * 60
+pub const closing_time = lead_in_seconds + 210 * 60
 
 // She may start the clock this long before or after league time.
 const start_window = 60 * 60
-pub const earliest_start = league_time - start_window
-pub const latest_start = league_time + start_window
+pub const earliest_start = lead_in_seconds - start_window
+pub const latest_start = lead_in_seconds + start_window
 
 // A time on the house clock, in seconds since ten to league time.
 pub type Seconds = Int where earliest_start <= it <= closing_time
@@ -150,7 +150,7 @@ fn HouseClock.milliseconds(self, moment: Moment) -> Milliseconds {
 }
 
 // Ten to league time, in seconds since midnight.
-fn begins_at(league: League) -> Int { 60 * league.time - league_time }
+fn begins_at(league: League) -> Int { 60 * league.time - lead_in_seconds }
 
 // Returns the hour and minute, as in "6:30".
 pub fn time_of_day(seconds: Int, league: League) -> Text {

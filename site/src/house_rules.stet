@@ -14,13 +14,16 @@ pub const handicap_percent = 80
 // A late bowler may catch up if the pair hasn't got beyond this frame.
 pub const last_catch_up_frame = 3
 
-// The timetable is in seconds on a pair's own clock, which begins ten minutes before league time.
+// The house clock and each pair's own count from this long before league time.
+pub const lead_in_seconds = 10 * 60
+
+// The timetable is in seconds on a pair's own clock.
 pub const roll_call_seconds = 60
 pub const lineup_check_seconds = 45
-pub const league_time = 10 * 60
+pub const practice_end = lead_in_seconds
 pub const grace_seconds = 5 * 60
 pub const first_ball_seconds = 60
-pub const grace_end = league_time + grace_seconds
+pub const grace_end = practice_end + grace_seconds
 
 // With more pairs than this the roll calls are quicker, so that every check is due by league time.
 pub const most_unhurried_pairs = 9

@@ -10,8 +10,9 @@ import ./night {
   Night, allows_step, allows_undo, allows_walk_in, has_listed, has_taken, has_undone,
   others_are_untouched,
 }
-import ./pair { Refusal, Spot, Step }
+import ./pair { Spot, Step }
 import ./pair_clock { PairClock }
+import ./refusal { Refusal }
 
 // An undo is an entry of its own. If it struck out the step that freed a substitute, another pair's
 // later use of that substitute would be refused when the journal was replayed.

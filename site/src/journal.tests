@@ -1,5 +1,4 @@
 import ./helpers { dot, ray, step_entry, tuesday_fours }
-import ./pair { Refusal }
 
 test "a step that's refused isn't recorded" {
   var journal = Journal {}

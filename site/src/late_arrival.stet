@@ -40,10 +40,10 @@ view Name(pair: Pair, spot: Spot) {
 pub view ArrivalDialog(pair: Pair, spot: Spot) {
   // Teams don't always wait for the secretary, so a frame may be her first news that they've begun.
   // The dialog then records the first ball, and may take that back for as long as nothing else
-  // has been done on the pair.
-  var acts_left: List<Act>? = none
+  // has been done on the pair. To tell, it keeps the pair's acts as they stood after her choice.
+  var acts_after_choice: List<Act>? = none
 
-  live has_recorded_start = @acts_left == desk.acts_on(pair.number)
+  live has_recorded_start = @acts_after_choice == desk.acts_on(pair.number)
   live latest = desk.night.histories[pair.number].last()
   live ruling = if @latest is some(change) and is_arrival(change.step, spot) {
     @latest
@@ -58,7 +58,7 @@ pub view ArrivalDialog(pair: Pair, spot: Spot) {
     desk.undo(pair.number) and (not undoes_start or desk.undo(pair.number))
   }
 
-  // A second choice corrects the first.
+  // A second choice replaces the first.
   fn choose(arrival: Step) {
     require arrival is :fill(_, :bowler) | :arrive_late(_, _)
 
@@ -72,7 +72,7 @@ pub view ArrivalDialog(pair: Pair, spot: Spot) {
     needs_start = is_late and not current.has_started() and current.place(spot).is_missing()
     if needs_start and not desk.take_step(pair.number, :missed_start) { return }
     desk.take_step(pair.number, arrival)
-    @acts_left = if keeps_start or needs_start { desk.acts_on(pair.number) } else { none }
+    @acts_after_choice = if keeps_start or needs_start { desk.acts_on(pair.number) } else { none }
   }
 
   name = pair.place(spot).regular.name

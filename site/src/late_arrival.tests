@@ -26,7 +26,7 @@ test "a name and a frame give the sentence, and change the handicap" {
   expect tab.texts(css(".latecomer b")) == ["Ray Ortiz", "Lena Ortiz", "Walt Nakamura"]
 }
 
-test "a wrong frame is corrected by tapping the right one" {
+test "a wrong frame is changed by tapping the right one" {
   tab = bowling_on("11–12")
   tab.click("Mark Walt Nakamura here")
   tab.click("Frame 3")
@@ -41,7 +41,7 @@ test "a wrong frame is corrected by tapping the right one" {
   expect tab.is_visible("Undo first ball") and tab.is_visible("Walt Nakamura came in")
 }
 
-test "a frame records a first ball that she missed, and a correction takes that back" {
+test "a frame records a first ball that she missed, and a changed answer takes that back" {
   tab = open_tab("/")
   tab.click("Dot Kowalski came in")
   tab.click("Frame 5")
@@ -167,7 +167,7 @@ test "the dialog can take back its first ball, whatever another tab does apart f
   expect floor.is_visible("Ed Fox came in") != is_here
 }
 
-test "correcting the frame doesn't move the time of the first ball" {
+test "changing the frame doesn't move the time of the first ball" {
   tab = open_tab("/")
   tab.click("60×")
   tab.click("Dot Kowalski came in")

@@ -1,7 +1,7 @@
 import widgets/dialog
 import ./desk
 import ./house_clock { Speed, stopwatch, time_of_day }
-import ./house_rules { league_time }
+import ./house_rules { lead_in_seconds }
 
 pub view Masthead() {
   <header>
@@ -41,10 +41,10 @@ view WallClock() {
       {time_of_day(desk.now, desk.league)}<small>":{desk.now.floor_mod(60).zero_pad(2)}"</small>
     </strong>
     <span>
-      if desk.now < league_time {
-        "{stopwatch(league_time - desk.now)} to league time"
+      if desk.now < lead_in_seconds {
+        "{stopwatch(lead_in_seconds - desk.now)} to league time"
       } else {
-        "League time was {time_of_day(league_time, desk.league)}"
+        "League time was {time_of_day(lead_in_seconds, desk.league)}"
       }
     </span>
   </p>

@@ -2,7 +2,8 @@
 import ./league {
   Bowler, League, PairNumber, Substitute, has_none_of, identity, substitutes_differ,
 }
-import ./pair { Pair, Refusal, Spot, Step }
+import ./pair { Pair, Spot, Step }
+import ./refusal { Refusal }
 import ./step_rules { allows, bowls_on, follows, holds_no_other_place, is_drawn }
 
 // A step that has been taken, at a time on the house clock.

@@ -4,6 +4,7 @@ import ./handicap { Handicap, Side, four_places, four_places_in_game_two, makes_
 import ./league { Lanes, League, PairNumber, Position, Substitute, identity }
 import ./lineup { Frame, Holder, Lineup, Place }
 import ./pair_clock { PairClock }
+import ./refusal { Refusal }
 import ./step_rules {
   allows, bowls_on, follows, holds_no_other_place, is_awaited, is_drawn, is_waiting, may_bowl,
   place_at, places_held, team_on,
@@ -33,19 +34,6 @@ pub type Step =
   | not_here(spot: Spot)
 
 pub Step is Json
-
-pub type Refusal =
-  | no_such_pair
-  | out_of_turn
-  | lineups_closed
-  | lineup_is_legal
-  | not_ready
-  | would_not_be_legal(team: Text)
-  | clock_has_not_run
-  | too_early_to_hold
-  | substitute_is_busy(Substitute)
-  | no_such_substitute
-  | name_is_taken(Text)
 
 pub type Pair {
   pub readonly number: PairNumber,

@@ -4,7 +4,7 @@ import ./desk
 import ./house_clock { time_of_day }
 import ./house_rules {
   absentee_penalty, fewest_players, fewest_regulars, grace_end, handicap_percent,
-  last_catch_up_frame, league_time,
+  last_catch_up_frame, practice_end,
 }
 import ./league { team_size }
 import ./pin { Pin }
@@ -40,8 +40,8 @@ pub view RuleBook(on.close) {
         " fill one place, at any time before the first ball."
       </Rule>
       <Rule title="Practice and grace">
-        "Practice ends at {time_of_day(league_time, desk.league)}. A pair that’s short a bowler may wait until "
-        "{time_of_day(grace_end, desk.league)}."
+        "Practice ends at {time_of_day(practice_end, desk.league)}. "
+        "A pair that’s short a bowler may wait until {time_of_day(grace_end, desk.league)}."
       </Rule>
       <Rule title="First ball">
         "A pair can start as soon as both teams have a legal lineup, or a forfeit is recorded."

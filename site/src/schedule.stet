@@ -1,8 +1,8 @@
 // Which check each pair faces next, how long it has for that, and which pair is the most urgent.
 import ./handicap { Side }
 import ./house_rules {
-  first_ball_seconds, grace_end, hurried_roll_call_seconds, league_time, lineup_check_seconds,
-  most_unhurried_pairs, roll_call_seconds,
+  first_ball_seconds, grace_end, hurried_roll_call_seconds, lineup_check_seconds,
+  most_unhurried_pairs, practice_end, roll_call_seconds,
 }
 import ./pair { Pair }
 import ./step_rules { is_complete, is_settled, is_waiting, team_on }
@@ -73,9 +73,9 @@ fn roll_call_deadline(pair: Pair) -> Int {
 }
 
 fn warm_up_check(pair: Pair, reading: Int) -> (Check, Int) {
-  if reading < league_time { return (:practice, league_time) }
+  if reading < practice_end { return (:practice, practice_end) }
   if reading < grace_end and pair.is_short() { return (:grace, grace_end) }
-  wait_ended = pair.short_until.clamp(league_time, grace_end)
+  wait_ended = pair.short_until.clamp(practice_end, grace_end)
   ready_at = if pair.is_short() { grace_end } else { wait_ended }
   (if pair.is_unsettled() { :forfeit } else { :first_ball }, ready_at + first_ball_seconds)
 }
