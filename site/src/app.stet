@@ -36,7 +36,7 @@ claim before Journal.set_speed(_, _, _, has_said_yes) {
 }
 
 claim never uses HouseClock.set_speed except [Journal.set_speed]
-claim never uses HouseClock.by_device except [Journal.start_clock, Journal.put_clock_right]
+claim never uses HouseClock.by_device except [Journal.make_real, Journal.put_clock_right]
 
 view Page() {
   <div class="page" on.keydown.escape={desk.close_pair()}>

@@ -6,6 +6,7 @@ import ./house_clock { DeviceTime, Glance, HouseClock, Speed }
 import ./guidance
 import ./journal { Act, Entry, Journal, read_saved }
 import ./league { Bowler, OwnLeague, PairNumber }
+import ./night_state { NightState, state_of }
 import ./pair { Spot, Step }
 import ./saved_league { SavedLeague, read_league }
 import ./schedule
@@ -33,7 +34,7 @@ pub var opened: PairNumber? = none
 pub var latecomer: (PairNumber, Spot)? = none
 
 pub live clock = @saved.value.clock
-pub live is_rehearsal = @saved.value.is_rehearsal and @own_league is none
+pub live is_rehearsal = @saved.value.is_rehearsal and @state.is_invented
 pub live was_unreadable = @saved.value.was_unreadable
 pub live pairs_to_check = @saved.value.pairs_to_check()
 
@@ -44,15 +45,8 @@ live own_league = @saved.value.own_league(@saved_league.league)
 pub live is_league_waiting =
   @saved_league.league is not none and @saved_league.league != @own_league
 
-pub live has_clock_run = @saved.value.has_clock_run()
-live may_fall_behind = @own_league is not none and @has_clock_run
-pub live may_rehearse = not @has_clock_run and @saved.value.league is none
-
-// Whether New night would change nothing that she could see.
-pub live is_untouched = @may_rehearse
-  and not @is_league_waiting
-  and @night.histories.all(history => history.is_empty())
-  and @night.substitutes == @league.substitutes
+pub live state = state_of(@saved.value, saved: @saved_league.league)
+pub live may_clear = @state.may_clear(@night, @is_league_waiting)
 
 pub live now = @clock.read(@glance.moment)
 pub live time_behind = @saved.value.time_behind(@device_time, @glance.moment)
@@ -61,10 +55,10 @@ pub live league = @night.league
 pub live most_urgent = schedule.most_urgent(@night.pairs, @now)
 
 task keep_time {
-  restart on @clock, @may_fall_behind
+  restart on @clock, @state.may_fall_behind()
 
   // Her clock is watched even while it's paused, since that's when it falls behind.
-  while @clock.speed != :paused or @may_fall_behind {
+  while @clock.speed != :paused or @state.may_fall_behind() {
     look_at_the_clock()
     await sleep(tick)
   }
@@ -117,7 +111,7 @@ fn begin(speed: Speed) {
 pub fn start_clock() {
   (newest, moment) = (newest_league().league, Clock.now())
   time_of_day = device_time_at(moment)
-  if @saved.change(it => it.start_clock(newest, time_of_day, moment)) {
+  if @saved.change(it => it.make_real(newest, time_of_day, moment)) {
     begin(:real)
   } else {
     _ = refuse(guidance.when_to_start(@league))
@@ -131,10 +125,9 @@ pub fn put_clock_right() {
   @saved.change(it => it.put_clock_right(time_of_day, moment))
 }
 
-// Whether Real time counts as Start the clock. The newest save decides this too.
-pub fn awaits_device_time() -> Bool {
+pub fn newest_state() -> NightState {
   catch_up()
-  @own_league is not none and not @has_clock_run
+  @state
 }
 
 pub fn rehearse() {

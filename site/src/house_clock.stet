@@ -123,7 +123,8 @@ pub proof fn the_clock_keeps_its_speed(
   claim clock.read(later) == min(clock.read(moment) + rate * seconds, 220 * 60)
 }
 
-pub fn HouseClock.has_begun(self) -> Bool { @speed != :paused or @set_to != 0 }
+// Whether it stands paused at ten to league time, as a new one does.
+pub fn HouseClock.is_as_new(self) -> Bool { @speed == :paused and @set_to == 0 }
 
 pub fn HouseClock.set_speed(edit self, speed: Speed, moment: Moment) {
   // A change of speed never makes the clock jump, and takes effect at once.

@@ -10,12 +10,12 @@ const evening = Moment.from_seconds(1_800_000_000)
 
 test "the clock runs at each speed in turn, and loses no fraction of a second between them" {
   var clock = HouseClock()
-  expect clock.read(evening) == 0 and not clock.has_begun()
+  expect clock.read(evening) == 0 and clock.is_as_new()
   clock.set_speed(:real, evening)
   clock.set_speed(:fast, evening + 2500ms)
   clock.set_speed(:fastest, evening + 3550ms)
   clock.set_speed(:paused, evening + 4550ms)
-  expect clock.read(evening + 1h) == 73 and clock.has_begun()
+  expect clock.read(evening + 1h) == 73 and not clock.is_as_new()
 }
 
 test "the clock stops at closing time, and doesn't run back past where it was set" {

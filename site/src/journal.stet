@@ -10,6 +10,7 @@ import ./night {
   Night, allows_step, allows_undo, allows_walk_in, has_listed, has_taken, has_undone,
   others_are_untouched,
 }
+import ./night_state { clock_has_run, night_has_begun, state_of }
 import ./pair { Spot, Step }
 import ./pair_clock { PairClock }
 import ./refusal { Refusal }
@@ -54,32 +55,25 @@ fn Journal.is_in_range(self) -> Bool {
     and @entries.all(entry => entry.number < pair_count and entry.at >= earliest)
 }
 
-pub fn Journal.has_clock_run(self) -> Bool { @clock.has_begun() or @is_for_real }
-
-pub fn Journal.has_begun(self) -> Bool {
-  not @entries.is_empty() or @has_clock_run() or @is_rehearsal or @league is not none
-}
-
 // Tonight's league, given the one that's saved, or none if it's the invented one.
 pub fn Journal.own_league(self, saved: OwnLeague?) -> OwnLeague? {
   // A night keeps its league once it has had a step or its clock has run.
-  spec has_moved = @entries.size > 0 or @clock.has_begun() or @is_for_real
-  claim result == if has_moved or @is_rehearsal or @league is not none { @league } else { saved }
+  claim result == if night_has_begun(self) { @league } else { saved }
 
-  if @has_begun() { @league } else { saved }
+  if state_of(self).has_begun { @league } else { saved }
 }
 
 // This comes before anything that would begin the night.
 pub fn Journal.settle_league(edit self, saved: OwnLeague?) {
   claim identical(self, Journal { ..old self, league: (old self).own_league(saved) })
 
-  if not @has_begun() { @league = saved }
+  if not state_of(self).has_begun { @league = saved }
 }
 
 // The page shows the replay of its journal, so the claims compare the replays before and after.
 pub fn Journal.record(edit self, entry: Entry) {
   spec before = replay(old @league, old @entries)
-  spec may_hold = entry.at >= 0 and (old @league is none or (old self).has_clock_run())
+  spec may_hold = entry.at >= 0 and (old @league is none or clock_has_run(old self))
   claim succeeds == (allows_entry(before, entry) and (entry.act != :step(:hold) or may_hold))
   claim if fails { identical(self, old self) }
   claim if succeeds { has_played(before, entry, replay(@league, @entries)) }
@@ -94,7 +88,7 @@ pub fn Journal.record(edit self, entry: Entry) {
 
   // A replay doesn't ask these, since earlier versions saved breakdowns from before the start.
   if entry.act == :step(:hold) {
-    if @league is not none and not @has_clock_run() { fail Refusal.clock_has_not_run }
+    if not state_of(self).may_hold() { fail Refusal.clock_has_not_run }
     if entry.at < 0 { fail Refusal.too_early_to_hold }
   }
 
@@ -118,16 +112,17 @@ pub fn Journal.set_speed(edit self, speed: Speed, moment: Moment, has_said_yes: 
   true
 }
 
-// Begins the night for real, unless its clock has run. Returns false if it's her own league's, and
-// the device's time is too far from league time.
-pub fn Journal.start_clock(
+// Marks the night as a real one, unless its clock has run. On her league that also sets the clock
+// by the device's, and returns false if that's too far from league time. The invented league's
+// clock needs no setting, and stands still until it's given a speed.
+pub fn Journal.make_real(
   edit self,
   saved: OwnLeague?,
   device_time: DeviceTime,
   moment: Moment,
 ) -> Bool {
   spec tonight = (old self).own_league(saved)
-  spec is_first = not (old self).has_clock_run()
+  spec is_first = not clock_has_run(old self)
   claim result != (is_first and tonight is some(own) and not is_near(own, device_time))
   claim if is_first and result {
     @is_for_real and @league == tonight
@@ -151,7 +146,7 @@ pub fn Journal.start_clock(
       }
   }
 
-  if @has_clock_run() { return true }
+  if not state_of(self).may_start_clock() { return true }
   if @own_league(saved) is some(league) {
     @clock = HouseClock.by_device(league, device_time, moment) else return false
     @league = league
@@ -163,9 +158,9 @@ pub fn Journal.start_clock(
   true
 }
 
-// Only her own league's clock goes by the device's time, and only once it has run.
 pub fn Journal.time_behind(self, device_time: DeviceTime, moment: Moment) -> Size? {
-  if @has_clock_run() { @clock.time_behind(try @league, device_time, moment) } else { none }
+  if not state_of(self).may_fall_behind() { return none }
+  @clock.time_behind(try @league, device_time, moment)
 }
 
 // Sets a clock that's behind to the device's time, and leaves any other alone.

@@ -67,7 +67,7 @@ test "whatever she does with her clock, a pair is charged only for time on worki
     if move is :put_right | :repair { journal.put_clock_right(device_time, moment) }
     match move {
       :start_clock | :real_time => {
-        expect journal.start_clock(none, device_time, moment)
+        expect journal.make_real(none, device_time, moment)
         expect journal.set_speed(:real, moment, false)
       }
       :pause => was_paused = journal.set_speed(:paused, moment, false)

@@ -23,7 +23,7 @@ pub view Masthead() {
 action choose_speed(speed: Speed) {
   skip if running
 
-  if speed == :real and desk.awaits_device_time() { return desk.start_clock() }
+  if speed == :real and desk.newest_state().awaits_device_time() { return desk.start_clock() }
   if desk.set_speed(speed) { return }
   if await dialog.confirm(
     "Run the clock at {speed.label}?",

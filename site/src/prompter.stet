@@ -32,10 +32,10 @@ pub view Prompter() {
       </span>
     </p>
     <div class="buttons">
-      if not desk.has_clock_run {
+      if desk.state.may_start_clock() {
         <button class="primary" on.click={desk.start_clock()}>"Start the clock"</button>
       }
-      if desk.may_rehearse {
+      if desk.state.may_rehearse() {
         <button on.click={desk.rehearse()}>"Rehearse at 10×"</button>
       }
       <button
@@ -49,7 +49,7 @@ pub view Prompter() {
       </button>
       <button class="ghost" on.click={@shows_rules = true}>"House rules"</button>
       <button class="ghost" on.click={@shows_sheet = true}>"Start sheet"</button>
-      if not desk.is_untouched {
+      if desk.may_clear {
         <button class="ghost" on.click={offer_new_night()}>"New night"</button>
       }
     </div>

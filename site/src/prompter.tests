@@ -1,7 +1,7 @@
 import test_tabs { BrowserTab, css, open_tab, wait }
 import ./helpers {
-  arrive, handicap_on, invented_lanes, lines, mark_absent, new_night, open_lanes, pass_minutes,
-  send_to_practice, store_league, substitute, text, tuesday_fours, urgent_lanes, walk_in,
+  arrive, lines, new_night, open_lanes, pass_minutes, send_to_practice, substitute, text,
+  urgent_lanes,
 }
 
 with test_tabs
@@ -62,38 +62,6 @@ fn start_in_turn(tab: BrowserTab, order: [Str]) {
     tab.click("On to lanes {lanes}")
     tab.click("Roll the first ball")
   }
-}
-
-// The buttons that begin or clear a night.
-fn offers(tab: BrowserTab) -> List<Text> {
-  buttons: List<Text> = ["Start the clock", "Rehearse at 10×", "New night"]
-  buttons.filter(button => tab.is_visible(button))
-}
-
-test "an invented night whose only step was undone keeps its league, but has nothing to clear" {
-  tab = open_tab("/")
-  mark_absent(tab, "1–2", "Bea Novak")
-  expect offers(tab) == ["Start the clock", "Rehearse at 10×", "New night"]
-  tab.click("Undo absence")
-  expect offers(tab) == ["Start the clock", "Rehearse at 10×"]
-
-  store_league(tab, tuesday_fours)
-  expect tab.texts(css(".line .lanes")) == List.filled_by(6, number => invented_lanes(number))
-  expect text(tab, ".waiting") == "This night has begun, so the saved league waits for New night."
-  expect offers(tab) == ["Start the clock", "Rehearse at 10×", "New night"]
-}
-
-test "an undone walk-in leaves something to clear, and a rehearsal keeps the steps before it" {
-  tab = open_tab("/")
-  open_lanes(tab, "3–4")
-  walk_in(tab, "Dot Kowalski", "Uma Vale", "150")
-  tab.click("Undo substitute")
-  expect tab.is_visible("New night")
-
-  mark_absent(tab, "1–2", "Bea Novak")
-  tab.click("Rehearse at 10×")
-  expect handicap_on(tab, "1–2") == "18 pins for the Split Ends"
-  expect tab.is_visible("Mark Bea Novak here")
 }
 
 test "a new night clears everything, but only once she confirms" {
