@@ -8,6 +8,7 @@ import ./journal { Act, Entry, Journal, read_saved }
 import ./league { Bowler, OwnLeague, PairNumber }
 import ./night_state { NightState, state_of }
 import ./pair { Spot, Step }
+import ./playback { replay }
 import ./saved_league { SavedLeague, read_league }
 import ./schedule
 
@@ -50,7 +51,7 @@ pub live may_clear = @state.may_clear(@night, @is_league_waiting)
 
 pub live now = @clock.read(@glance.moment)
 pub live time_behind = @saved.value.time_behind(@device_time, @glance.moment)
-pub live night = journal.replay(@own_league, @saved.value.entries)
+pub live night = replay(@own_league, @saved.value.entries)
 pub live league = @night.league
 pub live most_urgent = schedule.most_urgent(@night.pairs, @now)
 

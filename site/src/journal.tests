@@ -1,4 +1,6 @@
 import ./helpers { dot, ray, step_entry, tuesday_fours }
+import ./invented { not_signed_in }
+import ./night { Night }
 
 test "a step that's refused isn't recorded" {
   var journal = Journal {}

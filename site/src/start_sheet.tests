@@ -5,9 +5,10 @@ import ./helpers {
   InventedPair, Turnout, arrive, fill_and_start, invented_lanes, open_lanes, pass_minutes,
   sheet_cells, step_entry, store_night, substitute, text, tuesday_fours, turn_out,
 }
-import ./journal { Journal, replay }
+import ./journal { Journal }
 import ./lineup { Frame, Holder }
 import ./pair { Spot, Step }
+import ./playback { replay }
 
 test "the start sheet has each pair's totals, time, handicap and exceptions" with test_tabs {
   tab = open_tab("/")
