@@ -11,6 +11,7 @@ import ./masthead { Masthead }
 import ./pair_panel { PairPanel }
 import ./prompter { Prompter }
 import ./schedule
+import ./selection
 
 // These cover every handler on the page, including any that's added later.
 
@@ -39,21 +40,21 @@ claim never uses HouseClock.set_speed except [Journal.set_speed]
 claim never uses HouseClock.by_device except [Journal.make_real, Journal.put_clock_right]
 
 view Page() {
-  <div class="page" on.keydown.escape={desk.close_pair()}>
+  <div class="page" on.keydown.escape={selection.close_pair()}>
     <Masthead/>
     <DamageNotice/>
     <ClockNotice/>
     <Prompter/>
-    <main class.has-panel={desk.opened is not none}>
+    <main class.has-panel={selection.opened is not none}>
       <div class="house">
         <Board/>
         <StillToCome/>
       </div>
-      if desk.opened is some(number) and desk.night.pairs.get(number) is some(pair) {
+      if selection.opened is some(number) and desk.night.pairs.get(number) is some(pair) {
         <PairPanel key={number} pair={pair}/>
       }
     </main>
-    if desk.latecomer is some((number, spot)) and desk.night.pairs.get(number) is some(pair) {
+    if selection.latecomer is some((number, spot)) and desk.night.pairs.get(number) is some(pair) {
       <ArrivalDialog pair={pair} spot={spot}/>
     }
     <dialog.ConfirmDialog/>

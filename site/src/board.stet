@@ -5,10 +5,11 @@ import ./house_rules { grace_end }
 import ./pair { Pair }
 import ./pin { Pin }
 import ./schedule
+import ./selection
 import ./wording { start_time }
 
 pub view Board() {
-  <ol class="board" class.compact={desk.opened is not none} aria-label="Pairs of lanes">
+  <ol class="board" class.compact={selection.opened is not none} aria-label="Pairs of lanes">
     for pair in desk.night.pairs key pair.number {
       <li><Line pair={pair}/></li>
     }
@@ -26,8 +27,8 @@ view Line(pair: Pair) {
     class.held={pair.clock.is_held()}
     class.amiss={pair.has_forfeit() or pair.is_unsettled()}
     class.started={pair.has_started()}
-    aria-expanded={desk.opened == pair.number}
-    on.click={desk.open_pair(pair.number)}
+    aria-expanded={selection.opened == pair.number}
+    on.click={selection.open_pair(pair.number)}
   >
     <span class="sr-only">
       if @is_urgent { "Most urgent: lanes" } else { "Lanes" }

@@ -28,12 +28,6 @@ var glance = Glance { clock: HouseClock(), moment: Clock.now() }
 // The device's time of day at that glance.
 var device_time = device_time_at(Clock.now())
 
-// The pair whose panel is open.
-pub var opened: PairNumber? = none
-
-// The bowler who has just come in, while she settles what happens.
-pub var latecomer: (PairNumber, Spot)? = none
-
 pub live clock = @saved.value.clock
 pub live is_rehearsal = @saved.value.is_rehearsal and @state.is_invented
 pub live was_unreadable = @saved.value.was_unreadable
@@ -63,14 +57,6 @@ task keep_time {
     look_at_the_clock()
     await sleep(tick)
   }
-}
-
-// Another tab can change tonight's league while this one has a pair or a bowler in hand.
-task follow_the_league {
-  restart on @league
-
-  @latecomer = none
-  if @opened is some(number) and number >= @night.pairs.size { @opened = none }
 }
 
 // This saves only if the device's clock has been put back, since a save could cross another tab's.
@@ -104,19 +90,16 @@ fn newest_league() -> SavedLeague {
   @saved_league
 }
 
-fn begin(speed: Speed) {
-  set_speed(speed)
-  if @most_urgent is some(number) { open_pair(number) }
-}
-
-pub fn start_clock() {
+// Returns false, and tells her why, if it's too far from league time.
+pub fn start_clock() -> Bool {
   (newest, moment) = (newest_league().league, Clock.now())
   time_of_day = device_time_at(moment)
-  if @saved.change(it => it.make_real(newest, time_of_day, moment)) {
-    begin(:real)
-  } else {
-    _ = refuse(guidance.when_to_start(@league))
+  if not @saved.change(it => it.make_real(newest, time_of_day, moment)) {
+    return refuse(guidance.when_to_start(@league))
   }
+
+  set_speed(:real)
+  true
 }
 
 pub fn put_clock_right() {
@@ -131,17 +114,15 @@ pub fn newest_state() -> NightState {
   @state
 }
 
-pub fn rehearse() {
-  // Another tab may have begun the night for real.
-  if not is_up_to_date() { return }
+// Returns false if this tab had fallen behind, since another may have begun the night for real.
+pub fn rehearse() -> Bool {
+  if not is_up_to_date() { return false }
   @saved.change(it => it.is_rehearsal = true)
-  begin(:fast)
+  set_speed(:fast)
+  true
 }
 
-pub fn clear() {
-  @saved.set(Journal {})
-  @opened = none
-}
+pub fn clear() { @saved.set(Journal {}) }
 
 // Returns false if another tab has saved the league since it was as `seen`.
 pub fn save_league(edited: OwnLeague, seen: SavedLeague) -> Bool {
@@ -154,21 +135,6 @@ pub fn dismiss_damage() {
   @saved.change(it => it.dismiss_damage())
   if has_seen_league_notice { @league_slot.change(it => it.was_unreadable = false) }
 }
-
-pub fn open_pair(number: PairNumber) {
-  @opened = number
-  Window.focus("panel-title")
-}
-
-pub fn close_pair() {
-  number = @opened else return
-  @opened = none
-  Window.focus("line-{number}")
-}
-
-pub fn greet(number: PairNumber, spot: Spot) { @latecomer = (number, spot) }
-
-pub fn finish_greeting() { @latecomer = none }
 
 pub fn lanes(number: Int) -> Text { @night.pairs[number].lanes.label() }
 

@@ -120,6 +120,7 @@ test "after an early start, the pairs still count from ten to league time" with 
 test "a late start by Real time finds the pairs late, and asks before it runs fast" with test_tabs {
   tab = open_at("19:17:00")
   tab.click("Real time")
+  expect text(tab, ".panel h2") == "Lanes 13–14"
   mark_absent(tab, "13–14", "Di Evans")
   send_to_practice(tab, "13–14")
   expect lines(tab) == ["13–14 Grace period 3:00 left", "21–22 Roll call 10:00 over"]

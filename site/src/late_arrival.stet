@@ -6,9 +6,10 @@ import ./lineup { Frame }
 import ./pair { Pair, Spot, Step }
 import ./pin { Pin }
 import ./read_aloud { ReadAloud }
+import ./selection
 
 pub view StillToCome() {
-  <section class="still-to-come" class.compact={desk.opened is not none}>
+  <section class="still-to-come" class.compact={selection.opened is not none}>
     <h2 class="eyebrow">"Someone just came in? Tap the name"</h2>
     if desk.night.pairs.all(pair => pair.missing().is_empty()) { <p>"Everyone is here."</p> }
     <ul>
@@ -27,7 +28,7 @@ view Name(pair: Pair, spot: Spot) {
   <button
     class="plain latecomer"
     aria-label="{place.regular.name} came in"
-    on.click={desk.greet(pair.number, spot)}
+    on.click={selection.greet(pair.number, spot)}
   >
     <Pin holder={place.holder}/>
     <span>
@@ -77,7 +78,7 @@ pub view ArrivalDialog(pair: Pair, spot: Spot) {
 
   name = pair.place(spot).regular.name
 
-  <dialog.Dialog class="arrival" aria-label="Arrival of {name}" on.close={desk.finish_greeting()}>
+  <dialog.Dialog class="arrival" aria-label="Arrival of {name}" on.close={selection.finish_greeting()}>
     <hgroup>
       <h2>{name}</h2>
       <p>"{pair.lineup(spot.side).team}. Which frame have lanes {pair.lanes.label()} reached?"</p>
@@ -92,12 +93,12 @@ pub view ArrivalDialog(pair: Pair, spot: Spot) {
     <ReadAloud change={@ruling}/>
     <footer>
       if @ruling is none {
-        <button on.click={desk.finish_greeting()}>"Cancel"</button>
+        <button on.click={selection.finish_greeting()}>"Cancel"</button>
       } else {
-        <button on.click={if take_back(keeps_start: false) { desk.finish_greeting() }}>
+        <button on.click={if take_back(keeps_start: false) { selection.finish_greeting() }}>
           "Wrong person"
         </button>
-        <button class="primary" on.click={desk.finish_greeting()}>"Done"</button>
+        <button class="primary" on.click={selection.finish_greeting()}>"Done"</button>
       }
     </footer>
   </dialog.Dialog>

@@ -8,6 +8,7 @@ import ./lineup { Holder, Place, absentee_score }
 import ./pair { Pair, Spot }
 import ./pin { Pin }
 import ./schedule { is_grace_over }
+import ./selection
 import ./walk_in { WalkInDialog }
 import ./wording { after_the }
 
@@ -39,7 +40,7 @@ view PlaceRow(pair: Pair, spot: Spot, place: Place) {
       <button
         class="plain who"
         aria-label="Mark {place.regular.name} here"
-        on.click={desk.greet(pair.number, spot)}
+        on.click={selection.greet(pair.number, spot)}
       >
         <Who place={place}/>
       </button>

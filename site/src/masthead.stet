@@ -2,6 +2,7 @@ import widgets/dialog
 import ./desk
 import ./house_clock { Speed, stopwatch, time_of_day }
 import ./house_rules { lead_in_seconds }
+import ./selection
 
 pub view Masthead() {
   <header>
@@ -23,7 +24,11 @@ pub view Masthead() {
 action choose_speed(speed: Speed) {
   skip if running
 
-  if speed == :real and desk.newest_state().awaits_device_time() { return desk.start_clock() }
+  if speed == :real and desk.newest_state().awaits_device_time() {
+    if desk.start_clock() { selection.open_most_urgent() }
+    return
+  }
+
   if desk.set_speed(speed) { return }
   if await dialog.confirm(
     "Run the clock at {speed.label}?",

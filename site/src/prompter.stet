@@ -6,6 +6,7 @@ import ./house_clock { closing_time }
 import ./league_screen { LeagueScreen }
 import ./rehearsal
 import ./rule_book { RuleBook }
+import ./selection
 import ./start_sheet { StartSheet }
 
 pub view Prompter() {
@@ -33,10 +34,14 @@ pub view Prompter() {
     </p>
     <div class="buttons">
       if desk.state.may_start_clock() {
-        <button class="primary" on.click={desk.start_clock()}>"Start the clock"</button>
+        <button class="primary" on.click={if desk.start_clock() { selection.open_most_urgent() }}>
+          "Start the clock"
+        </button>
       }
       if desk.state.may_rehearse() {
-        <button on.click={desk.rehearse()}>"Rehearse at 10×"</button>
+        <button on.click={if desk.rehearse() { selection.open_most_urgent() }}>
+          "Rehearse at 10×"
+        </button>
       }
       <button
         class="ghost"
@@ -70,5 +75,6 @@ action offer_new_night() {
   detail = "This clears every pair, and puts the clock back to ten minutes before league time."
   if await dialog.confirm("Start a new night?", detail: detail, accept: "Clear this night") {
     desk.clear()
+    selection.forget_pair()
   }
 }

@@ -4,6 +4,7 @@ import ./desk
 import ./guidance
 import ./pair { Pair }
 import ./schedule { Check }
+import ./selection
 import ./wording { start_time }
 
 // A forfeit is a way to reach the first ball, so it has no place of its own here.
@@ -58,7 +59,7 @@ view Onward(pair: Pair, is_ready: Bool) {
       "Lineups checked"
     </button>
   } else if desk.most_urgent is some(next) and next != pair.number {
-    <button class.primary={not is_ready} on.click={desk.open_pair(next)}>
+    <button class.primary={not is_ready} on.click={selection.open_pair(next)}>
       "On to lanes {desk.lanes(next)}" <Icon name={icons.arrow_right}/>
     </button>
   }
