@@ -78,7 +78,11 @@ pub view ArrivalDialog(pair: Pair, spot: Spot) {
 
   name = pair.place(spot).regular.name
 
-  <dialog.Dialog class="arrival" aria-label="Arrival of {name}" on.close={selection.finish_greeting()}>
+  <dialog.Dialog
+    class="arrival"
+    aria-label="Arrival of {name}"
+    on.close={selection.finish_greeting()}
+  >
     <hgroup>
       <h2>{name}</h2>
       <p>"{pair.lineup(spot.side).team}. Which frame have lanes {pair.lanes.label()} reached?"</p>

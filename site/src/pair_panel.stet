@@ -15,7 +15,11 @@ pub view PairPanel(pair: Pair) {
     <header>
       <h2 id="panel-title" tabindex="-1">"Lanes {pair.lanes.label()}"</h2>
       <div class="tools"><BreakdownButton pair={pair}/><UndoButton number={pair.number}/></div>
-      <button class="ghost icon close" aria-label="Back to the board" on.click={selection.close_pair()}>
+      <button
+        class="ghost icon close"
+        aria-label="Back to the board"
+        on.click={selection.close_pair()}
+      >
         <Icon name={icons.x}/>
       </button>
     </header>
