@@ -19,13 +19,14 @@ pub view Board() {
 view Line(pair: Pair) {
   live due = schedule.next_check(pair, desk.now)
   live is_urgent = desk.most_urgent == pair.number
+  live note = guidance.lineup_note(pair)
 
   <button
     id="line-{pair.number}"
     class="plain line"
     class.urgent={@is_urgent}
     class.held={pair.clock.is_held()}
-    class.amiss={pair.has_forfeit() or pair.is_unsettled()}
+    class.amiss={@note.is_amiss}
     class.started={pair.has_started()}
     aria-expanded={selection.opened == pair.number}
     on.click={selection.open_pair(pair.number)}
@@ -37,7 +38,7 @@ view Line(pair: Pair) {
     <span class="check">{@due?.check.title else "Bowling"}</span>
     <span class="about">
       <span class="teams">"{pair.left.team} v {pair.right.team}"</span>
-      <span class="note">{guidance.lineup_note(pair)}</span>
+      <span class="note">{@note.words}</span>
     </span>
     <span class="pins">
       for i, place in pair.places() key i { <Pin holder={place.holder}/> }

@@ -1,4 +1,5 @@
 // What the page tells the secretary about where things stand.
+import ./amiss { Amiss }
 import ./house_clock { earliest_start, exact_time_of_day, latest_start, stopwatch, time_of_day }
 import ./house_rules {
   fewest_players, fewest_regulars, grace_end, last_catch_up_frame, lead_in_seconds, practice_end,
@@ -10,7 +11,7 @@ import ./night { Night }
 import ./pair { Pair }
 import ./refusal { Refusal }
 import ./schedule { is_grace_over }
-import ./wording { after_the, describe, listed, ordinal }
+import ./wording { after_the, describe, listed, ordinal, teams_after_the }
 
 pub fn overview(night: Night) -> Text {
   started = night.pairs.count(pair => pair.has_started())
@@ -71,9 +72,7 @@ pub fn instruction(pair: Pair, now: Int, league: League) -> Text {
 fn after_first_ball(pair: Pair) -> Text {
   can_catch_up = pair.missing()
     .any(spot => pair.place(spot).holder is :absentee and not pair.lineup(spot.side).has_forfeited)
-  illegal = pair
-    .teams_where(lineup => lineup.is_unsettled())
-    .map(team => " The {after_the(team)} aren’t legal.")
+  illegal = Amiss(pair).not_legal.map(team => " The {after_the(team)} aren’t legal.")
   advice = "Game one is under way.{illegal.join("")} "
     + "If a roster bowler isn’t here after all, tap the name."
   if not can_catch_up { return advice }
@@ -86,8 +85,7 @@ fn out_of_time(pair: Pair) -> Text {
 }
 
 fn no_legal_lineup(pair: Pair) -> Text {
-  teams = pair.teams_where(lineup => lineup.is_unsettled()).map(after_the)
-  "The {teams.join(" and the ")} have no legal lineup."
+  "The {teams_after_the(Amiss(pair).not_legal)} have no legal lineup."
 }
 
 // What a team gives up by conceding before its grace is over.
@@ -152,15 +150,22 @@ pub fn standing(lineup: Lineup) -> Text {
   "Needs {regulars.with_noun("regular", "regulars")}"
 }
 
-// The few words on a pair's line about what's most amiss with its lineups.
-pub fn lineup_note(pair: Pair) -> Text {
-  forfeiters = pair.teams_where(lineup => lineup.has_forfeited)
-  illegal = pair.teams_where(lineup => lineup.is_unsettled())
-  var amiss = List<Text>()
-  if not forfeiters.is_empty() { amiss.push("{listed(forfeiters)} forfeit") }
-  if not illegal.is_empty() { amiss.push("{listed(illegal)} aren’t legal") }
-  if not amiss.is_empty() { return amiss.join("; ") }
+// The few words on a pair's line about its lineups. Those that are amiss show at every width.
+pub data LineupNote { words: Text, is_amiss: Bool }
 
+pub fn lineup_note(pair: Pair) -> LineupNote {
+  amiss = Amiss(pair)
+  var clauses = List<Text>()
+  if amiss.has_forfeit() { clauses.push("{listed(amiss.forfeited)} forfeit") }
+  if amiss.has_illegal_team() { clauses.push("{listed(amiss.not_legal)} aren’t legal") }
+  if clauses.is_empty() {
+    return LineupNote { words: attendance(pair), is_amiss: false }
+  }
+
+  LineupNote { words: clauses.join("; "), is_amiss: true }
+}
+
+fn attendance(pair: Pair) -> Text {
   places = pair.places()
   absent = places.filter(place => place.holder is :absentee).map(place => place.regular.name)
   if not absent.is_empty() {

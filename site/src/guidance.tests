@@ -94,7 +94,7 @@ test "a started pair is told of corrections, and of catching up only while someo
     == "{advice} A late bowler can still replace an absentee score through the third frame."
   pair.apply(:arrive_late(Spot { side: :right, position: 3 }, 9), 990)
   expect instruction(pair, 990, invented_league) == advice
-  expect lineup_note(pair) == "Absentee score for Vic Tran"
+  expect lineup_note(pair).words == "Absentee score for Vic Tran"
 }
 
 test "the overview counts the short teams that have yet to start" {

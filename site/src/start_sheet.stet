@@ -2,6 +2,7 @@
 import fields
 import extra/data_table
 import widgets/dialog
+import ./amiss { Amiss }
 import ./desk
 import ./house_clock { stopwatch }
 import ./league { League }
@@ -44,10 +45,9 @@ fn row(pair: Pair, now: Int, league: League) -> SheetRow {
 }
 
 fn notes(pair: Pair, now: Int) -> List<Text> {
-  var found = pair.teams_where(lineup => lineup.has_forfeited).map(team => "{team} forfeit.")
-  found.append(
-    pair.teams_where(lineup => lineup.is_unsettled()).map(team => "{team} aren’t legal.")
-  )
+  amiss = Amiss(pair)
+  var found = amiss.forfeited.map(team => "{team} forfeit.")
+  found.append(amiss.not_legal.map(team => "{team} aren’t legal."))
   found.append(pair.places().filter_map(place_note))
   if pair.next_game_handicap() != pair.handicap() {
     found.push("Game two: {describe(pair.next_game_handicap(), pair)}.")

@@ -67,7 +67,9 @@ test "the line, the sheet and a started pair's advice name just the teams that a
   for step in [Step.finish_roll_call, :begin_practice, :hold, :start] {
     if step == :start and not pair.can_start() { return }
     pair.apply(step, 0)
-    for words in [guidance.lineup_note(pair), notes(pair, 0).join(" ")] {
+    note = guidance.lineup_note(pair)
+    expect note.is_amiss == (illegal.size + forfeited.size > 0)
+    for words in [note.words, notes(pair, 0).join(" ")] {
       expect named(words, "aren’t legal") == illegal and named(words, "forfeit") == forfeited
     }
   }

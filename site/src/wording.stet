@@ -1,5 +1,6 @@
 // What the secretary reads aloud. Each sentence is made by comparing a pair before and after a
 // step, so it reports what the rules did and never decides anything itself.
+import ./amiss { Amiss }
 import ./handicap { Handicap, Side }
 import ./house_clock { time_of_day }
 import ./league { League }
@@ -60,6 +61,9 @@ pub fn after_the(team: Str) -> Text {
   (first_word, some(rest)) = team.cut(' ') else return team
   if first_word.equals_no_case_ascii("the") { rest.trim() } else { team }
 }
+
+// One team or both, as in "Otters and the Misfits".
+pub fn teams_after_the(teams: [Text]) -> Text { teams.map(after_the).join(" and the ") }
 
 // Joins names as in "Ann, Bo and Cy".
 pub fn listed(names: [Text]) -> Text {
@@ -139,7 +143,7 @@ fn roll_call_news(pair: Pair) -> Text {
 }
 
 fn opening_news(pair: Pair) -> Text {
-  forfeiters = pair.teams_where(lineup => lineup.has_forfeited)
-  if forfeiters.is_empty() { return "the handicap is {describe(pair.handicap(), pair)}" }
-  "the {forfeiters.map(after_the).join(" and the ")} have forfeited game one"
+  amiss = Amiss(pair)
+  if not amiss.has_forfeit() { return "the handicap is {describe(pair.handicap(), pair)}" }
+  "the {teams_after_the(amiss.forfeited)} have forfeited game one"
 }
