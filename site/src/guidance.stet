@@ -4,7 +4,6 @@ import ./house_clock { earliest_start, exact_time_of_day, latest_start, stopwatc
 import ./house_rules {
   fewest_players, fewest_regulars, grace_end, last_catch_up_frame, lead_in_seconds, practice_end,
 }
-import ./invented { invented_league }
 import ./league { League }
 import ./lineup { Lineup }
 import ./night { Night }
@@ -35,7 +34,7 @@ pub fn overview(night: Night) -> Text {
 }
 
 // Her answer when a team asks what happens now.
-pub fn instruction(pair: Pair, now: Int, league: League) -> Text {
+pub fn instruction(pair: Pair, now: Int, league: League, is_invented: Bool = false) -> Text {
   due = schedule.next_check(pair, now) else return after_first_ball(pair)
   if pair.clock.is_held() {
     // The device's clock may have been put back to before the breakdown.
@@ -46,27 +45,53 @@ pub fn instruction(pair: Pair, now: Int, league: League) -> Text {
   practice_ends = on_the_wall(pair, practice_end, now, league)
   grace_ends = on_the_wall(pair, grace_end, now, league)
   match due.check {
-    :roll_call if league == invented_league =>
-      "Call both teams. The solid pins signed in at the door. Tap a name to mark it here or absent."
-    :roll_call =>
-      "Call both teams. Everyone begins as here. Tap a name to mark it absent, or here again."
-    :legal_lineup if pair.is_unsettled() and is_grace_over(pair, now) => out_of_time(pair)
-    :legal_lineup if pair.is_unsettled() =>
-      "{no_legal_lineup(pair)} They can practice, and have until {grace_ends} to make one."
-    :legal_lineup if pair.has_forfeit() => "A forfeit is recorded, so this pair can start."
-    :legal_lineup => "Both lineups are legal. Tell the captains that "
-      + "the handicap is {describe(pair.handicap(), pair)}."
-    :practice if pair.has_forfeit() and pair.is_unsettled() => "Practice runs until "
-      + "{practice_ends}. {no_legal_lineup(pair)} They have until {grace_ends} to make one."
-    :practice if pair.is_short() =>
-      "Practice runs until {practice_ends}. Anyone who’s missing then has until {grace_ends}."
-    :practice => "Practice runs until {practice_ends}, and there’s nobody to wait for."
-    :grace if not pair.is_unsettled() =>
-      "Wait until {grace_ends} for whoever’s missing, or start now with an absentee score."
-    :grace => "{no_legal_lineup(pair)} They have until {grace_ends} to make one."
-    :forfeit => out_of_time(pair)
+    :roll_call => at_roll_call(is_invented)
+    :legal_lineup => at_lineup_check(pair, now, grace_ends)
+    :practice => in_practice(pair, practice_ends, grace_ends)
+    :grace => in_grace(pair, grace_ends)
+    :forfeit => out_of_time(Amiss(pair))
     :first_ball => "There’s nothing more to wait for. Call the lead-off bowlers up."
   }
+}
+
+// Only the invented league begins with anyone missing.
+fn at_roll_call(is_invented: Bool) -> Text {
+  if is_invented {
+    "Call both teams. The solid pins signed in at the door. Tap a name to mark it here or absent."
+  } else {
+    "Call both teams. Everyone begins as here. Tap a name to mark it absent, or here again."
+  }
+}
+
+fn at_lineup_check(pair: Pair, now: Int, grace_ends: Str) -> Text {
+  amiss = Amiss(pair)
+  if amiss.has_illegal_team() {
+    if is_grace_over(pair, now) { return out_of_time(amiss) }
+    return still_in_time(amiss, grace_ends, offers_practice: true)
+  }
+
+  if amiss.has_forfeit() { return "A forfeit is recorded, so this pair can start." }
+  "Both lineups are legal. Tell the captains that "
+    + "the handicap is {describe(pair.handicap(), pair)}."
+}
+
+fn in_practice(pair: Pair, practice_ends: Str, grace_ends: Str) -> Text {
+  practice = "Practice runs until {practice_ends}"
+  if not pair.is_short() { return "{practice}, and there’s nobody to wait for." }
+
+  // Beside a forfeit, "anyone who's missing" wouldn't say which team still has time.
+  amiss = Amiss(pair)
+  if amiss.has_forfeit() and amiss.has_illegal_team() {
+    "{practice}. {still_in_time(amiss, grace_ends)}"
+  } else {
+    "{practice}. Anyone who’s missing then has until {grace_ends}."
+  }
+}
+
+fn in_grace(pair: Pair, grace_ends: Str) -> Text {
+  amiss = Amiss(pair)
+  if amiss.has_illegal_team() { return still_in_time(amiss, grace_ends) }
+  "Wait until {grace_ends} for whoever’s missing, or start now with an absentee score."
 }
 
 fn after_first_ball(pair: Pair) -> Text {
@@ -80,12 +105,17 @@ fn after_first_ball(pair: Pair) -> Text {
     + "through the {ordinal(last_catch_up_frame)} frame."
 }
 
-fn out_of_time(pair: Pair) -> Text {
-  "The grace period is over. {no_legal_lineup(pair)} Fill a place now, or record the forfeit."
+fn still_in_time(amiss: Amiss, grace_ends: Str, offers_practice: Bool = false) -> Text {
+  practice = if offers_practice { "can practice, and " } else { "" }
+  "{no_legal_lineup(amiss)} They {practice}have until {grace_ends} to make one."
 }
 
-fn no_legal_lineup(pair: Pair) -> Text {
-  "The {teams_after_the(Amiss(pair).not_legal)} have no legal lineup."
+fn out_of_time(amiss: Amiss) -> Text {
+  "The grace period is over. {no_legal_lineup(amiss)} Fill a place now, or record the forfeit."
+}
+
+fn no_legal_lineup(amiss: Amiss) -> Text {
+  "The {teams_after_the(amiss.not_legal)} have no legal lineup."
 }
 
 // What a team gives up by conceding before its grace is over.

@@ -112,11 +112,6 @@ test "the overview says when there's nothing left to do" {
   expect overview(night) == "Every pair is bowling, and everyone is here."
 }
 
-test "only the invented league's bowlers are said to have signed in" {
-  expect instruction(Pair(invented_league, 0, []), 0, invented_league).contains("signed in")
-  expect not instruction(Pair(tuesday_fours, 0, []), 0, tuesday_fours).contains("signed in")
-}
-
 test "the advice gives her league's times, and doesn't double a team's The" {
   var pair = Pair(tuesday_fours, 0, ["Ann Bell", "Bo Chen", "Ed Fox", "Fay Gill"])
   pair.apply(:finish_roll_call, 0)

@@ -14,7 +14,9 @@ pub view WalkThrough(pair: Pair) {
   live check = schedule.next_check(pair, desk.now)?.check
 
   <Checklist current={if @check == :forfeit { :first_ball } else { @check }}/>
-  <p class="instruction">{guidance.instruction(pair, desk.now, desk.league)}</p>
+  <p class="instruction">
+    {guidance.instruction(pair, desk.now, desk.league, is_invented: desk.state.is_invented)}
+  </p>
   <div class="moves">
     <Onward pair={pair} is_ready={@check == :first_ball}/>
     <button

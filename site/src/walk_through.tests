@@ -1,5 +1,8 @@
 import test_tabs { BrowserTab, css, open_tab }
-import ./helpers { lines, open_lanes, pass_minutes, send_to_practice, text, urgent_lanes }
+import ./helpers {
+  lines, open_lanes, pass_minutes, send_to_practice, store_league, text, tuesday_fours,
+  urgent_lanes,
+}
 
 with test_tabs
 
@@ -17,6 +20,15 @@ test "the page leads from each pair to the next" {
   expect text(tab, ".panel h2") == "Lanes 3–4"
   tab.press("escape")
   expect tab.count(css(".panel")) == 0 and tab.is_focused(css("#line-1"))
+}
+
+test "only the invented league's bowlers are said to have signed in" {
+  tab = open_tab("/")
+  open_lanes(tab, "1–2")
+  expect text(tab, ".instruction").contains("signed in")
+  store_league(tab, tuesday_fours)
+  expect text(tab, ".instruction")
+    == "Call both teams. Everyone begins as here. Tap a name to mark it absent, or here again."
 }
 
 test "a short pair goes through practice and grace to the first ball" {
