@@ -23,10 +23,12 @@ pub type Night {
   // The sentences are made from the history, so it has to end at the pair as it stands.
   claim every number, pair in @pairs { leads_to(@histories[number], pair) }
   // Each pair is its match in the league, with none but tonight's substitutes, and always was.
-  claim every pair in @pairs { is_drawn(pair, @league) and borrows_from(pair, @substitutes) }
+  claim every pair in @pairs {
+    is_drawn(pair, @league) and has_only_listed_substitutes(pair, @substitutes)
+  }
   claim every history in @histories {
     every change in history {
-      is_drawn(change.before, @league) and borrows_from(change.before, @substitutes)
+      is_drawn(change.before, @league) and has_only_listed_substitutes(change.before, @substitutes)
     }
   }
   // No walk-in has brought in a name that was here already.
@@ -57,6 +59,12 @@ pub fn Night.find(self, substitute: Substitute) -> Int? {
   @pairs.find_where(pair => pair.has_substitute(substitute))
 }
 
+fn Night.is_on_another_pair(self, number: PairNumber, substitute: Substitute) -> Bool {
+  claim result == is_elsewhere(self, number, substitute)
+
+  @find(substitute) is some(found) and found != number
+}
+
 pub fn Night.apply(edit self, number: PairNumber, step: Step, now: Int) {
   claim succeeds == allows_step(old self, number, step)
   claim if fails { identical(self, old self) }
@@ -72,6 +80,9 @@ pub fn Night.apply(edit self, number: PairNumber, step: Step, now: Int) {
   if number >= @pairs.size { fail Refusal.no_such_pair }
   if step is :fill(_, :substitute(substitute)) {
     if not @substitutes.has(substitute) { fail Refusal.no_such_substitute }
+
+    // Unlike the pair, this refuses even their own place. Choosing from the list is for those who
+    // are free, and only `walk_in` may change the average of someone who is bowling.
     if @find(substitute) is not none { fail Refusal.substitute_is_busy(substitute) }
   }
 
@@ -107,7 +118,7 @@ pub fn Night.is_taken(self, number: PairNumber, spot: Spot, bowler: Bowler) -> B
   walk_in = Substitute.other(bowler)
   @league.has_name(bowler.name)
     or @pairs[number].has_in_other_place(spot, walk_in)
-    or (@find(walk_in) else number) != number
+    or @is_on_another_pair(number, walk_in)
 }
 
 // Lists a substitute for tonight, in place of any earlier entry of them, and sends them in. An undo
@@ -145,7 +156,7 @@ pub fn Night.undo(edit self, number: PairNumber) {
 
   if number >= @pairs.size { fail Refusal.no_such_pair }
   change = @histories[number].last() else fail Refusal.out_of_turn
-  if @borrowed_from(change.before, number) is some(substitute) {
+  if @who_has_moved_on(change.before, number) is some(substitute) {
     fail Refusal.substitute_is_busy(substitute)
   }
 
@@ -154,14 +165,14 @@ pub fn Night.undo(edit self, number: PairNumber) {
 }
 
 // Finds a substitute of `earlier` who is now on a pair other than `number`.
-fn Night.borrowed_from(self, earlier: Pair, number: PairNumber) -> Substitute? {
-  proved require borrows_from(earlier, @substitutes)
+fn Night.who_has_moved_on(self, earlier: Pair, number: PairNumber) -> Substitute? {
+  proved require has_only_listed_substitutes(earlier, @substitutes)
   claim (result is none) == every substitute: Substitute {
     not (bowls_on(earlier, substitute) and is_elsewhere(self, number, substitute))
   }
 
   @substitutes.first_where(
-    substitute => earlier.has_substitute(substitute) and (@find(substitute) else number) != number
+    substitute => earlier.has_substitute(substitute) and @is_on_another_pair(number, substitute)
   )
 }
 
@@ -240,7 +251,7 @@ pub spec fn are_newcomers(substitutes: [Substitute], league: League) -> Bool {
   }
 }
 
-spec fn borrows_from(pair: Pair, substitutes: [Substitute]) -> Bool {
+spec fn has_only_listed_substitutes(pair: Pair, substitutes: [Substitute]) -> Bool {
   every substitute: Substitute {
     not bowls_on(pair, substitute) or is_listed(substitute, substitutes)
   }

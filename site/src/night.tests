@@ -19,6 +19,15 @@ test "a substitute can bowl on only one pair" {
   expect night.apply(3, :fill(ray, :substitute(:marv)), 20) fails Refusal.substitute_is_busy(:marv)
 }
 
+test "a substitute can't be chosen for their own place, though a walk-in can be entered there" {
+  var night = Night(invented_league, not_signed_in)
+  uma = Bowler { name: "Uma Vale", average: 150 }
+  for now in [10, 20] { night.walk_in(1, dot, uma, now) }
+  expect night.apply(1, :fill(dot, :substitute(:other(uma))), 30) fails Refusal.substitute_is_busy(
+    _
+  )
+}
+
 test "undo won't take back a substitute who has moved on, until that pair lets go" {
   var night = Night(invented_league, not_signed_in)
   night.apply(1, :fill(dot, :substitute(:marv)), 10)

@@ -7,7 +7,7 @@ import ./house_rules {
   last_catch_up_frame, practice_end,
 }
 import ./league { team_size }
-import ./pin { Pin }
+import ./pin { PinDrawing }
 import ./wording { listed, ordinal }
 
 pub view RuleBook(on.close) {
@@ -64,9 +64,9 @@ pub view RuleBook(on.close) {
       </Rule>
     </dl>
     <p class="key">
-      <span><Pin holder={:bowler}/>"Bowler"</span>
-      <span><Pin holder={:substitute(:marv)}/>"Substitute"</span>
-      <span><Pin holder={:absentee}/>"Absentee score"</span>
+      <span><PinDrawing look={:bowler}/>"Bowler"</span>
+      <span><PinDrawing look={:substitute}/>"Substitute"</span>
+      <span><PinDrawing look={:absentee}/>"Absentee score"</span>
     </p>
   </dialog.Dialog>
 }

@@ -17,6 +17,7 @@ test "the rule book gives the figures that the page goes by" with test_tabs {
     expect rules.contains(phrase)
   }
 
+  for look in ["bowler", "substitute", "absentee"] { expect tab.count(css(".key .{look}")) == 1 }
   tab.click("Close")
   expect tab.count(css("dialog")) == 0
 }
