@@ -9,8 +9,9 @@ pub data Amiss { forfeited: List<Text>, not_legal: List<Text> }
 
 pub fn Amiss.new(pair: Pair) -> Amiss {
   claim every name: Text {
-    result.forfeited.has(name)
-      == any side: Side { team_on(pair, side).team == name and team_on(pair, side).has_forfeited }
+    result.forfeited.has(name) == any side: Side {
+      team_on(pair, side).team == name and team_on(pair, side).has_forfeited
+    }
   }
 
   claim every name: Text {

@@ -1,8 +1,8 @@
 import json
 import test_tabs { BrowserTab, css, open_tab }
 import ./helpers {
-  invented_lanes, lines, new_night, open_lanes, open_saved, saved_journal, store_earlier_night,
-  store_night,
+  Pick, invented_lanes, lines, new_night, open_lanes, open_saved, saved_journal,
+  store_earlier_night, store_night,
 }
 import ./journal { Entry, Journal }
 import ./wording { listed }
@@ -76,12 +76,17 @@ test "each way of being unreadable is announced, whichever version saved the nig
 }
 
 test "exactly the lanes with a refused entry are named, and a sound save has no notice" (
-  generated: List<Entry>,
+  generated: List<(Entry, Pick)>,
 ) {
   set_time_limit(120s)
 
   // Any other pair or time makes an invented night unreadable, as the test above shows.
-  entries = generated.map(entry => Entry { ..entry, number: entry.number % 6, at: entry.at.abs() })
+  entries = generated.map(((entry, pick)) => Entry {
+    ..pick.entry(entry),
+    number: entry.number % 6,
+    at: entry.at.abs(),
+  })
+
   var sound = Journal {}, is_damaged = [false; 6]
   for entry in entries {
     sound.record(entry) catch _ { is_damaged[entry.number] = true }

@@ -58,7 +58,7 @@ test "each of a team's controls saves a step for the place or the team that it n
     (spot, sub) = (Spot { side, position }, invented_league.substitutes[(number + position) % 4])
     tab.click("Mark {bowler.name} absent")
     expect last_entry(tab) == step_entry(number, :fill(spot, :absentee))
-    substitute(tab, bowler.name, "{sub.full_name()}, {sub.average()}")
+    substitute(tab, bowler.name, "{sub.name}, {sub.average}")
     expect last_entry(tab) == step_entry(number, :fill(spot, :substitute(sub)))
     substitute(tab, bowler.name, "No substitute")
     expect last_entry(tab) == step_entry(number, :fill(spot, :absentee))

@@ -39,7 +39,7 @@ pub fn Draft.from(league: League) -> Draft {
     draft.teams.push(DraftTeam { id, name: team.name, bowlers })
   }
 
-  draft.substitutes = league.substitutes.map(it => draft.person(it.full_name(), "{it.average()}"))
+  draft.substitutes = league.substitutes.map(it => draft.person(it.name, "{it.average}"))
   for saved in league.matches {
     id = draft.new_id()
     (left, right) = (draft.teams[saved.left].id, draft.teams[saved.right].id)
@@ -111,7 +111,7 @@ pub fn Draft.to_league(self) -> OwnLeague {
 
   for i, entered in @substitutes {
     bowler = checker.person("Substitute {i + 1}", entered) else continue
-    substitutes.push(:other(bowler))
+    substitutes.push(Substitute.from(bowler))
   }
 
   matches = checker.matches(self).sorted_by(it => it.lanes.odd)

@@ -160,7 +160,7 @@ pub fn explain(refusal: Refusal, night: Night) -> Text {
     :substitute_is_busy(substitute) => {
       place = night.find(substitute).map(number => "lanes {night.pairs[number].lanes.label()}")
         else "another pair"
-      "{substitute.full_name()} is now on {place}, and can’t bowl in two places."
+      "{substitute.name} is now on {place}, and can’t bowl in two places."
     }
   }
 }

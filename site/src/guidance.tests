@@ -1,6 +1,6 @@
 import ./helpers { Turnout, practicing, tuesday_fours, turn_out }
 import ./house_clock { closing_time }
-import ./invented { invented_league, teams }
+import ./invented { gus, invented_league, teams }
 import ./pair { Spot, Step }
 
 const two_cats: List<Text> = ["Bea Novak", "Hal Brandt"]
@@ -8,7 +8,7 @@ const two_cats: List<Text> = ["Bea Novak", "Hal Brandt"]
 test "a team is told how many it needs, and when a substitute won't do" {
   var lineup = Lineup(teams[0], two_cats + ["Mina Cho"])
   expect standing(lineup) == "Needs 2 more"
-  lineup.places[0].holder = :substitute(:gus)
+  lineup.places[0].holder = :substitute(gus)
   expect standing(lineup) == "Needs 1 regular"
 }
 

@@ -5,7 +5,7 @@ import time
 import ./handicap { Side }
 import ./invented { invented_league, not_signed_in, team }
 import ./journal { Entry, Journal }
-import ./league { Bowler, Lanes, League, Match, PairNumber, Substitute }
+import ./league { Lanes, League, Match, PairNumber, Substitute }
 import ./lineup { Holder }
 import ./pair { Pair, Spot, Step }
 import ./saved_league { SavedLeague }
@@ -21,7 +21,7 @@ pub const tuesday_fours = League {
     team("Badgers", [("Mo Nash", 120), ("Nan Orr", 130), ("Oz Pike", 135), ("Pat Roy", 125)]),
     team("Herons", [("Quin Sims", 151), ("Rae Todd", 152), ("Sam Usher", 153), ("Tia Voss", 154)]),
   ],
-  substitutes: [:other(Bowler { name: "Zoe Park", average: 172 })],
+  substitutes: [Substitute { name: "Zoe Park", average: 172 }],
   matches: [
     Match { lanes: Lanes { odd: 13 }, left: 0, right: 1 },
     Match { lanes: Lanes { odd: 21 }, left: 2, right: 3 },
@@ -33,7 +33,7 @@ pub fn rows_of(league: League, separator: Str = ", ") -> List<Text> {
   regulars = league.teams.flat_map(
     it => it.bowlers.map(bowler => "{it.name}|{bowler.name}|{bowler.average}")
   )
-  substitutes = league.substitutes.map(it => "Sub|{it.full_name()}|{it.average()}")
+  substitutes = league.substitutes.map(it => "Sub|{it.name}|{it.average}")
   (regulars + substitutes).map(row => row.replace("|", separator))
 }
 
@@ -52,10 +52,7 @@ pub fn largest_league(match_count: Int) -> League {
       (long_name("C{i}"), 300),
       (long_name("D{i}"), 300 * (i % 2)),
     ])),
-    substitutes: List.filled_by(20, i => Substitute.other(Bowler {
-      name: long_name("S{i}"),
-      average: 300,
-    })),
+    substitutes: List.filled_by(20, i => Substitute { name: long_name("S{i}"), average: 300 }),
     matches: List.filled_by(match_count, i => Match {
       lanes: Lanes { odd: 77 + 2 * i },
       left: 2 * i,
@@ -87,12 +84,30 @@ pub fn practicing(number: PairNumber, missing: [Text] = not_signed_in) -> Pair {
   pair
 }
 
+// A generated substitute is a stranger, whom a night refuses. So a test draws one of these beside
+// each, which most often puts one of the invented league's four in their stead.
+pub type Pick = first | second | third | fourth | stranger
+
+fn Pick.holder(self, drawn: Holder) -> Holder {
+  :substitute(stranger) = drawn else return drawn
+  :substitute(invented_league.substitutes.get(Int(self)) else stranger)
+}
+
+pub fn Pick.step(self, drawn: Step) -> Step {
+  if drawn is :fill(spot, holder) { :fill(spot, @holder(holder)) } else { drawn }
+}
+
+pub fn Pick.entry(self, drawn: Entry) -> Entry {
+  if drawn.act is :step(step) { Entry { ..drawn, act: :step(@step(step)) } } else { drawn }
+}
+
 // Steps that fill all eight places and start the pair, so long as any that's refused is passed
 // over, as a forfeit by a legal team is.
-pub fn fill_and_start(holders: [Holder; 8]) -> List<Step> {
+pub fn fill_and_start(holders: [(Holder, Pick); 8]) -> List<Step> {
   var steps = List<Step>()
-  for i, holder in holders {
-    steps.push(:fill(Spot { side: if i < 4 { :left } else { :right }, position: i % 4 }, holder))
+  for i, (holder, pick) in holders {
+    spot = Spot { side: if i < 4 { :left } else { :right }, position: i % 4 }
+    steps.push(:fill(spot, pick.holder(holder)))
   }
 
   steps.extend([:forfeit(:left), :forfeit(:right), :start])

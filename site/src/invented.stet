@@ -1,12 +1,12 @@
 // The league that's played until she saves her own, and in a rehearsal.
-import ./league { Average, Bowler, Lanes, League, Match, Team, team_size }
+import ./league { Average, Bowler, Lanes, League, Match, Substitute, Team, team_size }
 
 pub const invented_league = League {
   name: "Friday Mixed Fours",
   house: "Starlite Lanes",
   time: 18 * 60 + 30,
   teams,
-  substitutes: [:marv, :priya, :gus, :june],
+  substitutes: [marv, priya, gus, june],
   matches: List.filled_by(teams.size / 2, i => Match {
     lanes: Lanes { odd: 2 * i + 1 },
     left: 2 * i,
@@ -53,6 +53,11 @@ pub const teams: List<Team> = [
     ("Opal Green", 135), ("Ben Asante", 159), ("Meg Rourke", 142), ("Walt Nakamura", 182),
   ]),
 ]
+
+pub const marv = Substitute { name: "Marv Delaney", average: 188 }
+pub const priya = Substitute { name: "Priya Raman", average: 164 }
+pub const gus = Substitute { name: "Gus Lindqvist", average: 141 }
+pub const june = Substitute { name: "June Abara", average: 119 }
 
 // These bowlers haven't signed in at the door when the secretary begins. Everyone else has.
 pub const not_signed_in: List<Text> = ["Dot Kowalski", "Ray Ortiz", "Lena Ortiz", "Walt Nakamura"]

@@ -1,5 +1,5 @@
-import ./helpers { dot, ray, step_entry, tuesday_fours }
-import ./invented { not_signed_in }
+import ./helpers { Pick, dot, ray, step_entry, tuesday_fours }
+import ./invented { marv, not_signed_in }
 import ./night { Night }
 
 test "a step that's refused isn't recorded" {
@@ -15,18 +15,19 @@ test "a forged entry can't start a pair that has no legal lineup" {
 
 test "an undo leaves the history of a pair that borrowed the substitute meanwhile" {
   var journal = Journal {}
-  journal.record(step_entry(1, :fill(dot, :substitute(:marv))))
+  journal.record(step_entry(1, :fill(dot, :substitute(marv))))
   journal.record(step_entry(1, :fill(dot, :absentee)))
-  journal.record(step_entry(3, :fill(ray, :substitute(:marv))))
+  journal.record(step_entry(3, :fill(ray, :substitute(marv))))
   journal.record(step_entry(3, :fill(ray, :bowler)))
   journal.record(Entry { number: 1, at: 0, act: :undo })
   night = replay(none, journal.entries)
-  expect night.find(:marv) == 1 and night.histories[3].size == 2
+  expect night.find(marv) == 1 and night.histories[3].size == 2
 }
 
-test "a saved journal gives the night that was played" (entries: List<Entry>) {
+test "a saved journal gives the night that was played" (generated: List<(Entry, Pick)>) {
   var journal = Journal {}, night = Night(invented_league, not_signed_in)
-  for entry in entries {
+  for (drawn, pick) in generated {
+    entry = pick.entry(drawn)
     if entry.act == :step(:hold) and entry.at < 0 {
       expect journal.record(entry) fails Refusal.too_early_to_hold
       continue

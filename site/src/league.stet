@@ -1,6 +1,7 @@
 // A league's people and matches, and the limits on them.
 import json { Json }
 import unicode
+import ./saved_substitute { SavedSubstitute }
 
 pub const team_size = 4
 pub const fewest_teams = 2
@@ -44,43 +45,30 @@ pub Team is Json
 
 fn Team.has_bowler(self, key: Str) -> Bool { @bowlers.any(it => name_key(it.name) == key) }
 
-// Any team may borrow a substitute. The first four are the invented league's, whom saved nights
-// know by these names.
-pub type Substitute = marv | priya | gus | june | other(Bowler)
-pub Substitute is Json
+// Someone whom any team may borrow: one of the league's, or a walk-in.
+pub data Substitute { name: Name, average: Average }
 
-pub fn Substitute.full_name(self) -> Str {
-  match self {
-    :marv => "Marv Delaney"
-    :priya => "Priya Raman"
-    :gus => "Gus Lindqvist"
-    :june => "June Abara"
-    :other(bowler) => bowler.name
-  }
+pub Substitute is StandIn {
+  fn stand_in(self) -> SavedSubstitute { :other(Bowler { name: @name, average: @average }) }
+  fn from_stand_in(take saved: SavedSubstitute) -> Substitute? { saved.substitute() }
+}
+
+pub fn Substitute.from(bowler: Bowler) -> Substitute {
+  claim result.name == bowler.name and result.average == bowler.average
+
+  Substitute { name: bowler.name, average: bowler.average }
 }
 
 // A walk-in may have been entered on more than one average, so only the name counts.
 pub fn Substitute.is_same_person(self, other: Substitute) -> Bool {
   claim result == (identity(self) == identity(other))
 
-  name_key(@full_name()) == name_key(other.full_name())
+  name_key(@name) == name_key(other.name)
 }
 
 pub spec fn identity(substitute: Substitute) -> Text? {
   opaque
-  folded(substitute.full_name())
-}
-
-pub fn Substitute.average(self) -> Average {
-  claim if self is :other(bowler) { result == bowler.average }
-
-  match self {
-    :marv => 188
-    :priya => 164
-    :gus => 141
-    :june => 119
-    :other(bowler) => bowler.average
-  }
+  folded(substitute.name)
 }
 
 // `left` and `right` are positions among the league's teams.
@@ -116,7 +104,7 @@ pub fn League.names_differ(self) -> Bool {
 pub fn League.has_name(self, name: Str) -> Bool {
   key = name_key(name)
   @matches.any(it => @teams[it.left].has_bowler(key) or @teams[it.right].has_bowler(key))
-    or @substitutes.any(substitute => name_key(substitute.full_name()) == key)
+    or @substitutes.any(substitute => name_key(substitute.name) == key)
 }
 
 // In a paste, this stands where a substitute's team would.
@@ -159,7 +147,7 @@ fn are_different_people(teams: [Team], substitutes: [Substitute]) -> Bool {
     every place, bowler in team.bowlers { regulars[4 * i + place] == name_key(bowler.name) }
   }
 
-  others = substitutes.map(substitute => name_key(substitute.full_name()))
+  others = substitutes.map(substitute => name_key(substitute.name))
   all_differ(regulars) and all_differ(others) and not others.any(key => regulars.has(key))
 }
 
@@ -198,9 +186,7 @@ pub spec fn regulars_differ(teams: [Team]) -> Bool {
 pub spec fn substitutes_differ(substitutes: [Substitute]) -> Bool {
   opaque
   every i, one in substitutes {
-    every j, other in substitutes {
-      i == j or name_key(one.full_name()) != name_key(other.full_name())
-    }
+    every j, other in substitutes { i == j or name_key(one.name) != name_key(other.name) }
   }
 }
 

@@ -17,12 +17,12 @@ pub fn absentee_score(bowler: Bowler) -> Average { max(bowler.average - absentee
 // What the place adds to its team's total, from which the handicap is worked out.
 pub fn Place.pins(self) -> Average {
   claim if @holder is :bowler { result == @regular.average }
-  claim if @holder is :substitute(substitute) { result == substitute.average() }
+  claim if @holder is :substitute(substitute) { result == substitute.average }
   claim if @holder is :absentee { result == max(@regular.average - 10, 0) }
 
   match @holder {
     :bowler => @regular.average
-    :substitute(substitute) => substitute.average()
+    :substitute(substitute) => substitute.average
     :absentee => absentee_score(@regular)
   }
 }

@@ -1,4 +1,4 @@
-import ./invented { teams }
+import ./invented { gus, june, marv, teams }
 
 // The Alley Cats average 152, 171, 139 and 194.
 fn alley_cats(holders: [Holder; 4]) -> Lineup {
@@ -14,15 +14,15 @@ test "whoever is missing begins with an absentee score" {
 
 test "the total counts whoever holds each place" {
   expect alley_cats([:bowler, :bowler, :bowler, :bowler]).total() == 656
-  expect alley_cats([:bowler, :absentee, :substitute(:june), :bowler]).total()
+  expect alley_cats([:bowler, :absentee, :substitute(june), :bowler]).total()
     == 152 + 161 + 119 + 194
 }
 
 test "a legal lineup is three people, two of them from the roster" {
   expect alley_cats([:bowler, :bowler, :bowler, :absentee]).is_legal()
-  expect alley_cats([:bowler, :bowler, :substitute(:gus), :absentee]).is_legal()
+  expect alley_cats([:bowler, :bowler, :substitute(gus), :absentee]).is_legal()
   expect not alley_cats([:bowler, :bowler, :absentee, :absentee]).is_legal()
-  expect not alley_cats([:bowler, :substitute(:marv), :substitute(:gus), :substitute(:june)])
+  expect not alley_cats([:bowler, :substitute(marv), :substitute(gus), :substitute(june)])
     .is_legal()
 }
 

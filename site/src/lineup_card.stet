@@ -107,7 +107,7 @@ view Who(place: Place) {
     match place.holder {
       :bowler => <b>{place.regular.name}</b>
       :substitute(substitute) => {
-        <b>"{substitute.full_name()} "</b>
+        <b>"{substitute.name} "</b>
         <small>
           "for {place.regular.name}" if place.is_sitting_out { " until game two" }
         </small>
@@ -127,13 +127,13 @@ view SubstituteMenu(pair: Pair, spot: Spot, place: Place) {
 
   <menus.Menu class="small" aria-label="Sub for {place.regular.name}">
     view label() { "Sub" }
-    for substitute in desk.night.substitutes key substitute.full_name() {
+    for substitute in desk.night.substitutes key substitute.name {
       busy_on = desk.night.find(substitute)
       <menus.MenuItem
         disabled={busy_on is not none}
         on.click={desk.take_step(pair.number, :fill(spot, :substitute(substitute)))}
       >
-        "{substitute.full_name()}, {substitute.average()}"
+        "{substitute.name}, {substitute.average}"
         if busy_on is some(number) { " (on lanes {desk.lanes(number)})" }
       </menus.MenuItem>
     }

@@ -1,7 +1,5 @@
 // All the pairs, each with its own history to undo. The substitutes are all that they share.
-import ./league {
-  Bowler, League, PairNumber, Substitute, has_none_of, identity, substitutes_differ,
-}
+import ./league { League, PairNumber, Substitute, has_none_of, identity, substitutes_differ }
 import ./pair { Pair, Spot, Step }
 import ./refusal { Refusal }
 import ./step_rules { allows, bowls_on, follows, holds_no_other_place, is_drawn }
@@ -109,26 +107,25 @@ fn Night.carry_out(edit self, number: PairNumber, step: Step, now: Int) {
   @pairs[number] = after
 }
 
-// Whether the bowler has the name of one of the league's own, or of a walk-in in another place.
-pub fn Night.is_taken(self, number: PairNumber, spot: Spot, bowler: Bowler) -> Bool {
+// Whether the walk-in has the name of one of the league's own, or of someone in another place.
+pub fn Night.is_taken(self, number: PairNumber, spot: Spot, walk_in: Substitute) -> Bool {
   require number < @pairs.size
 
-  claim result == not is_free(self, number, spot, bowler)
+  claim result == not is_free(self, number, spot, walk_in)
 
-  walk_in = Substitute.other(bowler)
-  @league.has_name(bowler.name)
+  @league.has_name(walk_in.name)
     or @pairs[number].has_in_other_place(spot, walk_in)
     or @is_on_another_pair(number, walk_in)
 }
 
 // Lists a substitute for tonight, in place of any earlier entry of them, and sends them in. An undo
 // takes back only the sending in.
-pub fn Night.walk_in(edit self, number: PairNumber, spot: Spot, bowler: Bowler, now: Int) {
-  claim succeeds == allows_walk_in(old self, number, spot, bowler)
+pub fn Night.walk_in(edit self, number: PairNumber, spot: Spot, walk_in: Substitute, now: Int) {
+  claim succeeds == allows_walk_in(old self, number, spot, walk_in)
   claim if fails { identical(self, old self) }
   claim if succeeds {
-    has_taken(old self, number, :fill(spot, :substitute(:other(bowler))), now, self)
-      and has_listed(old @substitutes, :other(bowler), @substitutes)
+    has_taken(old self, number, :fill(spot, :substitute(walk_in)), now, self)
+      and has_listed(old @substitutes, walk_in, @substitutes)
       and allows_undo(self, number)
   }
 
@@ -136,8 +133,7 @@ pub fn Night.walk_in(edit self, number: PairNumber, spot: Spot, bowler: Bowler, 
 
   if number >= @pairs.size { fail Refusal.no_such_pair }
   if @pairs[number].has_started() { fail Refusal.lineups_closed }
-  if @is_taken(number, spot, bowler) { fail Refusal.name_is_taken(bowler.name) }
-  walk_in = Substitute.other(bowler)
+  if @is_taken(number, spot, walk_in) { fail Refusal.name_is_taken(walk_in.name) }
   match @substitutes.find_where(it => it.is_same_person(walk_in)) {
     some(at) => @substitutes[at] = walk_in
     none => @substitutes.push(walk_in)
@@ -185,16 +181,21 @@ pub spec fn allows_step(night: Night, number: PairNumber, step: Step) -> Bool {
   number < night.pairs.size and allows(night.pairs[number], step) and not is_unavailable
 }
 
-pub spec fn allows_walk_in(night: Night, number: PairNumber, spot: Spot, bowler: Bowler) -> Bool {
+pub spec fn allows_walk_in(
+  night: Night,
+  number: PairNumber,
+  spot: Spot,
+  walk_in: Substitute,
+) -> Bool {
   number < night.pairs.size
     and night.pairs[number].stage is not :started(_)
-    and is_free(night, number, spot, bowler)
+    and is_free(night, number, spot, walk_in)
 }
 
-spec fn is_free(night: Night, number: PairNumber, spot: Spot, bowler: Bowler) -> Bool {
-  not night.league.has_name(bowler.name)
-    and holds_no_other_place(night.pairs[number], spot, :other(bowler))
-    and not is_elsewhere(night, number, :other(bowler))
+spec fn is_free(night: Night, number: PairNumber, spot: Spot, walk_in: Substitute) -> Bool {
+  not night.league.has_name(walk_in.name)
+    and holds_no_other_place(night.pairs[number], spot, walk_in)
+    and not is_elsewhere(night, number, walk_in)
 }
 
 // The walk-in is listed just as entered. Everyone else keeps their entry, and nobody else is added.

@@ -1,5 +1,5 @@
-import ./helpers { dot, ray, tuesday_fours }
-import ./invented { invented_league, not_signed_in }
+import ./helpers { Pick, dot, ray, tuesday_fours }
+import ./invented { invented_league, marv, not_signed_in }
 import ./lineup { Holder }
 import ./pair { Spot }
 
@@ -15,36 +15,36 @@ test "undo takes back one pair's step, and keeps what other pairs did after it" 
 
 test "a substitute can bowl on only one pair" {
   var night = Night(invented_league, not_signed_in)
-  night.apply(1, :fill(dot, :substitute(:marv)), 10)
-  expect night.apply(3, :fill(ray, :substitute(:marv)), 20) fails Refusal.substitute_is_busy(:marv)
+  night.apply(1, :fill(dot, :substitute(marv)), 10)
+  expect night.apply(3, :fill(ray, :substitute(marv)), 20) fails Refusal.substitute_is_busy(marv)
 }
 
 test "a substitute can't be chosen for their own place, though a walk-in can be entered there" {
   var night = Night(invented_league, not_signed_in)
-  uma = Bowler { name: "Uma Vale", average: 150 }
+  uma = Substitute { name: "Uma Vale", average: 150 }
   for now in [10, 20] { night.walk_in(1, dot, uma, now) }
-  expect night.apply(1, :fill(dot, :substitute(:other(uma))), 30) fails Refusal.substitute_is_busy(
-    _
-  )
+  expect night.apply(1, :fill(dot, :substitute(uma)), 30) fails Refusal.substitute_is_busy(_)
 }
 
 test "undo won't take back a substitute who has moved on, until that pair lets go" {
   var night = Night(invented_league, not_signed_in)
-  night.apply(1, :fill(dot, :substitute(:marv)), 10)
+  night.apply(1, :fill(dot, :substitute(marv)), 10)
   night.apply(1, :fill(dot, :bowler), 20)
-  night.apply(3, :fill(ray, :substitute(:marv)), 30)
-  expect night.undo(1) fails Refusal.substitute_is_busy(:marv)
+  night.apply(3, :fill(ray, :substitute(marv)), 30)
+  expect night.undo(1) fails Refusal.substitute_is_busy(marv)
   night.undo(3)
   night.undo(1)
-  expect night.find(:marv) == 1
+  expect night.find(marv) == 1
 }
 
-test "any step can be undone at once, which restores the whole night" (steps: List<(Bool, Step)>) {
+test "any step can be undone at once, which restores the whole night" (
+  steps: List<(Bool, Step, Pick)>,
+) {
   var night = Night(invented_league, not_signed_in)
-  for now, (is_first, step) in steps {
+  for now, (is_first, step, pick) in steps {
     number = if is_first { 1 } else { 3 }
     before = copy night
-    night.apply(number, step, now) catch _ { continue }
+    night.apply(number, pick.step(step), now) catch _ { continue }
     var undone = copy night
     undone.undo(number)
     expect undone == before
@@ -66,26 +66,26 @@ const on_right = Spot { side: :right, position: 1 }
 
 test "a walk-in needs a name of their own, and stays a substitute after an undo" {
   var night = Night(tuesday_fours, [])
-  will = Bowler { name: "Will Young", average: 201 }
-  expect night.apply(
-    0,
-    :fill(on_right, :substitute(:other(will))),
-    0,
-  ) fails Refusal.no_such_substitute
-  expect night.apply(0, :fill(on_right, :substitute(:marv)), 0) fails Refusal.no_such_substitute
+  will = Substitute { name: "Will Young", average: 201 }
+  expect night.apply(0, :fill(on_right, :substitute(will)), 0) fails Refusal.no_such_substitute
+  expect night.apply(0, :fill(on_right, :substitute(marv)), 0) fails Refusal.no_such_substitute
   night.walk_in(0, on_right, will, 0)
   night.undo(0)
-  night.apply(1, :fill(on_left, :substitute(:other(will))), 0)
+  night.apply(1, :fill(on_left, :substitute(will)), 0)
   for name in ["will young", "ZOE PARK", "Ann Bell", "Pat Roy"] {
-    expect night.walk_in(0, on_right, Bowler { name, average: 0 }, 0) fails Refusal.name_is_taken(_)
+    expect night.walk_in(
+      0,
+      on_right,
+      Substitute { name, average: 0 },
+      0,
+    ) fails Refusal.name_is_taken(_)
   }
 
   night.apply(1, :start, 0)
-  quin = Bowler { name: "Quin Sims", average: 151 }
+  quin = Substitute { name: "Quin Sims", average: 151 }
   expect night.walk_in(1, on_right, quin, 0) fails Refusal.lineups_closed
   night.walk_in(0, on_right, quin, 0)
-  expect night.substitutes.map(it => Text(it.full_name()))
-    == ["Zoe Park", "Will Young", "Quin Sims"]
+  expect night.substitutes.map(it => it.name) == ["Zoe Park", "Will Young", "Quin Sims"]
 }
 
 // There are few of each, so that the moves keep meeting. The first four names are two walk-ins'.
@@ -98,18 +98,18 @@ type Move = enter(Who, is_mistyped: Bool) | choose(Who) | own_bowler | undo
 
 // A plain model, with two places on each of two pairs. A place that's none has its own bowler.
 data Model {
-  listed: List<Bowler> = [Bowler { name: "Zoe Park", average: 172 }],
-  places: List<List<Bowler?>> = [[none, none], [none, none]],
-  earlier: List<List<List<Bowler?>>> = [[], []],
+  listed: List<Substitute> = [Substitute { name: "Zoe Park", average: 172 }],
+  places: List<List<Substitute?>> = [[none, none], [none, none]],
+  earlier: List<List<List<Substitute?>>> = [[], []],
 }
 
-fn person(bowler: Bowler) -> Text { bowler.name.lower_ascii() }
+fn person(bowler: Substitute) -> Text { bowler.name.lower_ascii() }
 
-fn typed(who: Who, is_mistyped: Bool) -> Bowler {
-  Bowler { name: names[who], average: if is_mistyped { 15 } else { 150 } }
+fn typed(who: Who, is_mistyped: Bool) -> Substitute {
+  Substitute { name: names[who], average: if is_mistyped { 15 } else { 150 } }
 }
 
-fn Model.in_menu(self, who: Who) -> Bowler { @listed[who % @listed.size] }
+fn Model.in_menu(self, who: Who) -> Substitute { @listed[who % @listed.size] }
 
 // Returns none if the move has to be refused.
 fn Model.after(self, number: Int, at: Int, move: Move) -> Model? {
@@ -147,7 +147,7 @@ test "a walk-in can always be sent in on the average that she types, and never h
     is_accepted = {
       match move {
         :enter(who, is_mistyped) => night.walk_in(number, spot, typed(who, is_mistyped), 0)
-        :choose(who) => night.apply(number, :fill(spot, :substitute(:other(model.in_menu(who)))), 0)
+        :choose(who) => night.apply(number, :fill(spot, :substitute(model.in_menu(who))), 0)
         :own_bowler => night.apply(number, :fill(spot, :bowler), 0)
         :undo => night.undo(number)
       }
@@ -160,11 +160,10 @@ test "a walk-in can always be sent in on the average that she types, and never h
     expected = model.after(number, at, move)
     expect is_accepted == (expected is not none)
     model = expected else model
-    expect night.substitutes == model.listed.map(it => Substitute.other(it))
+    expect night.substitutes == model.listed
     for pair in night.pairs {
-      expect [on_left, on_right].map(it => pair.place(it).holder) == model.places[pair.number].map(
-        held => held.map(it => Holder.substitute(:other(it))) else :bowler
-      )
+      expect [on_left, on_right].map(it => pair.place(it).holder)
+        == model.places[pair.number].map(held => held.map(it => Holder.substitute(it)) else :bowler)
     }
   }
 }

@@ -59,12 +59,11 @@ pub proof fn no_substitute_is_in_twice(
   spec here = place_at(night.pairs[one], spot)
   spec there = place_at(night.pairs[other], other_spot)
   claim if here.holder is :substitute(substitute) {
-    name_key(substitute.full_name()) != name_key(there.regular.name)
+    name_key(substitute.name) != name_key(there.regular.name)
   }
 
   claim if here.holder is :substitute(substitute) and there.holder is :substitute(another) {
-    (one == other and spot == other_spot)
-      or name_key(substitute.full_name()) != name_key(another.full_name())
+    (one == other and spot == other_spot) or name_key(substitute.name) != name_key(another.name)
   }
 
   has_its_own_bowler(night, other, other_spot)

@@ -235,8 +235,8 @@ fn Pair.fill(edit self, spot: Spot, holder: Holder) {
 
   if @has_started() { fail Refusal.lineups_closed }
   if holder is :substitute(substitute) {
-    // Their own place is allowed, since that's how a walk-in is entered again. `Night.apply` refuses
-    // it to a substitute who is chosen from the list.
+    // Their own place is allowed, since that's how a walk-in is entered again. `Night.apply`
+    // refuses it to a substitute who is chosen from the list.
     if @has_in_other_place(spot, substitute) { fail Refusal.substitute_is_busy(substitute) }
   } else if @place(spot).holder == holder {
     fail Refusal.out_of_turn

@@ -1,5 +1,5 @@
 import ./helpers { edie, fran, lena, omar, ray }
-import ./invented { invented_league, not_signed_in }
+import ./invented { gus, invented_league, june, not_signed_in }
 
 // On lanes 7 and 8, the Night Owls total 630. The Turkey Hunters total 658 without Ray and Lena.
 fn after(steps: [Step]) -> Pair {
@@ -14,14 +14,14 @@ test "a pair can't start while a team has only two bowlers" {
 }
 
 test "a bowler, a substitute or a forfeit lets it start" {
-  remedy: Step = each(:fill(ray, :bowler), :fill(lena, :substitute(:gus)), :forfeit(:right))
+  remedy: Step = each(:fill(ray, :bowler), :fill(lena, :substitute(gus)), :forfeit(:right))
   expect after([remedy, :start]).stage == :started(FirstBall { at: 60, was_missed: false })
 }
 
 test "the handicap follows whoever holds a place" {
   expect after([]).handicap() == :given(:left, 22)
   expect after([:fill(ray, :bowler)]).handicap() == :given(:left, 30)
-  expect after([:fill(ray, :substitute(:june))]).handicap() == :given(:right, 23)
+  expect after([:fill(ray, :substitute(june))]).handicap() == :given(:right, 23)
 }
 
 test "a legal team can't forfeit, and a forfeit is lifted if the team becomes legal in time" {
@@ -37,8 +37,8 @@ test "when neither team is legal, a forfeit falls on the one that's named" {
 }
 
 test "a substitute can't fill two places" {
-  twice: List<Step> = [:fill(ray, :substitute(:gus)), :fill(lena, :substitute(:gus))]
-  expect after(twice) fails Refusal.substitute_is_busy(:gus)
+  twice: List<Step> = [:fill(ray, :substitute(gus)), :fill(lena, :substitute(gus))]
+  expect after(twice) fails Refusal.substitute_is_busy(gus)
 }
 
 test "lineups close at the first ball" {
@@ -69,8 +69,8 @@ test "in the fourth frame the absentee score stands, and the handicap changes fo
 }
 
 test "a substitute finishes the game, and a forfeit stands" {
-  covered = after([:fill(ray, :substitute(:gus)), :start, :arrive_late(ray, 1)])
-  expect covered.place(ray).holder == :substitute(:gus)
+  covered = after([:fill(ray, :substitute(gus)), :start, :arrive_late(ray, 1)])
+  expect covered.place(ray).holder == :substitute(gus)
   expect after([:forfeit(:right), :start, :arrive_late(ray, 1)]).has_forfeit()
 }
 
@@ -91,7 +91,7 @@ test "a correction leaves the pair as if the roll call had found the absence" {
 
 test "only a roster bowler who is in a game can be corrected" {
   expect after([:not_here(edie)]) fails Refusal.out_of_turn
-  started: List<Step> = [:fill(ray, :substitute(:gus)), :start]
+  started: List<Step> = [:fill(ray, :substitute(gus)), :start]
   expect after(started + [Step.not_here(ray)]) fails Refusal.out_of_turn
   expect after(started + [Step.not_here(lena)]) fails Refusal.out_of_turn
   expect after(started + [Step.arrive_late(lena, 4), :not_here(lena)]) fails Refusal.out_of_turn
@@ -104,8 +104,8 @@ test "a correction can't leave a team bowling with two people, or with one regul
     "Turkey Hunters"
   )
   expect after([
-    :fill(ray, :substitute(:gus)),
-    :fill(lena, :substitute(:june)),
+    :fill(ray, :substitute(gus)),
+    :fill(lena, :substitute(june)),
     :start,
     :not_here(fran),
   ]) fails Refusal.would_not_be_legal("Turkey Hunters")

@@ -1,7 +1,7 @@
 // Works out the night from a journal's entries, and proves that each is played by the rules.
 import ./invented { invented_league, not_signed_in }
 import ./journal { Act, Entry }
-import ./league { OwnLeague }
+import ./league { OwnLeague, Substitute }
 import ./night {
   Night, allows_step, allows_undo, allows_walk_in, has_listed, has_taken, has_undone,
   others_are_untouched,
@@ -33,7 +33,7 @@ pub fn play(edit night: Night, entry: Entry) {
   match entry.act {
     :step(step) => night.apply(entry.number, step, entry.at)
     :undo => night.undo(entry.number)
-    :walk_in(spot, bowler) => night.walk_in(entry.number, spot, bowler, entry.at)
+    :walk_in(spot, bowler) => night.walk_in(entry.number, spot, Substitute.from(bowler), entry.at)
   }
 }
 
@@ -42,7 +42,7 @@ pub spec fn allows_entry(night: Night, entry: Entry) -> Bool {
   match entry.act {
     :step(step) => allows_step(night, entry.number, step)
     :undo => allows_undo(night, entry.number)
-    :walk_in(spot, bowler) => allows_walk_in(night, entry.number, spot, bowler)
+    :walk_in(spot, bowler) => allows_walk_in(night, entry.number, spot, Substitute.from(bowler))
   }
 }
 
@@ -53,8 +53,13 @@ pub spec fn has_played(before: Night, entry: Entry, after: Night) -> Bool {
     and match entry.act {
       :step(step) => has_taken(before, entry.number, step, entry.at, after)
       :undo => has_undone(before, entry.number, after)
-      :walk_in(spot, bowler) =>
-        has_taken(before, entry.number, :fill(spot, :substitute(:other(bowler))), entry.at, after)
+      :walk_in(spot, bowler) => has_taken(
+        before,
+        entry.number,
+        :fill(spot, :substitute(Substitute.from(bowler))),
+        entry.at,
+        after,
+      )
     }
 }
 
@@ -62,7 +67,7 @@ pub spec fn has_played(before: Night, entry: Entry, after: Night) -> Bool {
 // undo.
 spec fn keeps_substitutes(before: Night, act: Act, after: Night) -> Bool {
   if act is :walk_in(_, bowler) {
-    has_listed(before.substitutes, :other(bowler), after.substitutes)
+    has_listed(before.substitutes, Substitute.from(bowler), after.substitutes)
   } else {
     after.substitutes == before.substitutes
   }

@@ -11,8 +11,7 @@ import ./pin { PinDrawing }
 import ./wording { listed, ordinal }
 
 pub view RuleBook(on.close) {
-  substitutes =
-    desk.night.substitutes.map(substitute => "{substitute.full_name()} ({substitute.average()})")
+  substitutes = desk.night.substitutes.map(substitute => "{substitute.name} ({substitute.average})")
 
   <dialog.Dialog class="paper" aria-label="House rules" on.close={on.close()}>
     <header>

@@ -3,6 +3,7 @@ import ./helpers {
   handicap_on, house_rule, lines, mark_absent, new_night, open_lanes, open_league, saved_text,
   store_league, store_night, stored_night, text, tuesday_fours, tuesday_lines, wall_clock,
 }
+import ./invented { invented_league }
 import ./league { Lanes, League, Match }
 
 with test_tabs
@@ -129,4 +130,13 @@ test "a night that was saved before there were leagues stays the invented one's"
   tab.click("Roll call done")
   tab.reload()
   expect handicap_on(tab, "7–8") == "32 pins for the Night Owls" and tab.is_visible(waits)
+}
+
+test "a league of hers that matches the invented one in every field is still hers" {
+  tab = open_tab("/")
+  open_lanes(tab, "3–4")
+  tab.click("Dot Kowalski came in")
+  store_league(tab, invented_league)
+  expect tab.count(css("dialog")) == 0 and tab.is_visible("Everyone is here.")
+  expect text(tab, ".instruction").starts_with("Call both teams. Everyone begins as here.")
 }

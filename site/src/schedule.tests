@@ -1,5 +1,5 @@
 import ./helpers { dot, largest_league, practicing }
-import ./invented { invented_league }
+import ./invented { gus, invented_league, june, marv }
 import ./pair { Spot }
 
 fn due(check: Check, remaining: Int) -> Due { Due { check, remaining } }
@@ -47,9 +47,9 @@ test "a team that still isn't legal after grace needs a substitute or a forfeit"
 
 test "a team with too many substitutes gets its grace too" {
   var pair = practicing(0)
-  pair.apply(:fill(Spot { side: :left, position: 0 }, :substitute(:marv)), 0)
-  pair.apply(:fill(Spot { side: :left, position: 1 }, :substitute(:gus)), 0)
-  pair.apply(:fill(Spot { side: :left, position: 2 }, :substitute(:june)), 0)
+  pair.apply(:fill(Spot { side: :left, position: 0 }, :substitute(marv)), 0)
+  pair.apply(:fill(Spot { side: :left, position: 1 }, :substitute(gus)), 0)
+  pair.apply(:fill(Spot { side: :left, position: 2 }, :substitute(june)), 0)
   expect next_check(pair, 600) == due(:grace, 300)
 }
 

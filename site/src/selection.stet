@@ -11,7 +11,7 @@ pub var latecomer: (PairNumber, Spot)? = none
 
 // Another tab can change tonight's league while this one has a pair or a bowler in hand.
 task follow_the_league {
-  restart on desk.league
+  restart on desk.league, desk.state.is_invented
 
   @latecomer = none
   if @opened is some(number) and number >= desk.night.pairs.size { @opened = none }

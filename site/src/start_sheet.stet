@@ -61,7 +61,7 @@ fn notes(pair: Pair, now: Int) -> List<Text> {
 fn place_note(place: Place) -> Text? {
   match place.holder {
     :bowler => none
-    :substitute(substitute) => "{substitute.full_name()} ({place.pins()}) for {place.regular.name}."
+    :substitute(substitute) => "{substitute.name} ({place.pins()}) for {place.regular.name}."
     :absentee => "Absentee {place.pins()} for {place.regular.name}."
   }
 }

@@ -2,7 +2,7 @@ import json
 import test_tabs { css, open_tab }
 import ./guidance
 import ./helpers {
-  InventedPair, Turnout, arrive, fill_and_start, invented_lanes, open_lanes, pass_minutes,
+  InventedPair, Pick, Turnout, arrive, fill_and_start, invented_lanes, open_lanes, pass_minutes,
   sheet_cells, step_entry, store_night, substitute, text, tuesday_fours, turn_out,
 }
 import ./journal { Journal }
@@ -90,7 +90,7 @@ fn handicap_for(pair: Pair, left: Int, right: Int) -> Text {
 
 test "the sheet and the panel give the handicaps for whoever holds the places" (
   number: InventedPair,
-  holders: [Holder; 8],
+  holders: [(Holder, Pick); 8],
   arrivals: List<(Spot, Frame)>,
 ) with test_tabs {
   set_time_limit(120s)

@@ -2,7 +2,7 @@
 import widgets/dialog
 import ./desk
 import ./guidance
-import ./league { Bowler }
+import ./league { Bowler, Substitute }
 import ./pair { Pair, Spot }
 import ./typed { average_rule, name_rule, read_average, read_name }
 
@@ -17,7 +17,7 @@ pub view WalkInDialog(pair: Pair, spot: Spot, on.close) {
     name = read_name(@typed_name) else return refuse("The name {name_rule}.")
     average = read_average(@typed_average) else return refuse("The average {average_rule}.")
     bowler = Bowler { name, average }
-    if desk.night.is_taken(pair.number, spot, bowler) {
+    if desk.night.is_taken(pair.number, spot, Substitute.from(bowler)) {
       return refuse(guidance.explain(:name_is_taken(name), desk.night))
     }
 

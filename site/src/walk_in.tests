@@ -1,8 +1,7 @@
-import json
 import test_tabs { BrowserTab, css, open_tab }
 import ./helpers {
-  handicap_on, house_rule, mark_absent, new_night, open_lanes, open_league, open_saved,
-  stored_night, substitute, text, tuesday_fours, walk_in,
+  handicap_on, house_rule, mark_absent, new_night, open_lanes, open_league, stored_night,
+  substitute, text, tuesday_fours, walk_in,
 }
 
 with test_tabs
@@ -146,31 +145,6 @@ test "a walk-in who has moved to another pair on a new average can't be brought 
   }
 
   expect text(tab, ".handicap b") == "52 pins for the Misfits"
-}
-
-test "a night that was saved with a word for each invented substitute opens as it was" {
-  entries = [
-    (1, "left", 1, "marv"), (3, "right", 1, "priya"), (3, "right", 2, "gus"),
-    (5, "right", 3, "june"),
-  ].map(
-    ((number, side, position, word)) => json.fill(
-      `{"number":?,"at":0,"act":{"step":{"fill":[{"side":?,"position":?},{"substitute":?}]}}}`,
-      number,
-      side,
-      position,
-      word,
-    )
-  )
-  tab = open_saved(`{"entries":[` + entries.join(",") + `]}`)
-  expect tab.count(css(".notice")) == 0 and text(tab, "#line-3 .note") == "Full, with 2 substitutes"
-  expect handicap_on(tab, "3–4") == "21 pins for the Pin Pushers"
-  expect handicap_on(tab, "7–8") == "15 pins for the Night Owls"
-  expect handicap_on(tab, "11–12") == "136 pins for the Slow Hooks"
-
-  substitute(tab, "Walt Nakamura", "No substitute")
-  walk_in(tab, "Walt Nakamura", "june abara", "119")
-  expect text(tab, ".problems")
-    == "june abara is already in tonight’s matches, or among tonight’s substitutes."
 }
 
 test "on her league, a walk-in with an invented substitute's name is like any other" {

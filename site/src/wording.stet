@@ -98,10 +98,10 @@ fn filling(change: Change, spot: Spot) -> Text {
   name = place.regular.name
   match (change.before.place(spot).holder, place.holder) {
     (:substitute(substitute), :bowler) =>
-      "{name} is here before the first ball and takes over from {substitute.full_name()}"
+      "{name} is here before the first ball and takes over from {substitute.name}"
     (_, :bowler) => "{name} is here before the first ball and bowls the whole game"
     (_, :substitute(substitute)) =>
-      "{substitute.full_name()} bowls for {name} on an average of {place.pins()}"
+      "{substitute.name} bowls for {name} on an average of {place.pins()}"
     (_, :absentee) => "{name} isn’t here and takes an absentee score of {place.pins()}"
   }
 }
@@ -115,8 +115,7 @@ fn late_ruling(pair: Pair, spot: Spot, frame: Frame) -> Text {
 
   match place.holder {
     :bowler => "{arrival} and catches up"
-    :substitute(substitute) =>
-      "{arrival} and sits out while {substitute.full_name()} finishes the game"
+    :substitute(substitute) => "{arrival} and sits out while {substitute.name} finishes the game"
     :absentee => "{arrival}, too late to catch up, and takes an absentee score of {place.pins()}"
   }
 }

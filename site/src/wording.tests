@@ -1,5 +1,7 @@
-import ./helpers { InventedPair, abe, dot, edie, fill_and_start, omar, ray, tuesday_fours, walt }
-import ./invented { invented_league, not_signed_in }
+import ./helpers {
+  InventedPair, Pick, abe, dot, edie, fill_and_start, omar, ray, tuesday_fours, walt,
+}
+import ./invented { gus, invented_league, marv, not_signed_in }
 import ./league { PairNumber }
 import ./lineup { Holder }
 import ./night { Night }
@@ -28,7 +30,7 @@ test "a bowler who is too late hears the absentee score, and both games' handica
 }
 
 test "a bowler who is early enough, but can't bowl, hears why" {
-  expect last_sentence(1, [:fill(dot, :substitute(:marv)), :start, :arrive_late(dot, 1)])
+  expect last_sentence(1, [:fill(dot, :substitute(marv)), :start, :arrive_late(dot, 1)])
     == "Dot Kowalski arrived in the first frame and sits out while Marv Delaney finishes the "
       + "game, so the handicap stays at 21 pins for the Pin Pushers, and in game two becomes "
       + "4 pins for the Pin Pushers."
@@ -40,8 +42,8 @@ test "a bowler who is early enough, but can't bowl, hears why" {
 
 test "game two's handicap counts latecomers on both teams, and whoever is still away" {
   steps: List<Step> = [
-    :fill(edie, :substitute(:marv)),
-    :fill(ray, :substitute(:gus)),
+    :fill(edie, :substitute(marv)),
+    :fill(ray, :substitute(gus)),
     :start,
     :arrive_late(ray, 2),
     :arrive_late(edie, 6),
@@ -68,7 +70,7 @@ test "a correction gives the absentee score, and says if the lineup is no longer
 
 test "a captain who hears every sentence always knows game two's handicap" (
   number: InventedPair,
-  holders: [Holder; 8],
+  holders: [(Holder, Pick); 8],
   arrivals: [(Spot, Frame); 12],
   corrections: [Spot?; 12],
 ) {
@@ -98,7 +100,7 @@ test "a change that makes a lineup legal, or spoils it, says so" {
     == "Ray Ortiz is here before the first ball and bowls the whole game, so the handicap rises "
       + "from 22 to 30 pins for the Night Owls. The Turkey Hunters now have a legal lineup, and "
       + "their forfeit is lifted."
-  expect last_sentence(3, [:fill(ray, :substitute(:gus)), :fill(ray, :absentee)])
+  expect last_sentence(3, [:fill(ray, :substitute(gus)), :fill(ray, :absentee)])
     == "Ray Ortiz isn’t here and takes an absentee score of 176, so the handicap changes from "
       + "5 pins for the Turkey Hunters to 22 pins for the Night Owls. The Turkey Hunters no "
       + "longer have a legal lineup."
