@@ -186,7 +186,7 @@ pub spec fn regulars_differ(teams: [Team]) -> Bool {
 pub spec fn substitutes_differ(substitutes: [Substitute]) -> Bool {
   opaque
   every i, one in substitutes {
-    every j, other in substitutes { i == j or name_key(one.name) != name_key(other.name) }
+    every j, other in substitutes { i == j or identity(one) != identity(other) }
   }
 }
 

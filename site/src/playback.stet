@@ -1,7 +1,7 @@
 // Works out the night from a journal's entries, and proves that each is played by the rules.
 import ./invented { invented_league, not_signed_in }
 import ./journal { Act, Entry }
-import ./league { OwnLeague, Substitute }
+import ./league { Bowler, OwnLeague, Substitute }
 import ./night {
   Night, allows_step, allows_undo, allows_walk_in, has_listed, has_taken, has_undone,
   others_are_untouched,
@@ -42,7 +42,7 @@ pub spec fn allows_entry(night: Night, entry: Entry) -> Bool {
   match entry.act {
     :step(step) => allows_step(night, entry.number, step)
     :undo => allows_undo(night, entry.number)
-    :walk_in(spot, bowler) => allows_walk_in(night, entry.number, spot, Substitute.from(bowler))
+    :walk_in(spot, bowler) => allows_walk_in(night, entry.number, spot, as_entered(bowler))
   }
 }
 
@@ -56,18 +56,22 @@ pub spec fn has_played(before: Night, entry: Entry, after: Night) -> Bool {
       :walk_in(spot, bowler) => has_taken(
         before,
         entry.number,
-        :fill(spot, :substitute(Substitute.from(bowler))),
+        :fill(spot, :substitute(as_entered(bowler))),
         entry.at,
         after,
       )
     }
 }
 
+spec fn as_entered(walk_in: Bowler) -> Substitute {
+  Substitute { name: walk_in.name, average: walk_in.average }
+}
+
 // Only a walk-in changes the list of substitutes, and nothing takes anyone off it, not even an
 // undo.
 spec fn keeps_substitutes(before: Night, act: Act, after: Night) -> Bool {
   if act is :walk_in(_, bowler) {
-    has_listed(before.substitutes, Substitute.from(bowler), after.substitutes)
+    has_listed(before.substitutes, as_entered(bowler), after.substitutes)
   } else {
     after.substitutes == before.substitutes
   }
