@@ -220,6 +220,7 @@ pub fn Pair.apply(edit self, step: Step, now: Int) {
   }
 
   if was_short { @short_until = @clock.read(now) }
+  prove follows(old self, step, now, self) by { cases step }
 }
 
 fn Pair.advance(edit self, from: Stage, to: Stage) {
