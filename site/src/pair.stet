@@ -286,6 +286,8 @@ fn Pair.arrive_late(edit self, spot: Spot, frame: Frame) {
 
 // This is refused if it would leave a game under way without two legal lineups or a forfeit.
 fn Pair.correct(edit self, spot: Spot) {
+  claim succeeds == allows(old self, :not_here(spot))
+
   if not @has_started() or @place(spot).holder != :bowler { fail Refusal.out_of_turn }
   var corrected = copy @lineup(spot.side)
   corrected.places[spot.position] = Place { regular: @place(spot).regular, holder: :absentee }
